@@ -1,0 +1,28 @@
+# Notes
+
+## Open questions about the spec
+- **Straight on which axes?** The brief joins points "by straight lines". Many labs draw those on log-log paper, which gives other values between the points. Here they're straight on ordinary axes, so halfway from 10 Hz at 2 g to 30 Hz at 4 g is 20 Hz at 3 g. A limit that comes from a log-log standard needs more points.
+- **What's allowed where a limit has no points?** Nothing. A test fails below a limit's first frequency and above its last, and everywhere if its engineer has no limit yet.
+- **Does a test have a date?** The brief gives it none, so a verdict says whether it may run now. If a pass rests on an increase, the test says which day is its last.
+- **What is "strength"?** Peak acceleration, in g.
+
+## Rules that always hold
+Who may do what:
+- Nobody sees anything until a supervisor has invited them.
+- An engineer sees every part and its limit, their own limit and increases, and their own tests. They see nobody else's limit or tests.
+- A supervisor sees everything, and sets the limits. They can plan tests too, under a limit that another supervisor sets.
+- An admin is a supervisor who also gives out the roles.
+- Only a supervisor adds or changes a part, sets an engineer's limit, or grants or withdraws an increase.
+- Nobody changes their own limit or their own increases, not even a supervisor.
+- Only its engineer changes or deletes a test.
+
+What passes:
+- A test passes only if it's within the part's limit and the engineer's at every frequency that it covers, between the listed points as well as at them. Touching a limit is within it.
+- A test that doesn't pass has every frequency at fault marked.
+- An increase raises only its engineer's limit. It never lets a test go over a part's limit, and never lowers anything.
+- An increase counts for nothing once its last day is over.
+- A saved test is always judged by the limits as they are now. It loses its pass as soon as a lowered limit, or the end of an increase, excludes it.
+
+What's kept:
+- Every change to a limit is recorded with who made it, and the record is never edited.
+- Every test's part exists.

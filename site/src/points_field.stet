@@ -1,0 +1,54 @@
+// The part of a form where a curve's points are typed.
+import editing { Draft }
+import icons { Icon }
+import ../../share/curve { Curve, Point, max_points }
+
+pub fn add_blank_points(edit points: Draft<Curve>) {
+  while points.size < 2 { _ = points.add() }
+}
+
+pub view PointsField(label: Str, edit points: Draft<Curve>) {
+  <fieldset class="points" form-part={edit @points}>
+    <legend>{label}</legend>
+    <ol>
+      for i, _ in @points key i {
+        <li>
+          <NumberField unit="Hz" aria-label="Frequency {i + 1}" value={edit @points[i].hertz}/>
+          <NumberField unit="g" aria-label="Strength {i + 1}" value={edit @points[i].strength}/>
+          <button
+            type="button"
+            class="ghost icon small"
+            aria-label="Insert a point after point {i + 1}"
+            title="Insert a point below"
+            disabled={@points.size >= max_points}
+            on.click={@points.insert(i + 1, Draft<Point>.blank())}
+          >
+            <Icon name={icons.plus}/>
+          </button>
+          <button
+            type="button"
+            class="ghost icon small"
+            aria-label="Remove point {i + 1}"
+            title="Remove this point"
+            disabled={@points.size <= 2}
+            on.click={_ = @points.remove(i)}
+          >
+            <Icon name={icons.x}/>
+          </button>
+        </li>
+      }
+    </ol>
+    <button
+      type="button"
+      class="small"
+      disabled={@points.size >= max_points}
+      on.click={_ = @points.add()}
+    >
+      "Add a point"
+    </button>
+  </fieldset>
+}
+
+view NumberField(unit: Str, ...input) {
+  <div><label class="input"><input inputmode="decimal" autocomplete="off" .../>{unit}</label></div>
+}

@@ -1,0 +1,32 @@
+// The parts that the lab tests. Everyone may see them, and only supervisors may change them.
+import calls
+import server/backend { Staff, Tx, User }
+import ../share/curve { Curve }
+import ./state { Notes, State, Title }
+
+pub data Details { name: Title, notes: Notes = "", limit: Curve }
+pub data Part { key id: Text, details: Details }
+
+fn Part.new(id: Str, saved: state.Part) -> Part {
+  Part { id, details: Details { name: saved.name, notes: saved.notes, limit: saved.limit } }
+}
+
+// In the order of their names.
+export query list(_: User, db: State) -> List<Part> {
+  db.parts.all_by(it => it.name).map(row => Part(row.key(), row.value()))
+}
+
+export mutation add(_: Staff, edit db: State, edit tx: Tx, details: Details) -> Text {
+  id = tx.new_id()
+  save(edit db, id, details)
+  id
+}
+
+fn save(edit db: State, id: Str, details: Details) {
+  Details { name, notes, limit } = details
+  if db.parts.find(it => it.name, state.name_key(name)) is some((other_id, _)) and other_id != id {
+    fail calls.invalid("Another part already has that name.", field: "name")
+  }
+
+  db.parts.put(id, state.Part { name, notes, limit })
+}

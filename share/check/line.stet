@@ -1,0 +1,91 @@
+// One straight piece of a curve, and where a test's line is within a limit's.
+import ../curve { Curve, Point }
+import ./fraction { Fraction }
+import ./span { Span }
+
+pub data Line { start: Point, end: Point } where start.hertz < end.hertz
+
+pub fn lines_of(curve: Curve) -> List<Line> {
+  claim result.size == curve.size - 1
+  claim every i, line in result { line.start == curve[i] and line.end == curve[i + 1] }
+
+  List.filled_by(curve.size - 1, i => Line { start: curve[i], end: curve[i + 1] })
+}
+
+pub fn Line.span(self) -> Span {
+  claim result.from == Fraction { top: @start.hertz.units, bottom: 1 }
+  claim result.to == Fraction { top: @end.hertz.units, bottom: 1 }
+
+  Span { from: Fraction.whole(@start.hertz.units), to: Fraction.whole(@end.hertz.units) }
+}
+
+// ## What it means to be within a line
+
+// The strength at `f` is the average of the two ends, each weighted by how near `f` is to it. This
+// gives it as a numerator and a denominator, in units of 0.01 g / f.bottom.
+spec fn Line.strength_at(self, f: Fraction) -> (Int, Int) {
+  (low, high) = (@start.hertz.units, @end.hertz.units)
+  (to_end, from_start) = (high * f.bottom - f.top, f.top - low * f.bottom)
+  (@start.strength.units * to_end + @end.strength.units * from_start, high - low)
+}
+
+// Whether this line of a limit reaches `f`, and the planned line is no stronger there.
+pub spec fn Line.allows(self, planned: Line, f: Fraction) -> Bool {
+  opaque
+  (wanted, allowed) = (planned.strength_at(f), @strength_at(f))
+  @span().has(f) and wanted.0 * allowed.1 <= allowed.0 * wanted.1
+}
+
+pub spec fn Line.is_at_fault(self, limits: [Line], f: Fraction) -> Bool {
+  @span().has(f) and every limit in limits { not limit.allows(self, f) }
+}
+
+// ## Working it out
+
+// At frequency f, a line's strength is (rise × f + intercept) / width.
+fn Line.width(self) -> Int { @end.hertz.units - @start.hertz.units }
+fn Line.rise(self) -> Int { @end.strength.units - @start.strength.units }
+
+fn Line.intercept(self) -> Int {
+  @start.strength.units * @end.hertz.units - @end.strength.units * @start.hertz.units
+}
+
+// Two lines cross at most once, so what one allows of the other is a single span.
+fn Line.allowed_span(self, planned: Line) -> Span? {
+  claim every f: Fraction {
+    @allows(planned, f) == (result is some(span) and span.has(f))
+  }
+
+  // The planned line is too strong wherever slope × f + offset is above zero.
+  slope = planned.rise() * @width() - @rise() * planned.width()
+  offset = planned.intercept() * @width() - @intercept() * planned.width()
+  var span = @span()
+  if slope > 0 {
+    crossing = Fraction { top: -offset, bottom: slope }
+    if crossing.is_at_most(span.to) { span.to = crossing }
+  } else if slope < 0 {
+    crossing = Fraction { top: offset, bottom: -slope }
+    if span.from.is_at_most(crossing) { span.from = crossing }
+  } else if offset > 0 {
+    return none
+  }
+
+  span
+}
+
+// The stretches of this planned line that none of the limits' lines allows.
+pub fn Line.faults(self, limits: [Line]) -> List<Span> {
+  claim every f: Fraction {
+    if @is_at_fault(limits, f) {
+      any span in result { span.has(f) }
+    }
+  }
+
+  claim every span in result {
+    span.is_wide() and every f: Fraction {
+      if span.surrounds(f) { @is_at_fault(limits, f) }
+    }
+  }
+
+  @span().without_all(limits.filter_map(limit => limit.allowed_span(self)))
+}

@@ -2,7 +2,20 @@
 
 @palette { color: #2456a6; gray: cool }
 
-:root { --radius: 6px }
+:root {
+  --radius: 6px;
+  --part-ink: light-dark(#b45309, #fbbf24);
+  --engineer-ink: light-dark(#1d5fd1, #7cb0ff);
+  --increase-ink: light-dark(#8b3dd9, #c9a2ff);
+  --fault-ink: light-dark(#d61f2c, #ff6b6b);
+  --allowed: light-dark(#16a34a1c, #4ade801f);
+}
+
+/* A chart, with a narrow column of figures or fields beside it. */
+.bench { display: grid; grid-template-columns: minmax(0, 1fr) 20rem; gap: 1.5rem; align-items: start }
+@media (width < 56rem) { .bench { grid-template-columns: minmax(0, 1fr) } }
+.points-table { max-height: 26rem }
+.notes { white-space: pre-line; overflow-wrap: anywhere }
 
 .lobby { max-width: 28rem; padding-top: 12vh }
 .lobby > hgroup { text-align: center }

@@ -2,6 +2,7 @@
 import calls
 import server/backend { Staff, Tx, User }
 import ../share/curve { Curve }
+import ./access
 import ./state { Notes, State, Title }
 
 pub data Details { name: Title, notes: Notes = "", limit: Curve }
@@ -15,6 +16,8 @@ fn Part.new(id: Str, saved: state.Part) -> Part {
 export query list(_: User, db: State) -> List<Part> {
   db.parts.all_by(it => it.name).map(row => Part(row.key(), row.value()))
 }
+
+export query one(_: User, db: State, id: Text) -> Part { Part(id, access.part(db, id)) }
 
 export mutation add(_: Staff, edit db: State, edit tx: Tx, details: Details) -> Text {
   id = tx.new_id()

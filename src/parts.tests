@@ -57,3 +57,18 @@ test "a supervisor adds a part, after being told of each mistake" with test_tabs
     expect tab.texts(css("tbody td")) == ["Mirror", "10–50.5 Hz", "6.25 g"]
   })
 }
+
+test "a part's chart draws its limit to scale, and reads it off at the pointer" with test_tabs {
+  play(() => {
+    id = add_part(signed_in("admin"), "Mirror", "100:2 350:7 600:4")
+    tab = joined("ann").open_tab("/parts/{id}")
+    expect tab.texts(css(".points-table td")) == ["100.0", "2.00", "350.0", "7.00", "600.0", "4.00"]
+
+    // The chart is 1000 units each way, for 90 to 610 Hz and 0 to 8 g.
+    expect tab.texts(css(".frequencies span")) == ["100", "200", "300", "400", "500", "600"]
+    expect tab.texts(css(".strengths span")).last() == "8"
+    expect tab.attribute(css(".part polyline"), "points") == "19.2,750.0 500.0,125.0 980.8,500.0"
+    tab.hover(css(".chart svg"))
+    expect tab.is_visible("At 350 Hz") and tab.texts(css(".legend b")) == ["7.00 g"]
+  })
+}

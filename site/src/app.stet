@@ -5,6 +5,7 @@ import site
 import ./layout { Lobby }
 import ./account_screen
 import ./part_editor
+import ./part_screen
 import ./parts_screen
 import ./people_screen
 import ./reset_screens

@@ -14,8 +14,8 @@ view NewPart() at "/parts/new" in Shell {
     edits={edit @draft}
     key={"new"}
     on.submit={
-      _ = await Server.parts.add(form)
-      router.push("/parts")
+      id = await Server.parts.add(form)
+      router.push("/parts/{id}")
     }
   >
     <Field label="Name" value={edit @draft.name} required/>

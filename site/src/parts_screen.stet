@@ -47,6 +47,7 @@ view PartsScreen() at "/parts" in Shell {
   <DataTable table={@table} label="Parts" empty="There are no parts yet.">
     view cell(row, field) {
       match field {
+        "name" => <a class="row-link" href="/parts/{row.id}">{row.name}</a>
         "peak" => "{words.strength(F64(row.peak))}"
         else => "{@table.cell_text(row, field)}"
       }

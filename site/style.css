@@ -13,7 +13,10 @@
 
 /* A chart, with a narrow column of figures or fields beside it. */
 .bench { display: grid; grid-template-columns: minmax(0, 1fr) 20rem; gap: 1.5rem; align-items: start }
-@media (width < 56rem) { .bench { grid-template-columns: minmax(0, 1fr) } }
+.editor { display: grid; grid-template-columns: 21rem minmax(0, 1fr); gap: 1rem 2rem; align-items: start; max-width: none }
+.editor > :nth-child(n + 3) { grid-column: 1 / -1 }
+@media (width < 56rem) { .bench, .editor { grid-template-columns: minmax(0, 1fr) } }
+@media (width >= 56rem) { .editor > :nth-child(2) { position: sticky; top: calc(var(--look-bars) + 1rem) } }
 .points-table { max-height: 26rem }
 .notes { white-space: pre-line; overflow-wrap: anywhere }
 

@@ -1,5 +1,5 @@
 // The parts that the lab tests. Everyone may see them, and only supervisors may change them.
-import calls
+import calls { Edit, Seen }
 import server/backend { Staff, Tx, User }
 import ../share/curve { Curve }
 import ./access
@@ -23,6 +23,18 @@ export mutation add(_: Staff, edit db: State, edit tx: Tx, details: Details) -> 
   id = tx.new_id()
   save(edit db, id, details)
   id
+}
+
+export mutation update(_: Staff, edit db: State, id: Text, change: Edit<Details>) -> Details {
+  details = change.over(Part(id, access.part(db, id)).details)
+  save(edit db, id, details)
+  details
+}
+
+export mutation delete(_: Staff, edit db: State, seen: Seen<Part>) {
+  id = seen.value.id
+  seen.check_unchanged(Part(id, access.part(db, id)))
+  db.parts.remove(id)
 }
 
 fn save(edit db: State, id: Str, details: Details) {

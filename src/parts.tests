@@ -3,6 +3,7 @@ import server/scenarios { TestClient, anonymous }
 import ../share/curve { curve_of }
 import ./account { joined, signed_in }
 import ./main { play }
+import ./people { invited }
 
 with scenarios
 
@@ -18,6 +19,61 @@ pub fn type_points(tab: BrowserTab, points: Str) {
     tab.type("Frequency {i + 1}", hertz)
     tab.type("Strength {i + 1}", strength else "")
   }
+}
+
+pub fn set_part_limit(supervisor: TestClient, id: Str, limit: Str) {
+  saved = supervisor.send(Server.parts.one(id)).details
+  changed = Details { ..saved, limit: curve_of(limit) }
+  _ = supervisor.send(Server.parts.update(id, Edit.of(saved, changed)))
+}
+
+test "an engineer is offered no way to change a part, and is refused if they try" with test_tabs {
+  play(() => {
+    (ann, id) = (joined("ann"), add_part(signed_in("admin"), "Mirror", "10:5 100:5"))
+    expect set_part_limit(ann, id, "10:9 100:9") fails e and e.kind is :forbidden
+    seen = Seen.of(ann.send(Server.parts.one(id)))
+    expect ann.send(Server.parts.delete(seen)) fails e and e.kind is :forbidden
+
+    tab = ann.open_tab("/parts/{id}")
+    expect not tab.is_visible("Edit part") and not tab.is_visible("Delete")
+    tab.visit("/parts/{id}/edit")
+    expect tab.is_visible("Only a supervisor can do that.")
+  })
+}
+
+test "a form that's out of date doesn't undo another supervisor's lowering" with test_tabs {
+  play(() => {
+    admin = signed_in("admin")
+    id = add_part(admin, "Mirror", "10:5 100:5")
+    stale = admin.send(Server.parts.one(id)).details
+    tab = admin.open_tab("/parts/{id}/edit")
+    type_points(tab, "10:6")
+    expect tab.texts(css(".legend li")) == ["Before this change", "Part's limit"]
+
+    set_part_limit(invited("sue", :supervisor).0, id, "10:5 100:2")
+    tab.click("Save part")
+    expect tab.has_text(css("form"), "while you were editing")
+    renaming = Edit.of(stale, Details { ..stale, name: "Wing mirror" })
+    expect admin.send(Server.parts.update(id, renaming)) fails e and e.code == "changed_elsewhere"
+    expect admin.send(Server.parts.one(id)).details.limit == curve_of("10:5 100:2")
+  })
+}
+
+test "a supervisor inserts and removes points, and then deletes the part" with test_tabs {
+  play(() => {
+    admin = signed_in("admin")
+    tab = admin.open_tab("/parts/{add_part(admin, "Mirror", "10:5 100:5 200:1")}")
+    tab.click("Edit part")
+    tab.click("Insert a point after point 1")
+    type_points(tab, "10:5 50:2")
+    tab.click("Remove point 3")
+    tab.click("Save part")
+    expect tab.texts(css(".points-table td")) == ["10.0", "5.00", "50.0", "2.00", "200.0", "1.00"]
+
+    tab.click("Delete")
+    tab.click("Delete part")
+    expect tab.is_visible("There are no parts yet.")
+  })
 }
 
 test "only a supervisor adds a part, and only the lab's people see it" {

@@ -72,6 +72,20 @@ pub view Shell(children: view()) in Layout {
   <toasts.ToastList/>
 }
 
+// Goes around the forms that only a supervisor could save, so that nobody else fills one in.
+pub view SupervisorShell(children: view()) in Shell {
+  live me = await Server.account.me()
+
+  if @me.is_supervisor { children() } else { <h1>"Only a supervisor can do that."</h1> }
+}
+
+pub view FormButtons(save: Str, on.cancel) {
+  <div class="row">
+    <button class="primary">{save}</button>
+    <button type="button" class="ghost" on.click={on.cancel()}>"Cancel"</button>
+  </div>
+}
+
 // An input and its label. If what's typed is refused, Stet puts the reason after the label, inside
 // the div.
 pub view Field(label: Str, ...input) {<div><label>{label} <input .../></label></div>}

@@ -1,16 +1,20 @@
-// Where a supervisor adds a part.
+// Where a supervisor adds a part or changes one.
 import editing { Draft }
 import router
+import ../../share/curve { Curve }
 import ../../src/parts { Details }
-import ./layout { Field, Shell }
-import ./points_field { PointsField, add_blank_points }
+import ./chart/chart { Chart }
+import ./layout { Field, FormButtons, SupervisorShell }
+import ./points_field { PointsField, add_blank_points, typed_so_far }
+import ./traces
 
-view NewPart() at "/parts/new" in Shell {
+view NewPart() at "/parts/new" in SupervisorShell {
   var draft = Draft<Details>.blank().preset((edit new) => add_blank_points(edit new.limit))
 
   <title>"Add a part"</title>
   <h1>"Add a part"</h1>
   <form
+    class="editor"
     edits={edit @draft}
     key={"new"}
     on.submit={
@@ -18,9 +22,41 @@ view NewPart() at "/parts/new" in Shell {
       router.push("/parts/{id}")
     }
   >
-    <Field label="Name" value={edit @draft.name} required/>
-    <PointsField label="The most that it can take" points={edit @draft.limit}/>
-    <label>"Notes" <textarea value={edit @draft.notes}></textarea></label>
-    <footer><button class="primary">"Save part"</button></footer>
+    <PartFields part={edit @draft} on.cancel={router.push("/parts")}/>
+    <Chart label="The part's limit" traces={limit_traces(none, @draft)}/>
   </form>
+}
+
+view EditPart(id: Text) at "/parts/{id}/edit" in SupervisorShell {
+  live part = await Server.parts.one(id)
+  var draft = Draft.of(@part.details)
+
+  <title>"Edit {@part.details.name}"</title>
+  <h1>"Edit {@part.details.name}"</h1>
+  <form
+    class="editor"
+    edits={edit @draft}
+    key={id}
+    on.submit={
+      await Server.parts.update(id, form)
+      router.push("/parts/{id}")
+    }
+  >
+    <PartFields part={edit @draft} on.cancel={router.push("/parts/{id}")}/>
+    <Chart label="The part's limit" traces={limit_traces(@part.details.limit, @draft)}/>
+  </form>
+}
+
+view PartFields(edit part: Draft<Details>, on.cancel) {
+  <div class="stack">
+    <Field label="Name" value={edit @part.name} required/>
+    <PointsField label="The most that it can take" points={edit @part.limit}/>
+    <label>"Notes" <textarea value={edit @part.notes}></textarea></label>
+    <FormButtons save="Save part" on.cancel={on.cancel()}/>
+  </div>
+}
+
+fn limit_traces(saved: Curve?, draft: Draft<Details>) -> List<traces.Trace> {
+  typed = typed_so_far(draft.limit)
+  traces.former(saved, typed) + traces.part(typed)
 }

@@ -1,12 +1,18 @@
 // One part and its limit.
-import ../../src/parts
+import calls
+import icons { Icon }
+import router
+import widgets/dialog
+import ../../src/account
+import ../../src/parts { Part }
 import ./chart/chart { Chart }
-import ./chart/plot { Trace }
 import ./layout { Shell }
 import ./points_table { PointsTable }
+import ./traces
 import ./words
 
 view PartScreen(id: Text) at "/parts/{id}" in Shell {
+  live me = await Server.account.me()
   live part = await Server.parts.one(id)
   live details = @part.details
 
@@ -16,15 +22,34 @@ view PartScreen(id: Text) at "/parts/{id}" in Shell {
       <h1>{@details.name}</h1>
       <p>"Its limit covers {words.range_of(@details.limit)}."</p>
     </hgroup>
+    if @me.is_supervisor { <PartButtons part={@part}/> }
   </header>
   <div class="bench">
-    <Chart
-      label="The part's limit"
-      traces={[Trace { kind: :part, label: "Part's limit", curve: @details.limit }]}
-    />
+    <Chart label="The part's limit" traces={traces.part(@details.limit)}/>
     <aside class="stack">
       <PointsTable label="The limit's points" points={@details.limit}/>
       if not @details.notes.is_blank() { <p class="notes">{@details.notes}</p> }
     </aside>
   </div>
+}
+
+view PartButtons(part: Part) {
+  live decision = calls.deciding_on(part)
+
+  <button
+    class="ghost"
+    on.click={
+      if await dialog.confirm(
+        "Delete {part.details.name}?",
+        accept: "Delete part",
+        is_destructive: true,
+      ) {
+        await Server.parts.delete(@decision.seen)
+        router.push("/parts")
+      }
+    }
+  >
+    <Icon name={icons.trash}/>"Delete"
+  </button>
+  <a class="button primary" href="/parts/{part.id}/edit"><Icon name={icons.pencil}/>"Edit part"</a>
 }

@@ -7,6 +7,11 @@ pub fn add_blank_points(edit points: Draft<Curve>) {
   while points.size < 2 { _ = points.add() }
 }
 
+// The curve through the rows that have been filled in, to draw while the rest are being typed.
+pub fn typed_so_far(points: Draft<Curve>) -> Curve? {
+  Curve.of(points.filter_map(point => point.value()))
+}
+
 pub view PointsField(label: Str, edit points: Draft<Curve>) {
   <fieldset class="points" form-part={edit @points}>
     <legend>{label}</legend>

@@ -1,0 +1,16 @@
+// The curves that charts show, with the name of each. A curve that's missing gives no trace.
+import ../../share/curve { Curve }
+import ./chart/plot { Kind }
+
+pub type Trace = plot.Trace
+
+fn trace(kind: Kind, label: Str, curve: Curve?) -> List<Trace> {
+  if curve is some(points) { [Trace { kind, label, curve: points }] } else { [] }
+}
+
+pub fn part(limit: Curve?) -> List<Trace> { trace(:part, "Part's limit", limit) }
+
+// The saved limit is drawn beside the one that's being typed, once the two differ.
+pub fn former(saved: Curve?, typed: Curve?) -> List<Trace> {
+  if saved == typed { [] } else { trace(:former, "Before this change", saved) }
+}

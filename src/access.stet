@@ -1,7 +1,8 @@
 // Who may do what. Queries and mutations ask these functions, and don't test the user themselves.
 // An export that's only for supervisors says so by taking `Staff`.
 import calls
-import server/backend { User }
+import server/backend { Tx, User }
+import server/private_rows { Reader }
 import ./roles { Role }
 import ./state { Part, State }
 
@@ -11,3 +12,39 @@ pub fn is_supervisor(user: User) -> Bool { user.role >= Role.supervisor.rank() }
 pub fn part(db: State, id: Str) -> Part {
   db.parts.get(id) else fail calls.not_found("There's no such part. It may have been deleted.")
 }
+
+// ## An engineer's own rows
+// These are private, and only a Reader from this file can look inside them.
+
+// Another engineer gets the same answer as for somebody who doesn't exist.
+pub fn engineer(db: State, user: User, id: Str) -> Reader {
+  claim succeeds
+    == (db.names.row(id) is not none and (user.id == id or user.role >= Role.supervisor.rank()))
+  claim if succeeds { result.owner == id }
+
+  if not db.names.has(id) or not (user.id == id or is_supervisor(user)) { fail no_such_engineer() }
+  private_rows.read_as(id)
+}
+
+pub fn may_change_limit(user: User, engineer_id: Str) -> Bool {
+  is_supervisor(user) and user.id != engineer_id
+}
+
+pub fn limit_to_change(db: State, tx: Tx, id: Str) -> Reader {
+  claim succeeds
+    == (db.names.row(id) is not none and tx.user_id != id and tx.role >= Role.supervisor.rank())
+  claim if succeeds { result.owner == id }
+
+  if tx.role < Role.supervisor.rank() {
+    fail calls.forbidden("Only a supervisor can change a limit.")
+  }
+
+  if tx.user_id == id {
+    fail calls.forbidden("You can't change your own limit. Ask another supervisor.")
+  }
+
+  if not db.names.has(id) { fail no_such_engineer() }
+  private_rows.read_as(id)
+}
+
+fn no_such_engineer() -> calls.CallError { calls.not_found("There's no such engineer.") }

@@ -1,7 +1,8 @@
 import server/access_test { Customer }
 import server/scenarios { anonymous }
 import server/two_worlds
-import ./account { joined, signed_in }
+import ./account { joined, own_id, signed_in }
+import ./engineers { set_limit_of }
 import ./main { play }
 import ./people { invited }
 
@@ -33,6 +34,11 @@ test "only staff can tell what a member's email address is" with scenarios {
   })
 }
 
+const only_for_supervisors: List<Text> = [
+  "/_calls/people/*", "/_calls/parts/add", "/_calls/parts/update", "/_calls/parts/delete",
+  "/_calls/engineers/list", "/_calls/engineers/set_limit",
+]
+
 // List what a lower role may use after `except`, so that a route that's added later is refused too.
 const only_for_admins = """
   /_calls/people/* except /_calls/people/list /_calls/people/invite /_calls/people/withdraw
@@ -46,12 +52,11 @@ fn set_up_users(name: Str) -> Customer {
   expect signed_out.post("/_calls/sign_out", "").status() == 204
   ((clerk, _), (leaver, leaver_id)) =
     (invited("clerk-{name}", :supervisor), invited("left-{name}", :supervisor))
+  set_limit_of(admin, own_id(user), "10:5 100:5")
   Customer {
     people: [user],
     staff: [copy admin, copy clerk],  // They may see every user's data.
-    staff_only: [
-      "/_calls/people/*", "/_calls/parts/add", "/_calls/parts/update", "/_calls/parts/delete",
-    ],
+    staff_only: only_for_supervisors,
     refused: [(signed_out, "/_calls/account/me"), (clerk, only_for_admins)],
     leavers: [(leaver, admin.new_call(Server.people.set_disabled(leaver_id, true)))],
   }

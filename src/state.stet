@@ -2,6 +2,7 @@
 // synced to a log on disk before the reply is sent.
 import unicode
 import server/members
+import server/private_rows { Private }
 import server/saved_state
 import server/store
 import ../share/curve { Curve }
@@ -27,10 +28,14 @@ pub PartIndexes is store.Indexes<Text, Part> {
   fn add_keys(edit self, _id: Text, part: Part) { @name.add_unique(name_key(part.name)) }
 }
 
+pub data Limit { points: Curve }
+
+// Each private row's owner is the engineer whom it's about.
 pub type State {
   // By user id. Show these to others, and not email addresses.
   pub names: store.Table<Text, UserName> = store.Table(),
   pub parts: store.Table<Text, Part, store.InMemory, PartIndexes> = store.Table(),  // by id
+  pub limits: store.Table<Text, Private<Limit>> = store.Table(),                    // by engineer
 }
 
 pub State is store.Tables
@@ -56,7 +61,7 @@ pub State is saved_state.Stored {
   // This runs after every change, whichever mutation or job made it. If a rule is broken, nothing
   // is saved. Each `proved require` has `stet prove` show that no change can break that rule.
   fn rules(before: State, after: State, edit tx: saved_state.Tx) {
-    State { names, parts } = after
+    State { names, parts, limits } = after
     is_supervisor = tx.role >= Role.supervisor.rank()
 
     only_own_name = names.all_changes(before.names, (member_id, _, _) => member_id == tx.user_id)
@@ -65,5 +70,13 @@ pub State is saved_state.Stored {
     parts_guarded = parts.all_changes(before.parts, (_, _, _) => is_supervisor)
     kept_parts = tx.keeps_rule("only a supervisor adds or changes a part", parts_guarded)
     proved require kept_parts
+
+    limits_guarded = limits.all_changes(
+      before.limits,
+      (engineer_id, _, _) => is_supervisor and engineer_id != tx.user_id,
+    )
+    kept_limits =
+      tx.keeps_rule("only a supervisor sets a limit, and never their own", limits_guarded)
+    proved require kept_limits
   }
 }

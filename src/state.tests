@@ -31,3 +31,10 @@ test "only a supervisor adds or changes a part" {
     == (user == "sue")
   expect is_allowed(user, current => current.parts.remove("mirror")) == (user == "sue")
 }
+
+test "only a supervisor sets a limit, and never their own" {
+  (user, engineer) = (each("ann", "bo", "sue"), each("ann", "sue"))
+  limit = Private(engineer, Limit { points: curve_of("10:9 100:9") })
+  expect is_allowed(user, current => current.limits.put(engineer, limit))
+    == (user == "sue" and engineer == "ann")
+}

@@ -4,6 +4,9 @@ import calls { CallError }
 import site
 import ./layout { Lobby }
 import ./account_screen
+import ./engineer_screen
+import ./engineers_screen
+import ./limit_editor
 import ./part_editor
 import ./part_screen
 import ./parts_screen

@@ -42,13 +42,27 @@ pub view Shell(children: view()) in Layout {
     <header>
       <a class="brand" href="/"><Icon name={icons.activity}/>"Limits on the Shaker"</a>
       <nav>
-        <a href="/parts" aria-current={if @section == "parts" { "page" }}>
-          <Icon name={icons.cog}/>"Parts"
-        </a>
+        <NavLink label="Parts" to="/parts" icon={icons.cog} is_current={@section == "parts"}/>
         if @me.is_supervisor {
-          <a href="/people" aria-current={if @section == "people" { "page" }}>
-            <Icon name={icons.users}/>"People"
-          </a>
+          <NavLink
+            label="Engineers"
+            to="/engineers"
+            icon={icons.gauge}
+            is_current={@section == "engineers"}
+          />
+          <NavLink
+            label="People"
+            to="/people"
+            icon={icons.users}
+            is_current={@section == "people"}
+          />
+        } else {
+          <NavLink
+            label="My limit"
+            to="/engineers/{@me.id}"
+            icon={icons.gauge}
+            is_current={@section == "engineers"}
+          />
         }
       </nav>
       <div class="row">
@@ -70,6 +84,12 @@ pub view Shell(children: view()) in Layout {
   </div>
   <dialog.ConfirmDialog/>
   <toasts.ToastList/>
+}
+
+view NavLink(label: Str, to: Href, icon: icons.Drawing, is_current: Bool) {
+  <a href={to} aria-current={if is_current { "page" }}>
+    <Icon name={icon}/>{label}
+  </a>
 }
 
 // Goes around the forms that only a supervisor could save, so that nobody else fills one in.

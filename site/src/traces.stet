@@ -1,4 +1,5 @@
 // The curves that charts show, with the name of each. A curve that's missing gives no trace.
+import ../../share/allowance { Allowance }
 import ../../share/curve { Curve }
 import ./chart/plot { Kind }
 
@@ -13,4 +14,8 @@ pub fn part(limit: Curve?) -> List<Trace> { trace(:part, "Part's limit", limit) 
 // The saved limit is drawn beside the one that's being typed, once the two differ.
 pub fn former(saved: Curve?, typed: Curve?) -> List<Trace> {
   if saved == typed { [] } else { trace(:former, "Before this change", saved) }
+}
+
+pub fn engineer(allowance: Allowance) -> List<Trace> {
+  trace(:standing, "Engineer's limit", allowance.standing)
 }

@@ -43,7 +43,9 @@ pub fn Plot.allowed_area(self) -> Text {
   @outline(top + [(@across.high, 0.0), (@across.low, 0.0)])
 }
 
-fn Plot.allowed_at(self, hertz: F64) -> F64 { highest_at(@curves_of([:part]), hertz) else 0.0 }
+fn Plot.allowed_at(self, hertz: F64) -> F64 {
+  highest_at(@curves_of([:part, :standing]), hertz) else 0.0
+}
 
 fn Plot.curves_of(self, kinds: [Kind]) -> List<Curve> {
   @traces.filter(trace => kinds.has(trace.kind)).map(trace => trace.curve)

@@ -1,0 +1,44 @@
+// One engineer's limit, as they or a supervisor see it.
+import icons { Icon }
+import ../../src/account
+import ../../src/engineers
+import ./chart/chart { Chart }
+import ./layout { Shell }
+import ./points_table { PointsTable }
+import ./traces
+import ./words
+
+view EngineerScreen(id: Text) at "/engineers/{id}" in Shell {
+  live me = await Server.account.me()
+  live engineer = await Server.engineers.one(id)
+  live allowance = @engineer.allowance
+  live heading: Text = if id == @me.id { "My limit" } else { "{@engineer.name}'s limit" }
+
+  <title>{@heading}</title>
+  <header>
+    <hgroup>
+      <h1>{@heading}</h1>
+      <p>
+        if @allowance.standing is some(standing) { "It covers {words.range_of(standing)}. " }
+        if id == @me.id and @me.is_supervisor {
+          "Only another supervisor can change it."
+        } else {
+          "Only a supervisor can change it."
+        }
+      </p>
+    </hgroup>
+    if @engineer.may_change {
+      <a class="button primary" href="/engineers/{id}/limit">
+        <Icon name={icons.pencil}/>"Set limit"
+      </a>
+    }
+  </header>
+  if @allowance.standing is some(standing) {
+    <div class="bench">
+      <Chart label="The engineer's limit" traces={traces.engineer(@allowance)}/>
+      <aside class="stack"><PointsTable label="The limit's points" points={standing}/></aside>
+    </div>
+  } else {
+    <p class="empty">"No limit has been set yet, so no test can pass."</p>
+  }
+}

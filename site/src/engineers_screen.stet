@@ -1,0 +1,57 @@
+// A supervisor's list of everyone's limits.
+import fields
+import extra/data_table { DataTable }
+import ../../share/curve { Strength }
+import ../../src/engineers { Engineer }
+import ../../src/people
+import ./layout { Shell }
+import ./words
+
+data Row { id: Text, name: Text, range: Text?, peak: Strength? }
+
+Row is fields.Fields
+
+fn Row.new(engineer: Engineer) -> Row {
+  standing = engineer.allowance.standing
+  Row {
+    id: engineer.id,
+    name: engineer.name,
+    range: standing.map(limit => words.range_of(limit)),
+    peak: standing.map(limit => curve.peak(limit)),
+  }
+}
+
+view EngineersScreen() at "/engineers" in Shell {
+  live everyone = await Server.engineers.list()
+  live accounts = await Server.people.list()
+  live gone = @accounts.filter(person => person.is_disabled).map(person => person.id)
+  live rows =
+    @everyone.filter(engineer => not @gone.has(engineer.id)).map(engineer => Row(engineer))
+  live columns = [
+    data_table.column("name", "Engineer"),
+    data_table.column("range", "Limit covers", sortable: false),
+    data_table.column("peak", "Greatest strength"),
+  ]
+  live table = data_table.table(@rows, row => row.id, @columns, default_sort: "name")
+
+  <title>"Engineers"</title>
+  <header>
+    <hgroup>
+      <h1>"Engineers"</h1>
+      <p>"Nobody's tests pass until they have a limit, and nobody sets their own."</p>
+    </hgroup>
+  </header>
+  <DataTable table={@table} label="Engineers">
+    view cell(row, field) {
+      match field {
+        "name" => <a class="row-link" href="/engineers/{row.id}">{row.name}</a>
+        "range" => if row.range is some(range) {
+          "{range}"
+        } else {
+          <span class="muted">"No limit yet"</span>
+        }
+        else => if row.peak is some(peak) { "{words.strength(F64(peak))}" }
+      }
+    }
+  </DataTable>
+}

@@ -1,0 +1,48 @@
+// Where a supervisor sets an engineer's standing limit.
+import editing { Draft }
+import router
+import ../../share/allowance { Allowance }
+import ../../src/engineers { Engineer, Limit }
+import ./chart/chart { Chart }
+import ./layout { FormButtons, SupervisorShell }
+import ./points_field { PointsField, add_blank_points, typed_so_far }
+import ./traces
+
+view LimitEditor(id: Text) at "/engineers/{id}/limit" in SupervisorShell {
+  live engineer = await Server.engineers.one(id)
+
+  <title>"Set {@engineer.name}'s limit"</title>
+  <h1>"Set {@engineer.name}'s limit"</h1>
+  if @engineer.may_change {
+    <LimitForm engineer={@engineer} on.done={router.push("/engineers/{id}")}/>
+  } else {
+    <p class="alert warning">"You can't change your own limit. Ask another supervisor."</p>
+  }
+}
+
+view LimitForm(engineer: Engineer, on.done) {
+  live saved = engineer.allowance.standing
+  var draft = Draft.of(@saved.map(points => Limit { points }))
+    .preset((edit new) => add_blank_points(edit new.points))
+  live typed = typed_so_far(@draft.points)
+  live proposed = Allowance { ..engineer.allowance, standing: @typed }
+
+  <form
+    class="editor"
+    edits={edit @draft}
+    key={engineer.id}
+    on.submit={
+      await Server.engineers.set_limit(engineer.id, form)
+      await on.done()
+    }
+  >
+    <div class="stack">
+      <PointsField label="The most that they may use" points={edit @draft.points}/>
+      <FormButtons save="Save limit" on.cancel={on.done()}/>
+    </div>
+    <Chart
+      label="The engineer's limit"
+      traces={traces.former(@saved, @typed) + traces.engineer(@proposed)}
+    />
+  </form>
+}

@@ -1,0 +1,42 @@
+// Each engineer's limit. A supervisor who plans tests is an engineer here too.
+import calls { Edit }
+import server/backend { Staff, Tx, User }
+import server/private_rows { Private }
+import ../share/allowance { Allowance }
+import ../share/curve { Curve }
+import ./access
+import ./account
+import ./limits
+import ./state { State }
+
+pub data Limit { points: Curve }
+pub data Engineer { key id: Text, name: Text, allowance: Allowance, may_change: Bool }
+
+export query list(staff: Staff, db: State) -> List<Engineer> {
+  db.names.all().keys().map(id => one(User.of_staff(staff), db, id))
+}
+
+export query one(user: User, db: State, id: Text) -> Engineer {
+  reader = access.engineer(db, user, id)
+  Engineer {
+    id,
+    name: account.name_of(db, id),
+    allowance: limits.allowance(db, reader),
+    may_change: access.may_change_limit(user, id),
+  }
+}
+
+// The form begins from none if the engineer has no limit yet.
+export mutation set_limit(
+  _: Staff,
+  edit db: State,
+  edit tx: Tx,
+  id: Text,
+  change: Edit<Limit?>,
+) -> Limit? {
+  reader = access.limit_to_change(db, tx, id)
+  saved = limits.standing(db, reader).map(points => Limit { points })
+  limit = change.over(saved) else fail calls.invalid("Enter the limit's points.")
+  db.limits.put(id, Private(id, state.Limit { points: limit.points }))
+  limit
+}

@@ -1,0 +1,70 @@
+import test_tabs { css }
+import server/scenarios { TestClient }
+import ../share/curve { curve_of }
+import ./account { joined, own_id, signed_in }
+import ./main { play }
+import ./parts { type_points }
+import ./people { invited }
+
+with scenarios
+
+pub fn set_limit_of(supervisor: TestClient, id: Str, points: Str) {
+  saved =
+    supervisor.send(Server.engineers.one(id)).allowance.standing.map(it => Limit { points: it })
+  _ = supervisor.send(Server.engineers.set_limit(id, Edit.of(saved, some(Limit {
+    points: curve_of(points),
+  }))))
+}
+
+test "a supervisor sets an engineer's limit, and the engineer's open screen shows it"
+    with test_tabs {
+  play(() => {
+    ann = joined("ann").open_tab("/")
+    ann.click("My limit")
+    expect ann.is_visible("No limit has been set yet, so no test can pass.")
+
+    office = signed_in("admin").open_tab("/engineers")
+    office.click("ann")
+    office.click("Set limit")
+    type_points(office, "5:1 50:3.5 500:2")
+    office.click("Save limit")
+    office.click("Engineers")
+    expect office.texts(css("tbody td"))
+      == ["Admin", "No limit yet", "", "ann", "5–500 Hz", "3.50 g"]
+
+    points: List<Text> = ["5.0", "1.00", "50.0", "3.50", "500.0", "2.00"]
+    expect test_tabs.becomes_true(15s, () => ann.texts(css(".points-table td")) == points)
+    expect not ann.is_visible("Set limit")
+  })
+}
+
+test "an engineer can't set a limit, or see anyone else's" {
+  play(() => {
+    ((ann, ann_id), (_, bo_id)) = (invited("ann"), invited("bo"))
+    expect set_limit_of(ann, ann_id, "10:9 100:9") fails e and e.kind is :forbidden
+    expect ann.send(Server.engineers.one(bo_id)) fails e and e.kind is :not_found
+    expect ann.send(Server.engineers.list()) fails e and e.kind is :forbidden
+  })
+}
+
+test "a supervisor's own limit is set by another supervisor" with test_tabs {
+  play(() => {
+    (admin, (sue, _)) = (signed_in("admin"), invited("sue", :supervisor))
+    (person, other) = each((copy admin, copy sue), (copy sue, copy admin))
+    id = own_id(person)
+    expect set_limit_of(person, id, "10:9 100:9") fails e
+      and e.message == "You can't change your own limit. Ask another supervisor."
+    expect not person.open_tab("/engineers/{id}").is_visible("Set limit")
+    set_limit_of(other, id, "10:9 100:9")
+  })
+}
+
+test "a first limit doesn't replace one that was set meanwhile" {
+  play(() => {
+    (admin, (_, id)) = (signed_in("admin"), invited("ann"))
+    set_limit_of(admin, id, "10:2 100:2")
+    first = Edit<Limit?>.of(none, Limit { points: curve_of("10:9 100:9") })
+    expect admin.send(Server.engineers.set_limit(id, first)) fails e
+      and e.code == "changed_elsewhere"
+  })
+}

@@ -1,5 +1,26 @@
 // How hard one engineer may shake things.
+import time
 import ./curve { Curve }
 
-// `standing` is none until a supervisor sets it.
-pub data Allowance { standing: Curve? = none }
+pub data Increase {
+  key id: Text,
+  points: Curve,
+  last_day: time.Date,
+  reason: Text = "",
+  granted_by: Text = "",
+}
+
+// `standing` is none until a supervisor sets it. `increases` has only those that are in force.
+pub data Allowance { standing: Curve? = none, increases: List<Increase> = [] }
+
+// At each frequency, the highest of these is the engineer's limit.
+pub fn Allowance.curves(self) -> List<Curve> {
+  claim every curve: Curve {
+    result.has(curve)
+      == (@standing == curve or any increase in @increases { increase.points == curve })
+  }
+
+  var curves = @increases.map(increase => increase.points)
+  if @standing is some(standing) { curves.push(standing) }
+  curves
+}

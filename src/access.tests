@@ -3,6 +3,7 @@ import server/scenarios { anonymous }
 import server/two_worlds
 import ./account { joined, own_id, signed_in }
 import ./engineers { set_limit_of }
+import ./increases { grant_until }
 import ./main { play }
 import ./people { invited }
 
@@ -36,7 +37,7 @@ test "only staff can tell what a member's email address is" with scenarios {
 
 const only_for_supervisors: List<Text> = [
   "/_calls/people/*", "/_calls/parts/add", "/_calls/parts/update", "/_calls/parts/delete",
-  "/_calls/engineers/list", "/_calls/engineers/set_limit",
+  "/_calls/engineers/list", "/_calls/engineers/set_limit", "/_calls/increases/*",
 ]
 
 // List what a lower role may use after `except`, so that a route that's added later is refused too.
@@ -53,6 +54,7 @@ fn set_up_users(name: Str) -> Customer {
   ((clerk, _), (leaver, leaver_id)) =
     (invited("clerk-{name}", :supervisor), invited("left-{name}", :supervisor))
   set_limit_of(admin, own_id(user), "10:5 100:5")
+  grant_until(admin, own_id(user), "50:7 80:7", "2027-03-05")
   Customer {
     people: [user],
     staff: [copy admin, copy clerk],  // They may see every user's data.

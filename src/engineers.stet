@@ -1,6 +1,6 @@
 // Each engineer's limit. A supervisor who plans tests is an engineer here too.
 import calls { Edit }
-import server/backend { Staff, Tx, User }
+import server/backend { Now, Staff, Tx, User }
 import server/private_rows { Private }
 import ../share/allowance { Allowance }
 import ../share/curve { Curve }
@@ -12,16 +12,16 @@ import ./state { State }
 pub data Limit { points: Curve }
 pub data Engineer { key id: Text, name: Text, allowance: Allowance, may_change: Bool }
 
-export query list(staff: Staff, db: State) -> List<Engineer> {
-  db.names.all().keys().map(id => one(User.of_staff(staff), db, id))
+export query list(staff: Staff, db: State, now: Now) -> List<Engineer> {
+  db.names.all().keys().map(id => one(User.of_staff(staff), db, now, id))
 }
 
-export query one(user: User, db: State, id: Text) -> Engineer {
+export query one(user: User, db: State, now: Now, id: Text) -> Engineer {
   reader = access.engineer(db, user, id)
   Engineer {
     id,
     name: account.name_of(db, id),
-    allowance: limits.allowance(db, reader),
+    allowance: limits.allowance(db, reader, now),
     may_change: access.may_change_limit(user, id),
   }
 }

@@ -1,5 +1,5 @@
 // Starts the server, which embeds the built page. Its settings are HOST, PORT, HOSTS, DATA,
-// STET_BEHIND_PROXY, ADMIN_EMAIL, ADMIN_PASSWORD and those in mail_settings.stet.
+// STET_BEHIND_PROXY, TZ, ADMIN_EMAIL, ADMIN_PASSWORD and those in mail_settings.stet.
 
 import cores
 import settings
@@ -17,8 +17,12 @@ import ./people
 import ./routes
 import ./state { database }
 
-// Only these can open an engineer's private rows, and each has a claim about whom it does that for.
-claim never uses private_rows.read_as except [access.engineer, access.limit_to_change]
+// Only these can open an engineer's private rows. Those in access.stet claim whom they do that for.
+claim never uses private_rows.read_as except [
+  access.engineer,
+  access.limit_to_change,
+  state.is_over,
+]
 
 fn main() {
   system.private_file_modes()  // so that this machine's other users can't read what it saves

@@ -74,6 +74,7 @@ export mutation withdraw(staff: Staff, edit db: State, edit tx: Tx, id: Text) {
   members.withdraw_invitation(edit tx, id, members.as_staff(staff), database)
   invitee = access.limit_to_change(db, tx, id)
   db.limits.remove(invitee.owner)
+  for key in db.increases.all().under(invitee.owner).keys() { db.increases.remove(key) }
   db.names.remove(id)
 }
 

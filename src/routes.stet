@@ -4,6 +4,7 @@ import server/http
 import ./account
 import ./account_mail
 import ./engineers
+import ./increases
 import ./parts
 import ./people
 import ./reset
@@ -20,12 +21,14 @@ pub fn config() -> http.Config {
 pub fn add(edit router: backend.Router) {
   account.add_routes(edit router)
   engineers.add_routes(edit router)
+  increases.add_routes(edit router)
   parts.add_routes(edit router)
   people.add_routes(edit router)
   reset.add_routes(edit router)
   backend.add_sign_out(edit router, database)
   router.background(() => account_mail.send_codes(database))
   router.background(() => account_mail.send_links(database))
+  router.background(() => increases.remove_when_over())
 }
 
 // Says who sent each request.

@@ -1,5 +1,6 @@
 // What the server saves, and the rules that it follows. Rows are held in memory, and each change is
 // synced to a log on disk before the reply is sent.
+import time
 import unicode
 import server/members
 import server/private_rows { Private }
@@ -17,6 +18,9 @@ pub type Title = Text
 
 pub type Notes = Text where it.char_count() <= 2_000, "Keep this to 2,000 characters."
 
+pub type Reason = Text
+  where not it.is_blank() and it.char_count() <= 200, "Give a reason of up to 200 characters."
+
 pub data Part { name: Title, notes: Notes, limit: Curve }
 
 // Two parts with one name could be mistaken for each other, and tested to the wrong limit.
@@ -30,12 +34,38 @@ pub PartIndexes is store.Indexes<Text, Part> {
 
 pub data Limit { points: Curve }
 
+// `ends` is the midnight after `last_day`, in the lab's time zone.
+pub data Increase {
+  points: Curve,
+  last_day: time.Date,
+  ends: Moment,
+  reason: Reason,
+  granted_by: Text,
+}
+
+pub data IncreaseIndexes { ends: store.Due }
+
+pub IncreaseIndexes is store.Indexes<(Text, Text), Private<Increase>> {
+  fn add_keys(edit self, _key: (Text, Text), stored: Private<Increase>) {
+    @ends.add(stored.read_for_index(@ends).ends)
+  }
+}
+
+// This is all that can be learned about an increase without a Reader.
+pub fn is_over(stored: Private<Increase>, now: Moment) -> Bool {
+  stored.read(private_rows.read_as(stored.owner)) is some(increase) and increase.ends <= now
+}
+
 // Each private row's owner is the engineer whom it's about.
 pub type State {
   // By user id. Show these to others, and not email addresses.
   pub names: store.Table<Text, UserName> = store.Table(),
   pub parts: store.Table<Text, Part, store.InMemory, PartIndexes> = store.Table(),  // by id
   pub limits: store.Table<Text, Private<Limit>> = store.Table(),                    // by engineer
+
+  // By engineer and id.
+  pub increases: store.Table<(Text, Text), Private<Increase>, store.InMemory, IncreaseIndexes> =
+    store.Table(),
 }
 
 pub State is store.Tables
@@ -61,7 +91,7 @@ pub State is saved_state.Stored {
   // This runs after every change, whichever mutation or job made it. If a rule is broken, nothing
   // is saved. Each `proved require` has `stet prove` show that no change can break that rule.
   fn rules(before: State, after: State, edit tx: saved_state.Tx) {
-    State { names, parts, limits } = after
+    State { names, parts, limits, increases } = after
     is_supervisor = tx.role >= Role.supervisor.rank()
 
     only_own_name = names.all_changes(before.names, (member_id, _, _) => member_id == tx.user_id)
@@ -78,5 +108,16 @@ pub State is saved_state.Stored {
     kept_limits =
       tx.keeps_rule("only a supervisor sets a limit, and never their own", limits_guarded)
     proved require kept_limits
+
+    increases_guarded = increases.all_changes(before.increases, (key, old_row, new_row) => {
+      is_tidying = new_row is none and old_row is some(stored) and is_over(stored, tx.now)
+      is_tidying or (is_supervisor and key.0 != tx.user_id)
+    })
+
+    kept_increases = tx.keeps_rule(
+      "only a supervisor grants or withdraws an increase, and never their own",
+      increases_guarded,
+    )
+    proved require kept_increases
   }
 }

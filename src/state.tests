@@ -4,9 +4,23 @@ import ../share/curve { curve_of }
 
 fn mirror(limit: Str) -> Part { Part { name: "Mirror", notes: "", limit: curve_of(limit) } }
 
+fn increase_for(engineer: Str, time_left: Duration) -> Private<Increase> {
+  ends = Moment.epoch() + time_left
+  points = curve_of("10:9 100:9")
+  Private(engineer, Increase {
+    points,
+    last_day: time.date(ends),
+    ends,
+    reason: "A trial",
+    granted_by: "sue",
+  })
+}
+
 fn sample_state() -> State {
   var sample = State {}
   sample.parts.insert("mirror", mirror("10:5 100:5"))
+  sample.increases.insert(("ann", "over"), increase_for("ann", 0s))
+  sample.increases.insert(("ann", "current"), increase_for("ann", 1s))
   sample
 }
 
@@ -37,4 +51,18 @@ test "only a supervisor sets a limit, and never their own" {
   limit = Private(engineer, Limit { points: curve_of("10:9 100:9") })
   expect is_allowed(user, current => current.limits.put(engineer, limit))
     == (user == "sue" and engineer == "ann")
+}
+
+test "only a supervisor grants an increase, and never their own" {
+  (user, engineer) = (each("", "ann", "bo", "sue"), each("ann", "sue"))
+  key: (Text, Text) = (engineer, each("new", "over", "current"))
+  increase = increase_for(engineer, 24h)
+  expect is_allowed(user, current => current.increases.put(key, increase))
+    == (user == "sue" and engineer == "ann")
+}
+
+test "only a supervisor removes an increase before it's over" {
+  expect is_allowed("", current => current.increases.remove(("ann", "over")))
+  expect is_allowed("sue", current => current.increases.remove(("ann", "current")))
+  expect not is_allowed(each("", "bo"), current => current.increases.remove(("ann", "current")))
 }

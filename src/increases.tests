@@ -1,0 +1,70 @@
+import server/scenarios { TestClient, kill, start, wait }
+import ../share/curve { curve_of }
+import ./account { own_id, signed_in }
+import ./engineers { set_limit_of }
+import ./main { play, play_in }
+import ./people { invited }
+
+with scenarios
+
+pub fn grant_until(supervisor: TestClient, id: Str, points: Str, last_day: Str) {
+  day = time.Date.parse(last_day) else panic("that isn't a date")
+  granted = Grant { points: curve_of(points), last_day: day, reason: "Rough road trial" }
+  supervisor.send(Server.increases.grant(id, granted))
+}
+
+pub fn increase_ids(person: TestClient, id: Str) -> List<Text> {
+  person.send(Server.engineers.one(id)).allowance.increases.map(increase => increase.id)
+}
+
+test "an increase lasts through its last day in the lab's time zone, even across a restart" {
+  play_in("JST-9", () => {
+    (admin, (ann, id)) = (signed_in("admin"), invited("ann"))
+    grant_until(admin, id, "10:9 100:9", "2027-03-01")
+
+    // It's just after 18:00 in the lab.
+    wait(5h + 58m)
+    kill()
+    start([])
+    expect increase_ids(ann, id).size == 1
+    wait(2m)
+    expect increase_ids(ann, id).is_empty()
+  })
+}
+
+test "an increase's last day is from today to a year from now" {
+  play(() => {
+    (admin, (_, id)) = (signed_in("admin"), invited("ann"))
+    expect grant_until(admin, id, "10:9 100:9", "2027-02-28") fails e
+      and e.message == "That day has already passed."
+    expect grant_until(admin, id, "10:9 100:9", each("2028-03-02", "9999-12-31")) fails e
+      and e.message.starts_with("An increase lasts a year at most.")
+    grant_until(admin, id, "10:9 100:9", "2028-03-01")
+  })
+}
+
+test "an increase has to raise the limit somewhere, or widen it" {
+  play(() => {
+    (admin, (_, id)) = (signed_in("admin"), invited("ann"))
+    set_limit_of(admin, id, "10:5 100:5")
+    expect grant_until(admin, id, "10:5 100:4", "2027-03-05") fails e
+      and e.message.contains("nowhere above")
+    grant_until(admin, id, each("10:5.01 100:4", "10:1 200:1"), "2027-03-05")
+  })
+}
+
+test "nobody grants or withdraws their own increase" {
+  play(() => {
+    (admin, (person, id)) =
+      (signed_in("admin"), invited("ann", each(:engineer, :supervisor, :admin)))
+    expect grant_until(person, id, "10:9 100:9", "2027-03-05") fails e and e.kind is :forbidden
+    grant_until(admin, id, "10:9 100:9", "2027-03-05")
+    expect increase_ids(admin, own_id(admin)).is_empty()
+
+    withdrawal = Server.increases.withdraw(id, increase_ids(person, id)[0])
+    expect person.send(withdrawal) fails e and e.kind is :forbidden
+    admin.send(withdrawal)
+    expect increase_ids(person, id).is_empty()
+    expect admin.send(withdrawal) fails e and e.message == "That increase has already ended."
+  })
+}

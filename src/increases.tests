@@ -1,8 +1,10 @@
+import test_tabs { css }
 import server/scenarios { TestClient, kill, start, wait }
 import ../share/curve { curve_of }
 import ./account { own_id, signed_in }
 import ./engineers { set_limit_of }
 import ./main { play, play_in }
+import ./parts { type_points }
 import ./people { invited }
 
 with scenarios
@@ -66,5 +68,33 @@ test "nobody grants or withdraws their own increase" {
     admin.send(withdrawal)
     expect increase_ids(person, id).is_empty()
     expect admin.send(withdrawal) fails e and e.message == "That increase has already ended."
+  })
+}
+
+test "a supervisor grants an increase once, whatever the network does, and withdraws it"
+    with test_tabs {
+  play(() => {
+    (admin, (ann, id)) = (signed_in("admin"), invited("ann"))
+    set_limit_of(admin, id, "10:2 100:2")
+    tab = admin.open_tab("/engineers/{id}")
+    tab.click("Grant an increase")
+    type_points(tab, "40:5 60:6.5")
+    tab.type("Last day", "2027-03-05")
+    tab.type("Reason", "Pothole trial")
+    tab.set_network(each(:ok, :lost_request(1), :lost_reply(1), :repeat(5s)))
+    tab.click("Grant increase")
+    wait(45s)
+
+    theirs = ann.open_tab("/engineers/{id}")
+    expect theirs.texts(css(".increases strong"))
+      == ["Up to 6.50 g at 40–60 Hz, through Mar 5, 2027"]
+    expect theirs.is_visible("Pothole trial · granted by Admin")
+    expect theirs.texts(css(".legend li")) == ["Engineer's limit", "Increase through Mar 5"]
+    expect not theirs.is_visible("Withdraw") and not theirs.is_visible("Grant an increase")
+    expect admin.open_tab("/engineers").is_visible("Through Mar 5, 2027")
+
+    tab.click("Withdraw Pothole trial")
+    tab.click("Withdraw it")
+    expect tab.is_visible("None is in force.")
   })
 }

@@ -6,6 +6,7 @@ import ./layout { Lobby }
 import ./account_screen
 import ./engineer_screen
 import ./engineers_screen
+import ./increase_editor
 import ./limit_editor
 import ./part_editor
 import ./part_screen

@@ -3,6 +3,7 @@ import icons { Icon }
 import ../../src/account
 import ../../src/engineers
 import ./chart/chart { Chart }
+import ./increase_list { IncreaseList }
 import ./layout { Shell }
 import ./points_table { PointsTable }
 import ./traces
@@ -28,17 +29,29 @@ view EngineerScreen(id: Text) at "/engineers/{id}" in Shell {
       </p>
     </hgroup>
     if @engineer.may_change {
+      <a class="button" href="/engineers/{id}/increase">
+        <Icon name={icons.calendar_clock}/>"Grant an increase"
+      </a>
       <a class="button primary" href="/engineers/{id}/limit">
         <Icon name={icons.pencil}/>"Set limit"
       </a>
     }
   </header>
-  if @allowance.standing is some(standing) {
+  if @allowance.curves().is_empty() {
+    <p class="empty">"No limit has been set yet, so no test can pass."</p>
+  } else {
     <div class="bench">
       <Chart label="The engineer's limit" traces={traces.engineer(@allowance)}/>
-      <aside class="stack"><PointsTable label="The limit's points" points={standing}/></aside>
+      <aside class="stack">
+        if @allowance.standing is some(standing) {
+          <PointsTable label="The limit's points" points={standing}/>
+        } else {
+          <p class="empty">
+            "There's no standing limit, so only what an increase allows can pass."
+          </p>
+        }
+      </aside>
     </div>
-  } else {
-    <p class="empty">"No limit has been set yet, so no test can pass."</p>
+    <IncreaseList engineer={@engineer}/>
   }
 }

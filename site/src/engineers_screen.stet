@@ -1,5 +1,7 @@
 // A supervisor's list of everyone's limits.
 import fields
+import locale
+import time
 import extra/data_table { DataTable }
 import ../../share/curve { Strength }
 import ../../src/engineers { Engineer }
@@ -7,7 +9,7 @@ import ../../src/people
 import ./layout { Shell }
 import ./words
 
-data Row { id: Text, name: Text, range: Text?, peak: Strength? }
+data Row { id: Text, name: Text, range: Text?, peak: Strength?, raised_through: time.Date? }
 
 Row is fields.Fields
 
@@ -18,6 +20,7 @@ fn Row.new(engineer: Engineer) -> Row {
     name: engineer.name,
     range: standing.map(limit => words.range_of(limit)),
     peak: standing.map(limit => curve.peak(limit)),
+    raised_through: engineer.allowance.increases.map(increase => increase.last_day).max(),
   }
 }
 
@@ -31,6 +34,7 @@ view EngineersScreen() at "/engineers" in Shell {
     data_table.column("name", "Engineer"),
     data_table.column("range", "Limit covers", sortable: false),
     data_table.column("peak", "Greatest strength"),
+    data_table.column("raised_through", "Increase"),
   ]
   live table = data_table.table(@rows, row => row.id, @columns, default_sort: "name")
 
@@ -49,6 +53,9 @@ view EngineersScreen() at "/engineers" in Shell {
           "{range}"
         } else {
           <span class="muted">"No limit yet"</span>
+        }
+        "raised_through" => if row.raised_through is some(day) {
+          <span class="badge hue-1">"Through {locale.date(day)}"</span>
         }
         else => if row.peak is some(peak) { "{words.strength(F64(peak))}" }
       }

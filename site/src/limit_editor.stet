@@ -38,6 +38,9 @@ view LimitForm(engineer: Engineer, on.done) {
   >
     <div class="stack">
       <PointsField label="The most that they may use" points={edit @draft.points}/>
+      if not engineer.allowance.increases.is_empty() {
+        <p class="alert">"Their increases stay in force, even if you lower this."</p>
+      }
       <FormButtons save="Save limit" on.cancel={on.done()}/>
     </div>
     <Chart

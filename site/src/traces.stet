@@ -1,4 +1,5 @@
 // The curves that charts show, with the name of each. A curve that's missing gives no trace.
+import locale
 import ../../share/allowance { Allowance }
 import ../../share/curve { Curve }
 import ./chart/plot { Kind }
@@ -17,5 +18,13 @@ pub fn former(saved: Curve?, typed: Curve?) -> List<Trace> {
 }
 
 pub fn engineer(allowance: Allowance) -> List<Trace> {
-  trace(:standing, "Engineer's limit", allowance.standing)
+  raised = allowance.increases.map(increase => Trace {
+    kind: :increase,
+    label: "Increase through {locale.date(increase.last_day, :month_and_day)}",
+    curve: increase.points,
+  })
+
+  trace(:standing, "Engineer's limit", allowance.standing) + raised
 }
+
+pub fn new_increase(points: Curve?) -> List<Trace> { trace(:increase, "This increase", points) }

@@ -44,7 +44,7 @@ pub fn Plot.allowed_area(self) -> Text {
 }
 
 fn Plot.allowed_at(self, hertz: F64) -> F64 {
-  highest_at(@curves_of([:part, :standing]), hertz) else 0.0
+  highest_at(@curves_of([:part, :standing, :increase]), hertz) else 0.0
 }
 
 fn Plot.curves_of(self, kinds: [Kind]) -> List<Curve> {

@@ -29,6 +29,8 @@ pub spec fn is_at_fault(planned: Curve, limits: [Curve], f: Fraction) -> Bool {
 
 // The bands are rounded outward to 0.1 Hz, but whether there are any is decided exactly.
 pub fn faults(planned: Curve, limits: [Curve]) -> List<Band> {
+  claim never panics
+
   // Every frequency at fault is marked.
   claim every f: Fraction {
     if is_at_fault(planned, limits, f) {
@@ -46,6 +48,8 @@ pub fn faults(planned: Curve, limits: [Curve]) -> List<Band> {
   joined(spans.map(span => Band.around(span)))
 }
 
+const every_frequency = Span { from: Fraction.whole(1), to: Fraction.whole(200_000) }
+
 fn spans_at_fault(planned: Curve, limits: [Curve]) -> List<Span> {
   claim every f: Fraction {
     if is_at_fault(planned, limits, f) {
@@ -54,7 +58,7 @@ fn spans_at_fault(planned: Curve, limits: [Curve]) -> List<Span> {
   }
 
   claim every span in result {
-    span.is_wide() and every f: Fraction {
+    span.is_part_of(every_frequency) and every f: Fraction {
       if span.surrounds(f) { is_at_fault(planned, limits, f) }
     }
   }
@@ -64,6 +68,7 @@ fn spans_at_fault(planned: Curve, limits: [Curve]) -> List<Span> {
     is_at_fault(planned, limits, f) == any line in lines_of(planned) { line.is_at_fault(bounds, f) }
   }
 
+  prove every line in lines_of(planned) { line.span().is_part_of(every_frequency) }
   lines_of(planned).flat_map(line => line.faults(bounds))
 }
 
@@ -79,6 +84,7 @@ fn all_lines(limits: [Curve]) -> List<Line> {
 }
 
 fn Band.around(span: Span) -> Band {
+  proved require span.is_part_of(every_frequency)
   claim every f: Fraction {
     if span.has(f) { result.has(f) }
   }

@@ -82,7 +82,7 @@ pub fn Line.faults(self, limits: [Line]) -> List<Span> {
   }
 
   claim every span in result {
-    span.is_wide() and every f: Fraction {
+    span.is_part_of(@span()) and every f: Fraction {
       if span.surrounds(f) { @is_at_fault(limits, f) }
     }
   }

@@ -13,6 +13,10 @@ pub spec fn Span.surrounds(self, f: Fraction) -> Bool {
 
 pub spec fn Span.is_wide(self) -> Bool { not at_most(@to, @from) }
 
+pub spec fn Span.is_part_of(self, whole: Span) -> Bool {
+  @is_wide() and whole.has(@from) and whole.has(@to)
+}
+
 fn Span.without(self, cut: Span) -> List<Span> {
   claim every f: Fraction {
     if @has(f) and not cut.has(f) {
@@ -27,7 +31,7 @@ fn Span.without(self, cut: Span) -> List<Span> {
   }
 
   claim if @is_wide() {
-    every piece in result { piece.is_wide() }
+    every piece in result { piece.is_part_of(self) }
   }
 
   overlaps = cut.from.is_at_most(cut.to) and cut.from.is_at_most(@to) and @from.is_at_most(cut.to)
@@ -49,7 +53,7 @@ pub fn Span.without_all(self, cuts: [Span]) -> List<Span> {
   }
 
   claim every piece in result {
-    piece.is_wide() and every f: Fraction {
+    piece.is_part_of(self) and every f: Fraction {
       if piece.surrounds(f) {
         @surrounds(f) and every cut in cuts { not cut.has(f) }
       }
@@ -65,7 +69,7 @@ pub fn Span.without_all(self, cuts: [Span]) -> List<Span> {
     }
 
     invariant every piece in pieces {
-      piece.is_wide() and every f: Fraction {
+      piece.is_part_of(self) and every f: Fraction {
         if piece.surrounds(f) {
           @surrounds(f) and every i in 0..done { not cuts[i].has(f) }
         }

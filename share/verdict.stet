@@ -1,0 +1,72 @@
+// Whether a planned test passes. The server decides that for saved tests, and the page runs the
+// same code on one that's being typed.
+import time
+import ./allowance { Allowance }
+import ./check/faults { Band, faults, is_at_fault }
+import ./check/fraction { Fraction }
+import ./curve { Curve }
+
+pub data Limits { part: Curve, engineer: Allowance }
+
+// The frequencies at fault, for each of the two limits.
+pub data Verdict { over_part: List<Band>, over_engineer: List<Band> }
+
+pub fn Verdict.passes(self) -> Bool { @over_part.is_empty() and @over_engineer.is_empty() }
+
+pub spec fn stays_within(planned: Curve, curves: [Curve]) -> Bool {
+  every f: Fraction { not is_at_fault(planned, curves, f) }
+}
+
+pub fn judge(planned: Curve, limits: Limits) -> Verdict {
+  claim never panics
+  claim result.passes()
+    == (stays_within(planned, [limits.part]) and stays_within(planned, limits.engineer.curves()))
+  claim every f: Fraction {
+    if is_at_fault(planned, [limits.part], f) {
+      any band in result.over_part { band.has(f) }
+    }
+  }
+
+  claim every f: Fraction {
+    if is_at_fault(planned, limits.engineer.curves(), f) {
+      any band in result.over_engineer { band.has(f) }
+    }
+  }
+
+  Verdict {
+    over_part: faults(planned, [limits.part]),
+    over_engineer: faults(planned, limits.engineer.curves()),
+  }
+}
+
+// Whatever an engineer is granted, a test that could harm the part never passes.
+pub proof fn no_increase_overrides_a_part(planned: Curve, part: Curve, engineer: Allowance) {
+  claim if not stays_within(planned, [part]) {
+    not judge(planned, Limits { part, engineer }).passes()
+  }
+}
+
+// A test that's within the standing limit passes as if there were no increases.
+pub proof fn no_increase_costs_a_pass(
+  planned: Curve,
+  part: Curve,
+  standing: Curve,
+  engineer: Allowance,
+) {
+  require engineer.standing == standing
+  claim if stays_within(planned, [part]) and stays_within(planned, [standing]) {
+    judge(planned, Limits { part, engineer }).passes()
+  }
+}
+
+// If a test passes only thanks to increases, this is the last day on which it does.
+pub fn last_day_of_pass(planned: Curve, limits: Limits) -> time.Date? {
+  if not judge(planned, limits).passes() { return none }
+  var later = copy limits
+  for day in limits.engineer.increases.map(increase => increase.last_day).sorted() {
+    later.engineer.increases.retain(increase => increase.last_day > day)
+    if not judge(planned, later).passes() { return day }
+  }
+
+  none
+}

@@ -1,0 +1,51 @@
+import ./allowance { Increase }
+import ./curve { curve_of }
+
+fn march(day: Int) -> time.Date { time.Date.of(2027, 3, day) else panic("that isn't a date") }
+
+// The part takes 8 g, and the engineer may use 4 g. Each increase has its last day in March.
+fn limits_with(increases: [(Str, Int)]) -> Limits {
+  granted = increases.map(((points, day)) => Increase {
+    id: points,
+    points: curve_of(points),
+    last_day: march(day),
+  })
+
+  Limits {
+    part: curve_of("10:8 200:8"),
+    engineer: Allowance { standing: curve_of("10:4 200:4"), increases: granted },
+  }
+}
+
+test "an increase raises the engineer's limit just where it has points" {
+  limits = limits_with([("50:7 80:7", 5)])
+  expect judge(curve_of("50:6 80:6"), limits).passes()
+  expect judge(curve_of("40:6 90:6"), limits) == Verdict {
+    over_part: [],
+    over_engineer: [Band { from: 40, to: 50 }, Band { from: 80, to: 90 }],
+  }
+}
+
+test "an increase doesn't lift the part's limit" {
+  expect judge(curve_of("10:7 110:9"), limits_with([("10:20 200:20", 5)]))
+    == Verdict { over_part: [Band { from: 60, to: 110 }], over_engineer: [] }
+}
+
+test "an increase doesn't lower the limit where it's below it" {
+  expect judge(curve_of("10:4 200:4"), limits_with([("10:1 200:9", 5)])).passes()
+}
+
+test "an engineer who has no limit passes nothing" {
+  limits = Limits { part: curve_of("10:8 200:8"), engineer: Allowance {} }
+  expect not judge(curve_of("10:0 20:0"), limits).passes()
+}
+
+test "a pass lasts until the increases that it needs begin to end" {
+  limits =
+    limits_with([("10:5 200:5", 20), ("10:7 100:7", 9), ("100:7 200:7", 5), ("10:7 20:7", 9)])
+  expect last_day_of_pass(curve_of("10:4 200:4"), limits) is none
+  expect last_day_of_pass(curve_of("10:5 200:5"), limits) == march(20)
+  expect last_day_of_pass(curve_of("10:6 100:6"), limits) == march(9)
+  expect last_day_of_pass(curve_of("10:6 200:6"), limits) == march(5)
+  expect last_day_of_pass(curve_of("10:7.5 200:7.5"), limits) is none
+}

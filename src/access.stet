@@ -4,7 +4,7 @@ import calls
 import server/backend { Tx, User }
 import server/private_rows { Reader }
 import ./roles { Role }
-import ./state { Part, State }
+import ./state { Part, Plan, State }
 
 pub fn is_supervisor(user: User) -> Bool { user.role >= Role.supervisor.rank() }
 
@@ -48,3 +48,25 @@ pub fn limit_to_change(db: State, tx: Tx, id: Str) -> Reader {
 }
 
 fn no_such_engineer() -> calls.CallError { calls.not_found("There's no such engineer.") }
+
+// ## Planned tests
+
+// Gives the test, and a Reader for its engineer's limits.
+pub fn plan(db: State, user: User, id: Str) -> (Plan, Reader) {
+  stored = db.plans.get(id) else fail no_such_test()
+  reader = engineer(db, user, stored.owner) catch _ { fail no_such_test() }
+  (stored.read(reader) else panic("that's its owner"), reader)
+}
+
+pub fn may_change_plan(user: User, engineer_id: Str) -> Bool { user.id == engineer_id }
+
+// This goes by `tx`, since that's whom `State.rules` takes the caller to be.
+pub fn own_plan(db: State, user: User, tx: Tx, id: Str) -> Plan {
+  (found, reader) = plan(db, user, id)
+  if reader.owner != tx.user_id { fail calls.forbidden("Only its engineer can change a test.") }
+  found
+}
+
+fn no_such_test() -> calls.CallError {
+  calls.not_found("There's no such test. It may have been deleted.")
+}

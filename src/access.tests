@@ -1,11 +1,14 @@
 import server/access_test { Customer }
 import server/scenarios { anonymous }
 import server/two_worlds
+import ../share/curve { curve_of }
 import ./account { joined, own_id, signed_in }
 import ./engineers { set_limit_of }
 import ./increases { grant_until }
 import ./main { play }
+import ./parts { add_part }
 import ./people { invited }
+import ./plans
 
 // This fails if a user can see or change what's another's, or use what's only for staff. It finds
 // each export by itself, and what's meant for everyone is listed here.
@@ -16,6 +19,7 @@ test "each route keeps users apart" with scenarios {
     :shared("/_calls/reset/*"),
     :shared("/_calls/parts/list"),
     :shared("/_calls/parts/one"),
+    :shared_input("/_calls/plans/*", "part_id"),
   ])
 }
 
@@ -55,6 +59,15 @@ fn set_up_users(name: Str) -> Customer {
     (invited("clerk-{name}", :supervisor), invited("left-{name}", :supervisor))
   set_limit_of(admin, own_id(user), "10:5 100:5")
   grant_until(admin, own_id(user), "50:7 80:7", "2027-03-05")
+  part_id = add_part(admin, "Mirror {name.size}", "10:8 100:8")
+  details = plans.Details {
+    title: "{name}'s sweep",
+    part_id,
+    points: curve_of("10:1 90:2"),
+    notes: "By {name}",
+  }
+
+  _ = user.send(Server.plans.add(details))
   Customer {
     people: [user],
     staff: [copy admin, copy clerk],  // They may see every user's data.

@@ -2,8 +2,14 @@
 import server/private_rows { Reader }
 import ../share/allowance { Allowance, Increase }
 import ../share/curve { Curve }
+import ../share/verdict { Limits }
 import ./account
-import ./state { State }
+import ./state { Plan, State }
+
+pub fn for_plan(db: State, engineer: Reader, plan: Plan, now: Moment) -> Limits {
+  part = db.parts.get(plan.part_id) else panic("a test's part exists")
+  Limits { part: part.limit, engineer: allowance(db, engineer, now) }
+}
 
 pub fn standing(db: State, engineer: Reader) -> Curve? {
   stored = try db.limits.get(engineer.owner)

@@ -22,6 +22,7 @@ claim never uses private_rows.read_as except [
   access.engineer,
   access.limit_to_change,
   state.is_over,
+  state.part_of,
 ]
 
 fn main() {

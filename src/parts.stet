@@ -34,6 +34,10 @@ export mutation update(_: Staff, edit db: State, id: Text, change: Edit<Details>
 export mutation delete(_: Staff, edit db: State, seen: Seen<Part>) {
   id = seen.value.id
   seen.check_unchanged(Part(id, access.part(db, id)))
+  if db.plans.count_by(it => it.part, id) > 0 {
+    fail calls.invalid("This part can't be deleted while there are tests of it.")
+  }
+
   db.parts.remove(id)
 }
 

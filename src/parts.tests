@@ -8,7 +8,7 @@ import ./people { invited }
 with scenarios
 
 pub fn add_part(supervisor: TestClient, name: Title, limit: Str) -> Text {
-  supervisor.send(Server.parts.add(Details { name, limit: curve_of(limit) }))
+  supervisor.send(Server.parts.add(Details { name, notes: "A prototype", limit: curve_of(limit) }))
 }
 
 // Types points such as "10:2 50:4.5" into a form, and adds rows for them if it has to.

@@ -56,6 +56,22 @@ pub fn is_over(stored: Private<Increase>, now: Moment) -> Bool {
   stored.read(private_rows.read_as(stored.owner)) is some(increase) and increase.ends <= now
 }
 
+// A planned test.
+pub data Plan { title: Title, part_id: Text, points: Curve, notes: Notes }
+
+pub data PlanIndexes { engineer: store.Index<Text>, part: store.Index<Text> }
+
+pub PlanIndexes is store.Indexes<Text, Private<Plan>> {
+  fn add_keys(edit self, _id: Text, stored: Private<Plan>) {
+    @engineer.add(stored.owner)
+    @part.add(stored.read_for_index(@part).part_id)
+  }
+}
+
+pub fn part_of(stored: Private<Plan>) -> Text {
+  stored.read(private_rows.read_as(stored.owner))?.part_id else panic("that's its owner")
+}
+
 // Each private row's owner is the engineer whom it's about.
 pub type State {
   // By user id. Show these to others, and not email addresses.
@@ -66,6 +82,8 @@ pub type State {
   // By engineer and id.
   pub increases: store.Table<(Text, Text), Private<Increase>, store.InMemory, IncreaseIndexes> =
     store.Table(),
+  // by id
+  pub plans: store.Table<Text, Private<Plan>, store.InMemory, PlanIndexes> = store.Table(),
 }
 
 pub State is store.Tables
@@ -91,7 +109,7 @@ pub State is saved_state.Stored {
   // This runs after every change, whichever mutation or job made it. If a rule is broken, nothing
   // is saved. Each `proved require` has `stet prove` show that no change can break that rule.
   fn rules(before: State, after: State, edit tx: saved_state.Tx) {
-    State { names, parts, limits, increases } = after
+    State { names, parts, limits, increases, plans } = after
     is_supervisor = tx.role >= Role.supervisor.rank()
 
     only_own_name = names.all_changes(before.names, (member_id, _, _) => member_id == tx.user_id)
@@ -119,5 +137,24 @@ pub State is saved_state.Stored {
       increases_guarded,
     )
     proved require kept_increases
+
+    only_own_plans = plans.all_old_rows(before.plans, row => row.owner == tx.user_id)
+      and plans.all_new_values(before.plans, row => row.owner, owner => owner == tx.user_id)
+    kept_plans = tx.keeps_rule("only its engineer saves or deletes a test", only_own_plans)
+    proved require kept_plans
+  }
+
+  // A release also tests these on the rows that it starts with.
+  fn invariants(before: State, after: State, edit checks: saved_state.Checks) {
+    State { parts, plans, .. } = after
+
+    part_exists = plans.all_new_values(before.plans, row => part_of(row), id => parts.has(id))
+    checks.guard_rule("a test's part exists", part_exists)
+
+    none_in_use = parts.all_changes(
+      before.parts,
+      (id, _, _) => parts.has(id) or plans.count_by(it => it.part, id) == 0,
+    )
+    checks.guard_rule("a part that has tests isn't deleted", none_in_use)
   }
 }

@@ -16,11 +16,17 @@ fn increase_for(engineer: Str, time_left: Duration) -> Private<Increase> {
   })
 }
 
+fn plan_by(engineer: Str, part_id: Str = "seat") -> Private<Plan> {
+  Private(engineer, Plan { title: "Sweep", part_id, points: curve_of("10:1 100:1"), notes: "" })
+}
+
 fn sample_state() -> State {
   var sample = State {}
   sample.parts.insert("mirror", mirror("10:5 100:5"))
   sample.increases.insert(("ann", "over"), increase_for("ann", 0s))
   sample.increases.insert(("ann", "current"), increase_for("ann", 1s))
+  sample.parts.insert("seat", Part { ..mirror("10:5 100:5"), name: "Seat" })
+  sample.plans.insert("sweep", plan_by("ann"))
   sample
 }
 
@@ -65,4 +71,17 @@ test "only a supervisor removes an increase before it's over" {
   expect is_allowed("", current => current.increases.remove(("ann", "over")))
   expect is_allowed("sue", current => current.increases.remove(("ann", "current")))
   expect not is_allowed(each("", "bo"), current => current.increases.remove(("ann", "current")))
+}
+
+test "only its engineer saves or deletes a test" {
+  (user, id) = (each("ann", "bo", "sue"), each("sweep", "new"))
+  expect is_allowed(user, current => current.plans.put(id, plan_by("ann", "mirror")))
+    == (user == "ann")
+  expect is_allowed(user, current => current.plans.remove("sweep")) == (user == "ann")
+  expect not is_allowed("bo", current => current.plans.put("sweep", plan_by("bo")))
+}
+
+test "a test's part exists" {
+  expect not is_allowed("ann", current => current.plans.put("new", plan_by("ann", "wheel")))
+  expect not is_allowed("sue", current => current.parts.remove("seat"))
 }

@@ -1,0 +1,83 @@
+// Planned tests. No verdict is saved with one. Each is judged whenever it's read, by the limits as
+// they are then, so a pass can't outlive the limits that gave it.
+import calls { Edit, Seen }
+import time
+import server/backend { Now, Tx, User }
+import server/private_rows { Private }
+import ../share/curve { Curve }
+import ../share/verdict { Limits, Verdict }
+import ./access
+import ./account
+import ./limits
+import ./state { Notes, Plan, State, Title }
+
+// `part_id` is none only in a form where no part has been chosen.
+pub data Details { title: Title, part_id: Text?, points: Curve, notes: Notes = "" }
+
+// A test as its engineer wrote it.
+pub data Written { key id: Text, details: Details }
+
+// `pass_ends` is the last day of a pass that rests on an increase.
+pub data Report {
+  written: Written,
+  engineer_id: Text,
+  engineer: Text,
+  part: Text,
+  limits: Limits,
+  verdict: Verdict,
+  pass_ends: time.Date?,
+  may_change: Bool,
+}
+
+fn Details.new(plan: Plan) -> Details {
+  Details { title: plan.title, part_id: plan.part_id, points: plan.points, notes: plan.notes }
+}
+
+export query one(user: User, db: State, now: Now, id: Text) -> Report {
+  (plan, engineer) = access.plan(db, user, id)
+  applying = limits.for_plan(db, engineer, plan, now)
+  Report {
+    written: Written { id, details: Details(plan) },
+    engineer_id: engineer.owner,
+    engineer: account.name_of(db, engineer.owner),
+    part: access.part(db, plan.part_id).name,
+    limits: applying,
+    verdict: verdict.judge(plan.points, applying),
+    pass_ends: verdict.last_day_of_pass(plan.points, applying),
+    may_change: access.may_change_plan(user, engineer.owner),
+  }
+}
+
+// A test that doesn't pass can be saved too, to finish later or to show to a supervisor.
+export mutation add(_: User, edit db: State, edit tx: Tx, details: Details) -> Text {
+  id = tx.new_id()
+  db.plans.insert(id, Private(tx.user_id, plan_from(db, details)))
+  id
+}
+
+export mutation update(
+  user: User,
+  edit db: State,
+  edit tx: Tx,
+  id: Text,
+  change: Edit<Details>,
+) -> Details {
+  details = change.over(Details(access.own_plan(db, user, tx, id)))
+  db.plans.put(id, Private(tx.user_id, plan_from(db, details)))
+  details
+}
+
+export mutation delete(user: User, edit db: State, edit tx: Tx, seen: Seen<Written>) {
+  id = seen.value.id
+  seen.check_unchanged(Written { id, details: Details(access.own_plan(db, user, tx, id)) })
+  db.plans.remove(id)
+}
+
+fn plan_from(db: State, details: Details) -> Plan {
+  part_id = details.part_id else fail calls.invalid("Choose a part.", field: "part_id")
+  if not db.parts.has(part_id) {
+    fail calls.invalid("That part has been deleted.", field: "part_id")
+  }
+
+  Plan { title: details.title, part_id, points: details.points, notes: details.notes }
+}

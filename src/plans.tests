@@ -1,4 +1,5 @@
 import tasks
+import test_tabs { BrowserTab, becomes_true, css }
 import server/scenarios { TestClient, anonymous, kill, start, wait }
 import ../share/check/faults { Band }
 import ../share/curve { curve_of }
@@ -117,5 +118,95 @@ test "if a part is deleted just as a test of it is saved, only one of them happe
       expect replies[0].contains("while there are tests of it")
         or replies[1].contains("That part has been deleted.")
     })
+  })
+}
+
+// ## A test's screen
+
+pub fn headline(tab: BrowserTab) -> Text { tab.texts(css(".verdict h2")).join("") }
+pub fn faults_listed(tab: BrowserTab) -> List<Text> { tab.texts(css(".verdict li > *")) }
+
+test "each fault is listed in order, with whose limit it is and how far over" with test_tabs {
+  play(() => {
+    lab = open_lab()
+    set_part_limit(lab.admin, lab.mirror, "20:8 140:8 150:1 160:8 200:8")
+    tab = lab.ann.open_tab("/tests/{lab.plan("Sweep", "10:3 60:3 70:5 80:3 100:2.4 200:2.4")}")
+    expect headline(tab) == "Doesn't pass"
+    expect faults_listed(tab) == [
+      "10–20 Hz",
+      "Outside the part's limit",
+      "No limit is set here, so nothing is allowed.",
+      "65–75 Hz",
+      "Over the engineer's limit",
+      "Worst at 70 Hz: 5.00 g, where 4.00 g is allowed.",
+      "148–152 Hz",
+      "Over the part's limit",
+      "Worst at 150 Hz: 2.40 g, where 1.00 g is allowed.",
+    ]
+  })
+}
+
+test "the worst of a fault may be where an increase crosses the limit, or ends" with test_tabs {
+  play(() => {
+    lab = open_lab()
+    set_limit_of(lab.admin, lab.ann_id, "10:8 110:2 200:2")
+    grant_until(lab.admin, lab.ann_id, "10:2 110:8 150:8", "2027-03-05")
+    tab = lab.ann.open_tab("/tests/{lab.plan("Sweep", "10:5.6 150:5.6 180:2 220:2")}")
+    expect faults_listed(tab) == [
+      "50–70 Hz",
+      "Over the engineer's limit",
+      "Worst at 60 Hz: 5.60 g, where 5.00 g is allowed.",
+      "150–180 Hz",
+      "Over the engineer's limit",
+      "Worst at 150 Hz: 5.60 g, where 2.00 g is allowed.",
+      "200–220 Hz",
+      "Outside the part's limit",
+      "No limit is set here, so nothing is allowed.",
+      "200–220 Hz",
+      "Outside the engineer's limit",
+      "No limit is set here, so nothing is allowed.",
+    ]
+  })
+}
+
+test "the chart shades what's allowed, and marks the fault" with test_tabs {
+  play(() => {
+    lab = open_lab()
+    set_part_limit(lab.admin, lab.mirror, "50:7 150:3")
+    tab = lab.ann.open_tab("/tests/{lab.plan("Sweep", "50:2 150:6")}")
+
+    // The chart is 1000 units each way, for 47 to 153 Hz and 0 to 8 g. The test goes over Ann's
+    // 4 g at 100 Hz, and over the part's limit at 112.5 Hz. The two limits cross at 125 Hz.
+    expect tab.attribute(css(".planned polyline"), "points")
+      == "28.3,750.0 500.0,500.0 617.9,437.5 735.8,375.0 971.7,250.0"
+    expect tab.attribute(css(".allowed"), "points")
+      == "0.0,1000.0 28.3,1000.0 28.3,500.0 500.0,500.0 617.9,500.0 735.8,500.0 971.7,625.0 971.7,1000.0 1000.0,1000.0 0.0,1000.0"
+    expect (tab.attribute(css(".excess"), "points") else "").ends_with(
+      "971.7,250.0 971.7,625.0 735.8,500.0 617.9,500.0 500.0,500.0 28.3,750.0"
+    )
+    expect tab.count(css(".fault")) == 2
+    expect tab.count(css(`.fault[x="617.9"][width="353.8"], .fault[x="500.0"][width="471.7"]`)) == 2
+
+    tab.click("Faults")
+    expect tab.texts(css(".frequencies span"))
+      == ["90", "100", "110", "120", "130", "140", "150", "160"]
+    tab.click("Everything")
+    tab.click("Log")
+    expect tab.texts(css(".frequencies span")) == ["10", "20", "50", "100", "200"]
+  })
+}
+
+test "an open screen loses its pass when a limit is lowered, or an increase ends" with test_tabs {
+  play(() => {
+    lab = open_lab()
+    tab = lab.ann.open_tab("/tests/{lab.plan("Sweep", "20:3 90:3.5 180:3")}")
+    expect headline(tab) == "Passes"
+      and tab.is_visible("It comes closest at 90 Hz, with 0.50 g to spare.")
+    set_limit_of(lab.admin, lab.ann_id, "10:3 200:3")
+    expect becomes_true(15s, () => headline(tab) == "Doesn't pass")
+    grant_until(lab.admin, lab.ann_id, "10:5 200:5", "2027-03-01")
+    expect becomes_true(15s, () => headline(tab) == "Passes through Mar 1, 2027")
+    wait(15h)
+    expect headline(tab) == "Doesn't pass"
   })
 }

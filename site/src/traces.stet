@@ -2,6 +2,7 @@
 import locale
 import ../../share/allowance { Allowance }
 import ../../share/curve { Curve }
+import ../../share/verdict { Limits }
 import ./chart/plot { Kind }
 
 pub type Trace = plot.Trace
@@ -28,3 +29,6 @@ pub fn engineer(allowance: Allowance) -> List<Trace> {
 }
 
 pub fn new_increase(points: Curve?) -> List<Trace> { trace(:increase, "This increase", points) }
+
+pub fn limits(both: Limits) -> List<Trace> { part(both.part) + engineer(both.engineer) }
+pub fn planned(points: Curve?) -> List<Trace> { trace(:planned, "Planned test", points) }

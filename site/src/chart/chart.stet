@@ -1,27 +1,42 @@
 // Draws curves together. The lines are in an SVG that stretches to any shape, and the words are
 // placed round it as HTML, so they're the same size on a phone.
-import locale
-import ../words
+import ../../../share/check/faults { Band }
 import ./axis { Axis, side }
-import ./plot { Plot, Trace }
-import ./readings { strength_at }
+import ./layers { Faults, Grid, Labels, Legend, Line }
+import ./plot { Plot, Trace, curves_of }
 
 // This is shared by every chart, so it lasts from one screen to the next.
 var is_log = false
 
-pub view Chart(label: Str, traces: List<Trace>) {
+table Zoom | label: Str   | margin: F64 {
+  whole    | "Everything" | 0.02
+  planned  | "Test"       | 0.03
+  faults   | "Faults"     | 0.3
+}
+
+// `faults` is none unless the chart is of a test.
+pub view Chart(label: Str, traces: List<Trace>, faults: List<Band>? = none) {
   var pointed: F64? = none
-  live plot = Plot(traces, frequency_axis(traces, @is_log))
+  var chosen = Zoom.planned
+  live bands = faults else []
+  live zooms = Zoom.all.filter(zoom => not frequencies_in(zoom, traces, @bands).is_empty())
+  live zoom = if @zooms.has(@chosen) { @chosen } else { Zoom.whole }
+  live shown = frequencies_in(@zoom, traces, @bands)
+  live across = Axis.around(@shown.min() else 10.0, @shown.max() else 500.0, @zoom.margin, @is_log)
+  live plot = Plot(traces, @across, is_close: @zoom != :whole)
 
   <figure class="card chart">
     <div class="row tools">
-      <div class="segmented end" role="group" aria-label="Frequency axis">
-        <button type="button" class="small" aria-pressed={not @is_log} on.click={@is_log = false}>
-          "Linear"
-        </button>
-        <button type="button" class="small" aria-pressed={@is_log} on.click={@is_log = true}>
-          "Log"
-        </button>
+      if @zooms.size > 1 {
+        <div class="segmented" role="group" aria-label="Zoom">
+          for choice in @zooms key choice {
+            <Choice label={choice.label} is_on={choice == @zoom} on.choose={@chosen = choice}/>
+          }
+        </div>
+      }
+      <div class="segmented" role="group" aria-label="Frequency axis">
+        <Choice label="Linear" is_on={not @is_log} on.choose={@is_log = false}/>
+        <Choice label="Log" is_on={@is_log} on.choose={@is_log = true}/>
       </div>
     </div>
     <div class="frame">
@@ -36,7 +51,8 @@ pub view Chart(label: Str, traces: List<Trace>) {
         }
         on.pointerleave={@pointed = none}
       >
-        <polygon class="allowed" points={@plot.allowed_area()}/>
+        <polygon class="allowed" points={@plot.allowed_area(is_for_test: faults is not none)}/>
+        if not @bands.is_empty() { <Faults plot={@plot} bands={@bands}/> }
         <Grid plot={@plot}/>
         for i, trace in traces key i { <Line plot={@plot} trace={trace}/> }
         if @pointed is some(hertz) and @plot.across.has(hertz) {
@@ -44,73 +60,20 @@ pub view Chart(label: Str, traces: List<Trace>) {
         }
       </svg>
     </div>
-    <Legend traces={traces} pointed={@pointed}/>
+    <Legend traces={traces} pointed={@pointed} is_log={@is_log} has_faults={not @bands.is_empty()}/>
   </figure>
 }
 
-fn frequency_axis(traces: [Trace], log: Bool) -> Axis {
-  listed = traces.flat_map(trace => trace.curve.map(point => F64(point.hertz)))
-  Axis.around(listed.min() else 10.0, listed.max() else 500.0, 0.02, log)
+fn frequencies_in(zoom: Zoom, traces: [Trace], bands: [Band]) -> List<F64> {
+  curves = match zoom {
+    :whole => traces.map(trace => trace.curve)
+    :planned => curves_of(traces, [:planned])
+    :faults => return bands.flat_map(band => [F64(band.from), F64(band.to)])
+  }
+
+  curves.flat_map(curve => curve.map(point => F64(point.hertz)))
 }
 
-view Labels(plot: Plot) {
-  <div class="strengths" aria-hidden="true">
-    <b>"g"</b>
-    for i, tick in plot.up.ticks() key i {
-      <span style.bottom="{100.0 * plot.up.share(tick)}%">{locale.number(tick)}</span>
-    }
-  </div>
-  <div class="frequencies" aria-hidden="true">
-    for i, tick in plot.across.ticks() key i {
-      <span style.left="{100.0 * plot.across.share(tick)}%">{locale.number(tick)}</span>
-    }
-    <b>"Frequency, Hz"</b>
-  </div>
-}
-
-view Grid(plot: Plot) {
-  <g class="grid">
-    for i, tick in plot.up.ticks() key i {
-      <line x1="0" x2={side} y1={plot.y(tick)} y2={plot.y(tick)}/>
-    }
-    for i, tick in plot.across.ticks() key i {
-      <line x1={plot.x(tick)} x2={plot.x(tick)} y1="0" y2={side}/>
-    }
-  </g>
-}
-
-view Line(plot: Plot, trace: Trace) {
-  <g class="trace {trace.kind.name}">
-    <polyline points={plot.line(trace.curve)}/>
-    // A dot is a line with round ends and no length, since a circle would be stretched.
-    for i, point in trace.curve if plot.across.has(F64(point.hertz)) key i {
-      (x, y) = (plot.x(F64(point.hertz)), plot.y(F64(point.strength)))
-      <line class="dot" x1={x} x2={x} y1={y} y2={y}/>
-    }
-  </g>
-}
-
-// Names the curves, and gives each one's strength where the pointer is.
-view Legend(traces: List<Trace>, pointed: F64?) {
-  <figcaption>
-    <ul class="legend">
-      for i, trace in traces key i {
-        <li class={trace.kind.name}>
-          <span>{trace.label}</span>
-          if pointed is some(hertz) {
-            <b>{strength_at(trace.curve, hertz).map(words.strength) else "none"}</b>
-          }
-        </li>
-      }
-    </ul>
-    <p class="muted">
-      if pointed is some(hertz) {
-        "At {words.hertz(hertz)}"
-      } else if @is_log {
-        "Straight lines look bent on a log axis. The green area is allowed."
-      } else {
-        "The green area is allowed. Point at the chart to read its values."
-      }
-    </p>
-  </figcaption>
+view Choice(label: Str, is_on: Bool, on.choose) {
+  <button type="button" class="small" aria-pressed={is_on} on.click={on.choose()}>{label}</button>
 }

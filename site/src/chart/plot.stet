@@ -18,16 +18,29 @@ pub type Plot {
 // A straight line bends on a log axis, so there it's drawn in this many pieces.
 const log_pieces = 150
 
-pub fn Plot.new(traces: [Trace], across: Axis) -> Plot {
-  var samples = corners(traces.map(trace => trace.curve)).filter(hertz => across.has(hertz))
+// With `is_close`, a limit that's far above the test may run off the top.
+pub fn Plot.new(traces: [Trace], across: Axis, is_close: Bool) -> Plot {
+  curves = traces.map(trace => trace.curve)
+  var samples = corners(curves).filter(hertz => across.has(hertz))
   samples.extend([across.low, across.high])
   if across.is_log {
     for i in 1..log_pieces { samples.push(across.value_at(F64(i) / F64(log_pieces))) }
   }
 
-  curves = traces.map(trace => trace.curve)
-  peak = samples.filter_map(hertz => highest_at(curves, hertz)).max() else 0.0
-  Plot { across, up: Axis.up_to(peak), traces, samples: samples.sorted() }
+  var top = peak_at(samples, curves)
+  if is_close {
+    top = min(top, 2.0 * peak_at(samples, curves_of(traces, [:planned])))
+  }
+
+  Plot { across, up: Axis.up_to(top), traces, samples: samples.sorted() }
+}
+
+fn peak_at(samples: [F64], curves: [Curve]) -> F64 {
+  samples.filter_map(hertz => highest_at(curves, hertz)).max() else 0.0
+}
+
+pub fn curves_of(traces: [Trace], kinds: [Kind]) -> List<Curve> {
+  traces.filter(trace => kinds.has(trace.kind)).map(trace => trace.curve)
 }
 
 pub fn Plot.x(self, hertz: F64) -> F64 { side * @across.share(hertz) }
@@ -37,18 +50,33 @@ pub fn Plot.line(self, curve: Curve) -> Text {
   @outline(@samples.filter_map(hertz => (hertz, try strength_at(curve, hertz))))
 }
 
-// What's under all of the limits on the chart.
-pub fn Plot.allowed_area(self) -> Text {
-  top = @samples.map(hertz => (hertz, @allowed_at(hertz)))
+// A test has to be under both limits, and gets nothing from one that's missing. Any other chart is
+// of just one limit.
+pub fn Plot.allowed_area(self, is_for_test: Bool) -> Text {
+  top = @samples.map(hertz => {
+    (part, engineer) = @limits_at(hertz)
+    (hertz, if is_for_test { min(part, engineer) } else { max(part, engineer) })
+  })
+
   @outline(top + [(@across.high, 0.0), (@across.low, 0.0)])
 }
 
-fn Plot.allowed_at(self, hertz: F64) -> F64 {
-  highest_at(@curves_of([:part, :standing, :increase]), hertz) else 0.0
+// This goes out along the test, and comes back along the test or a limit, whichever is lower.
+pub fn Plot.excess_area(self) -> Text {
+  planned = curves_of(@traces, [:planned])
+  out = @samples.filter_map(hertz => (hertz, try highest_at(planned, hertz)))
+  back = out.reversed().map(((hertz, wanted)) => {
+    (part, engineer) = @limits_at(hertz)
+    (hertz, min(wanted, min(part, engineer)))
+  })
+
+  @outline(out + back)
 }
 
-fn Plot.curves_of(self, kinds: [Kind]) -> List<Curve> {
-  @traces.filter(trace => kinds.has(trace.kind)).map(trace => trace.curve)
+fn Plot.limits_at(self, hertz: F64) -> (F64, F64) {
+  part = highest_at(curves_of(@traces, [:part]), hertz)
+  engineer = highest_at(curves_of(@traces, [:standing, :increase]), hertz)
+  (part else 0.0, engineer else 0.0)
 }
 
 // Takes frequencies and strengths, and gives an SVG shape's `points`.

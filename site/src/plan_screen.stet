@@ -1,0 +1,68 @@
+// One saved test, with its verdict and its chart.
+import calls
+import icons { Icon }
+import router
+import widgets/dialog
+import ../../src/plans { Written }
+import ./chart/chart { Chart }
+import ./layout { Shell }
+import ./points_table { PointsTable }
+import ./traces
+import ./verdict_panel { VerdictPanel }
+
+view PlanScreen(id: Text) at "/tests/{id}" in Shell {
+  live report = await Server.plans.one(id)
+  live details = @report.written.details
+
+  <title>{@details.title}</title>
+  <header>
+    <hgroup>
+      <h1>{@details.title}</h1>
+      <p>
+        <a href="/parts/{@details.part_id else ""}">{@report.part}</a>
+        " · planned by "
+        <a href="/engineers/{@report.engineer_id}">{@report.engineer}</a>
+      </p>
+    </hgroup>
+    if @report.may_change { <PlanButtons written={@report.written}/> }
+  </header>
+  <div class="bench">
+    <div class="stack">
+      <VerdictPanel
+        planned={@details.points}
+        limits={@report.limits}
+        verdict={@report.verdict}
+        pass_ends={@report.pass_ends}
+      />
+      <Chart
+        label="The test and its limits"
+        traces={traces.limits(@report.limits) + traces.planned(@details.points)}
+        faults={@report.verdict.over_part + @report.verdict.over_engineer}
+      />
+    </div>
+    <aside class="stack">
+      <PointsTable label="The test's points" points={@details.points}/>
+      if not @details.notes.is_blank() { <p class="notes">{@details.notes}</p> }
+    </aside>
+  </div>
+}
+
+view PlanButtons(written: Written) {
+  live decision = calls.deciding_on(written)
+
+  <button
+    class="ghost"
+    on.click={
+      if await dialog.confirm(
+        "Delete {written.details.title}?",
+        accept: "Delete test",
+        is_destructive: true,
+      ) {
+        await Server.plans.delete(@decision.seen)
+        router.push("/")
+      }
+    }
+  >
+    <Icon name={icons.trash}/>"Delete"
+  </button>
+}

@@ -26,6 +26,10 @@ export query one(user: User, db: State, now: Now, id: Text) -> Engineer {
   }
 }
 
+export query own_allowance(user: User, db: State, now: Now) -> Allowance {
+  limits.allowance(db, access.engineer(db, user, user.id), now)
+}
+
 // The form begins from none if the engineer has no limit yet.
 export mutation set_limit(
   _: Staff,

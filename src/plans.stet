@@ -9,7 +9,9 @@ import ../share/verdict { Limits, Verdict }
 import ./access
 import ./account
 import ./limits
-import ./state { Notes, Plan, State, Title }
+import ./state { Notes, Plan, State }
+
+pub type Title = state.Title
 
 // `part_id` is none only in a form where no part has been chosen.
 pub data Details { title: Title, part_id: Text?, points: Curve, notes: Notes = "" }

@@ -7,7 +7,7 @@ import ./account { joined, signed_in }
 import ./engineers { set_limit_of }
 import ./increases { grant_until, increase_ids }
 import ./main { play }
-import ./parts { add_part, set_part_limit }
+import ./parts { add_part, set_part_limit, type_points }
 import ./people { invited }
 
 with scenarios
@@ -208,5 +208,76 @@ test "an open screen loses its pass when a limit is lowered, or an increase ends
     expect becomes_true(15s, () => headline(tab) == "Passes through Mar 1, 2027")
     wait(15h)
     expect headline(tab) == "Doesn't pass"
+  })
+}
+
+// ## Writing a test
+
+test "the verdict follows the typing, and is the same once the test is saved" with test_tabs {
+  play(() => {
+    lab = open_lab()
+    _ = add_part(lab.admin, "Seat", "10:2 200:2")
+    tab = lab.ann.open_tab("/tests/new")
+    tab.type("Name", "Sweep")
+    type_points(tab, "20:3 120:3")
+    tab.click("Save test")
+    expect tab.is_visible("Choose a part.") and headline(tab) == ""
+
+    tab.type("Part", "mir")
+    tab.click(test_tabs.role(:option, "Mirror"))
+    expect headline(tab) == "Passes"
+    type_points(tab, "20:3 120:3 140:5000")
+    expect headline(tab) == ""
+    type_points(tab, "20:3 120:3 140:5")
+    fault: List<Text> = [
+      "130–140 Hz",
+      "Over the engineer's limit",
+      "Worst at 140 Hz: 5.00 g, where 4.00 g is allowed.",
+    ]
+    expect faults_listed(tab) == fault
+
+    tab.click("Save test")
+    expect tab.is_visible("Edit test") and faults_listed(tab) == fault
+  })
+}
+
+test "a test that passed as it was typed doesn't if a limit fell before it was saved"
+    with test_tabs {
+  play(() => {
+    lab = open_lab()
+    tab = lab.ann.open_tab("/parts/{lab.mirror}")
+    tab.click("Plan a test")
+    tab.type("Name", "Sweep")
+    type_points(tab, "20:3 120:3")
+    expect tab.value("Part") == "Mirror" and headline(tab) == "Passes"
+    tab.set_network(:late_request(2s))
+    tab.click("Save test")
+    set_part_limit(lab.admin, lab.mirror, "10:2 200:2")
+    expect becomes_true(20s, () => tab.is_visible("Edit test"))
+    expect headline(tab) == "Doesn't pass"
+  })
+}
+
+test "an engineer copies a test, edits the copy and deletes it" with test_tabs {
+  play(() => {
+    lab = open_lab()
+    id = lab.plan("Sweep", "20:3 120:3")
+    tab = lab.ann.open_tab("/tests/{id}")
+    tab.click("Make a copy")
+    tab.click("Save test")
+    expect tab.texts(css("h1")) == ["Copy of Sweep"] and headline(tab) == "Passes"
+    tab.click("Edit test")
+    type_points(tab, "20:4.01")
+    tab.click("Save test")
+    expect headline(tab) == "Doesn't pass" and lab.passes(id)
+
+    address = tab.address()
+    tab.click("Delete")
+    tab.click("Delete test")
+    tab.visit(address)
+    expect tab.is_visible("There's no such test. It may have been deleted.")
+
+    office = lab.admin.open_tab("/tests/{id}")
+    expect not office.is_visible("Edit test") and not office.is_visible("Delete")
   })
 }

@@ -12,6 +12,7 @@ import ./part_editor
 import ./part_screen
 import ./parts_screen
 import ./people_screen
+import ./plan_editor
 import ./plan_screen
 import ./reset_screens
 import ./sign_in { SignInForm }

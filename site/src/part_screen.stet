@@ -23,6 +23,7 @@ view PartScreen(id: Text) at "/parts/{id}" in Shell {
       <p>"Its limit covers {words.range_of(@details.limit)}."</p>
     </hgroup>
     if @me.is_supervisor { <PartButtons part={@part}/> }
+    <a class="button primary" href="/tests/new?part={id}"><Icon name={icons.plus}/>"Plan a test"</a>
   </header>
   <div class="bench">
     <Chart label="The part's limit" traces={traces.part(@details.limit)}/>
@@ -51,5 +52,5 @@ view PartButtons(part: Part) {
   >
     <Icon name={icons.trash}/>"Delete"
   </button>
-  <a class="button primary" href="/parts/{part.id}/edit"><Icon name={icons.pencil}/>"Edit part"</a>
+  <a class="button" href="/parts/{part.id}/edit"><Icon name={icons.pencil}/>"Edit part"</a>
 }

@@ -24,7 +24,11 @@ view PlanScreen(id: Text) at "/tests/{id}" in Shell {
         <a href="/engineers/{@report.engineer_id}">{@report.engineer}</a>
       </p>
     </hgroup>
-    if @report.may_change { <PlanButtons written={@report.written}/> }
+    if @report.may_change { <DeleteButton written={@report.written}/> }
+    <a class="button" href="/tests/{id}/copy"><Icon name={icons.copy_plus}/>"Make a copy"</a>
+    if @report.may_change {
+      <a class="button primary" href="/tests/{id}/edit"><Icon name={icons.pencil}/>"Edit test"</a>
+    }
   </header>
   <div class="bench">
     <div class="stack">
@@ -47,7 +51,7 @@ view PlanScreen(id: Text) at "/tests/{id}" in Shell {
   </div>
 }
 
-view PlanButtons(written: Written) {
+view DeleteButton(written: Written) {
   live decision = calls.deciding_on(written)
 
   <button

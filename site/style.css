@@ -18,6 +18,15 @@
 @media (width < 56rem) { .bench, .editor { grid-template-columns: minmax(0, 1fr) } }
 @media (width >= 56rem) { .editor > :nth-child(2) { position: sticky; top: calc(var(--look-bars) + 1rem) } }
 .points-table { max-height: 26rem }
+
+/* A list whose rows open to show their points. */
+.folding > li { align-items: start }
+.folding details { flex: 1; min-width: 0; padding: 0; border: 0 }
+.folding summary { padding: 0 }
+.folding strong { font-weight: 500 }
+.folding small { display: block; color: var(--muted-foreground); font-weight: 400; overflow-wrap: anywhere }
+.folding .points-table { max-width: 20rem }
+
 .notes { white-space: pre-line; overflow-wrap: anywhere }
 
 .lobby { max-width: 28rem; padding-top: 12vh }

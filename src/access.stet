@@ -47,6 +47,14 @@ pub fn limit_to_change(db: State, tx: Tx, id: Str) -> Reader {
   private_rows.read_as(id)
 }
 
+// For keeping the records that follow a change. The server's own jobs have no user.
+pub fn for_upkeep(tx: Tx, id: Str) -> Reader {
+  require tx.user_id == id or tx.user_id == "" or tx.role >= Role.supervisor.rank()
+  claim result.owner == id
+
+  private_rows.read_as(id)
+}
+
 fn no_such_engineer() -> calls.CallError { calls.not_found("There's no such engineer.") }
 
 // ## Planned tests

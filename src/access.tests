@@ -19,6 +19,7 @@ test "each route keeps users apart" with scenarios {
     :shared("/_calls/reset/*"),
     :shared("/_calls/parts/list"),
     :shared("/_calls/parts/one"),
+    :shared("/_calls/changes/of_part"),
     :shared_input("/_calls/plans/*", "part_id"),
   ])
 }

@@ -6,6 +6,7 @@ import ../share/allowance { Allowance }
 import ../share/curve { Curve }
 import ./access
 import ./account
+import ./changes
 import ./limits
 import ./state { State }
 
@@ -41,6 +42,10 @@ export mutation set_limit(
   reader = access.limit_to_change(db, tx, id)
   saved = limits.standing(db, reader).map(points => Limit { points })
   limit = change.over(saved) else fail calls.invalid("Enter the limit's points.")
-  db.limits.put(id, Private(id, state.Limit { points: limit.points }))
+  if limit != saved {
+    db.limits.put(id, Private(id, state.Limit { points: limit.points }))
+    changes.record_standing_limit(edit db, edit tx, reader, limit.points)
+  }
+
   limit
 }

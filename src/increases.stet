@@ -3,12 +3,13 @@ import calls
 import time
 import server/backend { Now, ServerZone, Staff, Tx }
 import server/jobs
-import server/private_rows { Private }
+import server/private_rows { Private, Reader }
 import ../share/check/faults
 import ../share/curve { Curve }
 import ./access
+import ./changes
 import ./limits
-import ./state { Increase, Reason, State, database }
+import ./state { Cause, Increase, Reason, State, database }
 
 pub data Grant { points: Curve, last_day: time.Date, reason: Reason }
 
@@ -33,6 +34,7 @@ export mutation grant(
 
   increase = Increase { points, last_day, ends, reason, granted_by: tx.user_id }
   db.increases.insert((engineer_id, tx.new_id()), Private(engineer_id, increase))
+  changes.record_increase(edit db, edit tx, engineer, :increase_granted, increase)
 }
 
 // The limit of a year keeps a mistyped date from making an increase permanent.
@@ -53,12 +55,12 @@ fn day_after(last_day: time.Date, today: time.Date) -> time.Date {
 
 // An increase is never edited, so its id says all that the supervisor saw.
 export mutation withdraw(_: Staff, edit db: State, edit tx: Tx, engineer_id: Text, id: Text) {
-  _ = access.limit_to_change(db, tx, engineer_id)
+  engineer = access.limit_to_change(db, tx, engineer_id)
   if not db.increases.has((engineer_id, id)) {
     fail calls.not_found("That increase has already ended.")
   }
 
-  db.increases.remove((engineer_id, id))
+  end(edit db, edit tx, engineer, id, :increase_withdrawn)
 }
 
 // An increase stops counting on time whether or not this has run. Removing it is a change, which
@@ -70,5 +72,12 @@ pub fn remove_when_over() {
 fn remove_expired(edit db: State, edit tx: Tx, key: (Text, Text)) {
   stored = db.increases.get(key) else panic("a row that's due is there")
   if not state.is_over(stored, tx.now) { panic("an increase is due when it ends") }
-  db.increases.remove(key)
+  end(edit db, edit tx, access.for_upkeep(tx, key.0), key.1, :increase_expired)
+}
+
+fn end(edit db: State, edit tx: Tx, engineer: Reader, id: Str, cause: Cause) {
+  stored = db.increases.get((engineer.owner, id)) else panic("its caller has found it")
+  increase = stored.read(engineer) else panic("an increase is kept under its owner")
+  db.increases.remove((engineer.owner, id))
+  changes.record_increase(edit db, edit tx, engineer, cause, increase)
 }

@@ -21,6 +21,7 @@ import ./state { database }
 claim never uses private_rows.read_as except [
   access.engineer,
   access.limit_to_change,
+  access.for_upkeep,
   state.is_over,
   state.part_of,
 ]

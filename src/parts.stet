@@ -3,6 +3,7 @@ import calls { Edit, Seen }
 import server/backend { Staff, Tx, User }
 import ../share/curve { Curve }
 import ./access
+import ./changes
 import ./state { Notes, State, Title }
 
 pub data Details { name: Title, notes: Notes = "", limit: Curve }
@@ -21,13 +22,19 @@ export query one(_: User, db: State, id: Text) -> Part { Part(id, access.part(db
 
 export mutation add(_: Staff, edit db: State, edit tx: Tx, details: Details) -> Text {
   id = tx.new_id()
-  save(edit db, id, details)
+  save(edit db, edit tx, id, details)
   id
 }
 
-export mutation update(_: Staff, edit db: State, id: Text, change: Edit<Details>) -> Details {
+export mutation update(
+  _: Staff,
+  edit db: State,
+  edit tx: Tx,
+  id: Text,
+  change: Edit<Details>,
+) -> Details {
   details = change.over(Part(id, access.part(db, id)).details)
-  save(edit db, id, details)
+  save(edit db, edit tx, id, details)
   details
 }
 
@@ -41,11 +48,13 @@ export mutation delete(_: Staff, edit db: State, seen: Seen<Part>) {
   db.parts.remove(id)
 }
 
-fn save(edit db: State, id: Str, details: Details) {
+fn save(edit db: State, edit tx: Tx, id: Str, details: Details) {
   Details { name, notes, limit } = details
   if db.parts.find(it => it.name, state.name_key(name)) is some((other_id, _)) and other_id != id {
     fail calls.invalid("Another part already has that name.", field: "name")
   }
 
+  is_new_limit = db.parts.get(id)?.limit != limit
   db.parts.put(id, state.Part { name, notes, limit })
+  if is_new_limit { changes.record_part_limit(edit db, edit tx, id, limit) }
 }

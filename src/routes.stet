@@ -3,6 +3,7 @@ import server/backend
 import server/http
 import ./account
 import ./account_mail
+import ./changes
 import ./engineers
 import ./increases
 import ./parts
@@ -21,6 +22,7 @@ pub fn config() -> http.Config {
 // A file's add_routes serves its queries and mutations.
 pub fn add(edit router: backend.Router) {
   account.add_routes(edit router)
+  changes.add_routes(edit router)
   engineers.add_routes(edit router)
   increases.add_routes(edit router)
   parts.add_routes(edit router)

@@ -72,6 +72,24 @@ pub fn part_of(stored: Private<Plan>) -> Text {
   stored.read(private_rows.read_as(stored.owner))?.part_id else panic("that's its owner")
 }
 
+// The ways in which a limit changes.
+pub type Cause =
+  | part_limit
+  | standing_limit
+  | increase_granted
+  | increase_withdrawn
+  | increase_expired
+
+// `by` is a user's id, or empty for the server itself. Only an increase has a day and a reason.
+pub data Change {
+  at: Moment,
+  by: Text,
+  cause: Cause,
+  points: Curve,
+  last_day: time.Date? = none,
+  reason: Text = "",
+}
+
 // Each private row's owner is the engineer whom it's about.
 pub type State {
   // By user id. Show these to others, and not email addresses.
@@ -84,6 +102,10 @@ pub type State {
     store.Table(),
   // by id
   pub plans: store.Table<Text, Private<Plan>, store.InMemory, PlanIndexes> = store.Table(),
+
+  // By part or engineer, and then in the order that they were made.
+  pub part_changes: store.Table<(Text, Text), Change> = store.Table(),
+  pub engineer_changes: store.Table<(Text, Text), Private<Change>> = store.Table(),
 }
 
 pub State is store.Tables
@@ -109,7 +131,7 @@ pub State is saved_state.Stored {
   // This runs after every change, whichever mutation or job made it. If a rule is broken, nothing
   // is saved. Each `proved require` has `stet prove` show that no change can break that rule.
   fn rules(before: State, after: State, edit tx: saved_state.Tx) {
-    State { names, parts, limits, increases, plans } = after
+    State { names, parts, limits, increases, plans, part_changes, engineer_changes } = after
     is_supervisor = tx.role >= Role.supervisor.rank()
 
     only_own_name = names.all_changes(before.names, (member_id, _, _) => member_id == tx.user_id)
@@ -142,6 +164,21 @@ pub State is saved_state.Stored {
       and plans.all_new_values(before.plans, row => row.owner, owner => owner == tx.user_id)
     kept_plans = tx.keeps_rule("only its engineer saves or deletes a test", only_own_plans)
     proved require kept_plans
+
+    // Only a part that's deleted or an invitation that's withdrawn takes its limit away unrecorded.
+    is_recorded = parts.all_changes(before.parts, (id, old_part, new_part) => {
+      new_part is none
+        or new_part?.limit == old_part?.limit
+        or part_changes.count_under(id) > before.part_changes.count_under(id)
+    })
+      and limits.all_changes(before.limits, (id, _, _) => after.has_news_of(id, before))
+      and increases.all_changes(before.increases, (key, _, _) => after.has_news_of(key.0, before))
+    tx.guard_rule("every change to a limit is recorded", is_recorded)
+
+    record_is_fixed = part_changes.all_old_rows(before.part_changes, _ => false)
+      and engineer_changes.all_old_rows(before.engineer_changes, _ => false)
+    kept_record = tx.keeps_rule("the record of changes is never edited", record_is_fixed)
+    proved require kept_record
   }
 
   // A release also tests these on the rows that it starts with.
@@ -157,4 +194,9 @@ pub State is saved_state.Stored {
     )
     checks.guard_rule("a part that has tests isn't deleted", none_in_use)
   }
+}
+
+fn State.has_news_of(self, engineer_id: Str, before: State) -> Bool {
+  @engineer_changes.count_under(engineer_id) > before.engineer_changes.count_under(engineer_id)
+    or (before.names.has(engineer_id) and not @names.has(engineer_id))
 }

@@ -20,6 +20,10 @@ fn plan_by(engineer: Str, part_id: Str = "seat") -> Private<Plan> {
   Private(engineer, Plan { title: "Sweep", part_id, points: curve_of("10:1 100:1"), notes: "" })
 }
 
+fn change_by(user_id: Str) -> Change {
+  Change { at: Moment.epoch(), by: user_id, cause: :part_limit, points: curve_of("10:5 100:5") }
+}
+
 fn sample_state() -> State {
   var sample = State {}
   sample.parts.insert("mirror", mirror("10:5 100:5"))
@@ -27,11 +31,24 @@ fn sample_state() -> State {
   sample.increases.insert(("ann", "current"), increase_for("ann", 1s))
   sample.parts.insert("seat", Part { ..mirror("10:5 100:5"), name: "Seat" })
   sample.plans.insert("sweep", plan_by("ann"))
+  sample.part_changes.insert(("mirror", "1"), change_by("sue"))
+  sample.engineer_changes.insert(("ann", "1"), Private("ann", change_by("sue")))
   sample
 }
 
-// Sue is a supervisor, and everyone else is an engineer.
+// This records a change for everyone too, so that each test meets only the rule that it's about.
 fn is_allowed(user_id: Str, make_edit: fn(edit State)) -> Bool {
+  is_allowed_unrecorded(user_id, current => {
+    make_edit(edit current)
+    current.part_changes.insert(("mirror", "2"), change_by(user_id))
+    for id in ["ann", "sue"] {
+      current.engineer_changes.insert((id, "2"), Private(id, change_by(user_id)))
+    }
+  })
+}
+
+// Sue is a supervisor, and everyone else is an engineer.
+fn is_allowed_unrecorded(user_id: Str, make_edit: fn(edit State)) -> Bool {
   role = if user_id == "sue" { Role.supervisor } else { Role.engineer }
   before = sample_state()
   var after = copy before, tx = saved_state.fake_tx(user_id, Moment.epoch(), role.rank())
@@ -84,4 +101,22 @@ test "only its engineer saves or deletes a test" {
 test "a test's part exists" {
   expect not is_allowed("ann", current => current.plans.put("new", plan_by("ann", "wheel")))
   expect not is_allowed("sue", current => current.parts.remove("seat"))
+}
+
+test "every change to a limit is recorded" {
+  limit = Private("ann", Limit { points: curve_of("10:9 100:9") })
+  expect not is_allowed_unrecorded(
+    "sue",
+    current => current.parts.put("mirror", mirror("10:9 100:9")),
+  )
+  expect not is_allowed_unrecorded("sue", current => current.limits.put("ann", limit))
+  expect not is_allowed_unrecorded("sue", current => current.increases.remove(("ann", "current")))
+}
+
+test "the record of changes is never edited" {
+  expect not is_allowed(
+    "sue",
+    current => current.part_changes.put(("mirror", "1"), change_by("bo")),
+  )
+  expect not is_allowed("sue", current => current.engineer_changes.remove(("ann", "1")))
 }

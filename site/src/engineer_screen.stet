@@ -1,7 +1,9 @@
 // One engineer's limit, as they or a supervisor see it.
 import icons { Icon }
 import ../../src/account
+import ../../src/changes
 import ../../src/engineers
+import ./change_list { ChangeList }
 import ./chart/chart { Chart }
 import ./increase_list { IncreaseList }
 import ./layout { Shell }
@@ -12,6 +14,7 @@ import ./words
 view EngineerScreen(id: Text) at "/engineers/{id}" in Shell {
   live me = await Server.account.me()
   live engineer = await Server.engineers.one(id)
+  live history = await Server.changes.of_engineer(id)
   live allowance = @engineer.allowance
   live heading: Text = if id == @me.id { "My limit" } else { "{@engineer.name}'s limit" }
 
@@ -54,4 +57,5 @@ view EngineerScreen(id: Text) at "/engineers/{id}" in Shell {
     </div>
     <IncreaseList engineer={@engineer}/>
   }
+  if not @history.is_empty() { <ChangeList entries={@history}/> }
 }

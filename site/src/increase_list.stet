@@ -14,7 +14,7 @@ pub view IncreaseList(engineer: Engineer) {
     if engineer.allowance.increases.is_empty() {
       <p class="muted">"None is in force."</p>
     } else {
-      <ul class="list increases">
+      <ul class="list folding increases">
         for increase in engineer.allowance.increases {
           <IncreaseRow engineer={engineer} increase={increase}/>
         }
@@ -41,10 +41,12 @@ view IncreaseRow(engineer: Engineer, increase: Increase) {
   <li>
     <details>
       <summary>
-        <strong>
-          "Up to {@peak} at {words.range_of(increase.points)}, through {locale.date(increase.last_day)}"
-        </strong>
-        <small>"{increase.reason} · granted by {increase.granted_by}"</small>
+        <span>
+          <strong>
+            "Up to {@peak} at {words.range_of(increase.points)}, through {locale.date(increase.last_day)}"
+          </strong>
+          <small>"{increase.reason} · granted by {increase.granted_by}"</small>
+        </span>
       </summary>
       <PointsTable label="The increase's points" points={increase.points}/>
     </details>

@@ -4,7 +4,9 @@ import icons { Icon }
 import router
 import widgets/dialog
 import ../../src/account
+import ../../src/changes
 import ../../src/parts { Part }
+import ./change_list { ChangeList }
 import ./chart/chart { Chart }
 import ./layout { Shell }
 import ./points_table { PointsTable }
@@ -14,6 +16,7 @@ import ./words
 view PartScreen(id: Text) at "/parts/{id}" in Shell {
   live me = await Server.account.me()
   live part = await Server.parts.one(id)
+  live history = await Server.changes.of_part(id)
   live details = @part.details
 
   <title>{@details.name}</title>
@@ -32,6 +35,7 @@ view PartScreen(id: Text) at "/parts/{id}" in Shell {
       if not @details.notes.is_blank() { <p class="notes">{@details.notes}</p> }
     </aside>
   </div>
+  <ChangeList entries={@history}/>
 }
 
 view PartButtons(part: Part) {

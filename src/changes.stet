@@ -1,0 +1,72 @@
+// The record of who changed which limit, and when.
+import time
+import server/backend { Tx, User }
+import server/private_rows { Private, Reader }
+import ../share/curve { Curve }
+import ./access
+import ./account
+import ./state { Change, Increase, State }
+
+pub type Cause = state.Cause
+
+// `by` is a name, and is empty for an increase that ran out.
+pub data Entry {
+  key id: Text,
+  at: Moment,
+  by: Text,
+  cause: Cause,
+  points: Curve,
+  last_day: time.Date?,
+  reason: Text,
+}
+
+fn Entry.new(db: State, id: Str, change: Change) -> Entry {
+  Change { at, by, cause, points, last_day, reason } = change
+  Entry { id, at, by: account.name_of(db, by), cause, points, last_day, reason }
+}
+
+// These give the newest first.
+export query of_part(_: User, db: State, id: Text) -> List<Entry> {
+  db.part_changes.all().under(id).reversed().map(row => Entry(db, row.key().1, row.value()))
+}
+
+export query of_engineer(user: User, db: State, id: Text) -> List<Entry> {
+  reader = access.engineer(db, user, id)
+  var entries = List<Entry>()
+  for row in db.engineer_changes.all().under(id).reversed() {
+    stored = row.value()
+    if stored.read(reader) is some(change) { entries.push(Entry(db, row.key().1, change)) }
+  }
+
+  entries
+}
+
+pub fn record_part_limit(edit db: State, edit tx: Tx, part_id: Str, points: Curve) {
+  change = Change { at: tx.now, by: tx.user_id, cause: :part_limit, points }
+  db.part_changes.insert((part_id, tx.new_id()), change)
+}
+
+pub fn record_standing_limit(edit db: State, edit tx: Tx, engineer: Reader, points: Curve) {
+  record(edit db, edit tx, engineer, Change {
+    at: tx.now,
+    by: tx.user_id,
+    cause: :standing_limit,
+    points,
+  })
+}
+
+pub fn record_increase(
+  edit db: State,
+  edit tx: Tx,
+  engineer: Reader,
+  cause: Cause,
+  increase: Increase,
+) {
+  Increase { points, last_day, reason, .. } = increase
+  at = if cause is :increase_expired { increase.ends } else { tx.now }
+  record(edit db, edit tx, engineer, Change { at, by: tx.user_id, cause, points, last_day, reason })
+}
+
+fn record(edit db: State, edit tx: Tx, engineer: Reader, change: Change) {
+  db.engineer_changes.insert((engineer.owner, tx.new_id()), Private(engineer.owner, change))
+}

@@ -2,7 +2,7 @@
 // An export that's only for supervisors says so by taking `Staff`.
 import calls
 import server/backend { Tx, User }
-import server/private_rows { Reader }
+import server/private_rows { Private, Reader }
 import ./roles { Role }
 import ./state { Part, Plan, State }
 
@@ -55,6 +55,10 @@ pub fn for_upkeep(tx: Tx, id: Str) -> Reader {
   private_rows.read_as(id)
 }
 
+pub fn opened<T: Copy>(stored: Private<T>, owner: Reader) -> T {
+  copy (stored.read(owner) else panic("a row is kept under its owner"))
+}
+
 fn no_such_engineer() -> calls.CallError { calls.not_found("There's no such engineer.") }
 
 // ## Planned tests
@@ -63,7 +67,7 @@ fn no_such_engineer() -> calls.CallError { calls.not_found("There's no such engi
 pub fn plan(db: State, user: User, id: Str) -> (Plan, Reader) {
   stored = db.plans.get(id) else fail no_such_test()
   reader = engineer(db, user, stored.owner) catch _ { fail no_such_test() }
-  (stored.read(reader) else panic("that's its owner"), reader)
+  (opened(stored, reader), reader)
 }
 
 pub fn may_change_plan(user: User, engineer_id: Str) -> Bool { user.id == engineer_id }

@@ -5,6 +5,7 @@ import server/private_rows { Private, Reader }
 import ../share/curve { Curve }
 import ./access
 import ./account
+import ./outcomes
 import ./state { Change, Increase, State }
 
 pub type Cause = state.Cause
@@ -32,18 +33,17 @@ export query of_part(_: User, db: State, id: Text) -> List<Entry> {
 
 export query of_engineer(user: User, db: State, id: Text) -> List<Entry> {
   reader = access.engineer(db, user, id)
-  var entries = List<Entry>()
-  for row in db.engineer_changes.all().under(id).reversed() {
-    stored = row.value()
-    if stored.read(reader) is some(change) { entries.push(Entry(db, row.key().1, change)) }
-  }
-
-  entries
+  db.engineer_changes.all()
+    .under(id)
+    .reversed()
+    .map(row => Entry(db, row.key().1, access.opened(row.value(), reader)))
 }
 
+// Call these once the limit has been changed. They also note which tests that has affected.
 pub fn record_part_limit(edit db: State, edit tx: Tx, part_id: Str, points: Curve) {
   change = Change { at: tx.now, by: tx.user_id, cause: :part_limit, points }
   db.part_changes.insert((part_id, tx.new_id()), change)
+  outcomes.review(edit db, edit tx, db.plans.all_with_key(it => it.part, part_id).keys(), change)
 }
 
 pub fn record_standing_limit(edit db: State, edit tx: Tx, engineer: Reader, points: Curve) {
@@ -69,4 +69,10 @@ pub fn record_increase(
 
 fn record(edit db: State, edit tx: Tx, engineer: Reader, change: Change) {
   db.engineer_changes.insert((engineer.owner, tx.new_id()), Private(engineer.owner, change))
+  outcomes.review(
+    edit db,
+    edit tx,
+    db.plans.all_with_key(it => it.engineer, engineer.owner).keys(),
+    change,
+  )
 }

@@ -77,7 +77,7 @@ fn remove_expired(edit db: State, edit tx: Tx, key: (Text, Text)) {
 
 fn end(edit db: State, edit tx: Tx, engineer: Reader, id: Str, cause: Cause) {
   stored = db.increases.get((engineer.owner, id)) else panic("its caller has found it")
-  increase = stored.read(engineer) else panic("an increase is kept under its owner")
+  increase = access.opened(stored, engineer)
   db.increases.remove((engineer.owner, id))
   changes.record_increase(edit db, edit tx, engineer, cause, increase)
 }

@@ -9,6 +9,7 @@ import ../share/verdict { Limits, Verdict }
 import ./access
 import ./account
 import ./limits
+import ./outcomes
 import ./state { Notes, Plan, State }
 
 pub type Title = state.Title
@@ -28,6 +29,7 @@ pub data Report {
   limits: Limits,
   verdict: Verdict,
   pass_ends: time.Date?,
+  has_passed: Bool,
   may_change: Bool,
 }
 
@@ -46,6 +48,7 @@ export query one(user: User, db: State, now: Now, id: Text) -> Report {
     limits: applying,
     verdict: verdict.judge(plan.points, applying),
     pass_ends: verdict.last_day_of_pass(plan.points, applying),
+    has_passed: outcomes.has_passed(db, engineer, id),
     may_change: access.may_change_plan(user, engineer.owner),
   }
 }
@@ -53,7 +56,9 @@ export query one(user: User, db: State, now: Now, id: Text) -> Report {
 // A test that doesn't pass can be saved too, to finish later or to show to a supervisor.
 export mutation add(_: User, edit db: State, edit tx: Tx, details: Details) -> Text {
   id = tx.new_id()
-  db.plans.insert(id, Private(tx.user_id, plan_from(db, details)))
+  plan = plan_from(db, details)
+  db.plans.insert(id, Private(tx.user_id, plan))
+  outcomes.record_saved(edit db, edit tx, id, plan)
   id
 }
 
@@ -64,8 +69,14 @@ export mutation update(
   id: Text,
   change: Edit<Details>,
 ) -> Details {
-  details = change.over(Details(access.own_plan(db, user, tx, id)))
-  db.plans.put(id, Private(tx.user_id, plan_from(db, details)))
+  saved = access.own_plan(db, user, tx, id)
+  details = change.over(Details(saved))
+  plan = plan_from(db, details)
+  db.plans.put(id, Private(tx.user_id, plan))
+  if plan.points != saved.points or plan.part_id != saved.part_id {
+    outcomes.record_saved(edit db, edit tx, id, plan)
+  }
+
   details
 }
 
@@ -73,6 +84,7 @@ export mutation delete(user: User, edit db: State, edit tx: Tx, seen: Seen<Writt
   id = seen.value.id
   seen.check_unchanged(Written { id, details: Details(access.own_plan(db, user, tx, id)) })
   db.plans.remove(id)
+  for key in db.outcomes.all().under(id).keys() { db.outcomes.remove(key) }
 }
 
 fn plan_from(db: State, details: Details) -> Plan {

@@ -203,11 +203,11 @@ test "an open screen loses its pass when a limit is lowered, or an increase ends
     expect headline(tab) == "Passes"
       and tab.is_visible("It comes closest at 90 Hz, with 0.50 g to spare.")
     set_limit_of(lab.admin, lab.ann_id, "10:3 200:3")
-    expect becomes_true(15s, () => headline(tab) == "Doesn't pass")
+    expect becomes_true(15s, () => headline(tab) == "Lost its pass")
     grant_until(lab.admin, lab.ann_id, "10:5 200:5", "2027-03-01")
     expect becomes_true(15s, () => headline(tab) == "Passes through Mar 1, 2027")
     wait(15h)
-    expect headline(tab) == "Doesn't pass"
+    expect headline(tab) == "Lost its pass"
   })
 }
 

@@ -6,6 +6,7 @@ import ./account_mail
 import ./changes
 import ./engineers
 import ./increases
+import ./outcomes
 import ./parts
 import ./people
 import ./plans
@@ -25,6 +26,7 @@ pub fn add(edit router: backend.Router) {
   changes.add_routes(edit router)
   engineers.add_routes(edit router)
   increases.add_routes(edit router)
+  outcomes.add_routes(edit router)
   parts.add_routes(edit router)
   people.add_routes(edit router)
   plans.add_routes(edit router)

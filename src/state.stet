@@ -90,6 +90,9 @@ pub data Change {
   reason: Text = "",
 }
 
+// How a test stood after a change to a limit, or after it was saved if `cause` is none.
+pub data Outcome { at: Moment, by: Text, cause: Cause?, passes: Bool }
+
 // Each private row's owner is the engineer whom it's about.
 pub type State {
   // By user id. Show these to others, and not email addresses.
@@ -106,6 +109,9 @@ pub type State {
   // By part or engineer, and then in the order that they were made.
   pub part_changes: store.Table<(Text, Text), Change> = store.Table(),
   pub engineer_changes: store.Table<(Text, Text), Private<Change>> = store.Table(),
+
+  // By test, and then in order.
+  pub outcomes: store.Table<(Text, Text), Private<Outcome>> = store.Table(),
 }
 
 pub State is store.Tables
@@ -131,7 +137,8 @@ pub State is saved_state.Stored {
   // This runs after every change, whichever mutation or job made it. If a rule is broken, nothing
   // is saved. Each `proved require` has `stet prove` show that no change can break that rule.
   fn rules(before: State, after: State, edit tx: saved_state.Tx) {
-    State { names, parts, limits, increases, plans, part_changes, engineer_changes } = after
+    State { names, parts, limits, increases, plans, part_changes, engineer_changes, outcomes } =
+      after
     is_supervisor = tx.role >= Role.supervisor.rank()
 
     only_own_name = names.all_changes(before.names, (member_id, _, _) => member_id == tx.user_id)
@@ -179,6 +186,12 @@ pub State is saved_state.Stored {
       and engineer_changes.all_old_rows(before.engineer_changes, _ => false)
     kept_record = tx.keeps_rule("the record of changes is never edited", record_is_fixed)
     proved require kept_record
+
+    history_is_fixed = outcomes.all_changes(
+      before.outcomes,
+      (key, old_row, _) => old_row is none or not plans.has(key.0),
+    )
+    tx.guard_rule("a test's history is kept for as long as the test", history_is_fixed)
   }
 
   // A release also tests these on the rows that it starts with.

@@ -24,6 +24,10 @@ fn change_by(user_id: Str) -> Change {
   Change { at: Moment.epoch(), by: user_id, cause: :part_limit, points: curve_of("10:5 100:5") }
 }
 
+fn outcome(passes: Bool) -> Private<Outcome> {
+  Private("ann", Outcome { at: Moment.epoch(), by: "ann", cause: none, passes })
+}
+
 fn sample_state() -> State {
   var sample = State {}
   sample.parts.insert("mirror", mirror("10:5 100:5"))
@@ -33,6 +37,7 @@ fn sample_state() -> State {
   sample.plans.insert("sweep", plan_by("ann"))
   sample.part_changes.insert(("mirror", "1"), change_by("sue"))
   sample.engineer_changes.insert(("ann", "1"), Private("ann", change_by("sue")))
+  sample.outcomes.insert(("sweep", "1"), outcome(passes: false))
   sample
 }
 
@@ -119,4 +124,12 @@ test "the record of changes is never edited" {
     current => current.part_changes.put(("mirror", "1"), change_by("bo")),
   )
   expect not is_allowed("sue", current => current.engineer_changes.remove(("ann", "1")))
+}
+
+test "a test's history is kept for as long as the test" {
+  expect not is_allowed(
+    "ann",
+    current => current.outcomes.put(("sweep", "1"), outcome(passes: true)),
+  )
+  expect not is_allowed("ann", current => current.outcomes.remove(("sweep", "1")))
 }

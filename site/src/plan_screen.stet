@@ -3,8 +3,10 @@ import calls
 import icons { Icon }
 import router
 import widgets/dialog
+import ../../src/outcomes
 import ../../src/plans { Written }
 import ./chart/chart { Chart }
+import ./event_list { EventList }
 import ./layout { Shell }
 import ./points_table { PointsTable }
 import ./traces
@@ -12,6 +14,7 @@ import ./verdict_panel { VerdictPanel }
 
 view PlanScreen(id: Text) at "/tests/{id}" in Shell {
   live report = await Server.plans.one(id)
+  live events = await Server.outcomes.of_plan(id)
   live details = @report.written.details
 
   <title>{@details.title}</title>
@@ -37,6 +40,7 @@ view PlanScreen(id: Text) at "/tests/{id}" in Shell {
         limits={@report.limits}
         verdict={@report.verdict}
         pass_ends={@report.pass_ends}
+        has_passed={@report.has_passed}
       />
       <Chart
         label="The test and its limits"
@@ -47,6 +51,7 @@ view PlanScreen(id: Text) at "/tests/{id}" in Shell {
     <aside class="stack">
       <PointsTable label="The test's points" points={@details.points}/>
       if not @details.notes.is_blank() { <p class="notes">{@details.notes}</p> }
+      <EventList events={@events}/>
     </aside>
   </div>
 }

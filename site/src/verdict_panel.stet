@@ -11,6 +11,7 @@ pub view VerdictPanel(
   limits: Limits,
   verdict: Verdict,
   pass_ends: time.Date?,
+  has_passed: Bool = false,
   children: view(),
 ) {
   live tone: Literal = if not verdict.passes() {
@@ -25,7 +26,8 @@ pub view VerdictPanel(
     <div class="row">
       <h2 role="status">
         if not verdict.passes() {
-          <Icon name={icons.octagon_x}/>"Doesn't pass"
+          <Icon name={icons.octagon_x}/>
+          if has_passed { "Lost its pass" } else { "Doesn't pass" }
         } else if pass_ends is some(day) {
           <Icon name={icons.calendar_clock}/>"Passes through {locale.date(day)}"
         } else {

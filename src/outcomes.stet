@@ -1,0 +1,54 @@
+// Notes each time that a test gains or loses its pass, so that its engineer can see when and why.
+// It's only a record, and never decides whether a test passes.
+import server/backend { Tx, User }
+import server/private_rows { Private, Reader }
+import ../share/verdict
+import ./access { opened }
+import ./account
+import ./limits
+import ./state { Cause, Change, Outcome, Plan, State }
+
+// `cause` is none if the engineer saved the test, and `by` is a name.
+pub data Event { key id: Text, at: Moment, by: Text, cause: Cause?, passes: Bool }
+
+// This gives the newest first.
+export query of_plan(user: User, db: State, id: Text) -> List<Event> {
+  (_, engineer) = access.plan(db, user, id)
+  db.outcomes.all().under(id).reversed().map(row => {
+    Outcome { at, by, cause, passes } = opened(row.value(), engineer)
+    Event { id: row.key().1, at, by: account.name_of(db, by), cause, passes }
+  })
+}
+
+// Whether the test has passed at any time since its points or its part were last saved.
+pub fn has_passed(db: State, engineer: Reader, plan_id: Str) -> Bool {
+  last = latest(db, engineer, plan_id) else return false
+  last.passes or last.cause is not none
+}
+
+pub fn record_saved(edit db: State, edit tx: Tx, plan_id: Str, plan: Plan) {
+  passes = passes_now(db, access.for_upkeep(tx, tx.user_id), plan, tx.now)
+  outcome = Outcome { at: tx.now, by: tx.user_id, cause: none, passes }
+  db.outcomes.insert((plan_id, tx.new_id()), Private(tx.user_id, outcome))
+}
+
+// Call this after a change to a limit, with the tests that the limit applies to.
+pub fn review(edit db: State, edit tx: Tx, plan_ids: [Text], change: Change) {
+  for id in plan_ids {
+    stored = db.plans.get(id) else panic("it has just been listed")
+    engineer = access.for_upkeep(tx, stored.owner)
+    passes = passes_now(db, engineer, opened(stored, engineer), tx.now)
+    if latest(db, engineer, id)?.passes == passes { continue }
+    outcome = Outcome { at: change.at, by: change.by, cause: change.cause, passes }
+    db.outcomes.insert((id, tx.new_id()), Private(engineer.owner, outcome))
+  }
+}
+
+fn passes_now(db: State, engineer: Reader, plan: Plan, now: Moment) -> Bool {
+  verdict.judge(plan.points, limits.for_plan(db, engineer, plan, now)).passes()
+}
+
+fn latest(db: State, engineer: Reader, plan_id: Str) -> Outcome? {
+  [stored] = db.outcomes.all().under(plan_id).reversed().limit(1).values() else return none
+  opened(stored, engineer)
+}

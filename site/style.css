@@ -27,6 +27,8 @@
 .folding small { display: block; color: var(--muted-foreground); font-weight: 400; overflow-wrap: anywhere }
 .folding .points-table { max-width: 20rem }
 
+.stats .for-now, .badge.for-now { color: var(--increase-ink) }
+.badge.for-now { background: color-mix(in srgb, var(--increase-ink) 12%, transparent) }
 .notes { white-space: pre-line; overflow-wrap: anywhere }
 
 .lobby { max-width: 28rem; padding-top: 12vh }

@@ -70,6 +70,15 @@ pub fn plan(db: State, user: User, id: Str) -> (Plan, Reader) {
   (opened(stored, reader), reader)
 }
 
+// This gives the oldest first.
+pub fn visible_plan_ids(db: State, user: User) -> List<Text> {
+  if is_supervisor(user) {
+    db.plans.all().keys()
+  } else {
+    db.plans.all_with_key(it => it.engineer, user.id).keys()
+  }
+}
+
 pub fn may_change_plan(user: User, engineer_id: Str) -> Bool { user.id == engineer_id }
 
 // This goes by `tx`, since that's whom `State.rules` takes the caller to be.

@@ -20,6 +20,7 @@ test "each route keeps users apart" with scenarios {
     :shared("/_calls/parts/list"),
     :shared("/_calls/parts/one"),
     :shared("/_calls/changes/of_part"),
+    :shared_input("/_calls/overview/of_part", "id"),
     :shared_input("/_calls/plans/*", "part_id"),
   ])
 }

@@ -7,6 +7,7 @@ import ./changes
 import ./engineers
 import ./increases
 import ./outcomes
+import ./overview
 import ./parts
 import ./people
 import ./plans
@@ -27,6 +28,7 @@ pub fn add(edit router: backend.Router) {
   engineers.add_routes(edit router)
   increases.add_routes(edit router)
   outcomes.add_routes(edit router)
+  overview.add_routes(edit router)
   parts.add_routes(edit router)
   people.add_routes(edit router)
   plans.add_routes(edit router)

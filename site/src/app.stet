@@ -14,6 +14,7 @@ import ./parts_screen
 import ./people_screen
 import ./plan_editor
 import ./plan_screen
+import ./plans_screen
 import ./reset_screens
 import ./sign_in { SignInForm }
 

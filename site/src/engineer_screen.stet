@@ -3,10 +3,12 @@ import icons { Icon }
 import ../../src/account
 import ../../src/changes
 import ../../src/engineers
+import ../../src/overview
 import ./change_list { ChangeList }
 import ./chart/chart { Chart }
 import ./increase_list { IncreaseList }
 import ./layout { Shell }
+import ./plans_table { PlansSection }
 import ./points_table { PointsTable }
 import ./traces
 import ./words
@@ -14,6 +16,7 @@ import ./words
 view EngineerScreen(id: Text) at "/engineers/{id}" in Shell {
   live me = await Server.account.me()
   live engineer = await Server.engineers.one(id)
+  live tests = await Server.overview.of_engineer(id)
   live history = await Server.changes.of_engineer(id)
   live allowance = @engineer.allowance
   live heading: Text = if id == @me.id { "My limit" } else { "{@engineer.name}'s limit" }
@@ -56,6 +59,9 @@ view EngineerScreen(id: Text) at "/engineers/{id}" in Shell {
       </aside>
     </div>
     <IncreaseList engineer={@engineer}/>
+  }
+  if @me.is_supervisor {
+    <PlansSection heading="Tests" tests={@tests} left_out={["engineer"]}/>
   }
   if not @history.is_empty() { <ChangeList entries={@history}/> }
 }

@@ -55,7 +55,7 @@ view EngineersScreen() at "/engineers" in Shell {
           <span class="muted">"No limit yet"</span>
         }
         "raised_through" => if row.raised_through is some(day) {
-          <span class="badge hue-1">"Through {locale.date(day)}"</span>
+          <span class="badge for-now">"Through {locale.date(day)}"</span>
         }
         else => if row.peak is some(peak) { "{words.strength(F64(peak))}" }
       }

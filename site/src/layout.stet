@@ -33,7 +33,7 @@ pub view Lobby(children: view()) in Layout {
 // Goes around the screens that need an account.
 pub view Shell(children: view()) in Layout {
   live me = await Server.account.me()
-  live section: Text = router.segments().first() else "parts"
+  live section: Text = router.segments().first() else "tests"
 
   // A verdict on an open screen changes as soon as a limit does.
   task live { await Server.follow_changes() }
@@ -42,6 +42,12 @@ pub view Shell(children: view()) in Layout {
     <header>
       <a class="brand" href="/"><Icon name={icons.activity}/>"Limits on the Shaker"</a>
       <nav>
+        <NavLink
+          label="Tests"
+          to="/"
+          icon={icons.clipboard_check}
+          is_current={@section == "tests"}
+        />
         <NavLink label="Parts" to="/parts" icon={icons.cog} is_current={@section == "parts"}/>
         if @me.is_supervisor {
           <NavLink

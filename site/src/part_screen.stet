@@ -5,10 +5,12 @@ import router
 import widgets/dialog
 import ../../src/account
 import ../../src/changes
+import ../../src/overview
 import ../../src/parts { Part }
 import ./change_list { ChangeList }
 import ./chart/chart { Chart }
 import ./layout { Shell }
+import ./plans_table { PlansSection }
 import ./points_table { PointsTable }
 import ./traces
 import ./words
@@ -16,6 +18,7 @@ import ./words
 view PartScreen(id: Text) at "/parts/{id}" in Shell {
   live me = await Server.account.me()
   live part = await Server.parts.one(id)
+  live tests = await Server.overview.of_part(id)
   live history = await Server.changes.of_part(id)
   live details = @part.details
 
@@ -35,6 +38,11 @@ view PartScreen(id: Text) at "/parts/{id}" in Shell {
       if not @details.notes.is_blank() { <p class="notes">{@details.notes}</p> }
     </aside>
   </div>
+  if @me.is_supervisor {
+    <PlansSection heading="Tests of this part" tests={@tests} left_out={["part"]}/>
+  } else {
+    <PlansSection heading="My tests of this part" tests={@tests} left_out={["part", "engineer"]}/>
+  }
   <ChangeList entries={@history}/>
 }
 

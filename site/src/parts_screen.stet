@@ -22,8 +22,6 @@ fn Row.new(part: Part) -> Row {
   }
 }
 
-view Home() at "/" in Shell { <a href="/parts">"Parts"</a> }
-
 view PartsScreen() at "/parts" in Shell {
   live me = await Server.account.me()
   live all_parts = await Server.parts.list()

@@ -1,0 +1,75 @@
+// The lists of tests, each with how it stands now.
+import time
+import server/backend { Now, User }
+import server/private_rows { Reader }
+import ../share/curve { Hertz, Strength }
+import ../share/verdict
+import ./access
+import ./account
+import ./limits
+import ./outcomes
+import ./state { Plan, State }
+
+// Those that most need attention come first. `passes_for_now` rests on an increase.
+pub type Status = lost_pass | refused | passes_for_now | passes
+
+pub data Summary {
+  key id: Text,
+  title: Text,
+  part: Text,
+  engineer: Text,
+  from: Hertz,
+  to: Hertz,
+  peak: Strength,
+  status: Status,
+  pass_ends: time.Date?,
+}
+
+// These give the newest first, and only the tests that the user may see.
+export query everything(user: User, db: State, now: Now) -> List<Summary> {
+  summaries(user, db, now, access.visible_plan_ids(db, user))
+}
+
+export query of_part(user: User, db: State, now: Now, id: Text) -> List<Summary> {
+  of_this_part = Set.of(db.plans.all_with_key(it => it.part, id).keys())
+  summaries(user, db, now, access.visible_plan_ids(db, user).filter(it => of_this_part.has(it)))
+}
+
+export query of_engineer(user: User, db: State, now: Now, id: Text) -> List<Summary> {
+  engineer = access.engineer(db, user, id)
+  summaries(user, db, now, db.plans.all_with_key(it => it.engineer, engineer.owner).keys())
+}
+
+fn summaries(user: User, db: State, now: Moment, ids: [Text]) -> List<Summary> {
+  ids.reversed().map(id => {
+    (plan, engineer) = access.plan(db, user, id)
+    summary(db, engineer, now, id, plan)
+  })
+}
+
+fn summary(db: State, engineer: Reader, now: Moment, id: Str, plan: Plan) -> Summary {
+  applying = limits.for_plan(db, engineer, plan, now)
+  pass_ends = verdict.last_day_of_pass(plan.points, applying)
+  Summary {
+    id,
+    title: plan.title,
+    part: access.part(db, plan.part_id).name,
+    engineer: account.name_of(db, engineer.owner),
+    from: plan.points[0].hertz,
+    to: plan.points[plan.points.size - 1].hertz,
+    peak: curve.peak(plan.points),
+    status: status(
+      passes: verdict.judge(plan.points, applying).passes(),
+      is_temporary: pass_ends is not none,
+      has_passed: outcomes.has_passed(db, engineer, id),
+    ),
+    pass_ends,
+  }
+}
+
+table status(passes: Bool, is_temporary: Bool, has_passed: Bool) -> Status {
+  true  | false | _     => :passes
+  true  | true  | _     => :passes_for_now
+  false | _     | true  => :lost_pass
+  false | _     | false => :refused
+}

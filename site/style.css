@@ -8,7 +8,7 @@
   --engineer-ink: light-dark(#1d5fd1, #7cb0ff);
   --increase-ink: light-dark(#8b3dd9, #c9a2ff);
   --fault-ink: light-dark(#d61f2c, #ff6b6b);
-  --allowed: light-dark(#16a34a1c, #4ade801f);
+  --allowed: color-mix(in srgb, #22b35e 13%, var(--card));
 }
 
 /* A chart, with a narrow column of figures or fields beside it. */
@@ -27,6 +27,8 @@
 .folding small { display: block; color: var(--muted-foreground); font-weight: 400; overflow-wrap: anywhere }
 .folding .points-table { max-width: 20rem }
 
+.stats { margin-bottom: 1rem }
+.badge.lost { color: var(--card); background: var(--fault-ink) }
 .stats .for-now, .badge.for-now { color: var(--increase-ink) }
 .badge.for-now { background: color-mix(in srgb, var(--increase-ink) 12%, transparent) }
 .notes { white-space: pre-line; overflow-wrap: anywhere }

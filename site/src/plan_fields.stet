@@ -38,6 +38,7 @@ view PartField(edit part_id: Draft<Text?>, all_parts: List<Part>) {
         options={@options.filter(option => text_search.contains(option.label, @search))}
         saved={@options.first_where(option => @part_id.value() == option.value)}
         no_options="No part has that name."
+        style.width="100%"
         placeholder="Choose or search"
         on.search={@search = value}
       />

@@ -43,8 +43,8 @@ pub table label_of(status: Status) -> Str {
 }
 
 pub table tone_of(status: Status) -> Literal {
-  :lost_pass      => "danger"
-  :refused        => "warning"
+  :lost_pass      => "danger lost"
+  :refused        => "danger"
   :passes_for_now => "for-now"
   :passes         => "success"
 }

@@ -4,3 +4,4 @@ li { display: grid; grid-template-columns: 1fr 1fr auto auto; gap: .25rem; align
 li > div { min-width: 0 }
 li > button { margin-top: .2rem }
 input { width: 100%; min-width: 0; text-align: end; font-variant-numeric: tabular-nums }
+label > span { padding-inline: 0 .625rem; color: var(--muted-foreground) }

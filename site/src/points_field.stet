@@ -55,5 +55,9 @@ pub view PointsField(label: Str, edit points: Draft<Curve>) {
 }
 
 view NumberField(unit: Str, ...input) {
-  <div><label class="input"><input inputmode="decimal" autocomplete="off" .../>{unit}</label></div>
+  <div>
+    <label class="input">
+      <input inputmode="decimal" autocomplete="off" .../><span>{unit}</span>
+    </label>
+  </div>
 }

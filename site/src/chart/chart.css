@@ -4,5 +4,6 @@
 .tools { justify-content: end; padding-inline-start: 2rem }
 .pointer { stroke: var(--muted-foreground); vector-effect: non-scaling-stroke }
 .allowed { fill: var(--allowed) }
+.excess { fill: var(--fault-ink); fill-opacity: .5 }
 
 @media print { .tools { visibility: hidden } }

@@ -51,8 +51,9 @@ pub view Chart(label: Str, traces: List<Trace>, faults: List<Band>? = none) {
         }
         on.pointerleave={@pointed = none}
       >
+        <Faults plot={@plot} bands={@bands}/>
         <polygon class="allowed" points={@plot.allowed_area(is_for_test: faults is not none)}/>
-        if not @bands.is_empty() { <Faults plot={@plot} bands={@bands}/> }
+        if not @bands.is_empty() { <polygon class="excess" points={@plot.excess_area()}/> }
         <Grid plot={@plot}/>
         for i, trace in traces key i { <Line plot={@plot} trace={trace}/> }
         if @pointed is some(hertz) and @plot.across.has(hertz) {

@@ -10,8 +10,7 @@ line, polyline, rect { vector-effect: non-scaling-stroke }
 
 .grid line { stroke: var(--foreground); stroke-opacity: .08 }
 .fault { fill: var(--fault-ink); fill-opacity: .07; stroke: var(--fault-ink); stroke-opacity: .35 }
-.fault-mark { stroke: var(--fault-ink); stroke-width: 6px; stroke-linecap: round }
-.excess { fill: var(--fault-ink); fill-opacity: .5 }
+.fault-mark { stroke: var(--fault-ink); stroke-width: 10px; stroke-linecap: round }
 
 /* The curves differ in their dashes and widths too, for those who can't tell the colors apart. */
 .part { --ink: var(--part-ink) }

@@ -45,7 +45,6 @@ pub view Faults(plot: Plot, bands: List<Band>) {
     />
     <line class="fault-mark" x1={left} x2={right} y1={side} y2={side}/>
   }
-  <polygon class="excess" points={plot.excess_area()}/>
 }
 
 pub view Line(plot: Plot, trace: Trace) {

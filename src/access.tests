@@ -44,6 +44,7 @@ test "only staff can tell what a member's email address is" with scenarios {
 const only_for_supervisors: List<Text> = [
   "/_calls/people/*", "/_calls/parts/add", "/_calls/parts/update", "/_calls/parts/delete",
   "/_calls/engineers/list", "/_calls/engineers/set_limit", "/_calls/increases/*",
+  "/_calls/impact/*",
 ]
 
 // List what a lower role may use after `except`, so that a route that's added later is refused too.

@@ -31,6 +31,7 @@ pub data Report {
   pass_ends: time.Date?,
   has_passed: Bool,
   may_change: Bool,
+  may_raise_limit: Bool,
 }
 
 fn Details.new(plan: Plan) -> Details {
@@ -50,6 +51,7 @@ export query one(user: User, db: State, now: Now, id: Text) -> Report {
     pass_ends: verdict.last_day_of_pass(plan.points, applying),
     has_passed: outcomes.has_passed(db, engineer, id),
     may_change: access.may_change_plan(user, engineer.owner),
+    may_raise_limit: access.may_change_limit(user, engineer.owner),
   }
 }
 

@@ -5,6 +5,7 @@ import ./account
 import ./account_mail
 import ./changes
 import ./engineers
+import ./impact
 import ./increases
 import ./outcomes
 import ./overview
@@ -26,6 +27,7 @@ pub fn add(edit router: backend.Router) {
   account.add_routes(edit router)
   changes.add_routes(edit router)
   engineers.add_routes(edit router)
+  impact.add_routes(edit router)
   increases.add_routes(edit router)
   outcomes.add_routes(edit router)
   overview.add_routes(edit router)

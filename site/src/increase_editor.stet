@@ -4,7 +4,9 @@ import router
 import time
 import ../../src/engineers { Engineer }
 import ../../src/increases { Grant }
+import ../../src/plans { Details }
 import ./chart/chart { Chart }
+import ./impact_panel { ImpactPanel }
 import ./layout { Field, FormButtons, SupervisorShell }
 import ./points_field { PointsField, add_blank_points, typed_so_far }
 import ./traces
@@ -13,20 +15,52 @@ view IncreaseEditor(id: Text) at "/engineers/{id}/increase" in SupervisorShell {
   live engineer = await Server.engineers.one(id)
   live today = await Server.increases.today()
 
-  <title>"Raise {@engineer.name}'s limit"</title>
-  <hgroup>
-    <h1>"Raise {@engineer.name}'s limit for a while"</h1>
-    <p>"Enter just the frequencies that need more. Every part's limit still applies."</p>
-  </hgroup>
-  if @engineer.may_change {
-    <IncreaseForm engineer={@engineer} today={@today} on.done={router.push("/engineers/{id}")}/>
+  <IncreasePage engineer={@engineer} today={@today} on.done={router.push("/engineers/{id}")}/>
+}
+
+// The same, starting from just what one test needs.
+view IncreaseForPlan(
+  id: Text,
+  plan_id: Text,
+) at "/engineers/{id}/increase/{plan_id}" in SupervisorShell {
+  live engineer = await Server.engineers.one(id)
+  live today = await Server.increases.today()
+  live report = await Server.plans.one(plan_id)
+
+  <IncreasePage
+    engineer={@engineer}
+    today={@today}
+    plan={@report.written.details}
+    on.done={router.push("/tests/{plan_id}")}
+  />
+}
+
+view IncreasePage(engineer: Engineer, today: time.Date, plan: Details? = none, on.done) {
+  <title>"Raise {engineer.name}'s limit"</title>
+  <header>
+    <hgroup>
+      <h1>"Raise {engineer.name}'s limit for a while"</h1>
+      <p>"It needs points only where they need more. Every part's limit still applies."</p>
+    </hgroup>
+  </header>
+  if engineer.may_change {
+    <IncreaseForm engineer={engineer} today={today} plan={plan} on.done={on.done()}/>
   } else {
     <p class="alert warning">"You can't change your own limit. Ask another supervisor."</p>
   }
 }
 
-view IncreaseForm(engineer: Engineer, today: time.Date, on.done) {
-  var draft = Draft<Grant>.blank().preset((edit new) => add_blank_points(edit new.points))
+fn fill_in(edit draft: Draft<Grant>, plan: Details?) {
+  if plan is some(details) {
+    draft.points.set(details.points)
+    draft.reason.set("For {details.title}")
+  } else {
+    add_blank_points(edit draft.points)
+  }
+}
+
+view IncreaseForm(engineer: Engineer, today: time.Date, plan: Details?, on.done) {
+  var draft = Draft<Grant>.blank().preset((edit new) => fill_in(edit new, plan))
   live shown =
     traces.engineer(engineer.allowance) + traces.new_increase(typed_so_far(@draft.points))
 
@@ -45,6 +79,9 @@ view IncreaseForm(engineer: Engineer, today: time.Date, on.done) {
       <Field label="Reason" value={edit @draft.reason} required/>
       <FormButtons save="Grant increase" on.cancel={on.done()}/>
     </div>
-    <Chart label="The engineer's limit" traces={@shown}/>
+    <div class="stack">
+      <Chart label="The engineer's limit" traces={@shown}/>
+      <ImpactPanel change={:increase} id={engineer.id} points={@draft.points.value()}/>
+    </div>
   </form>
 }

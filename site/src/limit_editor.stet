@@ -4,6 +4,7 @@ import router
 import ../../share/allowance { Allowance }
 import ../../src/engineers { Engineer, Limit }
 import ./chart/chart { Chart }
+import ./impact_panel { ImpactPanel }
 import ./layout { FormButtons, SupervisorShell }
 import ./points_field { PointsField, add_blank_points, typed_so_far }
 import ./traces
@@ -43,9 +44,12 @@ view LimitForm(engineer: Engineer, on.done) {
       }
       <FormButtons save="Save limit" on.cancel={on.done()}/>
     </div>
-    <Chart
-      label="The engineer's limit"
-      traces={traces.former(@saved, @typed) + traces.engineer(@proposed)}
-    />
+    <div class="stack">
+      <Chart
+        label="The engineer's limit"
+        traces={traces.former(@saved, @typed) + traces.engineer(@proposed)}
+      />
+      <ImpactPanel change={:standing_limit} id={engineer.id} points={@draft.points.value()}/>
+    </div>
   </form>
 }

@@ -4,6 +4,7 @@ import router
 import ../../share/curve { Curve }
 import ../../src/parts { Details }
 import ./chart/chart { Chart }
+import ./impact_panel { ImpactPanel }
 import ./layout { Field, FormButtons, SupervisorShell }
 import ./points_field { PointsField, add_blank_points, typed_so_far }
 import ./traces
@@ -43,7 +44,10 @@ view EditPart(id: Text) at "/parts/{id}/edit" in SupervisorShell {
     }
   >
     <PartFields part={edit @draft} on.cancel={router.push("/parts/{id}")}/>
-    <Chart label="The part's limit" traces={limit_traces(@part.details.limit, @draft)}/>
+    <div class="stack">
+      <Chart label="The part's limit" traces={limit_traces(@part.details.limit, @draft)}/>
+      <ImpactPanel change={:part_limit} id={id} points={@draft.limit.value()}/>
+    </div>
   </form>
 }
 

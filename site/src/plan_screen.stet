@@ -41,7 +41,13 @@ view PlanScreen(id: Text) at "/tests/{id}" in Shell {
         verdict={@report.verdict}
         pass_ends={@report.pass_ends}
         has_passed={@report.has_passed}
-      />
+      >
+        if @report.may_raise_limit and not @report.verdict.over_engineer.is_empty() {
+          <a class="button small" href="/engineers/{@report.engineer_id}/increase/{id}">
+            "Grant an increase"
+          </a>
+        }
+      </VerdictPanel>
       <Chart
         label="The test and its limits"
         traces={traces.limits(@report.limits) + traces.planned(@details.points)}

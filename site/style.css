@@ -17,7 +17,8 @@
 .editor > :nth-child(n + 3) { grid-column: 1 / -1 }
 @media (width < 56rem) { .bench, .editor { grid-template-columns: minmax(0, 1fr) } }
 @media (width >= 56rem) { .editor > :nth-child(2) { position: sticky; top: calc(var(--look-bars) + 1rem) } }
-.points-table { max-height: 26rem }
+.points-table { display: grid; grid-template-columns: minmax(0, 1fr); gap: .25rem }
+.points-table > button { justify-self: end }
 
 /* A list whose rows open to show their points. */
 .folding > li { align-items: start }

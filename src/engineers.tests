@@ -68,3 +68,22 @@ test "a first limit doesn't replace one that was set meanwhile" {
       and e.code == "changed_elsewhere"
   })
 }
+
+test "one engineer's limit can be copied and pasted as another's" with test_tabs {
+  play(() => {
+    (admin, ann_id, bo_id) = (signed_in("admin"), invited("ann").1, invited("bo").1)
+    set_limit_of(admin, ann_id, "5:1 50:3.5 2000:2")
+    tab = admin.open_tab("/engineers/{ann_id}")
+    tab.click("Copy points")
+    copied = tab.copied() else ""
+
+    tab.visit("/engineers/{bo_id}/limit")
+    tab.paste("Frequency 1", "5\t1\nfifty\t2")
+    expect tab.has_text(css("body"), "Nothing was pasted. Line 2")
+      and tab.value("Frequency 1") == ""
+    tab.paste("Frequency 1", copied)
+    tab.click("Save limit")
+    expect admin.send(Server.engineers.one(bo_id)).allowance.standing
+      == curve_of("5:1 50:3.5 2000:2")
+  })
+}

@@ -1,7 +1,9 @@
 // The part of a form where a curve's points are typed.
 import editing { Draft }
 import icons { Icon }
+import widgets/toasts
 import ../../share/curve { Curve, Point, max_points }
+import ./pasting
 
 pub fn add_blank_points(edit points: Draft<Curve>) {
   while points.size < 2 { _ = points.add() }
@@ -13,7 +15,19 @@ pub fn typed_so_far(points: Draft<Curve>) -> Curve? {
 }
 
 pub view PointsField(label: Str, edit points: Draft<Curve>) {
-  <fieldset class="points" form-part={edit @points}>
+  // A single number goes into its field as usual.
+  fn paste(event: TextEvent) {
+    if event.text.trim().lines().size < 2 { return }
+    event.prevent_default()
+    pasted = pasting.read(event.text) catch problem {
+      toasts.show("Nothing was pasted. {problem.reason}", kind: :error, duration: 10s)
+      return
+    }
+
+    @points.set(pasted)
+  }
+
+  <fieldset class="points" form-part={edit @points} on.paste={paste(event)}>
     <legend>{label}</legend>
     <ol>
       for i, _ in @points key i {
@@ -51,6 +65,7 @@ pub view PointsField(label: Str, edit points: Draft<Curve>) {
     >
       "Add a point"
     </button>
+    <small class="muted">"Or paste two columns from a spreadsheet, to replace them all."</small>
   </fieldset>
 }
 

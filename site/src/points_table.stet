@@ -1,8 +1,11 @@
 // A curve's points, as they were entered.
 import fields
+import icons { Icon }
 import locale
 import extra/data_table
+import widgets/toasts
 import ../../share/curve { Curve, Hertz, Strength, max_points }
+import ./pasting
 
 data Row { hertz: Hertz, strength: Strength }
 
@@ -18,12 +21,26 @@ pub view PointsTable(label: Str, points: Curve) {
     page_size: max_points,
   })
 
-  <data_table.Table table={@table} label={label} cards={false} class="points-table">
-    view cell(row, field) {
-      match field {
-        "hertz" => "{locale.number(F64(row.hertz), decimals: 1)}"
-        else => "{locale.number(F64(row.strength), decimals: 2)}"
+  <div class="points-table">
+    <data_table.Table table={@table} label={label} cards={false} style.max-height="26rem">
+      view cell(row, field) {
+        match field {
+          "hertz" => "{locale.number(F64(row.hertz), decimals: 1)}"
+          else => "{locale.number(F64(row.strength), decimals: 2)}"
+        }
       }
-    }
-  </data_table.Table>
+    </data_table.Table>
+    <button
+      class="ghost small"
+      on.click={
+        if await Clipboard.write(pasting.as_text(points)) {
+          toasts.show("Copied. You can paste them into a spreadsheet, a test or a limit.")
+        } else {
+          toasts.show("This browser didn't allow copying.", kind: :error)
+        }
+      }
+    >
+      <Icon name={icons.clipboard_copy}/>"Copy points"
+    </button>
+  </div>
 }

@@ -281,3 +281,17 @@ test "an engineer copies a test, edits the copy and deletes it" with test_tabs {
     expect not office.is_visible("Edit test") and not office.is_visible("Delete")
   })
 }
+
+test "an engineer trims a test to fit, and can undo that" with test_tabs {
+  play(() => {
+    lab = open_lab()
+    tab = lab.ann.open_tab("/tests/{lab.plan("Sweep", "20:2 120:6")}/edit")
+    tab.click("Trim to fit")
+    tab.click("Undo")
+    expect headline(tab) == "Doesn't pass" and tab.value("Strength 2") == "6.00"
+    tab.click("Trim to fit")
+    tab.click("Save test")
+    expect headline(tab) == "Passes"
+    expect tab.texts(css(".points-table td")) == ["20.0", "2.00", "70.0", "4.00", "120.0", "4.00"]
+  })
+}

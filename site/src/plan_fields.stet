@@ -2,6 +2,7 @@
 import editing { Draft }
 import text_search
 import widgets/combobox
+import widgets/toasts
 import ../../share/allowance { Allowance }
 import ../../share/curve { Curve }
 import ../../share/verdict { Limits }
@@ -11,6 +12,7 @@ import ./chart/chart { Chart }
 import ./layout { Field, FormButtons }
 import ./points_field { PointsField, typed_so_far }
 import ./traces
+import ./trimming
 import ./verdict_panel { VerdictPanel }
 
 pub view PlanFields(edit plan: Draft<Details>, all_parts: List<Part>, own: Allowance, on.cancel) {
@@ -54,6 +56,23 @@ view Preview(edit points: Draft<Curve>, part_limit: Curve?, own: Allowance) {
   live drawn =
     traces.part(part_limit) + traces.engineer(own) + traces.planned(typed_so_far(@points))
 
+  action trim(planned: Curve, both: Limits) {
+    restart if running
+
+    fitting = trimming.trimmed(planned, both) else {
+      toasts.show(
+        "This test can't be trimmed to fit, so change its points by hand.",
+        kind: :warning,
+      )
+      return
+    }
+
+    @points.set(fitting)
+    if await toasts.show_with_button("The test has been trimmed to fit.", "Undo") {
+      @points.set(planned)
+    }
+  }
+
   <div class="stack">
     <Chart label="The test and its limits" traces={@drawn} faults={@faults}/>
     if @points.value() is some(planned) and @limits is some(limits) and @judged is some(judged) {
@@ -62,7 +81,13 @@ view Preview(edit points: Draft<Curve>, part_limit: Curve?, own: Allowance) {
         limits={limits}
         verdict={judged}
         pass_ends={verdict.last_day_of_pass(planned, limits)}
-      />
+      >
+        if not judged.passes() {
+          <button type="button" class="small" on.click={trim(planned, limits)}>
+            "Trim to fit"
+          </button>
+        }
+      </VerdictPanel>
     } else if part_limit is none {
       <p class="alert">"Choose a part to check this test."</p>
     } else {

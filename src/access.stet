@@ -65,6 +65,16 @@ fn no_such_engineer() -> calls.CallError { calls.not_found("There's no such engi
 
 // Gives the test, and a Reader for its engineer's limits.
 pub fn plan(db: State, user: User, id: Str) -> (Plan, Reader) {
+  claim if succeeds {
+    db.plans.row(id) is some(stored)
+      and stored.owner == result.1.owner
+      and stored.read(result.1) == result.0
+  }
+
+  claim if succeeds {
+    result.1.owner == user.id or user.role >= Role.supervisor.rank()
+  }
+
   stored = db.plans.get(id) else fail no_such_test()
   reader = engineer(db, user, stored.owner) catch _ { fail no_such_test() }
   (opened(stored, reader), reader)

@@ -2,7 +2,6 @@
 // It's only a record, and never decides whether a test passes.
 import server/backend { Tx, User }
 import server/private_rows { Private, Reader }
-import ../share/verdict
 import ./access { opened }
 import ./account
 import ./limits
@@ -27,7 +26,7 @@ pub fn has_passed(db: State, engineer: Reader, plan_id: Str) -> Bool {
 }
 
 pub fn record_saved(edit db: State, edit tx: Tx, plan_id: Str, plan: Plan) {
-  passes = passes_now(db, access.for_upkeep(tx, tx.user_id), plan, tx.now)
+  passes = limits.verdict_on(db, access.for_upkeep(tx, tx.user_id), plan, tx.now).passes()
   outcome = Outcome { at: tx.now, by: tx.user_id, cause: none, passes }
   db.outcomes.insert((plan_id, tx.new_id()), Private(tx.user_id, outcome))
 }
@@ -37,15 +36,11 @@ pub fn review(edit db: State, edit tx: Tx, plan_ids: [Text], change: Change) {
   for id in plan_ids {
     stored = db.plans.get(id) else panic("it has just been listed")
     engineer = access.for_upkeep(tx, stored.owner)
-    passes = passes_now(db, engineer, opened(stored, engineer), tx.now)
+    passes = limits.verdict_on(db, engineer, opened(stored, engineer), tx.now).passes()
     if latest(db, engineer, id)?.passes == passes { continue }
     outcome = Outcome { at: change.at, by: change.by, cause: change.cause, passes }
     db.outcomes.insert((id, tx.new_id()), Private(engineer.owner, outcome))
   }
-}
-
-fn passes_now(db: State, engineer: Reader, plan: Plan, now: Moment) -> Bool {
-  verdict.judge(plan.points, limits.for_plan(db, engineer, plan, now)).passes()
 }
 
 fn latest(db: State, engineer: Reader, plan_id: Str) -> Outcome? {

@@ -1,14 +1,13 @@
 // The lists of tests, each with how it stands now.
 import time
 import server/backend { Now, User }
-import server/private_rows { Reader }
 import ../share/curve { Hertz, Strength }
 import ../share/verdict
 import ./access
 import ./account
 import ./limits
 import ./outcomes
-import ./state { Plan, State }
+import ./state { State }
 
 // Those that most need attention come first. `passes_for_now` rests on an increase.
 pub type Status = lost_pass | refused | passes_for_now | passes
@@ -41,15 +40,16 @@ export query of_engineer(user: User, db: State, now: Now, id: Text) -> List<Summ
 }
 
 fn summaries(user: User, db: State, now: Moment, ids: [Text]) -> List<Summary> {
-  ids.reversed().map(id => {
-    (plan, engineer) = access.plan(db, user, id)
-    summary(db, engineer, now, id, plan)
-  })
+  ids.reversed().map(id => summary(user, db, now, id))
 }
 
-fn summary(db: State, engineer: Reader, now: Moment, id: Str, plan: Plan) -> Summary {
-  applying = limits.for_plan(db, engineer, plan, now)
-  pass_ends = verdict.last_day_of_pass(plan.points, applying)
+fn summary(user: User, db: State, now: Moment, id: Text) -> Summary {
+  claim if succeeds and result.status is :passes | :passes_for_now {
+    limits.saved_may_run(db, result.id, now)
+  }
+
+  (plan, engineer) = access.plan(db, user, id)
+  pass_ends = verdict.last_day_of_pass(plan.points, limits.for_plan(db, engineer, plan, now))
   Summary {
     id,
     title: plan.title,
@@ -59,7 +59,7 @@ fn summary(db: State, engineer: Reader, now: Moment, id: Str, plan: Plan) -> Sum
     to: plan.points[plan.points.size - 1].hertz,
     peak: curve.peak(plan.points),
     status: status(
-      passes: verdict.judge(plan.points, applying).passes(),
+      passes: limits.verdict_on(db, engineer, plan, now).passes(),
       is_temporary: pass_ends is not none,
       has_passed: outcomes.has_passed(db, engineer, id),
     ),

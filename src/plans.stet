@@ -39,6 +39,8 @@ fn Details.new(plan: Plan) -> Details {
 }
 
 export query one(user: User, db: State, now: Now, id: Text) -> Report {
+  claim if succeeds and result.verdict.passes() { limits.saved_may_run(db, id, now) }
+
   (plan, engineer) = access.plan(db, user, id)
   applying = limits.for_plan(db, engineer, plan, now)
   Report {
@@ -47,7 +49,7 @@ export query one(user: User, db: State, now: Now, id: Text) -> Report {
     engineer: account.name_of(db, engineer.owner),
     part: access.part(db, plan.part_id).name,
     limits: applying,
-    verdict: verdict.judge(plan.points, applying),
+    verdict: limits.verdict_on(db, engineer, plan, now),
     pass_ends: verdict.last_day_of_pass(plan.points, applying),
     has_passed: outcomes.has_passed(db, engineer, id),
     may_change: access.may_change_plan(user, engineer.owner),

@@ -180,7 +180,8 @@ pub State is saved_state.Stored {
     })
       and limits.all_changes(before.limits, (id, _, _) => after.has_news_of(id, before))
       and increases.all_changes(before.increases, (key, _, _) => after.has_news_of(key.0, before))
-    tx.guard_rule("every change to a limit is recorded", is_recorded)
+    kept_is_recorded = tx.keeps_rule("every change to a limit is recorded", is_recorded)
+    proved require kept_is_recorded
 
     record_is_fixed = part_changes.all_old_rows(before.part_changes, _ => false)
       and engineer_changes.all_old_rows(before.engineer_changes, _ => false)
@@ -199,13 +200,15 @@ pub State is saved_state.Stored {
     State { parts, plans, .. } = after
 
     part_exists = plans.all_new_values(before.plans, row => part_of(row), id => parts.has(id))
-    checks.guard_rule("a test's part exists", part_exists)
+    kept_part_exists = checks.keeps_rule("a test's part exists", part_exists)
+    proved require kept_part_exists
 
     none_in_use = parts.all_changes(
       before.parts,
       (id, _, _) => parts.has(id) or plans.count_by(it => it.part, id) == 0,
     )
-    checks.guard_rule("a part that has tests isn't deleted", none_in_use)
+    kept_none_in_use = checks.keeps_rule("a part that has tests isn't deleted", none_in_use)
+    proved require kept_none_in_use
   }
 }
 

@@ -9,11 +9,11 @@ pub data Finding { range: Text, problem: Text, detail: Text }
 
 // In order of frequency.
 pub fn findings(planned: Curve, limits: Limits, verdict: Verdict) -> List<Finding> {
-  of_part =
-    verdict.over_part.map(band => (band.from, describe(planned, [limits.part], band, "part's")))
-  of_engineer = verdict.over_engineer.map(
-    band => (band.from, describe(planned, limits.engineer.curves(), band, "engineer's"))
-  )
+  part: List<Curve> = [limits.part]
+  engineer = limits.engineer.curves()
+  of_part = verdict.over_part.map(band => (band.from, describe(planned, part, band, "part's")))
+  of_engineer =
+    verdict.over_engineer.map(band => (band.from, describe(planned, engineer, band, "engineer's")))
   (of_part + of_engineer).sorted_by(found => found.0).map(found => found.1)
 }
 

@@ -7,11 +7,11 @@ import ./chart/plot { Kind }
 
 pub type Trace = plot.Trace
 
-fn trace(kind: Kind, label: Str, curve: Curve?) -> List<Trace> {
+fn trace(kind: Kind, label: Str, curve: read Curve?) -> List<Trace> {
   if curve is some(points) { [Trace { kind, label, curve: points }] } else { [] }
 }
 
-pub fn part(limit: Curve?) -> List<Trace> { trace(:part, "Part's limit", limit) }
+pub fn part(limit: read Curve?) -> List<Trace> { trace(:part, "Part's limit", limit) }
 
 // The saved limit is drawn beside the one that's being typed, once the two differ.
 pub fn former(saved: Curve?, typed: Curve?) -> List<Trace> {

@@ -1,14 +1,19 @@
+import calls { Edit, Seen }
+import time
 import server/access_test { Customer }
-import server/scenarios { anonymous }
+import server/request_search
+import server/scenarios { Reply, TestClient, anonymous }
 import server/two_worlds
 import ../share/curve { curve_of }
 import ./account { joined, own_id, signed_in }
-import ./engineers { set_limit_of }
+import ./engineers { Limit, set_limit_of }
+import ./impact
 import ./increases { grant_until }
 import ./main { play }
+import ./overview
 import ./parts { add_part }
 import ./people { invited }
-import ./plans
+import ./plans { Lab, open_lab }
 
 // This fails if a user can see or change what's another's, or use what's only for staff. It finds
 // each export by itself, and what's meant for everyone is listed here.
@@ -20,25 +25,83 @@ test "each route keeps users apart" with scenarios {
     :shared("/_calls/parts/list"),
     :shared("/_calls/parts/one"),
     :shared("/_calls/changes/of_part"),
-    :shared_input("/_calls/overview/of_part", "id"),
     :shared_input("/_calls/plans/*", "part_id"),
   ])
 }
 
-// The test above lets a `:shared` route send anything. This one plays a scene twice, changing only
-// a secret, and fails if any route then sends an outsider something different. Copy it for each
-// thing that your app hides, such as a private title or a bid.
-test "only staff can tell what a member's email address is" with scenarios {
+// This sends generated requests as everyone, moves the clock and restarts the server.
+test "no request breaks a rule, or gets a 500" (seed: request_search.Seed) with scenarios {
+  set_time_limit(5m)
+  request_search.run(play, seed, set_up_users)
+}
+
+// The first test lets a `:shared` route send anything. These play a scene twice, changing only a
+// secret, and fail if any route then sends an outsider something different.
+test "only a supervisor can tell what someone's email address is" with scenarios {
   set_time_limit(5m)
   two_worlds.run(play, worlds => {
-    (admin, (bo, _)) = (signed_in("admin"), invited("bo"))
+    lab = open_lab()
     _ = worlds.secretly_either(
-      owner: admin,
-      outsiders: [bo, anonymous()],
-      () => admin.post_call(Server.people.invite("Ann", "ann@example.com", :engineer)),
-      () => admin.post_call(Server.people.invite("Ann", "amy@example.com", :engineer)),
+      owner: lab.admin,
+      outsiders: [lab.ann, anonymous()],
+      () => lab.admin.post_call(Server.people.invite("Bo", "bo@example.com", :engineer)),
+      () => lab.admin.post_call(Server.people.invite("Bo", "bob@example.com", :engineer)),
     )
+    write_a_test(lab)
   })
+}
+
+test "an engineer can't tell what's in another's test" with scenarios {
+  set_time_limit(5m)
+  two_worlds.run(play, worlds => {
+    (lab, (bo, bo_id)) = (open_lab(), invited("bo"))
+    set_limit_of(lab.admin, bo_id, "10:4 200:4")
+    _ = worlds.secretly_either(
+      owner: bo,
+      outsiders: [lab.ann, anonymous()],
+      () => bo.post_call(Server.plans.add(lab.details("Gentle", "10:1 20:1"))),
+      () => bo.post_call(Server.plans.add(lab.details("Wild", "10:9 90:9"))),
+    )
+    write_a_test(lab)
+  })
+}
+
+test "an engineer can't tell what another's limit is, or how it has been raised" with scenarios {
+  set_time_limit(5m)
+  is_increase = each(false, true)
+  two_worlds.run(play, worlds => {
+    (lab, (_, bo_id)) = (open_lab(), invited("bo"))
+    _ = worlds.secretly_either(
+      owner: lab.admin,
+      outsiders: [lab.ann, anonymous()],
+      () => allow(lab.admin, bo_id, "10:1 20:1", is_increase),
+      () => allow(lab.admin, bo_id, "10:9 90:9", is_increase),
+    )
+    write_a_test(lab)
+  })
+}
+
+fn allow(supervisor: TestClient, id: Str, limit: Str, is_increase: Bool) -> Reply {
+  points = curve_of(limit)
+  if is_increase {
+    grant = increases.Grant {
+      points,
+      last_day: time.Date.of(2027, 3, 5) else never,
+      reason: "For {limit}",
+    }
+
+    return supervisor.post_call(Server.increases.grant(id, grant))
+  }
+
+  supervisor.post_call(Server.engineers.set_limit(id, Edit<Limit?>.of(none, Limit { points })))
+}
+
+// Ann makes the calls whose arguments two_worlds can't make up.
+fn write_a_test(lab: Lab) {
+  id = lab.plan("Sweep", "20:3 80:3")
+  (first, second) = (lab.details("Sweep", "20:3 80:3"), lab.details("Wild", "20:6 80:6"))
+  _ = lab.ann.send(Server.plans.update(id, Edit.of(first, second)))
+  lab.ann.send(Server.plans.delete(Seen.of(plans.Written { id, details: second })))
 }
 
 const only_for_supervisors: List<Text> = [
@@ -60,17 +123,7 @@ fn set_up_users(name: Str) -> Customer {
   expect signed_out.post("/_calls/sign_out", "").status() == 204
   ((clerk, _), (leaver, leaver_id)) =
     (invited("clerk-{name}", :supervisor), invited("left-{name}", :supervisor))
-  set_limit_of(admin, own_id(user), "10:5 100:5")
-  grant_until(admin, own_id(user), "50:7 80:7", "2027-03-05")
-  part_id = add_part(admin, "Mirror {name.size}", "10:8 100:8")
-  details = plans.Details {
-    title: "{name}'s sweep",
-    part_id,
-    points: curve_of("10:1 90:2"),
-    notes: "By {name}",
-  }
-
-  _ = user.send(Server.plans.add(details))
+  set_up_work(name, admin, user)
   Customer {
     people: [user],
     staff: [copy admin, copy clerk],  // They may see every user's data.
@@ -78,4 +131,30 @@ fn set_up_users(name: Str) -> Customer {
     refused: [(signed_out, "/_calls/account/me"), (clerk, only_for_admins)],
     leavers: [(leaver, admin.new_call(Server.people.set_disabled(leaver_id, true)))],
   }
+}
+
+// Saves one of everything for an engineer, and makes the calls that are hard to hit by chance.
+fn set_up_work(name: Str, admin: TestClient, engineer: TestClient) {
+  id = own_id(engineer)
+  grant_until(admin, id, "50:7 80:7", "2027-03-05")
+
+  // Everyone sees the parts, so they don't have the engineer's name in them.
+  number = name.bytes.sum(byte => Int(byte))
+  (part_id, spare) =
+    (add_part(admin, "Mirror {number}", "10:8 100:8"), add_part(admin, "Spare", "10:8 100:8"))
+  admin.send(Server.parts.delete(Seen.of(admin.send(Server.parts.one(spare)))))
+
+  first = plans.Details { title: "{name}'s sweep", part_id, points: curve_of("10:1 90:2") }
+  plan_id = engineer.send(Server.plans.add(first))
+  _ = engineer.send(Server.plans.update(plan_id, Edit.of(first, plans.Details {
+    ..first,
+    notes: "By {name}",
+  })))
+
+  _ = engineer.send(Server.overview.of_part(part_id))
+  for change in [impact.Change.standing_limit, impact.Change.increase] {
+    _ = admin.send(Server.impact.of(impact.Proposal { change, id, points: curve_of("10:3 90:3") }))
+  }
+
+  set_limit_of(admin, id, "10:5 100:5")
 }

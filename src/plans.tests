@@ -22,7 +22,7 @@ pub fn open_lab() -> Lab {
   Lab { admin, ann, ann_id, mirror }
 }
 
-fn Lab.details(self, title: Title, points: Str) -> Details {
+pub fn Lab.details(self, title: Title, points: Str) -> Details {
   Details { title, part_id: @mirror, points: curve_of(points) }
 }
 

@@ -34,13 +34,19 @@
 .badge.for-now { background: color-mix(in srgb, var(--increase-ink) 12%, transparent) }
 .notes { white-space: pre-line; overflow-wrap: anywhere }
 
-.lobby { max-width: 28rem; padding-top: 12vh }
+.lobby { max-width: 28rem; padding-top: 8vh }
 .lobby > hgroup { text-align: center }
 .wordmark { display: flex; gap: .5rem; align-items: center; justify-content: center; color: var(--foreground); font-size: 1.5rem; font-weight: 650 }
 .wordmark svg { width: 1.75rem; height: 1.75rem; color: var(--primary-text) }
+.lobby h1 { font-size: 1.25rem }
+.motif { fill: none; stroke: var(--foreground); stroke-width: 2.5; stroke-linecap: round; stroke-linejoin: round }
+.motif .limit { stroke: var(--part-ink); stroke-width: 2 }
+.motif .under { fill: var(--allowed); stroke: none }
+.motif .over { fill: var(--fault-ink); fill-opacity: .5; stroke: none }
+p.alert { max-width: none }
 .short-form { max-width: 28rem }
 
-.sign-in { width: 100%; max-width: 24rem; margin-inline: auto }
+.sign-in { width: 100%; max-width: 26rem; margin-inline: auto }
 .signed-out { visibility: hidden }
 .sign-in-again { width: 26rem; border: 0; background: none; box-shadow: none }
 .sign-in-again[open] { display: grid; gap: 1rem }

@@ -48,7 +48,9 @@ test "a supervisor grants just the increase that a test needs" with test_tabs {
     id = lab.plan("Pothole", "50:6 80:7")
     expect not lab.ann.open_tab("/tests/{id}").is_visible("Grant an increase")
 
-    tab = lab.admin.open_tab("/tests/{id}")
+    tab = lab.admin.open_tab("/tests/{lab.plan("Over the part's limit too", "50:6 80:9")}")
+    expect not tab.is_visible("Grant an increase")
+    tab.visit("/tests/{id}")
     tab.click("Grant an increase")
     expect tab.value("Reason") == "For Pothole" and tab.value("Strength 2") == "7.00"
     expect tab.texts(css(".impact strong, .impact a"))

@@ -20,7 +20,8 @@ pub data Details { title: Title, part_id: Text?, points: Curve, notes: Notes = "
 // A test as its engineer wrote it.
 pub data Written { key id: Text, details: Details }
 
-// `pass_ends` is the last day of a pass that rests on an increase.
+// `pass_ends` is the last day of a pass that rests on an increase. `checked_at` dates a printout,
+// or a screen that has lost its connection.
 pub data Report {
   written: Written,
   engineer_id: Text,
@@ -28,6 +29,7 @@ pub data Report {
   part: Text,
   limits: Limits,
   verdict: Verdict,
+  checked_at: Moment,
   pass_ends: time.Date?,
   has_passed: Bool,
   may_change: Bool,
@@ -50,6 +52,7 @@ export query one(user: User, db: State, now: Now, id: Text) -> Report {
     part: access.part(db, plan.part_id).name,
     limits: applying,
     verdict: limits.verdict_on(db, engineer, plan, now),
+    checked_at: now,
     pass_ends: verdict.last_day_of_pass(plan.points, applying),
     has_passed: outcomes.has_passed(db, engineer, id),
     may_change: access.may_change_plan(user, engineer.owner),

@@ -2,7 +2,7 @@
 // import that file here.
 import calls { CallError }
 import site
-import ./layout { Lobby }
+import ./layout { Layout, Lobby }
 import ./account_screen
 import ./engineer_screen
 import ./engineers_screen
@@ -23,12 +23,16 @@ const config = site.Config {}
 
 // This takes a screen's place if there's no such address, or if a query that the screen awaits is
 // refused.
-view ErrorPage(error: CallError) at else in Lobby {
-  // If a session has just ended, the layout is already offering a sign-in.
-  if error.kind is :signed_out and not Server.session_ended {
-    <SignInForm/>
-  } else {
-    <h1>{error.message}</h1>
-    <a href="/">"Back to the start"</a>
-  }
+view ErrorPage(error: CallError) at else in Layout {
+  <Lobby>
+    // If a session has just ended, the layout is already offering a sign-in.
+    if error.kind is :signed_out and not Server.session_ended {
+      <SignInForm/>
+    } else {
+      <div class="card stack">
+        <h1>{error.message}</h1>
+        <a href="/">"Back to the tests"</a>
+      </div>
+    }
+  </Lobby>
 }

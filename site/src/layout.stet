@@ -8,7 +8,7 @@ import ../../src/account
 import ./sign_in { SignInAgain }
 
 // Goes around every screen.
-view Layout(children: view()) {
+pub view Layout(children: view()) {
   <title>"Limits on the Shaker"</title>
   if Server.session_ended { <SignInAgain/> }
 
@@ -19,13 +19,19 @@ view Layout(children: view()) {
   if Server.session_ended { <title>"Sign in again"</title> }
 }
 
-// Goes around the screens that a visitor may see.
-pub view Lobby(children: view()) in Layout {
+// Frames the screens that a visitor may see.
+pub view Lobby(children: view()) {
   <main class="flow lobby">
     <hgroup>
       <p class="wordmark"><Icon name={icons.activity}/>"Limits on the Shaker"</p>
       <p>"Check a vibration test before it wrecks a prototype."</p>
     </hgroup>
+    <svg class="motif" viewBox="0 0 380 90" aria-hidden="true">
+      <polygon class="under" points="10,88 10,60 60,20 150,20 190,72 230,20 370,10 370,88"/>
+      <polygon class="over" points="170,46 190,72 210,46"/>
+      <polyline class="limit" points="10,60 60,20 150,20 190,72 230,20 370,10"/>
+      <polyline points="24,76 76,46 290,46 356,32"/>
+    </svg>
     children()
   </main>
 }

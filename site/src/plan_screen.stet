@@ -1,6 +1,7 @@
 // One saved test, with its verdict and its chart.
 import calls
 import icons { Icon }
+import locale
 import router
 import widgets/dialog
 import ../../src/outcomes
@@ -15,6 +16,7 @@ import ./verdict_panel { VerdictPanel }
 view PlanScreen(id: Text) at "/tests/{id}" in Shell {
   live report = await Server.plans.one(id)
   live events = await Server.outcomes.of_plan(id)
+  live an_increase_would_do = not @report.verdict.passes() and @report.verdict.over_part.is_empty()
   live details = @report.written.details
 
   <title>{@details.title}</title>
@@ -42,11 +44,12 @@ view PlanScreen(id: Text) at "/tests/{id}" in Shell {
         pass_ends={@report.pass_ends}
         has_passed={@report.has_passed}
       >
-        if @report.may_raise_limit and not @report.verdict.over_engineer.is_empty() {
+        if @report.may_raise_limit and @an_increase_would_do {
           <a class="button small" href="/engineers/{@report.engineer_id}/increase/{id}">
             "Grant an increase"
           </a>
         }
+        <small class="muted">"As of {locale.date_time(@report.checked_at)}"</small>
       </VerdictPanel>
       <Chart
         label="The test and its limits"

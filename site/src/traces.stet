@@ -28,7 +28,7 @@ pub fn engineer(allowance: Allowance) -> List<Trace> {
   trace(:standing, "Engineer's limit", allowance.standing) + raised
 }
 
-pub fn new_increase(points: Curve?) -> List<Trace> { trace(:increase, "This increase", points) }
+pub fn new_increase(points: Curve?) -> List<Trace> { trace(:new_increase, "This increase", points) }
 
 pub fn limits(both: Limits) -> List<Trace> { part(both.part) + engineer(both.engineer) }
 pub fn planned(points: Curve?) -> List<Trace> { trace(:planned, "Planned test", points) }

@@ -38,7 +38,7 @@ pub view VerdictPanel(
     </div>
     if verdict.passes() {
       <p>
-        if pass_ends is not none { "It needs an increase that ends after that day. " }
+        if pass_ends is not none { "It rests on an increase, and that's the last day. " }
         {closest_approach(planned, limits)}
       </p>
     } else {

@@ -16,6 +16,7 @@ line, polyline, rect { vector-effect: non-scaling-stroke }
 .part { --ink: var(--part-ink) }
 .standing { --ink: var(--engineer-ink); --dashes: 9 5; --style: dashed }
 .increase { --ink: var(--increase-ink); --dashes: 1 5; --style: dotted }
+.new_increase { --ink: var(--increase-ink); --width: 2.5px }
 .former { --ink: var(--muted-foreground); --dashes: 3 4; --style: dashed; --width: 1.25px }
 .planned { --ink: var(--foreground); --width: 3px }
 .trace { fill: none; stroke: var(--ink); stroke-linecap: round; stroke-linejoin: round }

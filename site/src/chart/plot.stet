@@ -3,7 +3,7 @@ import ../../../share/curve { Curve }
 import ./axis { Axis, side }
 import ./readings { corners, highest_at, strength_at }
 
-pub type Kind = part | standing | increase | planned | former
+pub type Kind = part | standing | increase | new_increase | planned | former
 
 // One curve on a chart.
 pub data Trace { kind: Kind, label: Text, curve: Curve }
@@ -75,7 +75,7 @@ pub fn Plot.excess_area(self) -> Text {
 
 fn Plot.limits_at(self, hertz: F64) -> (F64, F64) {
   part = highest_at(curves_of(@traces, [:part]), hertz)
-  engineer = highest_at(curves_of(@traces, [:standing, :increase]), hertz)
+  engineer = highest_at(curves_of(@traces, [:standing, :increase, :new_increase]), hertz)
   (part else 0.0, engineer else 0.0)
 }
 

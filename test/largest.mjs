@@ -1,0 +1,98 @@
+#!/usr/bin/env node
+// Runs the built server with the largest curves, and a few years' worth of tests. It checks their
+// verdicts, and that curves which the page wouldn't send are refused.
+import assert from "node:assert/strict";
+import { spawn } from "node:child_process";
+import { mkdtempSync, rmSync } from "node:fs";
+import { tmpdir } from "node:os";
+import { join } from "node:path";
+import { setTimeout as sleep } from "node:timers/promises";
+
+const { PROGRAM, URL: address } = process.env;
+const password = "a-password";
+const data = mkdtempSync(join(tmpdir(), "shaker-"));
+const settings = { DATA: data, SMTP: "log", ADMIN_EMAIL: "admin@example.com", ADMIN_PASSWORD: password };
+const server = spawn(PROGRAM, { env: { ...process.env, ...settings }, timeout: 240_000 });
+
+let log = "";
+for (const stream of [server.stdout, server.stderr]) stream.on("data", text => (log += text));
+
+async function logged(pattern) {
+  for (let tries = 0; tries < 600 && !pattern.test(log); tries++) await sleep(100);
+  assert.match(log, pattern);
+  return log.match(pattern);
+}
+
+function post(name, args, cookie = "") {
+  const headers = { "content-type": "application/json", origin: address, cookie };
+  return fetch(`${address}/_calls/${name}`, { method: "POST", headers, body: JSON.stringify(args) });
+}
+
+// Gives a function that makes calls as that person.
+async function signIn(email) {
+  const signedIn = await post("account/sign_in", { email, password });
+  const cookie = signedIn.headers.getSetCookie().map(line => line.split(";")[0]).join("; ");
+  return async (name, args = {}) => {
+    const reply = await post(name, args, cookie);
+    if (!reply.ok) throw new Error(`${name}: ${reply.status} ${await reply.text()}`);
+    return reply.json();
+  };
+}
+
+async function timed(label, work) {
+  const start = performance.now();
+  const result = await work();
+  console.log(`${label}: ${Math.round(performance.now() - start)} ms`);
+  return result;
+}
+
+// Spans every frequency, going back and forth between two strengths.
+function zigzag(count, first, second) {
+  return Array.from({ length: count }, (_, i) => ({
+    hertz: Math.max(1, Math.round((200_000 * i) / (count - 1))) / 10,
+    strength: i % 2 ? second : first,
+  }));
+}
+
+async function run() {
+  await logged(/ready \d+/);
+  const admin = await signIn("admin@example.com");
+  await admin("people/invite", { name: "Ann", email: "ann@example.com", role: "engineer" });
+  await post("reset/set_password", { code: (await logged(/reset#([\w-]+)/))[1], password });
+  const ann = await signIn("ann@example.com");
+  const { id } = await ann("account/me");
+
+  // Ann's limit and her increase cross 99 times, each time at 500 g.
+  const part = { name: "Mirror", notes: "", limit: zigzag(100, 1000, 600) };
+  const part_id = await admin("parts/add", { details: part });
+  await admin("engineers/set_limit", { id, change: { was: null, now: { points: zigzag(100, 1000, 0) } } });
+  const last_day = new Date(Date.now() + 3 * 86_400_000).toISOString().slice(0, 10);
+  const granted = { points: zigzag(100, 0, 1000), last_day, reason: "A trial" };
+  await admin("increases/grant", { engineer_id: id, granted });
+
+  const plan = points => ann("plans/add", { details: { title: "Sweep", part_id, points, notes: "" } });
+  const faultsOf = async points => (await ann("plans/one", { id: await plan(points) })).verdict.over_engineer;
+  assert.equal((await faultsOf(zigzag(100, 500, 500))).length, 0);
+  assert.equal((await faultsOf(zigzag(100, 500.01, 500.01))).length, 99);
+  for (const points of [[], zigzag(101, 1, 1), zigzag(3, 1, 1).reverse(), zigzag(2, 1, -1), zigzag(2, 1, 1000.01)]) {
+    await assert.rejects(plan(points), /plans\/add: 4\d\d/);
+  }
+
+  for (let batch = 0; batch < 100; batch++) {
+    await Promise.all(Array.from({ length: 20 }, (_, i) => plan(zigzag(i ? 10 : 100, 300, 400))));
+  }
+
+  const count = async status => (await admin("overview/everything")).filter(it => it.status === status).length;
+  assert.equal(await timed("listing 2,002 tests", () => count("passes_for_now")), 2001);
+  const change = { was: part, now: { ...part, limit: zigzag(100, 1000, 1) } };
+  await timed("lowering their part's limit", () => admin("parts/update", { id: part_id, change }));
+  assert.equal(await count("lost_pass"), 2001);
+}
+
+try {
+  await run();
+} finally {
+  server.kill();
+  if (server.exitCode === null) await new Promise(resolve => server.on("exit", resolve));
+  rmSync(data, { recursive: true });
+}

@@ -53,8 +53,13 @@ fn Line.intercept(self) -> Int {
 // Two lines cross at most once, so what one allows of the other is a single span.
 fn Line.allowed_span(self, planned: Line) -> Span? {
   claim every f: Fraction {
-    @allows(planned, f) == (result is some(span) and span.has(f))
+    if planned.span().has(f) {
+      @allows(planned, f) == (result is some(span) and span.has(f))
+    }
   }
+
+  // Most of a long limit is nowhere near the planned line, so this saves most of the work.
+  if @end.hertz < planned.start.hertz or planned.end.hertz < @start.hertz { return none }
 
   // The planned line is too strong wherever slope × f + offset is above zero.
   slope = planned.rise() * @width() - @rise() * planned.width()

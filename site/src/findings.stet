@@ -9,11 +9,11 @@ pub data Finding { range: Text, problem: Text, detail: Text }
 
 // In order of frequency.
 pub fn findings(planned: Curve, limits: Limits, verdict: Verdict) -> List<Finding> {
-  part: List<Curve> = [limits.part]
-  engineer = limits.engineer.curves()
-  of_part = verdict.over_part.map(band => (band.from, describe(planned, part, band, "part's")))
+  (to_part, to_engineer) =
+    (readings(planned, [limits.part]), readings(planned, limits.engineer.curves()))
+  of_part = verdict.over_part.map(band => (band.from, describe(to_part, band, "part's")))
   of_engineer =
-    verdict.over_engineer.map(band => (band.from, describe(planned, engineer, band, "engineer's")))
+    verdict.over_engineer.map(band => (band.from, describe(to_engineer, band, "engineer's")))
   (of_part + of_engineer).sorted_by(found => found.0).map(found => found.1)
 }
 
@@ -44,9 +44,9 @@ fn readings(planned: Curve, limit: [Curve]) -> List<Reading> {
   })
 }
 
-fn describe(planned: Curve, limit: [Curve], band: Band, whose: Str) -> Finding {
+fn describe(everywhere: [Reading], band: Band, whose: Str) -> Finding {
   range = words.range(band.from, band.to)
-  inside = readings(planned, limit).filter(it => F64(band.from) <= it.hertz <= F64(band.to))
+  inside = everywhere.filter(it => F64(band.from) <= it.hertz <= F64(band.to))
   has_gap = inside.any(it => it.allowed is none)
   worst =
     inside.filter(it => it.allowed is not none and it.excess() > 0.0).max_by(it => it.excess())

@@ -11,7 +11,9 @@ pub data Trace { kind: Kind, label: Text, curve: Curve }
 pub type Plot {
   pub readonly across: Axis,
   pub readonly up: Axis,
-  traces: List<Trace>,
+  planned: List<Curve>,
+  part: List<Curve>,
+  engineer: List<Curve>,
   samples: List<F64>,  // the frequencies that each shape is drawn through
 }
 
@@ -27,12 +29,17 @@ pub fn Plot.new(traces: [Trace], across: Axis, is_close: Bool) -> Plot {
     for i in 1..log_pieces { samples.push(across.value_at(F64(i) / F64(log_pieces))) }
   }
 
+  planned = curves_of(traces, [:planned])
   var top = peak_at(samples, curves)
-  if is_close {
-    top = min(top, 2.0 * peak_at(samples, curves_of(traces, [:planned])))
+  if is_close { top = min(top, 2.0 * peak_at(samples, planned)) }
+  Plot {
+    across,
+    up: Axis.up_to(top),
+    planned,
+    part: curves_of(traces, [:part]),
+    engineer: curves_of(traces, [:standing, :increase, :new_increase]),
+    samples: samples.sorted(),
   }
-
-  Plot { across, up: Axis.up_to(top), traces, samples: samples.sorted() }
 }
 
 fn peak_at(samples: [F64], curves: [Curve]) -> F64 {
@@ -63,8 +70,7 @@ pub fn Plot.allowed_area(self, is_for_test: Bool) -> Text {
 
 // This goes out along the test, and comes back along the test or a limit, whichever is lower.
 pub fn Plot.excess_area(self) -> Text {
-  planned = curves_of(@traces, [:planned])
-  out = @samples.filter_map(hertz => (hertz, try highest_at(planned, hertz)))
+  out = @samples.filter_map(hertz => (hertz, try highest_at(@planned, hertz)))
   back = out.reversed().map(((hertz, wanted)) => {
     (part, engineer) = @limits_at(hertz)
     (hertz, min(wanted, min(part, engineer)))
@@ -74,9 +80,7 @@ pub fn Plot.excess_area(self) -> Text {
 }
 
 fn Plot.limits_at(self, hertz: F64) -> (F64, F64) {
-  part = highest_at(curves_of(@traces, [:part]), hertz)
-  engineer = highest_at(curves_of(@traces, [:standing, :increase, :new_increase]), hertz)
-  (part else 0.0, engineer else 0.0)
+  (highest_at(@part, hertz) else 0.0, highest_at(@engineer, hertz) else 0.0)
 }
 
 // Takes frequencies and strengths, and gives an SVG shape's `points`.

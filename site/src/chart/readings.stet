@@ -4,8 +4,8 @@ import ../../../share/curve { Curve }
 
 // It's none where the curve has no points.
 pub fn strength_at(curve: Curve, hertz: F64) -> F64? {
-  if hertz < F64(curve[0].hertz) { return none }
-  next = max(1, try curve.find_where(point => F64(point.hertz) >= hertz))
+  if hertz < F64(curve[0].hertz) or hertz > F64(curve[curve.size - 1].hertz) { return none }
+  next = max(1, curve.partition_point(point => F64(point.hertz) < hertz))
   (left, right) = (curve[next - 1], curve[next])
   share = (hertz - F64(left.hertz)) / (F64(right.hertz) - F64(left.hertz))
   F64(left.strength) + share * (F64(right.strength) - F64(left.strength))

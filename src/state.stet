@@ -1,5 +1,7 @@
 // What the server saves, and the rules that it follows. Rows are held in memory, and each change is
 // synced to a log on disk before the reply is sent.
+part rows
+
 import time
 import unicode
 import server/members
@@ -8,90 +10,6 @@ import server/saved_state
 import server/store
 import ../share/curve { Curve }
 import ./roles { Role }
-
-// A form shows the message that follows each `where`.
-pub type UserName = Text
-  where not it.is_blank() and it.char_count() <= 100, "Enter a name of up to 100 characters."
-
-pub type Title = Text
-  where not it.is_blank() and it.char_count() <= 100, "Enter a name of up to 100 characters."
-
-pub type Notes = Text where it.char_count() <= 2_000, "Keep this to 2,000 characters."
-
-pub type Reason = Text
-  where not it.is_blank() and it.char_count() <= 200, "Give a reason of up to 200 characters."
-
-pub data Part { name: Title, notes: Notes, limit: Curve }
-
-// Two parts with one name could be mistaken for each other, and tested to the wrong limit.
-pub fn name_key(name: Str) -> Text { unicode.name_key(name.words().list().join(" ")) }
-
-pub data PartIndexes { name: store.Index<Text> }
-
-pub PartIndexes is store.Indexes<Text, Part> {
-  fn add_keys(edit self, _id: Text, part: Part) { @name.add_unique(name_key(part.name)) }
-}
-
-pub data Limit { points: Curve }
-
-// `ends` is the midnight after `last_day`, in the lab's time zone.
-pub data Increase {
-  points: Curve,
-  last_day: time.Date,
-  ends: Moment,
-  reason: Reason,
-  granted_by: Text,
-}
-
-pub data IncreaseIndexes { ends: store.Due }
-
-pub IncreaseIndexes is store.Indexes<(Text, Text), Private<Increase>> {
-  fn add_keys(edit self, _key: (Text, Text), stored: Private<Increase>) {
-    @ends.add(stored.read_for_index(@ends).ends)
-  }
-}
-
-// This is all that can be learned about an increase without a Reader.
-pub fn is_over(stored: Private<Increase>, now: Moment) -> Bool {
-  stored.read(private_rows.read_as(stored.owner)) is some(increase) and increase.ends <= now
-}
-
-// A planned test.
-pub data Plan { title: Title, part_id: Text, points: Curve, notes: Notes }
-
-pub data PlanIndexes { engineer: store.Index<Text>, part: store.Index<Text> }
-
-pub PlanIndexes is store.Indexes<Text, Private<Plan>> {
-  fn add_keys(edit self, _id: Text, stored: Private<Plan>) {
-    @engineer.add(stored.owner)
-    @part.add(stored.read_for_index(@part).part_id)
-  }
-}
-
-pub fn part_of(stored: Private<Plan>) -> Text {
-  stored.read(private_rows.read_as(stored.owner))?.part_id else panic("that's its owner")
-}
-
-// The ways in which a limit changes.
-pub type Cause =
-  | part_limit
-  | standing_limit
-  | increase_granted
-  | increase_withdrawn
-  | increase_expired
-
-// `by` is a user's id, or empty for the server itself. Only an increase has a day and a reason.
-pub data Change {
-  at: Moment,
-  by: Text,
-  cause: Cause,
-  points: Curve,
-  last_day: time.Date? = none,
-  reason: Text = "",
-}
-
-// How a test stood after a change to a limit, or after it was saved if `cause` is none.
-pub data Outcome { at: Moment, by: Text, cause: Cause?, passes: Bool }
 
 // Each private row's owner is the engineer whom it's about.
 pub type State {
@@ -103,7 +21,8 @@ pub type State {
   // By engineer and id.
   pub increases: store.Table<(Text, Text), Private<Increase>, store.InMemory, IncreaseIndexes> =
     store.Table(),
-  // by id
+
+  // By id.
   pub plans: store.Table<Text, Private<Plan>, store.InMemory, PlanIndexes> = store.Table(),
 
   // By part or engineer, and then in the order that they were made.
@@ -123,8 +42,7 @@ pub const store_options: saved_state.Options = saved_state.Options {
   members: members.Options {
     token_transport: :cookie,
     names: :confirmed_emails,
-    // So that an admin who leaves can be removed by another. Any admin can then demote or disable
-    // the rest, so say that in your README.
+    // So that an admin who leaves can be removed by another.
     top_role: Role.admin.rank(),
   },
 }
@@ -212,6 +130,7 @@ pub State is saved_state.Stored {
   }
 }
 
+// Whether a change has added to an engineer's record, or else removed them from the lab.
 fn State.has_news_of(self, engineer_id: Str, before: State) -> Bool {
   @engineer_changes.count_under(engineer_id) > before.engineer_changes.count_under(engineer_id)
     or (before.names.has(engineer_id) and not @names.has(engineer_id))

@@ -98,3 +98,29 @@ test "a supervisor grants an increase once, whatever the network does, and withd
     expect tab.is_visible("None is in force.")
   })
 }
+
+test "an engineer's chart shades the higher of their limit and their increase" with test_tabs {
+  play(() => {
+    (admin, (ann, id)) = (signed_in("admin"), invited("ann"))
+    set_limit_of(admin, id, "100:2 600:2")
+    grant_until(admin, id, "350:7 600:7", "2027-03-05")
+
+    // The chart is 1000 units each way, for 90 to 610 Hz and 0 to 8 g.
+    expect ann.open_tab("/engineers/{id}").attribute(css(".allowed"), "points")
+      == "0.0,1000.0 19.2,1000.0 19.2,750.0 500.0,750.0 500.0,125.0 980.8,125.0 980.8,1000.0 1000.0,1000.0 0.0,1000.0"
+  })
+}
+
+test "the list of engineers has the last of their increases, and nobody who has left"
+    with test_tabs {
+  play(() => {
+    (admin, ann_id, bo_id) = (signed_in("admin"), invited("ann").1, invited("bo").1)
+    for day in ["2027-03-05", "2027-03-20", "2027-03-09"] {
+      grant_until(admin, ann_id, "10:9 100:9", day)
+    }
+
+    admin.send(Server.people.set_disabled(bo_id, true))
+    tab = admin.open_tab("/engineers")
+    expect tab.texts(css("tbody a, tbody .badge")) == ["Admin", "ann", "Through Mar 20, 2027"]
+  })
+}

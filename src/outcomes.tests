@@ -6,7 +6,7 @@ import ../share/curve { curve_of }
 import ./engineers { Limit, set_limit_of }
 import ./increases { grant_until, increase_ids }
 import ./main { play }
-import ./parts { set_part_limit }
+import ./parts { add_part, set_part_limit }
 import ./plans { headline, open_lab }
 import ./changes
 
@@ -93,5 +93,16 @@ test "a limit and its record are saved together, even if the server crashes" {
     _ = same_call.send(lowering)
     expect lab.ann.send(Server.changes.of_engineer(lab.ann_id)).size == 2
     expect lab.ann.send(Server.outcomes.of_plan(id)).map(event => event.passes) == [false, true]
+  })
+}
+
+test "a test that's moved to a weaker part never had a pass for it" {
+  play(() => {
+    lab = open_lab()
+    (id, was) = (lab.plan("Sweep", "20:3 180:3"), lab.details("Sweep", "20:3 180:3"))
+    moved = plans.Details { ..was, part_id: add_part(lab.admin, "Seat", "10:2 200:2") }
+    _ = lab.ann.send(Server.plans.update(id, Edit.of(was, moved)))
+    report = lab.ann.send(Server.plans.one(id))
+    expect not report.verdict.passes() and not report.has_passed
   })
 }

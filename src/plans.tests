@@ -295,3 +295,22 @@ test "an engineer trims a test to fit, and can undo that" with test_tabs {
     expect tab.texts(css(".points-table td")) == ["20.0", "2.00", "70.0", "4.00", "120.0", "4.00"]
   })
 }
+
+test "the editor checks against the chosen part, and counts the engineer's increases"
+    with test_tabs {
+  play(() => {
+    lab = open_lab()
+    _ = add_part(lab.admin, "Seat", "10:9 80:9 90:5 100:9 200:9")
+    grant_until(lab.admin, lab.ann_id, "10:20 150:20", "2027-03-05")
+    tab = lab.ann.open_tab("/tests/{lab.plan("Sweep", "20:7 120:7.75")}/edit")
+    expect headline(tab) == "Passes through Mar 5, 2027"
+    expect tab.has_text(css(".verdict"), "It comes closest at 120 Hz, with 0.25 g to spare.")
+
+    type_points(tab, "20:7 180:7")
+    expect tab.texts(css(".verdict li b")) == ["150–180 Hz"] and tab.count(css(".fault")) == 1
+    tab.type("Part", "sea")
+    tab.click(test_tabs.role(:option, "Seat"))
+    expect tab.texts(css(".verdict li b")) == ["85–95 Hz", "150–180 Hz"]
+      and tab.count(css(".fault")) == 2
+  })
+}

@@ -2,8 +2,9 @@
 
 ## Open questions about the spec
 - **Straight on which axes?** The brief joins points "by straight lines". Many labs draw those on log-log paper, which gives other values between the points. Here they're straight on ordinary axes, so halfway from 10 Hz at 2 g to 30 Hz at 4 g is 20 Hz at 3 g. A limit that comes from a log-log standard needs more points.
-- **What's allowed where a limit has no points?** Nothing. A test fails below a limit's first frequency and above its last, and everywhere if its engineer has no limit yet.
+- **What's allowed where a limit has no points?** Nothing. A test fails below a limit's first frequency and above its last, and everywhere if its engineer has neither a limit nor an increase.
 - **Does a test have a date?** The brief gives it none, so a verdict says whether it may run now. If a pass rests on an increase, the test says which day is its last.
+- **Does a lost pass come back?** Yes, by itself, if the limits allow the test again. Its history shows both changes.
 - **What is "strength"?** Peak acceleration, in g.
 
 ## Rules that always hold
@@ -26,3 +27,15 @@ What passes:
 What's kept:
 - Every change to a limit is recorded with who made it, and the record is never edited.
 - Every test's part exists.
+
+## Other rules
+- A curve has 2 to 100 points, in order of rising frequency. Frequencies go from 0.1 to 20,000 Hz in steps of 0.1, and strengths from 0 to 1,000 g in steps of 0.01. For a sheer step, put two points 0.1 Hz apart.
+- The frequencies at fault are rounded outward to 0.1 Hz.
+- An engineer may have several increases. At each frequency, the highest of those and their standing limit counts, so an increase can also add frequencies.
+- An increase needs a reason, has to go beyond the standing limit somewhere, and lasts a year at most. It includes its last day.
+- Lowering a standing limit leaves the increases in force. An increase can't be edited, only withdrawn and granted again.
+- A test that doesn't pass can still be saved.
+- A test says "Lost its pass" if it has passed at some time since its points or its part were last changed.
+- A part can't be deleted while it has tests. No two parts have the same name, ignoring case and spacing.
+- Someone who is disabled leaves the list of engineers, but their limit and their tests stay.
+- A paste of several lines replaces all of a form's points, or none of them if any line can't be read.

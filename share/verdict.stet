@@ -33,6 +33,10 @@ pub fn judge(planned: Curve, limits: Limits) -> Verdict {
     }
   }
 
+  // Each mark is for the limit that it names, and goes no further than the next 0.1 Hz.
+  claim every band in result.over_part { band.is_deserved(planned, [limits.part]) }
+  claim every band in result.over_engineer { band.is_deserved(planned, limits.engineer.curves()) }
+
   Verdict {
     over_part: faults(planned, [limits.part]),
     over_engineer: faults(planned, limits.engineer.curves()),

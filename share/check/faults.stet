@@ -27,6 +27,16 @@ pub spec fn is_at_fault(planned: Curve, limits: [Curve], f: Fraction) -> Bool {
   }
 }
 
+// Whether there's a fault strictly between `step` tenths of a hertz and the next tenth.
+spec fn has_fault_in(planned: Curve, limits: [Curve], step: Int) -> Bool {
+  any f: Fraction { f.is_in_step(step) and is_at_fault(planned, limits, f) }
+}
+
+// Whether the band is made of steps of 0.1 Hz, and each of them has a fault.
+pub spec fn Band.is_deserved(self, planned: Curve, limits: [Curve]) -> Bool {
+  @from < @to and every step in @from.units..@to.units { has_fault_in(planned, limits, step) }
+}
+
 // The bands are rounded outward to 0.1 Hz, but whether there are any is decided exactly.
 pub fn faults(planned: Curve, limits: [Curve]) -> List<Band> {
   claim never panics
@@ -42,6 +52,9 @@ pub fn faults(planned: Curve, limits: [Curve]) -> List<Band> {
   claim if not result.is_empty() {
     any f: Fraction { is_at_fault(planned, limits, f) }
   }
+
+  // A mark goes no further than the next 0.1 Hz.
+  claim every band in result { band.is_deserved(planned, limits) }
 
   spans = spans_at_fault(planned, limits)
   proof if not spans.is_empty() { fraction.has_one_between(spans[0].from, spans[0].to) }
@@ -89,9 +102,32 @@ fn Band.around(span: Span) -> Band {
     if span.has(f) { result.has(f) }
   }
 
-  Band {
-    from: Hertz.units(span.from.top.floor_div(span.from.bottom)),
-    to: Hertz.units(span.to.top.ceil_div(span.to.bottom)),
+  claim result.from < result.to
+  claim every step in result.from.units..result.to.units {
+    any f: Fraction { f.is_in_step(step) and span.surrounds(f) }
+  }
+
+  (first, last) = (span.from.top.floor_div(span.from.bottom), span.to.top.ceil_div(span.to.bottom))
+  prove every step in first..last {
+    any f: Fraction { f.is_in_step(step) and span.surrounds(f) }
+  } by {
+    meets_step(span, step)
+  }
+
+  Band { from: Hertz.units(first), to: Hertz.units(last) }
+}
+
+proof fn meets_step(span: Span, step: Int) {
+  require span.is_wide() and 0 <= step <= 200_000
+  require span.from.top < (step + 1) * span.from.bottom and step * span.to.bottom < span.to.top
+  claim any f: Fraction { f.is_in_step(step) and span.surrounds(f) }
+
+  (start, end) = (Fraction.whole(step), Fraction.whole(step + 1))
+  low = if at_most(span.from, start) { start } else { span.from }
+  high = if at_most(end, span.to) { end } else { span.to }
+  fraction.has_one_between(low, high)
+  prove every f: Fraction {
+    if not at_most(f, low) and not at_most(high, f) { f.is_in_step(step) and span.surrounds(f) }
   }
 }
 
@@ -102,6 +138,16 @@ fn joined(bands: [Band]) -> List<Band> {
   claim every f: Fraction {
     if any band in bands { band.has(f) } {
       any band in result { band.has(f) }
+    }
+  }
+
+  claim if every band in bands { band.from < band.to } {
+    every band in result { band.from < band.to }
+  }
+
+  claim every wider in result {
+    every step in wider.from.units..wider.to.units {
+      any band in bands { band.from.units <= step < band.to.units }
     }
   }
 

@@ -17,6 +17,11 @@ pub fn Fraction.is_at_most(self, other: Fraction) -> Bool {
   i128(@top) * other.bottom <= i128(other.top) * @bottom
 }
 
+// Whether this is strictly between `step` and the next whole number.
+pub spec fn Fraction.is_in_step(self, step: Int) -> Bool {
+  step * @bottom < @top < (step + 1) * @bottom
+}
+
 // Between two small fractions there's always room for another.
 pub fn Fraction.is_small(self) -> Bool { -(1 << 60) <= @top <= 1 << 60 and @bottom <= 1 << 60 }
 

@@ -24,3 +24,19 @@ pub fn Allowance.curves(self) -> List<Curve> {
   if @standing is some(standing) { curves.push(standing) }
   curves
 }
+
+// Whether `curve` will still be part of the engineer's limit on `day`, if nothing is changed.
+pub spec fn Allowance.has_on(self, day: time.Date, curve: Curve) -> Bool {
+  @standing == curve
+    or any increase in @increases { increase.points == curve and day <= increase.last_day }
+}
+
+// What's left once `day` is over.
+pub fn Allowance.after(self, day: time.Date) -> Allowance {
+  claim every curve: Curve {
+    result.curves().has(curve) == (@standing == curve
+      or any increase in @increases { increase.points == curve and day < increase.last_day })
+  }
+
+  Allowance { standing: @standing, increases: @increases.filter(it => it.last_day > day) }
+}

@@ -14,7 +14,15 @@ pub data Verdict { over_part: List<Band>, over_engineer: List<Band> }
 pub fn Verdict.passes(self) -> Bool { @over_part.is_empty() and @over_engineer.is_empty() }
 
 pub spec fn stays_within(planned: Curve, curves: [Curve]) -> Bool {
+  opaque
   every f: Fraction { not is_at_fault(planned, curves, f) }
+}
+
+pub proof fn more_curves_allow_more(planned: Curve, fewer: [Curve], more: [Curve]) {
+  about stays_within(planned, fewer), stays_within(planned, more)
+  claim if stays_within(planned, fewer) and every curve in fewer { more.has(curve) } {
+    stays_within(planned, more)
+  }
 }
 
 pub fn judge(planned: Curve, limits: Limits) -> Verdict {
@@ -63,13 +71,48 @@ pub proof fn no_increase_costs_a_pass(
   }
 }
 
+// ## How long a pass lasts
+
+// Whether the test will be within the limits that are left on `day`, if nothing is changed.
+pub spec fn passes_on(day: time.Date, planned: Curve, limits: Limits) -> Bool {
+  stays_within(planned, [limits.part]) and any curves: List<Curve> {
+    stays_within(planned, curves) and every curve in curves { limits.engineer.has_on(day, curve) }
+  }
+}
+
 // If a test passes only thanks to increases, this is the last day on which it does.
 pub fn last_day_of_pass(planned: Curve, limits: Limits) -> time.Date? {
+  claim never panics
+  claim if not judge(planned, limits).passes() { result is none }
+
+  // It passes on each day through that one, and on none after it.
+  claim if judge(planned, limits).passes() {
+    every day: time.Date {
+      passes_on(day, planned, limits) == (day <= (result else day))
+    }
+  }
+
   if not judge(planned, limits).passes() { return none }
-  var later = copy limits
-  for day in limits.engineer.increases.map(increase => increase.last_day).sorted() {
-    later.engineer.increases.retain(increase => increase.last_day > day)
-    if not judge(planned, later).passes() { return day }
+  days = limits.engineer.increases.map(increase => increase.last_day).sorted()
+  for done, day in days {
+    invariant every later: time.Date {
+      if every i in done..days.size { later <= days[i] } { passes_on(later, planned, limits) }
+    }
+
+    left = Limits { part: copy limits.part, engineer: limits.engineer.after(day) }
+    if not judge(planned, left).passes() {
+      prove every later: time.Date {
+        if day < later { not passes_on(later, planned, limits) }
+      }
+
+      return day
+    }
+
+    prove every later: time.Date {
+      if every i in done + 1..days.size { later <= days[i] } {
+        every curve in left.engineer.curves() { limits.engineer.has_on(later, curve) }
+      }
+    }
   }
 
   none

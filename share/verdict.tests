@@ -49,3 +49,8 @@ test "a pass lasts until the increases that it needs begin to end" {
   expect last_day_of_pass(curve_of("10:6 200:6"), limits) == march(5)
   expect last_day_of_pass(curve_of("10:7.5 200:7.5"), limits) is none
 }
+
+test "a pass lasts as long as the later of two increases that would each do" {
+  limits = limits_with([("10:7 200:7", 20), ("10:6 200:6", 5), ("10:9 20:9", 25)])
+  expect last_day_of_pass(curve_of("10:6 200:6"), limits) == march(20)
+}

@@ -15,6 +15,7 @@ pub data Allowance { standing: Curve? = none, increases: List<Increase> = [] }
 
 // At each frequency, the highest of these is the engineer's limit.
 pub fn Allowance.curves(self) -> List<Curve> {
+  claim never panics
   claim every curve: Curve {
     result.has(curve)
       == (@standing == curve or any increase in @increases { increase.points == curve })
@@ -34,8 +35,9 @@ pub spec fn Allowance.has_on(self, day: time.Date, curve: Curve) -> Bool {
 // What's left once `day` is over.
 pub fn Allowance.after(self, day: time.Date) -> Allowance {
   claim every curve: Curve {
-    result.curves().has(curve) == (@standing == curve
-      or any increase in @increases { increase.points == curve and day < increase.last_day })
+    result.curves().has(curve)
+      == (@standing == curve
+        or any increase in @increases { increase.points == curve and day < increase.last_day })
   }
 
   Allowance { standing: @standing, increases: @increases.filter(it => it.last_day > day) }

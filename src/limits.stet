@@ -22,6 +22,13 @@ spec fn is_raised_by(db: State, engineer: Reader, id: Text, now: Moment, curve: 
     and increase.points == curve
 }
 
+// Whether `found` has each curve that the engineer has been granted, and no others.
+spec fn is_all_granted(db: State, engineer: Reader, now: Moment, found: Allowance) -> Bool {
+  every curve: Curve {
+    found.curves().has(curve) == is_granted(db, engineer, now, curve)
+  }
+}
+
 // Whether a test is within the limits that are saved at this moment.
 pub spec fn may_run(db: State, engineer: Reader, plan: Plan, now: Moment) -> Bool {
   db.parts.row(plan.part_id) is some(part)
@@ -41,14 +48,14 @@ pub spec fn saved_may_run(db: State, id: Text, now: Moment) -> Bool {
 // ## Looking them up
 
 pub fn verdict_on(db: State, engineer: Reader, plan: Plan, now: Moment) -> Verdict {
-  claim if result.passes() { may_run(db, engineer, plan, now) }
+  claim result.passes() == may_run(db, engineer, plan, now)
 
   verdict.judge(plan.points, for_plan(db, engineer, plan, now))
 }
 
 pub fn for_plan(db: State, engineer: Reader, plan: Plan, now: Moment) -> Limits {
   claim db.parts.row(plan.part_id)?.limit == result.part
-  claim every curve in result.engineer.curves() { is_granted(db, engineer, now, curve) }
+  claim is_all_granted(db, engineer, now, result.engineer)
 
   part = db.parts.get(plan.part_id) else panic("a test's part exists")
   Limits { part: part.limit, engineer: allowance(db, engineer, now) }
@@ -60,12 +67,21 @@ pub fn standing(db: State, engineer: Reader) -> Curve? {
 }
 
 pub fn allowance(db: State, engineer: Reader, now: Moment) -> Allowance {
-  claim every curve in result.curves() { is_granted(db, engineer, now, curve) }
+  claim is_all_granted(db, engineer, now, result)
 
   var increases = List<Increase>()
-  for key in db.increases.all().under(engineer.owner).keys() {
+  keys = db.increases.all().under(engineer.owner).keys()
+  for done, key in keys {
     invariant every increase in increases {
       is_raised_by(db, engineer, increase.id, now, increase.points)
+    }
+
+    invariant every i in 0..done {
+      every curve: Curve {
+        if is_raised_by(db, engineer, keys[i].1, now, curve) {
+          any increase in increases { increase.points == curve }
+        }
+      }
     }
 
     if increase_in_force(db, engineer, key.1, now) is some(increase) { increases.push(increase) }
@@ -76,8 +92,9 @@ pub fn allowance(db: State, engineer: Reader, now: Moment) -> Allowance {
 }
 
 fn increase_in_force(db: State, engineer: Reader, id: Str, now: Moment) -> Increase? {
-  claim if result is some(increase) {
-    increase.id == id and is_raised_by(db, engineer, id, now, increase.points)
+  claim if result is some(increase) { increase.id == id }
+  claim every curve: Curve {
+    is_raised_by(db, engineer, id, now, curve) == (result?.points == curve)
   }
 
   stored = try db.increases.get((engineer.owner, id))

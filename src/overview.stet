@@ -44,8 +44,8 @@ fn summaries(user: User, db: State, now: Moment, ids: [Text]) -> List<Summary> {
 }
 
 fn summary(user: User, db: State, now: Moment, id: Text) -> Summary {
-  claim if succeeds and result.status is :passes | :passes_for_now {
-    limits.saved_may_run(db, result.id, now)
+  claim if succeeds {
+    (result.status is :passes | :passes_for_now) == limits.saved_may_run(db, result.id, now)
   }
 
   (plan, engineer) = access.plan(db, user, id)

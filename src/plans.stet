@@ -41,7 +41,7 @@ fn Details.new(plan: Plan) -> Details {
 }
 
 export query one(user: User, db: State, now: Now, id: Text) -> Report {
-  claim if succeeds and result.verdict.passes() { limits.saved_may_run(db, id, now) }
+  claim if succeeds { result.verdict.passes() == limits.saved_may_run(db, id, now) }
 
   (plan, engineer) = access.plan(db, user, id)
   applying = limits.for_plan(db, engineer, plan, now)

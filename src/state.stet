@@ -115,7 +115,13 @@ pub State is saved_state.Stored {
 
   // A release also tests these on the rows that it starts with.
   fn invariants(before: State, after: State, edit checks: saved_state.Checks) {
-    State { parts, plans, .. } = after
+    State { parts, limits, increases, plans, .. } = after
+
+    // A row that had another owner couldn't be read, and would silently count for nothing.
+    owners_match = limits.all_changes(before.limits, (id, _, row) => (row?.owner else id) == id)
+      and increases.all_changes(before.increases, (key, _, row) => (row?.owner else key.0) == key.0)
+    kept_owners = checks.keeps_rule("a limit is kept under its engineer", owners_match)
+    proved require kept_owners
 
     part_exists = plans.all_new_values(before.plans, row => part_of(row), id => parts.has(id))
     kept_part_exists = checks.keeps_rule("a test's part exists", part_exists)

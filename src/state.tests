@@ -103,6 +103,15 @@ test "only its engineer saves or deletes a test" {
   expect not is_allowed("bo", current => current.plans.put("sweep", plan_by("bo")))
 }
 
+test "a limit is kept under its engineer" {
+  owner = each("ann", "bo")
+  limit = Private(owner, Limit { points: curve_of("10:9 100:9") })
+  increase = increase_for(owner, 24h)
+  expect is_allowed("sue", current => current.limits.put("ann", limit)) == (owner == "ann")
+  expect is_allowed("sue", current => current.increases.put(("ann", "new"), increase))
+    == (owner == "ann")
+}
+
 test "a test's part exists" {
   expect not is_allowed("ann", current => current.plans.put("new", plan_by("ann", "wheel")))
   expect not is_allowed("sue", current => current.parts.remove("seat"))

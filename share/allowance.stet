@@ -13,13 +13,13 @@ pub data Increase {
 // `standing` is none until a supervisor sets it. `increases` has only those that are in force.
 pub data Allowance { standing: Curve? = none, increases: List<Increase> = [] }
 
+pub spec fn Allowance.has(self, curve: Curve) -> Bool {
+  @standing == curve or any increase in @increases { increase.points == curve }
+}
+
 // At each frequency, the highest of these is the engineer's limit.
 pub fn Allowance.curves(self) -> List<Curve> {
-  claim never panics
-  claim every curve: Curve {
-    result.has(curve)
-      == (@standing == curve or any increase in @increases { increase.points == curve })
-  }
+  claim every curve: Curve { result.has(curve) == @has(curve) }
 
   var curves = @increases.map(increase => increase.points)
   if @standing is some(standing) { curves.push(standing) }
@@ -35,7 +35,7 @@ pub spec fn Allowance.has_on(self, day: time.Date, curve: Curve) -> Bool {
 // What's left once `day` is over.
 pub fn Allowance.after(self, day: time.Date) -> Allowance {
   claim every curve: Curve {
-    result.curves().has(curve)
+    result.has(curve)
       == (@standing == curve
         or any increase in @increases { increase.points == curve and day < increase.last_day })
   }

@@ -1,5 +1,6 @@
 // Looks up the limits that apply now, and judges saved tests by them. A Reader, from access.stet,
 // says whose they are.
+import time
 import server/private_rows { Reader }
 import ../share/allowance { Allowance, Increase }
 import ../share/curve { Curve }
@@ -9,24 +10,47 @@ import ./state { Plan, State }
 
 // ## What a pass promises
 
-// Whether `curve` is saved as the engineer's limit, or as an increase of theirs that hasn't ended.
-spec fn is_granted(db: State, engineer: Reader, now: Moment, curve: Curve) -> Bool {
-  (db.limits.row(engineer.owner) is some(stored) and stored.read(engineer)?.points == curve)
-    or any id: Text { is_raised_by(db, engineer, id, now, curve) }
+spec fn saved_limit(db: State, engineer: Reader) -> Curve? {
+  stored = try db.limits.row(engineer.owner)
+  stored.read(engineer)?.points
 }
 
-spec fn is_raised_by(db: State, engineer: Reader, id: Text, now: Moment, curve: Curve) -> Bool {
-  db.increases.row((engineer.owner, id)) is some(stored)
-    and stored.read(engineer) is some(increase)
-    and now < increase.ends
-    and increase.points == curve
+// It's none if there's no such increase, or if it has ended.
+spec fn saved_increase(db: State, engineer: Reader, id: Text, now: Moment) -> state.Increase? {
+  stored = try db.increases.row((engineer.owner, id))
+  increase = try stored.read(engineer)
+  if now < increase.ends { copy increase } else { none }
+}
+
+// Whether `curve` is saved as the engineer's limit, or as an increase of theirs that hasn't ended.
+spec fn is_granted(db: State, engineer: Reader, now: Moment, curve: Curve) -> Bool {
+  saved_limit(db, engineer) == curve
+    or any id: Text { saved_increase(db, engineer, id, now)?.points == curve }
+}
+
+// The same, without the increases whose last day is before `day`.
+spec fn is_granted_on(
+  day: time.Date,
+  db: State,
+  engineer: Reader,
+  now: Moment,
+  curve: Curve,
+) -> Bool {
+  saved_limit(db, engineer) == curve or any id: Text {
+    saved_increase(db, engineer, id, now) is some(increase)
+      and increase.points == curve
+      and day <= increase.last_day
+  }
 }
 
 // Whether `found` has each curve that the engineer has been granted, and no others.
 spec fn is_all_granted(db: State, engineer: Reader, now: Moment, found: Allowance) -> Bool {
-  every curve: Curve {
-    found.curves().has(curve) == is_granted(db, engineer, now, curve)
-  }
+  (every curve: Curve { found.has(curve) == is_granted(db, engineer, now, curve) })
+    and every day: time.Date {
+      every curve: Curve {
+        found.has_on(day, curve) == is_granted_on(day, db, engineer, now, curve)
+      }
+    }
 }
 
 // Whether a test is within the limits that are saved at this moment.
@@ -39,10 +63,43 @@ pub spec fn may_run(db: State, engineer: Reader, plan: Plan, now: Moment) -> Boo
     }
 }
 
-pub spec fn saved_may_run(db: State, id: Text, now: Moment) -> Bool {
+// Whether it will still be within its engineer's limit on `day`, if nothing is changed.
+spec fn lasts_to(day: time.Date, db: State, engineer: Reader, plan: Plan, now: Moment) -> Bool {
+  any curves: List<Curve> {
+    stays_within(plan.points, curves)
+      and every curve in curves { is_granted_on(day, db, engineer, now, curve) }
+  }
+}
+
+// Whether a pass lasts to each day through `last_day` and no later, or for good if that's none.
+pub spec fn ends_on(
+  last_day: time.Date?,
+  db: State,
+  engineer: Reader,
+  plan: Plan,
+  now: Moment,
+) -> Bool {
+  if may_run(db, engineer, plan, now) {
+    every day: time.Date {
+      lasts_to(day, db, engineer, plan, now) == (day <= (last_day else day))
+    }
+  } else {
+    last_day is none
+  }
+}
+
+// Whether that's how the saved test `id` stands.
+pub spec fn is_true_of(
+  db: State,
+  id: Text,
+  now: Moment,
+  passes: Bool,
+  pass_ends: time.Date?,
+) -> Bool {
   stored = db.plans.row(id) else return false
   engineer = private_rows.read_as(stored.owner)
-  stored.read(engineer) is some(plan) and may_run(db, engineer, plan, now)
+  plan = stored.read(engineer) else return false
+  passes == may_run(db, engineer, plan, now) and ends_on(pass_ends, db, engineer, plan, now)
 }
 
 // ## Looking them up
@@ -51,6 +108,12 @@ pub fn verdict_on(db: State, engineer: Reader, plan: Plan, now: Moment) -> Verdi
   claim result.passes() == may_run(db, engineer, plan, now)
 
   verdict.judge(plan.points, for_plan(db, engineer, plan, now))
+}
+
+pub fn last_day_of_pass(db: State, engineer: Reader, plan: Plan, now: Moment) -> time.Date? {
+  claim ends_on(result, db, engineer, plan, now)
+
+  verdict.last_day_of_pass(plan.points, for_plan(db, engineer, plan, now))
 }
 
 pub fn for_plan(db: State, engineer: Reader, plan: Plan, now: Moment) -> Limits {
@@ -69,33 +132,30 @@ pub fn standing(db: State, engineer: Reader) -> Curve? {
 pub fn allowance(db: State, engineer: Reader, now: Moment) -> Allowance {
   claim is_all_granted(db, engineer, now, result)
 
-  var increases = List<Increase>()
   keys = db.increases.all().under(engineer.owner).keys()
-  for done, key in keys {
-    invariant every increase in increases {
-      is_raised_by(db, engineer, increase.id, now, increase.points)
-    }
-
-    invariant every i in 0..done {
-      every curve: Curve {
-        if is_raised_by(db, engineer, keys[i].1, now, curve) {
-          any increase in increases { increase.points == curve }
-        }
-      }
-    }
-
-    if increase_in_force(db, engineer, key.1, now) is some(increase) { increases.push(increase) }
+  var increases = keys.filter_map(key => increase_in_force(db, engineer, key.1, now))
+  increases.sort_by(increase => increase.last_day)
+  prove every found in increases {
+    saved_increase(db, engineer, found.id, now) is some(saved)
+      and saved.points == found.points
+      and saved.last_day == found.last_day
   }
 
-  increases.sort_by(increase => increase.last_day)
+  prove every id: Text {
+    if saved_increase(db, engineer, id, now) is some(saved) {
+      keys.has((engineer.owner, id)) and any found in increases {
+        saved.points == found.points and saved.last_day == found.last_day
+      }
+    }
+  }
+
   Allowance { standing: standing(db, engineer), increases }
 }
 
 fn increase_in_force(db: State, engineer: Reader, id: Str, now: Moment) -> Increase? {
   claim if result is some(increase) { increase.id == id }
-  claim every curve: Curve {
-    is_raised_by(db, engineer, id, now, curve) == (result?.points == curve)
-  }
+  claim result?.points == saved_increase(db, engineer, id, now)?.points
+  claim result?.last_day == saved_increase(db, engineer, id, now)?.last_day
 
   stored = try db.increases.get((engineer.owner, id))
   saved = try stored.read(engineer)

@@ -2,7 +2,6 @@
 import time
 import server/backend { Now, User }
 import ../share/curve { Hertz, Strength }
-import ../share/verdict
 import ./access
 import ./account
 import ./limits
@@ -45,11 +44,17 @@ fn summaries(user: User, db: State, now: Moment, ids: [Text]) -> List<Summary> {
 
 fn summary(user: User, db: State, now: Moment, id: Text) -> Summary {
   claim if succeeds {
-    (result.status is :passes | :passes_for_now) == limits.saved_may_run(db, result.id, now)
+    limits.is_true_of(
+      db,
+      result.id,
+      now,
+      result.status is :passes | :passes_for_now,
+      result.pass_ends,
+    )
   }
 
   (plan, engineer) = access.plan(db, user, id)
-  pass_ends = verdict.last_day_of_pass(plan.points, limits.for_plan(db, engineer, plan, now))
+  pass_ends = limits.last_day_of_pass(db, engineer, plan, now)
   Summary {
     id,
     title: plan.title,

@@ -41,19 +41,20 @@ fn Details.new(plan: Plan) -> Details {
 }
 
 export query one(user: User, db: State, now: Now, id: Text) -> Report {
-  claim if succeeds { result.verdict.passes() == limits.saved_may_run(db, id, now) }
+  claim if succeeds {
+    limits.is_true_of(db, id, now, result.verdict.passes(), result.pass_ends)
+  }
 
   (plan, engineer) = access.plan(db, user, id)
-  applying = limits.for_plan(db, engineer, plan, now)
   Report {
     written: Written { id, details: Details(plan) },
     engineer_id: engineer.owner,
     engineer: account.name_of(db, engineer.owner),
     part: access.part(db, plan.part_id).name,
-    limits: applying,
+    limits: limits.for_plan(db, engineer, plan, now),
     verdict: limits.verdict_on(db, engineer, plan, now),
     checked_at: now,
-    pass_ends: verdict.last_day_of_pass(plan.points, applying),
+    pass_ends: limits.last_day_of_pass(db, engineer, plan, now),
     has_passed: outcomes.has_passed(db, engineer, id),
     may_change: access.may_change_plan(user, engineer.owner),
     may_raise_limit: access.may_change_limit(user, engineer.owner),

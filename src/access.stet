@@ -63,6 +63,11 @@ fn no_such_engineer() -> calls.CallError { calls.not_found("There's no such engi
 
 // ## Planned tests
 
+pub spec fn may_see_plan(db: State, user: User, id: Str) -> Bool {
+  db.plans.row(id) is some(stored)
+    and (stored.owner == user.id or user.role >= Role.supervisor.rank())
+}
+
 // Gives the test, and a Reader for its engineer's limits.
 pub fn plan(db: State, user: User, id: Str) -> (Plan, Reader) {
   claim if succeeds {
@@ -71,9 +76,10 @@ pub fn plan(db: State, user: User, id: Str) -> (Plan, Reader) {
       and stored.read(result.1) == result.0
   }
 
-  claim if succeeds {
-    result.1.owner == user.id or user.role >= Role.supervisor.rank()
-  }
+  claim succeeds
+    == (may_see_plan(db, user, id)
+      and db.plans.row(id) is some(stored)
+      and db.names.row(stored.owner) is not none)
 
   stored = db.plans.get(id) else fail no_such_test()
   reader = engineer(db, user, stored.owner) catch _ { fail no_such_test() }
@@ -82,6 +88,8 @@ pub fn plan(db: State, user: User, id: Str) -> (Plan, Reader) {
 
 // This gives the oldest first.
 pub fn visible_plan_ids(db: State, user: User) -> List<Text> {
+  claim every id: Text { result.has(id) == may_see_plan(db, user, id) }
+
   if is_supervisor(user) {
     db.plans.all().keys()
   } else {

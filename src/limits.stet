@@ -44,7 +44,7 @@ spec fn is_granted_on(
 }
 
 // Whether `found` has each curve that the engineer has been granted, and no others.
-spec fn is_all_granted(db: State, engineer: Reader, now: Moment, found: Allowance) -> Bool {
+pub spec fn is_all_granted(db: State, engineer: Reader, now: Moment, found: Allowance) -> Bool {
   (every curve: Curve { found.has(curve) == is_granted(db, engineer, now, curve) })
     and every day: time.Date {
       every curve: Curve {

@@ -23,35 +23,77 @@ pub data Summary {
   pass_ends: time.Date?,
 }
 
+// Whether a row says how its test really stands.
+spec fn Summary.is_true(self, db: State, now: Moment) -> Bool {
+  limits.is_true_of(db, @id, now, @status is :passes | :passes_for_now, @pass_ends)
+    and (@status is :passes_for_now) == (@pass_ends is not none)
+}
+
+spec fn has_row(rows: [Summary], id: Text) -> Bool {
+  any row in rows { row.id == id }
+}
+
 // These give the newest first, and only the tests that the user may see.
 export query everything(user: User, db: State, now: Now) -> List<Summary> {
+  claim if succeeds {
+    every row in result { row.is_true(db, now) }
+  }
+
+  claim if succeeds {
+    every id: Text { has_row(result, id) == access.may_see_plan(db, user, id) }
+  }
+
   summaries(user, db, now, access.visible_plan_ids(db, user))
 }
 
 export query of_part(user: User, db: State, now: Now, id: Text) -> List<Summary> {
+  claim if succeeds {
+    every row in result { row.is_true(db, now) }
+  }
+
+  claim if succeeds {
+    every plan_id: Text {
+      has_row(result, plan_id)
+        == (access.may_see_plan(db, user, plan_id)
+          and db.plans.row(plan_id) is some(stored)
+          and state.part_of(stored) == id)
+    }
+  }
+
   of_this_part = Set.of(db.plans.all_with_key(it => it.part, id).keys())
   summaries(user, db, now, access.visible_plan_ids(db, user).filter(it => of_this_part.has(it)))
 }
 
 export query of_engineer(user: User, db: State, now: Now, id: Text) -> List<Summary> {
+  claim if succeeds {
+    every row in result { row.is_true(db, now) }
+  }
+
+  claim if succeeds {
+    every plan_id: Text {
+      has_row(result, plan_id)
+        == (access.may_see_plan(db, user, plan_id) and db.plans.row(plan_id)?.owner == id)
+    }
+  }
+
   engineer = access.engineer(db, user, id)
   summaries(user, db, now, db.plans.all_with_key(it => it.engineer, engineer.owner).keys())
 }
 
 fn summaries(user: User, db: State, now: Moment, ids: [Text]) -> List<Summary> {
+  claim if succeeds {
+    every row in result { row.is_true(db, now) }
+  }
+
+  claim if succeeds {
+    every id: Text { has_row(result, id) == ids.has(id) }
+  }
+
   ids.reversed().map(id => summary(user, db, now, id))
 }
 
 fn summary(user: User, db: State, now: Moment, id: Text) -> Summary {
-  claim if succeeds {
-    limits.is_true_of(
-      db,
-      result.id,
-      now,
-      result.status is :passes | :passes_for_now,
-      result.pass_ends,
-    )
-  }
+  claim if succeeds { result.id == id and result.is_true(db, now) }
 
   (plan, engineer) = access.plan(db, user, id)
   pass_ends = limits.last_day_of_pass(db, engineer, plan, now)

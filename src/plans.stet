@@ -40,9 +40,26 @@ fn Details.new(plan: Plan) -> Details {
   Details { title: plan.title, part_id: plan.part_id, points: plan.points, notes: plan.notes }
 }
 
+spec fn Report.shows_saved(self, db: State, id: Text, now: Moment) -> Bool {
+  stored = db.plans.row(id) else return false
+  engineer = private_rows.read_as(stored.owner)
+  stored.read(engineer) is some(plan)
+    and @written.details.points == plan.points
+    and db.parts.row(plan.part_id)?.limit == @limits.part
+    and limits.is_all_granted(db, engineer, now, @limits.engineer)
+}
+
 export query one(user: User, db: State, now: Now, id: Text) -> Report {
   claim if succeeds {
     limits.is_true_of(db, id, now, result.verdict.passes(), result.pass_ends)
+  }
+
+  claim if succeeds { access.may_see_plan(db, user, id) }
+
+  // The page draws the saved test and its limits, and the marks are for just those.
+  claim if succeeds { result.shows_saved(db, id, now) }
+  claim if succeeds {
+    result.verdict == verdict.judge(result.written.details.points, result.limits)
   }
 
   (plan, engineer) = access.plan(db, user, id)

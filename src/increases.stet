@@ -33,7 +33,11 @@ export mutation grant(
   }
 
   increase = Increase { points, last_day, ends, reason, granted_by: tx.user_id }
-  db.increases.insert((engineer_id, tx.new_id()), Private(engineer_id, increase))
+  key: (Text, Text) = (engineer.owner, tx.new_id())
+  db.increases.insert(key, Private(engineer.owner, increase))
+  prove db.increases.row(key) is some(stored)
+    and stored.read(engineer) is some(saved)
+    and identical(saved, increase)
   changes.record_increase(edit db, edit tx, engineer, :increase_granted, increase)
 }
 
@@ -56,7 +60,7 @@ fn day_after(last_day: time.Date, today: time.Date) -> time.Date {
 // An increase is never edited, so its id says all that the supervisor saw.
 export mutation withdraw(_: Staff, edit db: State, edit tx: Tx, engineer_id: Text, id: Text) {
   engineer = access.limit_to_change(db, tx, engineer_id)
-  if not db.increases.has((engineer_id, id)) {
+  if db.increases.get((engineer_id, id)) is not some(stored) or state.is_over(stored, tx.now) {
     fail calls.not_found("That increase has already ended.")
   }
 

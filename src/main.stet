@@ -24,6 +24,7 @@ claim never uses private_rows.read_as except [
   access.for_upkeep,
   state.is_over,
   state.part_of,
+  state.State.rules,
 ]
 
 fn main() {

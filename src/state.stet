@@ -1,11 +1,12 @@
 // What the server saves, and the rules that it follows. Rows are held in memory, and each change is
 // synced to a log on disk before the reply is sent.
 part rows
+part record_rules
 
 import time
 import unicode
 import server/members
-import server/private_rows { Private }
+import server/private_rows { Private, Reader }
 import server/saved_state
 import server/store
 import ../share/curve { Curve }
@@ -90,16 +91,14 @@ pub State is saved_state.Stored {
     kept_plans = tx.keeps_rule("only its engineer saves or deletes a test", only_own_plans)
     proved require kept_plans
 
-    // Only a part that's deleted or an invitation that's withdrawn takes its limit away unrecorded.
-    is_recorded = parts.all_changes(before.parts, (id, old_part, new_part) => {
-      new_part is none
-        or new_part?.limit == old_part?.limit
-        or part_changes.count_under(id) > before.part_changes.count_under(id)
-    })
-      and limits.all_changes(before.limits, (id, _, _) => after.has_news_of(id, before))
-      and increases.all_changes(before.increases, (key, _, _) => after.has_news_of(key.0, before))
-    kept_is_recorded = tx.keeps_rule("every change to a limit is recorded", is_recorded)
+    author = Author { id: tx.user_id, now: tx.now }
+    kept_is_recorded =
+      tx.keeps_rule("every change to a limit is recorded", is_recorded(before, after, author))
     proved require kept_is_recorded
+
+    kept_is_truthful =
+      tx.keeps_rule("the record has only what happened", is_truthful(before, after, author))
+    proved require kept_is_truthful
 
     record_is_fixed = part_changes.all_old_rows(before.part_changes, _ => false)
       and engineer_changes.all_old_rows(before.engineer_changes, _ => false)
@@ -134,10 +133,4 @@ pub State is saved_state.Stored {
     kept_none_in_use = checks.keeps_rule("a part that has tests isn't deleted", none_in_use)
     proved require kept_none_in_use
   }
-}
-
-// Whether a change has added to an engineer's record, or else removed them from the lab.
-fn State.has_news_of(self, engineer_id: Str, before: State) -> Bool {
-  @engineer_changes.count_under(engineer_id) > before.engineer_changes.count_under(engineer_id)
-    or (before.names.has(engineer_id) and not @names.has(engineer_id))
 }

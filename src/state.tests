@@ -30,6 +30,7 @@ fn outcome(passes: Bool) -> Private<Outcome> {
 
 fn sample_state() -> State {
   var sample = State {}
+  sample.names.insert("ann", "A. N. Other")
   sample.parts.insert("mirror", mirror("10:5 100:5"))
   sample.increases.insert(("ann", "over"), increase_for("ann", 0s))
   sample.increases.insert(("ann", "current"), increase_for("ann", 1s))
@@ -41,26 +42,69 @@ fn sample_state() -> State {
   sample
 }
 
-// This records a change for everyone too, so that each test meets only the rule that it's about.
-fn is_allowed(user_id: Str, make_edit: fn(edit State)) -> Bool {
-  is_allowed_unrecorded(user_id, current => {
-    make_edit(edit current)
-    current.part_changes.insert(("mirror", "2"), change_by(user_id))
-    for id in ["ann", "sue"] {
-      current.engineer_changes.insert((id, "2"), Private(id, change_by(user_id)))
-    }
-  })
-}
-
 // Sue is a supervisor, and everyone else is an engineer.
-fn is_allowed_unrecorded(user_id: Str, make_edit: fn(edit State)) -> Bool {
+fn broken_by(user_id: Str, make_edit: fn(edit State)) -> Text? {
   role = if user_id == "sue" { Role.supervisor } else { Role.engineer }
   before = sample_state()
   var after = copy before, tx = saved_state.fake_tx(user_id, Moment.epoch(), role.rank())
   make_edit(edit after)
   saved_state.run_rules(before, after, edit tx)
-  tx.broken_rule is none
+  tx.broken_rule.map(error => Text(error.text()))
 }
+
+fn is_allowed(user_id: Str, make_edit: fn(edit State)) -> Bool {
+  broken_by(user_id, make_edit) is none
+}
+
+// ## Changes to a limit
+// Each of these is about the mirror or an engineer, and any new points are at 9 g.
+
+type Act = set_part | set_limit | grant | withdraw | tidy
+
+fn Act.perform(self, edit current: State, engineer: Str) {
+  match self {
+    :set_part => current.parts.put("mirror", mirror("10:9 100:9"))
+    :set_limit =>
+      current.limits.put(engineer, Private(engineer, Limit { points: curve_of("10:9 100:9") }))
+    :grant => current.increases.put((engineer, "new"), increase_for(engineer, 24h))
+    :withdraw => current.increases.remove((engineer, "current"))
+    :tidy => current.increases.remove((engineer, "over"))
+  }
+}
+
+fn Act.true_entry(self, user_id: Str) -> Change {
+  plain = Change { ..change_by(user_id), points: curve_of("10:9 100:9") }
+  of_increase = Change { ..plain, last_day: time.date(Moment.epoch()), reason: "A trial" }
+  match self {
+    :set_part => plain
+    :set_limit => Change { ..plain, cause: :standing_limit }
+    :grant => Change {
+      ..of_increase,
+      cause: :increase_granted,
+      last_day: time.date(Moment.epoch() + 24h),
+    }
+    :withdraw => Change { ..of_increase, cause: :increase_withdrawn }
+    :tidy => Change { ..of_increase, cause: :increase_expired }
+  }
+}
+
+fn Act.record(self, edit current: State, engineer: Str, entry: Change, id: Str = "2") {
+  if self is :set_part {
+    current.part_changes.insert(("mirror", id), entry)
+  } else {
+    current.engineer_changes.insert((engineer, id), Private(engineer, entry))
+  }
+}
+
+// This records it truly, so that a test meets only the rule that it's about.
+fn may(user_id: Str, act: Act, engineer: Str = "ann") -> Bool {
+  is_allowed(user_id, current => {
+    act.perform(edit current, engineer)
+    act.record(edit current, engineer, act.true_entry(user_id))
+  })
+}
+
+// ## The rules
 
 test "only a supervisor sets someone else's name" {
   expect is_allowed(each("ann", "sue"), current => current.names.put("ann", "Ann"))
@@ -69,30 +113,31 @@ test "only a supervisor sets someone else's name" {
 
 test "only a supervisor adds or changes a part" {
   user = each("ann", "sue")
-  expect is_allowed(user, current => current.parts.put("mirror", mirror("10:9 100:9")))
-    == (user == "sue")
+  expect may(user, :set_part) == (user == "sue")
   expect is_allowed(user, current => current.parts.remove("mirror")) == (user == "sue")
 }
 
 test "only a supervisor sets a limit, and never their own" {
   (user, engineer) = (each("ann", "bo", "sue"), each("ann", "sue"))
-  limit = Private(engineer, Limit { points: curve_of("10:9 100:9") })
-  expect is_allowed(user, current => current.limits.put(engineer, limit))
-    == (user == "sue" and engineer == "ann")
+  expect may(user, :set_limit, engineer) == (user == "sue" and engineer == "ann")
 }
 
 test "only a supervisor grants an increase, and never their own" {
   (user, engineer) = (each("", "ann", "bo", "sue"), each("ann", "sue"))
-  key: (Text, Text) = (engineer, each("new", "over", "current"))
-  increase = increase_for(engineer, 24h)
-  expect is_allowed(user, current => current.increases.put(key, increase))
-    == (user == "sue" and engineer == "ann")
+  expect may(user, :grant, engineer) == (user == "sue" and engineer == "ann")
+}
+
+test "an increase is never edited" {
+  (user, id) = (each("", "ann", "bo", "sue"), each("over", "current"))
+  expect not is_allowed(user, current => {
+    current.increases.put(("ann", id), increase_for("ann", 24h))
+    Act.grant.record(edit current, "ann", Act.grant.true_entry(user))
+  })
 }
 
 test "only a supervisor removes an increase before it's over" {
-  expect is_allowed("", current => current.increases.remove(("ann", "over")))
-  expect is_allowed("sue", current => current.increases.remove(("ann", "current")))
-  expect not is_allowed(each("", "bo"), current => current.increases.remove(("ann", "current")))
+  expect may("", :tidy) and may("sue", :withdraw)
+  expect not may(each("", "ann", "bo"), :withdraw)
 }
 
 test "only its engineer saves or deletes a test" {
@@ -104,12 +149,16 @@ test "only its engineer saves or deletes a test" {
 }
 
 test "a limit is kept under its engineer" {
-  owner = each("ann", "bo")
-  limit = Private(owner, Limit { points: curve_of("10:9 100:9") })
-  increase = increase_for(owner, 24h)
-  expect is_allowed("sue", current => current.limits.put("ann", limit)) == (owner == "ann")
-  expect is_allowed("sue", current => current.increases.put(("ann", "new"), increase))
-    == (owner == "ann")
+  (owner, act) = (each("ann", "bo"), each(Act.set_limit, Act.grant))
+  expect (owner == "ann") == is_allowed("sue", current => {
+    if act is :grant {
+      current.increases.put(("ann", "new"), increase_for(owner, 24h))
+    } else {
+      current.limits.put("ann", Private(owner, Limit { points: curve_of("10:9 100:9") }))
+    }
+
+    act.record(edit current, "ann", act.true_entry("sue"))
+  })
 }
 
 test "a test's part exists" {
@@ -118,13 +167,56 @@ test "a test's part exists" {
 }
 
 test "every change to a limit is recorded" {
-  limit = Private("ann", Limit { points: curve_of("10:9 100:9") })
-  expect not is_allowed_unrecorded(
-    "sue",
-    current => current.parts.put("mirror", mirror("10:9 100:9")),
+  act = Act.all[each(0..5)]
+  expect may("sue", act)
+  expect broken_by("sue", current => act.perform(edit current, "ann"))
+    == "every change to a limit is recorded"
+}
+
+test "an entry with anything wrong in it doesn't count" {
+  act = Act.all[each(0..5)]
+  right = act.true_entry("sue")
+  wrong = each(
+    Change { ..right, by: "bo" },
+    Change { ..right, at: right.at - 1s },
+    Change { ..right, points: curve_of("10:9 100:8") },
+    Change { ..right, cause: Cause.all[(Int(right.cause) + each(1..5)) % 5] },
+    Change { ..right, last_day: time.Date.of(1970, 2, 1) },
+    Change { ..right, reason: "Another" },
   )
-  expect not is_allowed_unrecorded("sue", current => current.limits.put("ann", limit))
-  expect not is_allowed_unrecorded("sue", current => current.increases.remove(("ann", "current")))
+
+  expect broken_by("sue", current => {
+    act.perform(edit current, "ann")
+    act.record(edit current, "ann", wrong)
+  }) == "every change to a limit is recorded"
+}
+
+test "an entry doesn't count for another engineer, or for a second change" {
+  (engineer, second) = each(("bo", Act.set_limit), ("ann", Act.withdraw))
+  expect broken_by("sue", current => {
+    Act.set_limit.perform(edit current, "ann")
+    second.perform(edit current, engineer)
+    Act.set_limit.record(edit current, "ann", Act.set_limit.true_entry("sue"))
+  }) == "every change to a limit is recorded"
+}
+
+test "someone who is removed takes their limits away unrecorded, but isn't given any" {
+  act = each(Act.set_limit, Act.grant, Act.withdraw)
+  expect (act is :withdraw) == is_allowed("sue", current => {
+    current.names.remove("ann")
+    act.perform(edit current, "ann")
+  })
+}
+
+test "the record has only what happened" {
+  act = Act.all[each(0..5)]
+  expect broken_by("sue", current => act.record(edit current, "ann", act.true_entry("sue")))
+    == "the record has only what happened"
+  expect broken_by("sue", current => {
+    act.perform(edit current, "ann")
+    act.record(edit current, "ann", act.true_entry("sue"))
+    act.record(edit current, "ann", act.true_entry("bo"), id: "3")
+  }) == "the record has only what happened"
 }
 
 test "the record of changes is never edited" {

@@ -68,7 +68,14 @@ pub fn record_increase(
 }
 
 fn record(edit db: State, edit tx: Tx, engineer: Reader, change: Change) {
-  db.engineer_changes.insert((engineer.owner, tx.new_id()), Private(engineer.owner, change))
+  key: (Text, Text) = (engineer.owner, tx.new_id())
+  db.engineer_changes.insert(key, Private(engineer.owner, change))
+
+  // The proof of `State.rules` needs this to see inside the new row.
+  prove db.engineer_changes.row(key) is some(stored)
+    and stored.read(engineer) is some(saved)
+    and identical(saved, change)
+
   outcomes.review(
     edit db,
     edit tx,

@@ -16,6 +16,30 @@ pub data Grant { points: Curve, last_day: time.Date, reason: Reason }
 // Days are the lab's, which are those of the server's time zone.
 export query today(_: Staff, now: Now, zone: ServerZone) -> time.Date { zone.to_local(now).date }
 
+// Whether `ends` is the first moment at which `day` is over in the lab. Stet's time zones promise
+// nothing at the very ends of the calendar.
+spec fn is_end_of(day: time.Date, ends: Moment, zone: ServerZone) -> Bool {
+  if 0 < day.year < 9998 {
+    day < zone.to_local(ends).date and every earlier: Moment {
+      if earlier < ends { zone.to_local(earlier).date <= day }
+    }
+  } else {
+    true
+  }
+}
+
+spec fn is_within_a_year(day: time.Date, today: time.Date) -> Bool {
+  today <= day and (day.year - 1, day.month, day.day) <= (today.year, today.month, today.day)
+}
+
+spec fn is_saved_at(db: State, key: (Text, Text), granted: Grant, zone: ServerZone) -> Bool {
+  db.increases.row(key) is some(stored)
+    and stored.read(private_rows.read_as(key.0)) is some(saved)
+    and saved.points == granted.points
+    and saved.last_day == granted.last_day
+    and is_end_of(granted.last_day, saved.ends, zone)
+}
+
 export mutation grant(
   _: Staff,
   edit db: State,
@@ -24,9 +48,24 @@ export mutation grant(
   engineer_id: Text,
   granted: Grant,
 ) {
+  claim if succeeds {
+    is_within_a_year(granted.last_day, zone.to_local(tx.now).date)
+  }
+
+  // It adds one increase, which is the one that was asked for, and ends at the lab's midnight.
+  claim if succeeds {
+    any key: (Text, Text) {
+      key.0 == engineer_id
+        and (old db.increases).row(key) is none
+        and db.increases.differs_only_at(old db.increases, key)
+        and is_saved_at(db, key, granted, zone)
+    }
+  }
+
   engineer = access.limit_to_change(db, tx, engineer_id)
   Grant { points, last_day, reason } = granted
-  ends = zone.start_of_day(day_after(last_day, today: zone.to_local(tx.now).date))
+  check_last_day(last_day, today: zone.to_local(tx.now).date)
+  ends = end_of(last_day, zone)
   if limits.standing(db, engineer) is some(standing)
       and faults.faults(points, [standing]).is_empty() {
     fail calls.invalid("That's nowhere above their standing limit, so it would change nothing.")
@@ -35,26 +74,35 @@ export mutation grant(
   increase = Increase { points, last_day, ends, reason, granted_by: tx.user_id }
   key: (Text, Text) = (engineer.owner, tx.new_id())
   db.increases.insert(key, Private(engineer.owner, increase))
+
+  // The proof of `State.rules` needs this to see inside the new row.
   prove db.increases.row(key) is some(stored)
     and stored.read(engineer) is some(saved)
     and identical(saved, increase)
+
   changes.record_increase(edit db, edit tx, engineer, :increase_granted, increase)
 }
 
 // The limit of a year keeps a mistyped date from making an increase permanent.
-fn day_after(last_day: time.Date, today: time.Date) -> time.Date {
+fn check_last_day(last_day: time.Date, today: time.Date) {
+  claim if today.year < 9999 { succeeds == is_within_a_year(last_day, today) } else { fails }
+
   if last_day < today {
     fail calls.invalid("That day has already passed.", field: "last_day")
   }
 
-  if today.plus_months(12) is some(latest) and last_day <= latest {
-    return last_day.plus_days(1) else panic("the calendar doesn't end within a year")
+  if today.plus_months(12) is not some(latest) or latest < last_day {
+    fail calls.invalid(
+      "An increase lasts a year at most. For longer, change their limit.",
+      field: "last_day",
+    )
   }
+}
 
-  fail calls.invalid(
-    "An increase lasts a year at most. For longer, change their limit.",
-    field: "last_day",
-  )
+fn end_of(day: time.Date, zone: ServerZone) -> Moment {
+  claim is_end_of(day, result, zone)
+
+  zone.start_of_day(day.plus_days(1) else panic("the calendar doesn't end within a year"))
 }
 
 // An increase is never edited, so its id says all that the supervisor saw.

@@ -34,6 +34,29 @@ test "an increase lasts through its last day in the lab's time zone, even across
   })
 }
 
+test "an increase ends at midnight in the farthest zones, and on a day when the clocks change" {
+  (zone, last_day, midnight) = each(
+    ("LINT-14", "2027-03-01", "2027-03-01T10:00:00Z"),
+    ("AOE12", "2027-02-28", "2027-03-01T12:00:00Z"),
+    ("EST5EDT,M3.1.2,M11.1.0", "2027-03-02", "2027-03-03T04:00:00Z"),
+  )
+
+  play_in(zone, () => {
+    (admin, (ann, id)) = (signed_in("admin"), invited("ann"))
+    grant_until(admin, id, "10:9 100:9", last_day)
+    wait((time.parse(midnight) else never) - Clock.now() - 5s)
+    expect increase_ids(ann, id).size == 1
+    wait(10s)
+    expect increase_ids(ann, id).is_empty()
+  })
+}
+
+test "a year from a leap day is the end of February" {
+  leap_day = time.Date.of(2028, 2, 29) else never
+  expect check_last_day(time.Date.of(2029, 2, 28) else never, leap_day) succeeds
+  expect check_last_day(time.Date.of(2029, 3, 1) else never, leap_day) fails _
+}
+
 test "an increase's last day is from today to a year from now" {
   play(() => {
     (admin, (_, id)) = (signed_in("admin"), invited("ann"))

@@ -86,6 +86,12 @@ pub State is saved_state.Stored {
     )
     proved require kept_increases
 
+    dates_are_sound = increases.all_changes(before.increases, (_, _, new_row) => {
+      new_row is not some(stored) or has_sound_dates(stored, tx.now)
+    })
+
+    tx.guard_rule("an increase ends with its last day, within a year", dates_are_sound)
+
     only_own_plans = plans.all_old_rows(before.plans, row => row.owner == tx.user_id)
       and plans.all_new_values(before.plans, row => row.owner, owner => owner == tx.user_id)
     kept_plans = tx.keeps_rule("only its engineer saves or deletes a test", only_own_plans)
@@ -133,4 +139,13 @@ pub State is saved_state.Stored {
     kept_none_in_use = checks.keeps_rule("a part that has tests isn't deleted", none_in_use)
     proved require kept_none_in_use
   }
+}
+
+// The rules aren't told the lab's time zone, so this allows any from 12 hours behind UTC to 14
+// ahead. `increases.grant` claims the exact dates.
+fn has_sound_dates(stored: Private<Increase>, now: Moment) -> Bool {
+  increase = stored.read(private_rows.read_as(stored.owner)) else return false
+  midnight = increase.last_day.start_of_day() + 24h
+  latest = time.date(now + 14h).plus_months(12) else return false
+  midnight - 14h <= increase.ends <= midnight + 12h and increase.last_day <= latest
 }

@@ -9,7 +9,7 @@ fn increase_for(engineer: Str, time_left: Duration) -> Private<Increase> {
   points = curve_of("10:9 100:9")
   Private(engineer, Increase {
     points,
-    last_day: time.date(ends),
+    last_day: time.date(ends - 1ms),
     ends,
     reason: "A trial",
     granted_by: "sue",
@@ -78,13 +78,13 @@ fn Act.true_entry(self, user_id: Str) -> Change {
   match self {
     :set_part => plain
     :set_limit => Change { ..plain, cause: :standing_limit }
-    :grant => Change {
-      ..of_increase,
-      cause: :increase_granted,
-      last_day: time.date(Moment.epoch() + 24h),
-    }
+    :grant => Change { ..of_increase, cause: :increase_granted }
     :withdraw => Change { ..of_increase, cause: :increase_withdrawn }
-    :tidy => Change { ..of_increase, cause: :increase_expired }
+    :tidy => Change {
+      ..of_increase,
+      cause: :increase_expired,
+      last_day: time.Date.of(1969, 12, 31),
+    }
   }
 }
 
@@ -125,6 +125,30 @@ test "only a supervisor sets a limit, and never their own" {
 test "only a supervisor grants an increase, and never their own" {
   (user, engineer) = (each("", "ann", "bo", "sue"), each("ann", "sue"))
   expect may(user, :grant, engineer) == (user == "sue" and engineer == "ann")
+}
+
+// Sue grants an increase that ends that long after its last day does in UTC.
+fn broken_by_dates(last_day: Str, lateness: Duration) -> Text? {
+  day = time.Date.parse(last_day) else panic("that isn't a date")
+  increase = Increase {
+    points: curve_of("10:9 100:9"),
+    last_day: day,
+    ends: day.start_of_day() + 24h + lateness,
+    reason: "A trial",
+    granted_by: "sue",
+  }
+
+  broken_by("sue", current => {
+    current.increases.put(("ann", "new"), Private("ann", increase))
+    Act.grant.record(edit current, "ann", Change { ..Act.grant.true_entry("sue"), last_day: day })
+  })
+}
+
+test "an increase ends with its last day, within a year" {
+  rule = "an increase ends with its last day, within a year"
+  expect broken_by_dates(each("1970-01-05", "1971-01-01"), each(-14h, 0s, 12h)) is none
+  expect broken_by_dates("1970-01-05", each(-24h, -14h - 1s, 12h + 1s, 24h)) == rule
+  expect broken_by_dates(each("1971-01-02", "9999-12-30"), 0s) == rule
 }
 
 test "an increase is never edited" {

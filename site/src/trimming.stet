@@ -2,11 +2,16 @@
 // in floats, and the exact check then decides whether to offer them.
 import ../../share/check/faults { faults }
 import ../../share/curve { Curve, Hertz, Point, Strength }
-import ../../share/verdict { Limits, judge }
+import ../../share/verdict { Limits, judge, stays_within }
 import ./chart/readings { corners, highest_at, strength_at }
 
 // It's none if no curve would do, as when a limit has a gap in the middle of the test.
 pub fn trimmed(planned: Curve, limits: Limits) -> Curve? {
+  // What's offered passes, and shakes at no frequency harder than the test that was typed.
+  claim if result is some(offer) {
+    judge(offer, limits).passes() and stays_within(offer, [planned])
+  }
+
   job = Job { planned, limits }
   proposed = try Curve.of(job.points())
   if job.fits(proposed) { proposed } else { none }

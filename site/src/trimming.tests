@@ -52,3 +52,37 @@ test "something is offered whenever the limits have no gap" (sketches: [Sketch; 
   expect trimmed(planned, Limits { part, engineer: Allowance { standing, increases: [increase] } })
     is not none
 }
+
+// The claim on `trimmed` would allow an offer that hardly shakes at all.
+test "an offer keeps all the frequencies and nearly all the strength that it may" (
+  sketches: [Sketch; 4],
+) {
+  [planned, part, standing, points] = sketches.map(drawn) else never
+  increase = Increase { id: "", points, last_day: time.date(Moment.epoch()) }
+  limits = Limits { part, engineer: Allowance { standing, increases: [increase] } }
+  offer = trimmed(planned, limits) else panic("the limits have no gap")
+
+  last = min(min(last_step(planned), last_step(part)), max(last_step(standing), last_step(points)))
+  expect offer[0].hertz == 10 and last_step(offer) == last
+
+  // A point may have to duck under a bend that's up to a step away.
+  for step in 101..last {
+    lowest = List
+        .filled_by(21, i => room_at(F64(step * 10 + i - 10) / 100.0, planned, part, [
+          standing,
+          points,
+        ]))
+        .min()
+      else never
+    expect (strength_at(offer, F64(step) / 10.0) else 0.0) > lowest - 0.05
+  }
+}
+
+fn last_step(curve: Curve) -> Int { curve[curve.size - 1].hertz.units }
+
+fn room_at(hertz: F64, planned: Curve, part: Curve, engineer: [Curve]) -> F64 {
+  [strength_at(planned, hertz), strength_at(part, hertz), highest_at(engineer, hertz)]
+      .map(it => it else 0.0)
+      .min()
+    else never
+}

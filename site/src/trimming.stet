@@ -39,12 +39,14 @@ fn Job.bends(self) -> List<F64> {
   })
 }
 
-// A bend may fall between two frequencies that can be entered, so this starts with a point at the
-// nearest and one on each side. Then it drops those that aren't needed, the outer ones first.
+// A bend may fall between two frequencies that can be entered, and lower the points at both. So
+// this starts with a point at the nearest and two on each side. Then it drops those that aren't
+// needed, the outer ones first.
 fn Job.points(self) -> List<Point> {
   bends = @bends()
   nearest = bends.map(bend => (bend * 10.0).round().to_int_clamped(1, 200_000))
-  steps = Set.of(nearest.flat_map(step => [step - 1, step, step + 1])).keys().sorted()
+  steps =
+    Set.of(nearest.flat_map(step => [step - 2, step - 1, step, step + 1, step + 2])).keys().sorted()
   dense = steps.filter_map(step => @point_at(try Hertz.of(curve.Tenths.units(step)), bends))
   sparse = @thinned(dense, point => nearest.has(point.hertz.units))
   @thinned(sparse, point => @planned.has(point))

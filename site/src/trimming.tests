@@ -30,6 +30,11 @@ test "an increase is used to the full" {
     == curve_of("10:4 50:4 50.1:6 79.9:6 80:4 200:4")
 }
 
+test "a steep drop between two steps doesn't lower the long line that leads to it" {
+  expect trim("10:5 200:5", "10:9 200:9", "10:9 100:9 100.1:3")
+    == curve_of("10:5 99.9:5 100:4 200:4")
+}
+
 test "nothing is offered across a gap in the limits" {
   expect trim("100:1 400:1", "10:9 500:9", "300:7 400:7") is none
 }

@@ -32,7 +32,12 @@ test "each route keeps users apart" with scenarios {
 // This sends generated requests as everyone, moves the clock and restarts the server.
 test "no request breaks a rule, or gets a 500" (seed: request_search.Seed) with scenarios {
   set_time_limit(5m)
-  request_search.run(play, seed, set_up_users)
+
+  // Nobody can join, and the search can't follow a mailed code. people.tests searches with those.
+  request_search.run(play, seed, set_up_users, except: [
+    "POST /_calls/account/join",
+    "POST /_calls/reset/set_password",
+  ])
 }
 
 // The first test lets a `:shared` route send anything. These play a scene twice, changing only a
@@ -124,6 +129,7 @@ fn set_up_users(name: Str) -> Customer {
   ((clerk, _), (leaver, leaver_id)) =
     (invited("clerk-{name}", :supervisor), invited("left-{name}", :supervisor))
   set_up_work(name, admin, user)
+  send_one_offs(name, admin)
   Customer {
     people: [user],
     staff: [copy admin, copy clerk],  // They may see every user's data.
@@ -140,9 +146,7 @@ fn set_up_work(name: Str, admin: TestClient, engineer: TestClient) {
 
   // Everyone sees the parts, so they don't have the engineer's name in them.
   number = name.bytes.sum(byte => Int(byte))
-  (part_id, spare) =
-    (add_part(admin, "Mirror {number}", "10:8 100:8"), add_part(admin, "Spare", "10:8 100:8"))
-  admin.send(Server.parts.delete(Seen.of(admin.send(Server.parts.one(spare)))))
+  part_id = add_part(admin, "Mirror {number}", "10:8 100:8")
 
   first = plans.Details { title: "{name}'s sweep", part_id, points: curve_of("10:1 90:2") }
   plan_id = engineer.send(Server.plans.add(first))
@@ -157,4 +161,14 @@ fn set_up_work(name: Str, admin: TestClient, engineer: TestClient) {
   }
 
   set_limit_of(admin, id, "10:5 100:5")
+}
+
+// Each of these works only once. They come last, so that everyone else can try them first.
+fn send_one_offs(name: Str, admin: TestClient) {
+  guest_id = admin.send(Server.people.invite("guest-{name}", "guest-{name}@example.com", :engineer))
+  grant_until(admin, guest_id, "50:7 80:7", "2027-03-05")
+  spare = add_part(admin, "Spare", "10:8 100:8")
+  deletion = Server.parts.delete(Seen.of(admin.send(Server.parts.one(spare))))
+  admin.send(Server.people.withdraw(guest_id))
+  admin.send(deletion)
 }

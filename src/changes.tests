@@ -52,8 +52,7 @@ test "an engineer's history has their increases, even one that ran out during an
 test "an invitation can be withdrawn after its limit and an increase were set" {
   play(() => {
     admin = open_lab().admin
-    admin.send(Server.people.invite("cy", "cy@example.com", :engineer))
-    id = (admin.send(Server.people.list()).first_where(it => it.name == "cy") else never).id
+    id = admin.send(Server.people.invite("cy", "cy@example.com", :engineer))
     set_limit_of(admin, id, "10:4 200:4")
     grant_until(admin, id, "10:9 100:9", "2027-03-01")
     admin.send(Server.people.withdraw(id))

@@ -31,7 +31,7 @@ view InviteForm(is_admin: Bool) {
   <form
     class="card"
     on.submit={
-      await Server.people.invite(form)
+      _ = await Server.people.invite(form)
       form.reset()
       toasts.show("They'll get a link by email.", kind: :success)
     }

@@ -36,7 +36,11 @@ pub fn review(edit db: State, edit tx: Tx, plan_ids: [Text], change: Change) {
   for id in plan_ids {
     stored = db.plans.get(id) else panic("it has just been listed")
     engineer = access.for_upkeep(tx, stored.owner)
-    passes = limits.verdict_on(db, engineer, opened(stored, engineer), tx.now).passes()
+
+    // After an outage, several increases may have run out. Each is judged as of its own end, so
+    // that the right one takes the pass. The test may have been saved since, and gains nothing.
+    passes = limits.verdict_on(db, engineer, opened(stored, engineer), change.at).passes()
+    if passes and change.cause is :increase_expired { continue }
     if latest(db, engineer, id)?.passes == passes { continue }
     outcome = Outcome { at: change.at, by: change.by, cause: change.cause, passes }
     db.outcomes.insert((id, tx.new_id()), Private(engineer.owner, outcome))

@@ -1,6 +1,8 @@
 import calls { Edit }
 import tasks
 import test_tabs { css }
+import time
+import server/saved_state
 import server/scenarios { wait }
 import ../share/curve { curve_of }
 import ./engineers { Limit, set_limit_of }
@@ -105,4 +107,30 @@ test "a test that's moved to a weaker part never had a pass for it" {
     report = lab.ann.send(Server.plans.one(id))
     expect not report.verdict.passes() and not report.has_passed
   })
+}
+
+// The job usually comes first, so a scene wouldn't reach this.
+test "an increase that's removed late gives no pass to a test that was saved after it ended" {
+  (ended, points) = (Moment.epoch(), curve_of("10:9 100:9"))
+  var db = State {}, tx = saved_state.fake_tx("ann", ended + 48h)
+  db.parts.insert("seat", state.Part { name: "Seat", notes: "", limit: points })
+  db.increases.insert(("ann", "later"), Private("ann", state.Increase {
+    points,
+    last_day: time.date(ended),
+    ends: ended + 24h,
+    reason: "A trial",
+    granted_by: "sue",
+  }))
+
+  plan = Plan { title: "Sweep", part_id: "seat", points, notes: "" }
+  db.plans.insert("sweep", Private("ann", plan))
+  record_saved(edit db, edit tx, "sweep", plan)
+  review(edit db, edit tx, ["sweep"], Change {
+    at: ended,
+    by: "",
+    cause: :increase_expired,
+    points,
+  })
+
+  expect not has_passed(db, private_rows.read_as("ann"), "sweep")
 }

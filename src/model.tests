@@ -1,0 +1,242 @@
+// Runs generated steps on the real server and on a plain model of the lab, which is written from
+// NOTES.md alone. Every curve here is flat, since the geometry is proved.
+import calls { Edit, Seen }
+import time
+import server/scenarios { TestClient, kill, start, wait }
+import ../share/curve { Curve, curve_of }
+import ./account { signed_in }
+import ./changes { Cause }
+import ./engineers { set_limit_of }
+import ./impact { Proposal }
+import ./increases { grant_until }
+import ./main { play }
+import ./outcomes
+import ./overview { Status }
+import ./parts { add_part, set_part_limit }
+import ./people { invited }
+import ./plans { Details }
+
+type Level = Int where 1 <= it <= 4  // in g
+type Which = Int where 0 <= it <= 1  // of two engineers, or of two parts
+type Days = Int where 0 <= it <= 2
+
+type Step =
+  | set_part(Which, Level)
+  | set_limit(Which, Level)
+  | grant(Which, Level, Days)
+  | withdraw(Which)
+  | save(Which, Which, Level)
+  | rewrite(Which, Which, Level)
+  | delete(Which)
+  | next_day
+  | outage(Days)
+
+type Steps = List<Step> where it.size <= 12
+
+fn flat(level: Int) -> Text { "10:{level} 200:{level}" }
+fn march(day: Int) -> time.Date { time.Date.of(2027, 3, 1)?.plus_days(day - 1) else never }
+
+// ## The model
+
+data Raise { engineer: Which, level: Level, last_day: Int }
+data Event { day: time.Date, cause: Cause?, passes: Bool }
+
+data Planned {
+  id: Text,
+  engineer: Which,
+  part: Which,
+  level: Level,
+  has_passed: Bool = false,
+  history: List<Event> = [],
+}
+
+// The first engineer starts with a limit of 1 g, and the second with none.
+data Model {
+  today: Int = 1,
+  parts: List<Int> = [4, 2],
+  limits: List<Int> = [1, 0],
+  raises: List<Raise> = [],
+  tests: List<Planned> = [],
+}
+
+fn Model.passes_on(self, day: Int, planned: Planned) -> Bool {
+  is_raised = @raises.any(
+    it => it.engineer == planned.engineer and planned.level <= it.level and day <= it.last_day
+  )
+  planned.level <= @parts[planned.part]
+    and (planned.level <= @limits[planned.engineer] or is_raised)
+}
+
+// No increase lasts more than three days.
+fn Model.standing_of(self, planned: Planned) -> (Status, time.Date?) {
+  days = List.filled_by(4, i => @today + i).count(day => @passes_on(day, planned))
+  match days {
+    0 => (if planned.has_passed { :lost_pass } else { :refused }, none)
+    4 => (:passes, none)
+    else => (:passes_for_now, march(@today + days - 1))
+  }
+}
+
+fn Model.note(edit self, at: Int, cause: Cause?) {
+  passes = @passes_on(@today, @tests[at])
+  edit planned = @tests[at]
+  planned.has_passed = passes or (planned.has_passed and cause is not none)
+  planned.history.push(Event { day: march(@today), cause, passes })
+}
+
+// Gives each test whose verdict has changed, and whether it passes now.
+fn Model.review(edit self, cause: Cause) -> List<(Text, Bool)> {
+  var changed = List<(Text, Bool)>()
+  for at in 0..@tests.size {
+    passes = @passes_on(@today, @tests[at])
+    if @tests[at].history.last()?.passes == passes { continue }
+    @note(at, cause)
+    changed.push((@tests[at].id, passes))
+  }
+
+  changed
+}
+
+fn Model.pass_days(edit self, count: Int) {
+  for _ in 0..count {
+    @today += 1
+    today = @today
+    @raises.retain(it => today <= it.last_day)
+    _ = @review(:increase_expired)
+  }
+}
+
+// ## The server beside it
+
+data World { admin: TestClient, people: List<(TestClient, Text)>, part_ids: List<Text> }
+
+fn World.new() -> World {
+  (admin, ann, bo) = (signed_in("admin"), invited("ann"), invited("bo"))
+  set_limit_of(admin, ann.1, flat(1))
+  part_ids: List<Text> = [add_part(admin, "Mirror", flat(4)), add_part(admin, "Seat", flat(2))]
+  World { admin, people: [ann, bo], part_ids }
+}
+
+fn World.details(self, part: Which, level: Level) -> Details {
+  Details { title: "Sweep", part_id: @part_ids[part], points: curve_of(flat(level)) }
+}
+
+fn World.preview(self, change: impact.Change, id: Str, level: Level) -> List<(Text, Bool)> {
+  proposal = Proposal { change, id, points: curve_of(flat(level)) }
+  @admin.send(Server.impact.of(proposal)).map(it => (it.id, it.would_pass))
+}
+
+fn World.take_step(self, step: Step, edit model: Model) {
+  match step {
+    :set_part(part, level) => {
+      preview = @preview(:part_limit, @part_ids[part], level)
+      set_part_limit(@admin, @part_ids[part], flat(level))
+      model.parts[part] = level
+      expect preview == model.review(:part_limit)
+    }
+    :set_limit(engineer, level) => {
+      preview = @preview(:standing_limit, @people[engineer].1, level)
+      set_limit_of(@admin, @people[engineer].1, flat(level))
+      model.limits[engineer] = level
+      expect preview == model.review(:standing_limit)
+    }
+    :grant(engineer, level, days) =>
+      @grant(Raise { engineer, level, last_day: model.today + days }, edit model)
+    :withdraw(engineer) => @withdraw(engineer, edit model)
+    :save(engineer, part, level) => {
+      id = @people[engineer].0.send(Server.plans.add(@details(part, level)))
+      model.tests.push(Planned { id, engineer, part, level })
+      model.note(model.tests.size - 1, none)
+    }
+    :rewrite(engineer, part, level) => @rewrite(engineer, part, level, edit model)
+    :delete(engineer) => if model.tests.find_where(it => it.engineer == engineer) is some(at) {
+      Planned { id, part, level, .. } = model.tests.remove(at)
+      @people[engineer].0.send(Server.plans.delete(Seen.of(plans.Written {
+        id,
+        details: @details(part, level),
+      })))
+    }
+    :next_day => {
+      wait(24h)
+      model.pass_days(1)
+    }
+    :outage(days) => {
+      kill()
+      wait(24h * (days + 1))
+      start([])
+      wait(1s)
+      model.pass_days(days + 1)
+    }
+  }
+}
+
+fn World.grant(self, raise: Raise, edit model: Model) {
+  (id, last_day) = (@people[raise.engineer].1, "{march(raise.last_day)}")
+  if raise.level <= model.limits[raise.engineer] {
+    expect grant_until(@admin, id, flat(raise.level), last_day) fails e
+      and e.message.contains("nowhere above")
+    return
+  }
+
+  preview = @preview(:increase, id, raise.level)
+  grant_until(@admin, id, flat(raise.level), last_day)
+  model.raises.push(raise)
+  expect preview == model.review(:increase_granted)
+}
+
+// Withdraws the oldest.
+fn World.withdraw(self, engineer: Which, edit model: Model) {
+  at = model.raises.find_where(it => it.engineer == engineer) else return
+  id = @people[engineer].1
+  ids = increases.increase_ids(@admin, id)
+  @admin.send(Server.increases.withdraw(id, ids.min() else panic("the model has one")))
+  _ = model.raises.remove(at)
+  _ = model.review(:increase_withdrawn)
+}
+
+// Rewrites the oldest.
+fn World.rewrite(self, engineer: Which, part: Which, level: Level, edit model: Model) {
+  at = model.tests.find_where(it => it.engineer == engineer) else return
+  was = copy model.tests[at]
+  change = Edit.of(@details(was.part, was.level), @details(part, level))
+  _ = @people[engineer].0.send(Server.plans.update(was.id, change))
+  model.tests[at] = Planned { ..was, part, level }
+  if (part, level) != (was.part, was.level) { model.note(at, none) }
+}
+
+fn World.compare(self, model: Model) {
+  for engineer, (person, _) in @people {
+    own = model.tests.filter(it => it.engineer == engineer).reversed()
+    rows = person.send(Server.overview.everything())
+    expect rows.map(row => row.id) == own.map(it => it.id)
+    expect rows.map(row => (row.status, row.pass_ends)) == own.map(it => model.standing_of(it))
+    for planned in own {
+      events = person.send(Server.outcomes.of_plan(planned.id)).reversed()
+      expect events.map(it => Event { day: time.date(it.at), cause: it.cause, passes: it.passes })
+        == planned.history
+    }
+  }
+}
+
+fn follow(steps: [Step]) {
+  play(() => {
+    world = World()
+    var model = Model {}
+    for step in steps {
+      world.take_step(step, edit model)
+      world.compare(model)
+    }
+  })
+}
+
+test "the lists, the histories and the previews agree with a plain model" (steps: Steps)
+    with scenarios {
+  set_time_limit(2m)
+  opening: List<Step> = [:save(0, 0, 2), :save(0, 1, 3), :save(1, 0, 1)]
+  follow(opening + steps)
+}
+
+test "if two increases run out during an outage, the pass is lost with the later one"
+    with scenarios {
+  follow([:save(0, 0, 2), :grant(0, 2, 1), :grant(0, 2, 0), :outage(1)])
+}

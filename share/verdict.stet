@@ -58,6 +58,16 @@ pub proof fn no_increase_overrides_a_part(planned: Curve, part: Curve, engineer:
   }
 }
 
+// This doesn't go by the arithmetic that defines "within", so it would notice a slip in that.
+pub proof fn no_pass_is_beyond_the_parts_points(planned: Curve, limits: Limits, i: Int) {
+  require 0 <= i < planned.size and judge(planned, limits).passes()
+  claim any point in limits.part { planned[i].strength <= point.strength }
+  claim any point in limits.part { point.hertz <= planned[i].hertz }
+  claim any point in limits.part { planned[i].hertz <= point.hertz }
+
+  proof faults.is_bracketed(planned, limits.part, i)
+}
+
 // A test that's within the standing limit passes as if there were no increases.
 pub proof fn no_increase_costs_a_pass(
   planned: Curve,

@@ -39,6 +39,14 @@ export mutation set_limit(
   id: Text,
   change: Edit<Limit?>,
 ) -> Limit? {
+  // The limit that was entered is the one that's saved.
+  spec engineer = private_rows.read_as(id)
+  claim if succeeds {
+    result == change.over(limits.standing(old db, engineer).map(points => Limit { points }))
+      and result is some(limit)
+      and limits.saved_limit(db, engineer) == limit.points
+  }
+
   reader = access.limit_to_change(db, tx, id)
   saved = limits.standing(db, reader).map(points => Limit { points })
   limit = change.over(saved) else fail calls.invalid("Enter the limit's points.")

@@ -10,7 +10,7 @@ import ./state { Plan, State }
 
 // ## What a pass promises
 
-spec fn saved_limit(db: State, engineer: Reader) -> Curve? {
+pub spec fn saved_limit(db: State, engineer: Reader) -> Curve? {
   stored = try db.limits.row(engineer.owner)
   stored.read(engineer)?.points
 }

@@ -21,6 +21,8 @@ export query list(_: User, db: State) -> List<Part> {
 export query one(_: User, db: State, id: Text) -> Part { Part(id, access.part(db, id)) }
 
 export mutation add(_: Staff, edit db: State, edit tx: Tx, details: Details) -> Text {
+  claim if succeeds { db.parts.row(result)?.limit == details.limit }
+
   id = tx.new_id()
   save(edit db, edit tx, id, details)
   id
@@ -33,6 +35,12 @@ export mutation update(
   id: Text,
   change: Edit<Details>,
 ) -> Details {
+  // The limit that was entered is the one that's saved.
+  claim if succeeds {
+    result == change.over(Part(id, access.part(old db, id)).details)
+      and db.parts.row(id)?.limit == result.limit
+  }
+
   details = change.over(Part(id, access.part(db, id)).details)
   save(edit db, edit tx, id, details)
   details

@@ -27,6 +27,25 @@ pub spec fn is_at_fault(planned: Curve, limits: [Curve], f: Fraction) -> Bool {
   }
 }
 
+// A point that isn't at fault is between two of the limit's, and no stronger than both of them.
+pub proof fn is_bracketed(planned: Curve, limit: Curve, i: Int) {
+  require 0 <= i < planned.size
+  require not is_at_fault(planned, [limit], Fraction { top: planned[i].hertz.units, bottom: 1 })
+  claim any j in 1..limit.size {
+    limit[j - 1].hertz <= planned[i].hertz <= limit[j].hertz
+      and (planned[i].strength <= limit[j - 1].strength or planned[i].strength <= limit[j].strength)
+  }
+
+  (piece, f) =
+    (lines_of(planned)[max(i - 1, 0)], Fraction { top: planned[i].hertz.units, bottom: 1 })
+  prove piece.span().has(f) and allows(limit, piece, f)
+  bounds = lines_of(limit)
+  if bounds.find_where(bound => bound.allows(piece, f)) is some(j) {
+    line.allows_no_more_than_its_ends(bounds[j], piece, planned[i])
+    prove limit[j] == bounds[j].start and limit[j + 1] == bounds[j].end
+  }
+}
+
 // Whether there's a fault strictly between `step` tenths of a hertz and the next tenth.
 spec fn has_fault_in(planned: Curve, limits: [Curve], step: Int) -> Bool {
   any f: Fraction { f.is_in_step(step) and is_at_fault(planned, limits, f) }

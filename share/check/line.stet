@@ -40,6 +40,23 @@ pub spec fn Line.is_at_fault(self, limits: [Line], f: Fraction) -> Bool {
   @span().has(f) and every limit in limits { not limit.allows(self, f) }
 }
 
+pub proof fn allows_no_more_than_its_ends(limit: Line, planned: Line, point: Point) {
+  require point == planned.start or point == planned.end
+  claim if limit.allows(planned, Fraction { top: point.hertz.units, bottom: 1 }) {
+    limit.start.hertz <= point.hertz <= limit.end.hertz
+      and (point.strength <= limit.start.strength or point.strength <= limit.end.strength)
+  }
+
+  f = Fraction { top: point.hertz.units, bottom: 1 }
+  (wanted, allowed) = (planned.strength_at(f), limit.strength_at(f))
+  highest = max(limit.start.strength.units, limit.end.strength.units)
+  if limit.allows(planned, f) {
+    prove wanted.0 == point.strength.units * wanted.1
+    prove point.strength.units * allowed.1 <= allowed.0
+    prove allowed.0 <= highest * allowed.1
+  }
+}
+
 // ## Working it out
 
 // At frequency f, a line's strength is (rise × f + intercept) / width.

@@ -86,6 +86,24 @@ test "an engineer can't tell what another's limit is, or how it has been raised"
   })
 }
 
+test "an engineer can't tell whether another has a test, a limit or an increase" with scenarios {
+  set_time_limit(5m)
+  secret = each("test", "limit", "increase")
+  two_worlds.run(play, worlds => {
+    (lab, (bo, bo_id)) = (open_lab(), invited("bo"))
+    _ = worlds.secretly(
+      owner: if secret == "test" { copy bo } else { copy lab.admin },
+      outsiders: [lab.ann, anonymous()],
+      () => if secret == "test" {
+        bo.post_call(Server.plans.add(lab.details("Gentle", "10:1 20:1")))
+      } else {
+        allow(lab.admin, bo_id, "10:9 90:9", is_increase: secret == "increase")
+      },
+    )
+    write_a_test(lab)
+  })
+}
+
 fn allow(supervisor: TestClient, id: Str, limit: Str, is_increase: Bool) -> Reply {
   points = curve_of(limit)
   if is_increase {

@@ -132,24 +132,33 @@ pub fn standing(db: State, engineer: Reader) -> Curve? {
 pub fn allowance(db: State, engineer: Reader, now: Moment) -> Allowance {
   claim is_all_granted(db, engineer, now, result)
 
-  keys = db.increases.all().under(engineer.owner).keys()
-  var increases = keys.filter_map(key => increase_in_force(db, engineer, key.1, now))
-  increases.sort_by(increase => increase.last_day)
-  prove every found in increases {
+  Allowance { standing: standing(db, engineer), increases: increases_in_force(db, engineer, now) }
+}
+
+// Those that end soonest come first.
+fn increases_in_force(db: State, engineer: Reader, now: Moment) -> List<Increase> {
+  claim every found in result {
     saved_increase(db, engineer, found.id, now) is some(saved)
       and saved.points == found.points
       and saved.last_day == found.last_day
   }
 
-  prove every id: Text {
+  claim every id: Text {
     if saved_increase(db, engineer, id, now) is some(saved) {
-      keys.has((engineer.owner, id)) and any found in increases {
+      any found in result {
         saved.points == found.points and saved.last_day == found.last_day
       }
     }
   }
 
-  Allowance { standing: standing(db, engineer), increases }
+  keys = db.increases.all().under(engineer.owner).keys()
+  prove every id: Text {
+    if saved_increase(db, engineer, id, now) is not none { keys.has((engineer.owner, id)) }
+  }
+
+  var increases = keys.filter_map(key => increase_in_force(db, engineer, key.1, now))
+  increases.sort_by(increase => increase.last_day)
+  increases
 }
 
 fn increase_in_force(db: State, engineer: Reader, id: Str, now: Moment) -> Increase? {

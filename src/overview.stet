@@ -92,7 +92,7 @@ fn summaries(user: User, db: State, now: Moment, ids: [Text]) -> List<Summary> {
   ids.reversed().map(id => summary(user, db, now, id))
 }
 
-fn summary(user: User, db: State, now: Moment, id: Text) -> Summary {
+pub fn summary(user: User, db: State, now: Moment, id: Text) -> Summary {
   claim if succeeds { result.id == id and result.is_true(db, now) }
 
   (plan, engineer) = access.plan(db, user, id)

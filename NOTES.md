@@ -21,11 +21,12 @@ What passes:
 - A test passes only if it's within the part's limit and the engineer's at every frequency that it covers, between the listed points as well as at them. Touching a limit is within it.
 - A test that doesn't pass has every frequency at fault marked.
 - An increase raises only its engineer's limit. It never lets a test go over a part's limit, and never lowers anything.
-- An increase counts for nothing once its last day is over.
+- An increase counts for nothing once its last day is over in the lab's time zone.
+- A test that "passes through" a day keeps its pass through that day and no longer, unless a limit or the test is changed.
 - A saved test is always judged by the limits as they are now. It loses its pass as soon as a lowered limit, or the end of an increase, excludes it.
 
 What's kept:
-- Every change to a limit is recorded with who made it, and the record is never edited.
+- Every change to a limit is recorded with who made it, when, and what it was, unless the limit goes with a deleted part or a withdrawn invitation. The record has nothing else, and is never edited.
 - Every test's part exists.
 
 ## Other rules
@@ -34,6 +35,7 @@ What's kept:
 - An engineer may have several increases. At each frequency, the highest of those and their standing limit counts, so an increase can also add frequencies.
 - An increase needs a reason, has to go beyond the standing limit somewhere, and lasts a year at most. It includes its last day.
 - Lowering a standing limit leaves the increases in force. An increase can't be edited, only withdrawn and granted again.
+- An increase that runs out is dated by its own midnight in the histories, even if the server was down then.
 - A test that doesn't pass can still be saved.
 - A test says "Lost its pass" if it has passed at some time since its points or its part were last changed.
 - A part can't be deleted while it has tests. No two parts have the same name, ignoring case and spacing.

@@ -20,28 +20,44 @@ Open http://127.0.0.1:8081 and sign in as that admin. Add a part, invite an engi
 ## What's proved
 The check uses exact fractions, and it's proved for any curves that can be entered:
 - A test passes if it's within the part's limit and the engineer's at every frequency, between the points too, and otherwise it doesn't. The check never panics.
-- Every frequency at fault is marked.
+- Every frequency at fault is marked, and every marked step of 0.1 Hz has a fault against the limit that it names.
+- No point of a test that passes is stronger than the part's strongest, or outside the part's frequencies.
 - No increase lets a test over a part's limit pass, or takes a pass from one that's within the standing limit.
+- A test that "passes through" a day passes on each day up to that one and on none after it, if nothing is changed. One that passes with no such day goes on passing.
 
-On the server, taking Stet's store on trust:
-- It reports a saved test as passing, by itself or in a list, only if the test is within the part's limit as it's saved now, and within its engineer's saved limit or their increases that haven't ended.
-- Only a supervisor changes a part. Only a supervisor sets a limit, grants an increase or ends one early, and never their own. Only its engineer saves or deletes a test.
-- Each change to a limit adds an entry to a record that's never edited, unless the part or the invited person is being removed. Every test's part exists.
+On the server, taking Stet's store and time zones on trust, whenever a call is answered:
+- A saved test is reported as passing, by itself or in any of the three lists, if and only if it's within the part's limit as it's saved now, and within its engineer's saved limit or their increases that haven't ended. The last day of its pass follows from those increases' last days. Its own report has the saved curves, and the marks for those.
+- Each list has all the tests that it's about and the user may see, and no others. An engineer may see only their own.
+- The points that a supervisor enters for a limit or an increase are the ones that are saved.
+- A granted increase's last day is from today to a year ahead, and it ends at the first moment when that day is over in the lab's time zone. That last part leaves out the years 0, 9998 and 9999.
 - The function that opens an engineer's limits and tests for a query does so only for that engineer or a supervisor.
+- An engineer's standing limit makes no difference to what another engineer is told, even in a refusal, when they ask for an engineer, their own limit or a test, or to any row of their lists. src/privacy.stet names those queries, and says nothing of timing.
+
+For every change that the server can save, by any route or job:
+- Only a supervisor changes a part. Only a supervisor sets a limit, grants an increase or ends one early, and never their own. Only its engineer saves or deletes a test.
+- Each change to a limit adds an entry with the right person, time, cause and points, and an increase's last day and reason. The exception is a limit that's removed with its part or its person. No entry is added without its change, and none is ever edited.
+- An increase is never edited. Each limit and increase is kept under its own engineer, and every test's part exists.
+
+## What's checked at run time
+- A trimmed test is offered only if it passes, and is nowhere stronger than the one that was typed. The claim on `trimmed` holds because that's checked on every call.
+- A change is refused if it saves an increase that doesn't end with its last day, or lasts over a year. That rule isn't told the lab's time zone, so it allows for any real one.
+- A change is refused if it edits a test's history, or if an engineer sets someone else's name.
 
 ## What's only tested
-- That the server finds all of an engineer's increases, so that a test which should pass does, and that each ends at the right midnight.
-- That the marks go no further than the next 0.1 Hz, which is compared with a slow model.
-- That no reply gives away another engineer's limit or what's in their tests.
-- What the histories say, the last day of a pass, and the preview of a change.
-- All of the page, including the chart and the figures that describe a fault, which use floats. A trimmed test is checked each time before it's offered.
-- Stale screens, races, lost replies and crashes. test/largest.mjs runs the built server with 2,000 tests and 100-point curves.
+- That the server answers valid calls, since the proofs above would mostly allow a refusal.
+- A test's history, "Lost its pass", and the preview of a change. src/model.tests compares these and the lists with a plain model, over generated steps and outages.
+- That no other reply or refusal gives away another engineer's limit, increases or tests, or whether they have any.
+- Invitations, roles and passwords. The request search can't follow a mailed link, so src/people.tests generates those steps itself.
+- That trimming takes off little more than it has to.
+- The order of the lists, and the names and figures in them.
+- All of the page, including the chart and the figures that describe a fault, which use floats.
+- Stale screens, races, lost replies and crashes. Each of the two race tests runs in about a dozen orders. test/largest.mjs runs the built server with 2,000 tests and 100-point curves.
 
 The app goes by accounts. A supervisor who invited themselves at a second address could set that account's limit, though the history would show who did. Admins can demote or disable each other.
 
 ## Where things are
 - share/ runs on both sides. share/verdict.stet judges a test, with the arithmetic in share/check/.
-- src/ is the server. Start at state.stet for the data and its rules, access.stet for who may do what, and limits.stet for what a pass promises.
+- src/ is the server. Start at state.stet for the data and its rules, record_rules.stet for what the record has to say, access.stet for who may do what, and limits.stet for what a pass promises.
 - site/src/ is the page, with a file for each screen, and the chart in chart/.
 
 The page uses Stet's look, data_table, combobox, dialog, toasts and icons. It leaves out data_table's grid for entering points, since that edits the cells of existing rows, and these are a form's rows to add and remove. It also leaves out zoomable, which would magnify the chart as a picture and lose its axes.

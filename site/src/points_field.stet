@@ -44,13 +44,14 @@ pub view PointsField(label: Str, edit points: Draft<Curve>) {
           >
             <Icon name={icons.plus}/>
           </button>
+          // The next point takes this one's place, so a double click would remove that too.
           <button
             type="button"
             class="ghost icon small"
             aria-label="Remove point {i + 1}"
             title="Remove this point"
             disabled={@points.size <= 2}
-            on.click={_ = @points.remove(i)}
+            on.click={if event.click_count <= 1 { _ = @points.remove(i) }}
           >
             <Icon name={icons.x}/>
           </button>

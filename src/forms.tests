@@ -84,3 +84,16 @@ test "however Remove is pressed, it takes its own point and no other" {
     }
   })
 }
+
+// ## Keeping what has been entered
+
+test "a test that's being written is still there after a look at the parts" {
+  play(() => {
+    tab = Form.new_test.open(open_lab())
+    tab.type("Name", "Sweep")
+    tab.paste("Frequency 1", notched.join("\n"))
+    tab.click("Parts")
+    tab.back()
+    expect rows_in(tab) == notched and tab.value("Name") == "Sweep"
+  })
+}

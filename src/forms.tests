@@ -1,7 +1,8 @@
 // What every form that has a curve's points has in common.
 import test_tabs { BrowserTab, css }
-import server/scenarios
+import server/scenarios { wait }
 import ../share/curve { curve_of }
+import ./account { sign_in_by_form }
 import ./main { play }
 import ./parts { set_part_limit }
 import ./plans { Lab, open_lab }
@@ -18,18 +19,25 @@ type Form =
   | increase
   | increase_for_test
 
+fn Form.person(self) -> Str {
+  if self is :new_test | :copied_test | :saved_test { "ann" } else { "admin" }
+}
+
 fn Form.open(self, lab: Lab) -> BrowserTab {
   id = lab.plan("Hard", "20:6 180:6")
-  match self {
-    :new_test => lab.ann.open_tab("/tests/new?part={lab.mirror}")
-    :copied_test => lab.ann.open_tab("/tests/{id}/copy")
-    :saved_test => lab.ann.open_tab("/tests/{id}/edit")
-    :new_part => lab.admin.open_tab("/parts/new")
-    :saved_part => lab.admin.open_tab("/parts/{lab.mirror}/edit")
-    :limit => lab.admin.open_tab("/engineers/{lab.ann_id}/limit")
-    :increase => lab.admin.open_tab("/engineers/{lab.ann_id}/increase")
-    :increase_for_test => lab.admin.open_tab("/engineers/{lab.ann_id}/increase/{id}")
-  }
+  tab = test_tabs.open_tab(match self {
+    :new_test => "/tests/new?part={lab.mirror}"
+    :copied_test => "/tests/{id}/copy"
+    :saved_test => "/tests/{id}/edit"
+    :new_part => "/parts/new"
+    :saved_part => "/parts/{lab.mirror}/edit"
+    :limit => "/engineers/{lab.ann_id}/limit"
+    :increase => "/engineers/{lab.ann_id}/increase"
+    :increase_for_test => "/engineers/{lab.ann_id}/increase/{id}"
+  })
+
+  sign_in_by_form(tab, @person(), "a-password")
+  tab
 }
 
 const notched: List<Text> = ["10.0\t8.00", "50.0\t7.00", "60.0\t1.00", "70.0\t6.00", "200.0\t5.00"]
@@ -95,5 +103,56 @@ test "a test that's being written is still there after a look at the parts" {
     tab.click("Parts")
     tab.back()
     expect rows_in(tab) == notched and tab.value("Name") == "Sweep"
+  })
+}
+
+type Absence = link_and_back | link_and_address | reload | closed_tab
+
+fn Absence.go_through(self, tab: BrowserTab) -> BrowserTab {
+  address = tab.address()
+  match self {
+    :link_and_back => {
+      tab.click("Parts")
+      tab.back()
+    }
+    :link_and_address => {
+      tab.click("Parts")
+      tab.visit(address)
+    }
+    :reload => tab.reload()
+    :closed_tab => {
+      wait(2s)
+      tab.close()
+      return test_tabs.open_tab(address)
+    }
+  }
+
+  tab
+}
+
+test "every form keeps its points while its person is away" {
+  play(() => {
+    var tab = Form.all[each(0..Form.all.size)].open(open_lab())
+    for i, absence in Absence.all {
+      rows = notched[..notched.size - i % 2]
+      tab.paste("Frequency 1", rows.join("\n"))
+      tab = absence.go_through(tab)
+      expect rows_in(tab) == rows
+    }
+  })
+}
+
+test "a form's points are forgotten at a Cancel, and when its person signs out" {
+  play(() => {
+    form = Form.all[each(0..Form.all.size)]
+    tab = form.open(open_lab())
+    (address, untouched) = (tab.address(), rows_in(tab))
+    for button in ["Cancel", "Sign out"] {
+      tab.paste("Frequency 1", notched.join("\n"))
+      tab.click(button)
+      if button == "Sign out" { sign_in_by_form(tab, form.person(), "a-password") }
+      tab.visit(address)
+      expect rows_in(tab) == untouched
+    }
   })
 }

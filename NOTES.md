@@ -41,3 +41,4 @@ What's kept:
 - A part can't be deleted while it has tests. No two parts have the same name, ignoring case and spacing.
 - Someone who is disabled leaves the list of engineers, but their limit and their tests stay.
 - A paste of several lines replaces all of a form's points, or none of them if any line can't be read.
+- A form for a test, a part, a limit or an increase keeps what has been entered on that device, until it's saved or canceled, or its person signs out.

@@ -15,6 +15,9 @@
 .bench { display: grid; grid-template-columns: minmax(0, 1fr) 20rem; gap: 1.5rem; align-items: start }
 .editor { display: grid; grid-template-columns: 21rem minmax(0, 1fr); gap: 1rem 2rem; align-items: start; max-width: none }
 .editor > :nth-child(n + 3) { grid-column: 1 / -1 }
+
+/* Points that were kept from earlier could be taken for the saved ones, so the note comes first. */
+.editor > .draft { order: -1 }
 @media (width < 56rem) { .bench, .editor { grid-template-columns: minmax(0, 1fr) } }
 @media (width >= 56rem) { .editor > :nth-child(2) { position: sticky; top: calc(var(--look-bars) + 1rem) } }
 .points-table { display: grid; grid-template-columns: minmax(0, 1fr); gap: .25rem }

@@ -156,3 +156,17 @@ test "a form's points are forgotten at a Cancel, and when its person signs out" 
     }
   })
 }
+
+test "points that were kept say so, and don't undo a lowering that was saved meanwhile" {
+  play(() => {
+    lab = open_lab()
+    tab = Form.saved_part.open(lab)
+    tab.paste("Frequency 1", notched.join("\n"))
+    tab.click("Parts")
+    set_part_limit(lab.admin, lab.mirror, "10:1 200:1")
+    tab.visit("/parts/{lab.mirror}/edit")
+    expect tab.is_visible("You typed this earlier, and it hasn't been saved.")
+    tab.click("Save part")
+    expect lab.admin.send(Server.parts.one(lab.mirror)).details.limit == curve_of("10:1 200:1")
+  })
+}

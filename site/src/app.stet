@@ -18,8 +18,8 @@ import ./plans_screen
 import ./reset_screens
 import ./sign_in { SignInForm }
 
-// The page's settings.
-const config = site.Config {}
+// A lab's computers are shared, so what someone hasn't saved goes when they sign out.
+const config = site.Config { erase_unsent_at_sign_out: true }
 
 // This takes a screen's place if there's no such address, or if a query that the screen awaits is
 // refused.

@@ -1,4 +1,5 @@
 // Where a supervisor raises an engineer's limit for a while.
+import drafts
 import editing { Draft }
 import router
 import time
@@ -83,5 +84,6 @@ view IncreaseForm(engineer: Engineer, today: time.Date, plan: Details?, on.done)
       <Chart label="The engineer's limit" traces={@shown}/>
       <ImpactPanel change={:increase} id={engineer.id} points={@draft.points.value()}/>
     </div>
+    <drafts.Autosave name="increase"/>
   </form>
 }

@@ -1,5 +1,6 @@
 // What the screens share.
 import avatar { Avatar }
+import drafts
 import icons { Icon }
 import router
 import widgets/dialog
@@ -92,7 +93,7 @@ pub view Shell(children: view()) in Layout {
         </button>
       </div>
     </header>
-    <main class="flow">children()</main>
+    <main class="flow"><drafts.UnsavedDrafts/>children()</main>
   </div>
   <dialog.ConfirmDialog/>
   <toasts.ToastList/>
@@ -114,7 +115,7 @@ pub view SupervisorShell(children: view()) in Shell {
 pub view FormButtons(save: Str, on.cancel) {
   <div class="row">
     <button class="primary">{save}</button>
-    <button type="button" class="ghost" on.click={on.cancel()}>"Cancel"</button>
+    <button type="button" class="ghost" on.click={form.reset(); on.cancel()}>"Cancel"</button>
   </div>
 }
 

@@ -1,4 +1,5 @@
 // Where a supervisor sets an engineer's standing limit.
+import drafts
 import editing { Draft }
 import router
 import ../../share/allowance { Allowance }
@@ -51,5 +52,6 @@ view LimitForm(engineer: Engineer, on.done) {
       />
       <ImpactPanel change={:standing_limit} id={engineer.id} points={@draft.points.value()}/>
     </div>
+    <drafts.Autosave name="limit"/>
   </form>
 }

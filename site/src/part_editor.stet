@@ -1,4 +1,5 @@
 // Where a supervisor adds a part or changes one.
+import drafts
 import editing { Draft }
 import router
 import ../../share/curve { Curve }
@@ -25,6 +26,7 @@ view NewPart() at "/parts/new" in SupervisorShell {
   >
     <PartFields part={edit @draft} on.cancel={router.push("/parts")}/>
     <Chart label="The part's limit" traces={limit_traces(none, @draft)}/>
+    <drafts.Autosave name="part"/>
   </form>
 }
 
@@ -48,6 +50,7 @@ view EditPart(id: Text) at "/parts/{id}/edit" in SupervisorShell {
       <Chart label="The part's limit" traces={limit_traces(@part.details.limit, @draft)}/>
       <ImpactPanel change={:part_limit} id={id} points={@draft.limit.value()}/>
     </div>
+    <drafts.Autosave name="part"/>
   </form>
 }
 

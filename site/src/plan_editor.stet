@@ -1,4 +1,5 @@
 // The screens where an engineer writes a test: a new one, a copy, or one that's saved.
+import drafts
 import editing { Draft }
 import router
 import ../../share/allowance { Allowance }
@@ -50,6 +51,7 @@ view NewPlanForm(
     }
   >
     <PlanFields plan={edit @draft} all_parts={all_parts} own={own} on.cancel={router.push("/")}/>
+    <drafts.Autosave name="test"/>
   </form>
 }
 
@@ -86,6 +88,7 @@ view EditPlan(id: Text) at "/tests/{id}/edit" in Shell {
         own={@report.limits.engineer}
         on.cancel={router.push("/tests/{id}")}
       />
+      <drafts.Autosave name="test"/>
     </form>
   } else {
     <p class="alert warning">"Only its engineer can change a test."</p>

@@ -1,4 +1,5 @@
 // What every form that has a curve's points has in common.
+import calls { Edit }
 import test_tabs { BrowserTab, css }
 import server/scenarios { wait }
 import ../share/curve { curve_of }
@@ -6,6 +7,7 @@ import ./account { sign_in_by_form }
 import ./main { play }
 import ./parts { set_part_limit }
 import ./plans { Lab, open_lab }
+import ./engineers
 
 with scenarios, test_tabs
 
@@ -168,5 +170,22 @@ test "points that were kept say so, and don't undo a lowering that was saved mea
     expect tab.is_visible("You typed this earlier, and it hasn't been saved.")
     tab.click("Save part")
     expect lab.admin.send(Server.parts.one(lab.mirror)).details.limit == curve_of("10:1 200:1")
+  })
+}
+
+// ## Forms that begin from a test
+
+test "an engineer can't raise the increase that a supervisor is about to grant" {
+  play(() => {
+    lab = open_lab()
+    id = lab.plan("Hard", "20:5 180:5")
+    tab = lab.admin.open_tab("/tests/{id}")
+    tab.click("Grant an increase")
+    change = Edit.of(lab.details("Hard", "20:5 180:5"), lab.details("Hard", "20:900 180:900"))
+    _ = lab.ann.send(Server.plans.update(id, change))
+    wait(5s)
+    tab.type("Last day", "2027-03-05")
+    tab.click("Grant increase")
+    expect lab.ann.send(Server.engineers.own_allowance()).curves().has(curve_of("20:5 180:5"))
   })
 }

@@ -8,6 +8,7 @@ import ./main { play }
 import ./parts { set_part_limit }
 import ./plans { Lab, open_lab }
 import ./engineers
+import ./overview
 
 with scenarios, test_tabs
 
@@ -187,5 +188,58 @@ test "an engineer can't raise the increase that a supervisor is about to grant" 
     tab.type("Last day", "2027-03-05")
     tab.click("Grant increase")
     expect lab.ann.send(Server.engineers.own_allowance()).curves().has(curve_of("20:5 180:5"))
+  })
+}
+
+type Meanwhile = rewrite | type_date | type_reason | come_back(Absence)
+type Meanwhiles = List<Meanwhile> where it.size <= 6
+
+fn rewrite_first_test(lab: Lab, strength: Int) {
+  id = lab.ann.send(Server.overview.everything())[0].id
+  was = lab.ann.send(Server.plans.one(id)).written.details
+  change = Edit.of(was, lab.details("Hard", "20:{strength} 180:{strength}"))
+  _ = lab.ann.send(Server.plans.update(id, change))
+  wait(5s)
+}
+
+test "a supervisor grants the points that they were first shown, whatever the engineer does" (
+  steps: Meanwhiles,
+) {
+  set_time_limit(2m)
+  play(() => {
+    lab = open_lab()
+    var tab = Form.increase_for_test.open(lab)
+    var (shown, has_begun) = (rows_in(tab), false)
+    for i, step in steps {
+      match step {
+        :rewrite => rewrite_first_test(lab, 100 + i)
+        :type_date => tab.type("Last day", "2027-03-09")
+        :type_reason => tab.type("Reason", "A trial")
+        :come_back(absence) => {
+          tab = absence.go_through(tab)
+          if tab.is_visible("Continue here") { tab.click("Continue here") }
+
+          // A form that they haven't begun is a new one, which they read afresh.
+          if not has_begun { shown = rows_in(tab) }
+        }
+      }
+
+      if step is :type_date | :type_reason { has_begun = true }
+    }
+
+    tab.type("Last day", "2027-03-05")
+    tab.click("Grant increase")
+    [granted] = lab.ann.send(Server.engineers.own_allowance()).increases else panic("it's one")
+    expect granted.points.map(point => "{point.hertz}\t{point.strength}") == shown
+  })
+}
+
+test "a copy doesn't follow the test that it was made from" {
+  play(() => {
+    lab = open_lab()
+    tab = Form.copied_test.open(lab)
+    shown = rows_in(tab)
+    rewrite_first_test(lab, 100)
+    expect rows_in(tab) == shown
   })
 }

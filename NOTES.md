@@ -34,6 +34,7 @@ What's kept:
 - The frequencies at fault are rounded outward to 0.1 Hz.
 - An engineer may have several increases. At each frequency, the highest of those and their standing limit counts, so an increase can also add frequencies.
 - An increase needs a reason, has to go beyond the standing limit somewhere, and lasts a year at most. It includes its last day.
+- An increase or a copy that's begun from a test has the points that the test had when the form was opened, even if its engineer changes them meanwhile.
 - Lowering a standing limit leaves the increases in force. An increase can't be edited, only withdrawn and granted again.
 - An increase that runs out is dated by its own midnight in the histories, even if the server was down then.
 - A test that doesn't pass can still be saved.

@@ -28,10 +28,18 @@ view IncreaseForPlan(
   live today = await Server.increases.today()
   live report = await Server.plans.one(plan_id)
 
+  // If the form followed the test, its engineer could change what's about to be granted.
+  var as_opened = @report.written.details
+
+  if @report.written.details.points != @as_opened.points {
+    <p class="alert warning" role="status">
+      "{@report.engineer} has changed the test's points since you opened this form."
+    </p>
+  }
   <IncreasePage
     engineer={@engineer}
     today={@today}
-    plan={@report.written.details}
+    plan={@as_opened}
     on.done={router.push("/tests/{plan_id}")}
   />
 }

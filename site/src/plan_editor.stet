@@ -27,10 +27,11 @@ view CopyPlan(id: Text) at "/tests/{id}/copy" in Shell {
   live all_parts = await Server.parts.list()
   live own = await Server.engineers.own_allowance()
   live report = await Server.plans.one(id)
+  var as_opened = @report.written.details
 
   <title>"Copy a test"</title>
-  <h1>"Copy {@report.written.details.title}"</h1>
-  <NewPlanForm all_parts={@all_parts} own={@own} original={@report.written.details}/>
+  <h1>"Copy {@as_opened.title}"</h1>
+  <NewPlanForm all_parts={@all_parts} own={@own} original={@as_opened}/>
 }
 
 view NewPlanForm(

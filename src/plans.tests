@@ -314,3 +314,14 @@ test "the editor checks against the chosen part, and counts the engineer's incre
       and tab.count(css(".fault")) == 2
   })
 }
+
+test "undoing a trim doesn't throw away what has been typed since" with test_tabs {
+  play(() => {
+    lab = open_lab()
+    tab = lab.ann.open_tab("/tests/{lab.plan("Sweep", "20:2 120:6")}/edit")
+    tab.click("Trim to fit")
+    tab.type("Strength 1", "1.25")
+    if tab.is_visible("Undo") { tab.click("Undo") }
+    expect tab.value("Strength 1") == "1.25"
+  })
+}

@@ -244,3 +244,33 @@ test "a copy doesn't follow the test that it was made from" {
     expect rows_in(tab) == shown
   })
 }
+
+// ## Undoing a trim
+
+type Entry = number | half_a_number | paste | new_row | removal
+
+fn Entry.make(self, tab: BrowserTab) {
+  match self {
+    :number => tab.type("Strength 1", "1.25")
+    :half_a_number => tab.type("Frequency 1", "")
+    :paste => tab.paste("Frequency 1", notched.join("\n"))
+    :new_row => tab.click("Add a point")
+    :removal => tab.click("Remove point 2")
+  }
+}
+
+test "Undo is offered only while it would take back the trim and nothing else" {
+  play(() => {
+    tab = Form.saved_test.open(open_lab())
+    for entry in Entry.all {
+      tab.paste("Frequency 1", "20\t2\n120\t6")
+      tab.click("Trim to fit")
+      wait(1s)
+      tab.type("Name", "After {entry.name}")
+      expect tab.is_visible("Undo")
+      entry.make(tab)
+      wait(1s)
+      expect not tab.is_visible("Undo")
+    }
+  })
+}

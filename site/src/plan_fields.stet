@@ -50,6 +50,7 @@ view PartField(edit part_id: Draft<Text?>, all_parts: List<Part>) {
 
 // There's a verdict only once every row is valid, since one that's left out could be the fault.
 view Preview(edit points: Draft<Curve>, part_limit: Curve?, own: Allowance) {
+  var trimmed_to: Curve? = none
   live limits = part_limit.map(part => Limits { part, engineer: own })
   live judged = judge(@points.value(), @limits)
   live faults = @judged.map(it => it.over_part + it.over_engineer) else []
@@ -68,9 +69,17 @@ view Preview(edit points: Draft<Curve>, part_limit: Curve?, own: Allowance) {
     }
 
     @points.set(fitting)
+    @trimmed_to = fitting
     if await toasts.show_with_button("The test has been trimmed to fit.", "Undo") {
       @points.set(planned)
     }
+  }
+
+  // Once the points have been changed again, Undo would throw that away too.
+  task withdraw_undo {
+    run while @points.value() != @trimmed_to
+
+    trim.stop()
   }
 
   <div class="stack">

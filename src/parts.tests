@@ -90,7 +90,7 @@ test "two parts can't have the same name, however it's spelled" {
   play(() => {
     admin = signed_in("admin")
     _ = add_part(admin, "Door mirror", "10:5 100:5")
-    expect add_part(admin, " door  MIRROR", "10:9 100:9") fails e
+    expect add_part(admin, each(" door  MIRROR", "Door\u{a0}mirror"), "10:9 100:9") fails e
       and e.message == "Another part already has that name."
   })
 }

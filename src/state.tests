@@ -104,6 +104,21 @@ fn may(user_id: Str, act: Act, engineer: Str = "ann") -> Bool {
   })
 }
 
+// ## Names
+
+test "no spacing or unseen character makes a part's name a new one" {
+  for code in 0..=0xe0fff {
+    char = Char.of(code) else continue
+    if char.is_space() {
+      expect name_key("{char}Door{char}{char}mirror {char}") == name_key("Door mirror")
+    } else if unicode.is_default_ignorable(char) {
+      expect name_key("{char} Do{char}or {char} mirror{char}") == name_key("Door mirror")
+    }
+  }
+
+  expect name_key("M1 2") != name_key("M 12")
+}
+
 // ## The rules
 
 test "only a supervisor sets someone else's name" {

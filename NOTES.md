@@ -39,7 +39,7 @@ What's kept:
 - An increase that runs out is dated by its own midnight in the histories, even if the server was down then.
 - A test that doesn't pass can still be saved.
 - A test says "Lost its pass" if it has passed at some time since its points or its part were last changed.
-- A part can't be deleted while it has tests. No two parts have the same name, ignoring case and spacing.
+- A part can't be deleted while it has tests. No part can be given another's name, ignoring case, spacing and characters that don't show.
 - Someone who is disabled leaves the list of engineers, but their limit and their tests stay.
 - A paste of several lines replaces all of a form's points, or none of them if any line can't be read.
 - A form for a test, a part, a limit or an increase keeps what has been entered on that device, until it's saved or canceled, or its person signs out.

@@ -58,7 +58,9 @@ export mutation delete(_: Staff, edit db: State, seen: Seen<Part>) {
 
 fn save(edit db: State, edit tx: Tx, id: Str, details: Details) {
   Details { name, notes, limit } = details
-  if db.parts.find(it => it.name, state.name_key(name)) is some((other_id, _)) and other_id != id {
+  key = state.name_key(name)
+  is_new_name = db.parts.get(id).map(part => state.name_key(part.name)) != key
+  if is_new_name and db.parts.count_by(it => it.name, key) > 0 {
     fail calls.invalid("Another part already has that name.", field: "name")
   }
 

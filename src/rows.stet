@@ -16,12 +16,25 @@ pub type Reason = Text
 pub data Part { name: Title, notes: Notes, limit: Curve }
 
 // Two parts with one name could be mistaken for each other, and tested to the wrong limit.
-pub fn name_key(name: Str) -> Text { unicode.name_key(name.words().list().join(" ")) }
+pub fn name_key(name: Str) -> Text {
+  var seen = ""
+  for char in name.chars {
+    if char.is_space() {
+      seen.push(' ')
+    } else if not unicode.is_default_ignorable(char) {
+      seen.push_char(char)
+    }
+  }
 
+  unicode.name_key(seen.words().list().join(" "))
+}
+
+// `State.rules` keeps new names apart. A unique index would stop the server from starting if two
+// saved names had come to count as one.
 pub data PartIndexes { name: store.Index<Text> }
 
 pub PartIndexes is store.Indexes<Text, Part> {
-  fn add_keys(edit self, _id: Text, part: Part) { @name.add_unique(name_key(part.name)) }
+  fn add_keys(edit self, _id: Text, part: Part) { @name.add(name_key(part.name)) }
 }
 
 pub data Limit { points: Curve }

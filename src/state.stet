@@ -67,6 +67,13 @@ pub State is saved_state.Stored {
     kept_parts = tx.keeps_rule("only a supervisor adds or changes a part", parts_guarded)
     proved require kept_parts
 
+    names_differ = parts.all_new_values(
+      before.parts,
+      part => name_key(part.name),
+      key => parts.count_by(it => it.name, key) == 1,
+    )
+    tx.guard_rule("no part is given another's name", names_differ)
+
     limits_guarded = limits.all_changes(
       before.limits,
       (engineer_id, _, _) => is_supervisor and engineer_id != tx.user_id,

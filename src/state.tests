@@ -132,6 +132,12 @@ test "only a supervisor adds or changes a part" {
   expect is_allowed(user, current => current.parts.remove("mirror")) == (user == "sue")
 }
 
+test "no part is given another's name" {
+  renamed = Part { ..mirror("10:5 100:5"), name: each("SEAT", "MIRROR", "Wheel") }
+  expect is_allowed("sue", current => current.parts.put("mirror", renamed))
+    == (renamed.name != "SEAT")
+}
+
 test "only a supervisor sets a limit, and never their own" {
   (user, engineer) = (each("ann", "bo", "sue"), each("ann", "sue"))
   expect may(user, :set_limit, engineer) == (user == "sue" and engineer == "ann")

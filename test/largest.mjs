@@ -54,20 +54,47 @@ function zigzag(count, first, second) {
   }));
 }
 
+function inDays(days) {
+  return new Date(Date.now() + days * 86_400_000).toISOString().slice(0, 10);
+}
+
+async function invited(admin, name) {
+  log = "";
+  const email = `${name.toLowerCase()}@example.com`;
+  const id = await admin("people/invite", { name, email, role: "engineer" });
+  await post("reset/set_password", { code: (await logged(/reset#([\w-]+)/))[1], password });
+  return [await signIn(email), id];
+}
+
+// A supervisor may grant an increase for each test that needs one, and each can last a year.
+async function withManyIncreases(admin) {
+  const [bo, engineer_id] = await invited(admin, "Bo");
+  const part_id = await admin("parts/add", { details: { name: "Seat", notes: "", limit: zigzag(100, 900, 800) } });
+  for (let days = 1; days <= 100; days++) {
+    const granted = { points: zigzag(100, 700, 600), last_day: inDays(days + 1), reason: "A trial" };
+    await admin("increases/grant", { engineer_id, granted });
+  }
+
+  const details = { title: "Sweep", part_id, points: zigzag(100, 300, 400), notes: "" };
+  for (let batch = 0; batch < 40; batch++) {
+    await Promise.all(Array.from({ length: 20 }, () => bo("plans/add", { details })));
+  }
+
+  const { increases } = await bo("engineers/own_allowance");
+  const rows = await timed("listing 800 tests under 100 increases", () => bo("overview/everything"));
+  assert.equal(rows.filter(it => it.pass_ends === increases[99].last_day).length, 800);
+}
+
 async function run() {
   await logged(/ready \d+/);
   const admin = await signIn("admin@example.com");
-  await admin("people/invite", { name: "Ann", email: "ann@example.com", role: "engineer" });
-  await post("reset/set_password", { code: (await logged(/reset#([\w-]+)/))[1], password });
-  const ann = await signIn("ann@example.com");
-  const { id } = await ann("account/me");
+  const [ann, id] = await invited(admin, "Ann");
 
   // Ann's limit and her increase cross 99 times, each time at 500 g.
   const part = { name: "Mirror", notes: "", limit: zigzag(100, 1000, 600) };
   const part_id = await admin("parts/add", { details: part });
   await admin("engineers/set_limit", { id, change: { was: null, now: { points: zigzag(100, 1000, 0) } } });
-  const last_day = new Date(Date.now() + 3 * 86_400_000).toISOString().slice(0, 10);
-  const granted = { points: zigzag(100, 0, 1000), last_day, reason: "A trial" };
+  const granted = { points: zigzag(100, 0, 1000), last_day: inDays(3), reason: "A trial" };
   await admin("increases/grant", { engineer_id: id, granted });
 
   const plan = points => ann("plans/add", { details: { title: "Sweep", part_id, points, notes: "" } });
@@ -87,6 +114,7 @@ async function run() {
   const change = { was: part, now: { ...part, limit: zigzag(100, 1000, 1) } };
   await timed("lowering their part's limit", () => admin("parts/update", { id: part_id, change }));
   assert.equal(await count("lost_pass"), 2001);
+  await withManyIncreases(admin);
 }
 
 try {

@@ -102,6 +102,9 @@ pub fn last_day_of_pass(planned: Curve, limits: Limits) -> time.Date? {
     }
   }
 
+  // Every list runs this for every test, so twice the increases may cost only one more verdict.
+  tested claim 1 << judge.calls.size <= 4 * (limits.engineer.increases.size + 1)
+
   if not judge(planned, limits).passes() { return none }
   days = limits.engineer.increases.map(increase => increase.last_day).sorted()
   for done, day in days {

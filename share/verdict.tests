@@ -54,3 +54,17 @@ test "a pass lasts as long as the later of two increases that would each do" {
   limits = limits_with([("10:7 200:7", 20), ("10:6 200:6", 5), ("10:9 20:9", 25)])
   expect last_day_of_pass(curve_of("10:6 200:6"), limits) == march(20)
 }
+
+type Level = Int where 1 <= it <= 9  // in g
+type Day = Int where 1 <= it <= 31
+type Raises = List<(Level, Day)> where it.size <= 40
+
+test "among any number of increases, a pass ends with the last that's high enough" (
+  level: Level,
+  raises: Raises,
+) {
+  curves = raises.map(((raised, _)) => "10:{raised} 200:{raised}")
+  limits = limits_with(List.filled_by(raises.size, i => (curves[i][..], raises[i].1)))
+  last = raises.filter(((raised, _)) => 4 < level <= min(raised, 8)).map(it => it.1).max()
+  expect last_day_of_pass(curve_of("10:{level} 200:{level}"), limits) == last.map(march)
+}

@@ -107,26 +107,39 @@ pub fn last_day_of_pass(planned: Curve, limits: Limits) -> time.Date? {
 
   if not judge(planned, limits).passes() { return none }
   days = limits.engineer.increases.map(increase => increase.last_day).sorted()
-  for done, day in days {
+  var low = 0, high = days.size
+  while low < high {
+    invariant 0 <= low <= high <= days.size
     invariant every later: time.Date {
-      if every i in done..days.size { later <= days[i] } { passes_on(later, planned, limits) }
+      if low == days.size or later <= days[low] { passes_on(later, planned, limits) }
     }
 
-    left = Limits { part: copy limits.part, engineer: limits.engineer.after(day) }
-    if not judge(planned, left).passes() {
-      prove every later: time.Date {
-        if day < later { not passes_on(later, planned, limits) }
-      }
-
-      return day
+    invariant every later: time.Date {
+      if high < days.size and days[high] < later { not passes_on(later, planned, limits) }
     }
 
-    prove every later: time.Date {
-      if every i in done + 1..days.size { later <= days[i] } {
-        every curve in left.engineer.curves() { limits.engineer.has_on(later, curve) }
+    middle = low + (high - low) / 2
+    if passes_after(days[middle], planned, limits) { low = middle + 1 } else { high = middle }
+  }
+
+  days.get(low)
+}
+
+fn passes_after(day: time.Date, planned: Curve, limits: Limits) -> Bool {
+  claim if not result {
+    every later: time.Date {
+      if day < later { not passes_on(later, planned, limits) }
+    }
+  }
+
+  // The pass then lasts until the next increase ends.
+  claim if result {
+    every later: time.Date {
+      if every it in limits.engineer.increases { it.last_day <= day or later <= it.last_day } {
+        passes_on(later, planned, limits)
       }
     }
   }
 
-  none
+  judge(planned, Limits { part: copy limits.part, engineer: limits.engineer.after(day) }).passes()
 }

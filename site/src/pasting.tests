@@ -19,3 +19,7 @@ test "a line that's in doubt refuses the whole paste" {
   expect read("20\t1\n10\t1") fails e and e.reason.starts_with("Each frequency")
   expect read("20\t1") fails e and e.reason == "Paste from 2 to 100 points."
 }
+
+test "1.000 and 2.000 Hz from a German spreadsheet aren't taken for 1 and 2 Hz" {
+  expect read("1.000\t2,5\n2.000\t3") fails e and e.reason.starts_with("Line 1 isn't")
+}

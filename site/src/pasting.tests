@@ -23,3 +23,36 @@ test "a line that's in doubt refuses the whole paste" {
 test "1.000 and 2.000 Hz from a German spreadsheet aren't taken for 1 and 2 Hz" {
   expect read("1.000\t2,5\n2.000\t3") fails e and e.reason.starts_with("Line 1 isn't")
 }
+
+// Writes `units` with that many decimals, as a spreadsheet that marks thousands would.
+fn written(units: Int, decimals: Int, marks: (Str, Str)) -> Text {
+  (thousands_mark, decimal_mark) = marks
+  (whole, part) = (units / 10.pow(decimals), units % 10.pow(decimals))
+  start = if whole < 1000 {
+    "{whole}"
+  } else {
+    "{whole / 1000}{thousands_mark}{(whole % 1000).zero_pad(3)}"
+  }
+
+  if part == 0 { start } else { "{start}{decimal_mark}{part.zero_pad(decimals)}" }
+}
+
+type Round = Int where 1 <= it <= 200
+
+test "a paste is read as it was meant or refused, however its numbers are marked" (
+  drawn: Point,
+  round: Round,
+) {
+  marks = each((",", "."), (".", ","), (" ", ","), ("'", "."), ("", "."), ("", ","))
+  point = each(
+    drawn,
+    Point { ..drawn, hertz: curve.Hertz.units(round * 1000) },
+    Point { ..drawn, strength: 1000 },
+  )
+  (hertz, strength) =
+    (written(point.hertz.units, 1, marks), written(point.strength.units, 2, marks))
+  for separator in ["\t", ";"] {
+    found = point_in("{hertz}{separator}{strength}")
+    expect found == point or (found is none and marks.0 != "")
+  }
+}

@@ -41,5 +41,5 @@ What's kept:
 - A test says "Lost its pass" if it has passed at some time since its points or its part were last changed.
 - A part can't be deleted while it has tests. No part can be given another's name, ignoring case, spacing and characters that don't show.
 - Someone who is disabled leaves the list of engineers, but their limit and their tests stay.
-- A paste of several lines replaces all of a form's points, or none of them if any line can't be read.
+- A paste of several lines replaces all of a form's points, or none of them if any line can't be read. That includes a number such as 2,000 or 2.000 that could be two or two thousand. A first line with no digits is skipped as a heading, so any units in it are ignored.
 - A form for a test, a part, a limit or an increase keeps what has been entered on that device, until it's saved or canceled, or its person signs out.

@@ -40,7 +40,16 @@ fn point_in(line: Str) -> Point? {
 
   [hertz, strength] =
     line.trim().split(separator).list().filter(cell => not cell.is_blank()) else return none
-  Point.read(with_decimal_point(hertz.trim()), with_decimal_point(strength.trim()))
+  (first, second) = (with_decimal_point(hertz.trim()), with_decimal_point(strength.trim()))
+  if as_thousands(first) is some(other) and Point.read(other, second) is not none { return none }
+  if as_thousands(second) is some(other) and Point.read(first, other) is not none { return none }
+  Point.read(first, second)
+}
+
+// In much of Europe, 2.000 is two thousand. A line that makes sense both ways is refused.
+fn as_thousands(number: Str) -> Text? {
+  (thousands, some(rest)) = number.cut('.') else return none
+  if rest.size == 3 and not thousands.starts_with("0") { thousands + rest } else { none }
 }
 
 // A comma before three digits may be for thousands, so it's left to be refused.

@@ -5,6 +5,7 @@ test "points are read from a spreadsheet, a CSV file or plain columns" {
     "Hz\tg\r\n10\t1.5\r\n12.5\t3.25\r\n",
     "10\t1,5\n12,5\t3,25",
     "10;1,5\n12,5;3,25",
+    "10.00\t1.500\n12.50\t3.250",
     "10, 1.5\n12.5,3.25",
     " 10   1.5\n\n12.5 3.25",
     as_text(curve_of("10:1.5 12.5:3.25")),

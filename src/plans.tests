@@ -325,3 +325,34 @@ test "undoing a trim doesn't throw away what has been typed since" with test_tab
     expect tab.value("Strength 1") == "1.25"
   })
 }
+
+type Spots = List<u8> where it.size <= 6
+
+test "the keys go to every point and fault on a chart, and to the frequencies between" (
+  spots: Spots,
+) with test_tabs {
+  play(() => {
+    lab = open_lab()
+    listed = Set.of([11, 150] + spots.map(spot => 20 + Int(spot) % 60)).keys().sorted()
+    set_part_limit(lab.admin, lab.mirror, listed.map(hertz => "{hertz}:8").join(" "))
+    tab = lab.ann.open_tab("/tests/{lab.plan("Sweep", "11:3 90:3 110:5")}")
+    tab.focus("Log")
+    tab.press("tab")
+
+    // The test goes over Ann's 4 g at 100 Hz, and the chart is of 8 to 113 Hz.
+    stops = [10] + listed[..listed.size - 1] + [90, 100, 110]
+    for key in ["right", "left"] {
+      for hertz in if key == "right" { copy stops } else { stops.reversed()[1..] } {
+        tab.press(key)
+        expect tab.is_visible("At {hertz} Hz")
+      }
+    }
+
+    tab.press("shift+right")
+    tab.press("shift+right")
+    expect tab.is_visible("At 12 Hz")
+      and tab.texts(css(".legend b")) == ["8.00 g", "4.00 g", "3.00 g"]
+    tab.press("tab")
+    expect tab.count(css(".legend b")) == 0
+  })
+}

@@ -350,7 +350,7 @@ test "the keys go to every point and fault on a chart, and to the frequencies be
 
     tab.press("shift+right")
     tab.press("shift+right")
-    expect tab.is_visible("At 12 Hz")
+    expect tab.is_visible("At 11.2 Hz")
       and tab.texts(css(".legend b")) == ["8.00 g", "4.00 g", "3.00 g"]
     tab.press("tab")
     expect tab.count(css(".legend b")) == 0

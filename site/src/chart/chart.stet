@@ -25,6 +25,26 @@ pub view Chart(label: Str, traces: List<Trace>, faults: List<Band>? = none) {
   live across = Axis.around(@shown.min() else 10.0, @shown.max() else 500.0, @zoom.margin, @is_log)
   live plot = Plot(traces, @across, is_close: @zoom != :whole)
 
+  // The arrows go from point to point, and with Shift they take small steps.
+  fn move_pointer(event: KeyEvent) {
+    if event.key is not ("ArrowLeft" | "ArrowRight") or event.alt or event.meta { return }
+    event.prevent_default()
+    candidates = if event.shift {
+      List.filled_by(101, i => to_tenths(@across.value_at(F64(i) / 100.0)))
+    } else {
+      frequencies_in(:whole, traces, @bands) + frequencies_in(:faults, traces, @bands)
+    }
+
+    stops = candidates.filter(hertz => @across.has(hertz))
+    next = if event.key == "ArrowRight" {
+      stops.filter(hertz => @pointed is not some(here) or hertz > here).min()
+    } else {
+      stops.filter(hertz => @pointed is not some(here) or hertz < here).max()
+    }
+
+    if next is not none { @pointed = next }
+  }
+
   <figure class="card chart">
     <div class="row tools">
       if @zooms.size > 1 {
@@ -46,10 +66,11 @@ pub view Chart(label: Str, traces: List<Trace>, faults: List<Band>? = none) {
         preserveAspectRatio="none"
         role="img"
         aria-label={label}
-        on.pointermove={
-          @pointed = (@plot.across.value_at(event.x / event.width) * 10.0).round() / 10.0
-        }
+        tabindex="0"
+        on.pointermove={@pointed = to_tenths(@across.value_at(event.x / event.width))}
         on.pointerleave={@pointed = none}
+        on.keydown={move_pointer(event)}
+        on.blur={@pointed = none}
       >
         <Faults plot={@plot} bands={@bands}/>
         <polygon class="allowed" points={@plot.allowed_area(is_for_test: faults is not none)}/>
@@ -64,6 +85,8 @@ pub view Chart(label: Str, traces: List<Trace>, faults: List<Band>? = none) {
     <Legend traces={traces} pointed={@pointed} is_log={@is_log} has_faults={not @bands.is_empty()}/>
   </figure>
 }
+
+fn to_tenths(hertz: F64) -> F64 { (hertz * 10.0).round() / 10.0 }
 
 fn frequencies_in(zoom: Zoom, traces: [Trace], bands: [Band]) -> List<F64> {
   curves = match zoom {

@@ -79,7 +79,7 @@ pub view Legend(traces: List<Trace>, pointed: F64?, is_log: Bool, has_faults: Bo
         if is_log {
           "Straight lines look bent on a log axis."
         } else {
-          "Point at the chart to read its values."
+          "Point at the chart, or use the arrow keys, to read its values."
         }
       }
     </p>

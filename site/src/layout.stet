@@ -115,7 +115,16 @@ pub view SupervisorShell(children: view()) in Shell {
 pub view FormButtons(save: Str, on.cancel) {
   <div class="row">
     <button class="primary">{save}</button>
-    <button type="button" class="ghost" on.click={form.reset(); on.cancel()}>"Cancel"</button>
+    <button
+      type="button"
+      class="ghost"
+      on.click={
+        form.reset()
+        on.cancel()
+      }
+    >
+      "Cancel"
+    </button>
   </div>
 }
 

@@ -18,6 +18,10 @@ export query list(staff: Staff, db: State, now: Now) -> List<Engineer> {
 }
 
 export query one(user: User, db: State, now: Now, id: Text) -> Engineer {
+  claim if succeeds {
+    limits.is_all_granted(db, private_rows.read_as(id), now, result.allowance)
+  }
+
   reader = access.engineer(db, user, id)
   Engineer {
     id,
@@ -27,7 +31,12 @@ export query one(user: User, db: State, now: Now, id: Text) -> Engineer {
   }
 }
 
+// The page judges a new test by this, as it's typed.
 export query own_allowance(user: User, db: State, now: Now) -> Allowance {
+  claim if succeeds {
+    limits.is_all_granted(db, private_rows.read_as(user.id), now, result)
+  }
+
   limits.allowance(db, access.engineer(db, user, user.id), now)
 }
 
@@ -39,12 +48,13 @@ export mutation set_limit(
   id: Text,
   change: Edit<Limit?>,
 ) -> Limit? {
-  // The limit that was entered is the one that's saved.
+  // The limit that was entered is the one that's saved, and nobody else's changes.
   spec engineer = private_rows.read_as(id)
   claim if succeeds {
     result == change.over(limits.standing(old db, engineer).map(points => Limit { points }))
       and result is some(limit)
       and limits.saved_limit(db, engineer) == limit.points
+      and db.limits.differs_only_at(old db.limits, id)
   }
 
   reader = access.limit_to_change(db, tx, id)

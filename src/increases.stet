@@ -107,6 +107,11 @@ fn end_of(day: time.Date, zone: ServerZone) -> Moment {
 
 // An increase is never edited, so its id says all that the supervisor saw.
 export mutation withdraw(_: Staff, edit db: State, edit tx: Tx, engineer_id: Text, id: Text) {
+  claim if succeeds {
+    db.increases.row((engineer_id, id)) is none
+      and db.increases.differs_only_at(old db.increases, (engineer_id, id))
+  }
+
   engineer = access.limit_to_change(db, tx, engineer_id)
   if db.increases.get((engineer_id, id)) is not some(stored) or state.is_over(stored, tx.now) {
     fail calls.not_found("That increase has already ended.")

@@ -15,13 +15,24 @@ fn Part.new(id: Str, saved: state.Part) -> Part {
 
 // In the order of their names.
 export query list(_: User, db: State) -> List<Part> {
+  // The page judges a test by these, as it's typed.
+  claim if succeeds {
+    every part in result { db.parts.row(part.id)?.limit == part.details.limit }
+  }
+
   db.parts.all_by(it => it.name).map(row => Part(row.key(), row.value()))
 }
 
-export query one(_: User, db: State, id: Text) -> Part { Part(id, access.part(db, id)) }
+export query one(_: User, db: State, id: Text) -> Part {
+  claim if succeeds { db.parts.row(id)?.limit == result.details.limit }
+
+  Part(id, access.part(db, id))
+}
 
 export mutation add(_: Staff, edit db: State, edit tx: Tx, details: Details) -> Text {
-  claim if succeeds { db.parts.row(result)?.limit == details.limit }
+  claim if succeeds {
+    db.parts.row(result)?.limit == details.limit and db.parts.differs_only_at(old db.parts, result)
+  }
 
   id = tx.new_id()
   save(edit db, edit tx, id, details)
@@ -35,10 +46,11 @@ export mutation update(
   id: Text,
   change: Edit<Details>,
 ) -> Details {
-  // The limit that was entered is the one that's saved.
+  // The limit that was entered is the one that's saved, and no other part changes.
   claim if succeeds {
     result == change.over(Part(id, access.part(old db, id)).details)
       and db.parts.row(id)?.limit == result.limit
+      and db.parts.differs_only_at(old db.parts, id)
   }
 
   details = change.over(Part(id, access.part(db, id)).details)

@@ -78,8 +78,20 @@ export query one(user: User, db: State, now: Now, id: Text) -> Report {
   }
 }
 
+// A pass is only worth something if it's for the points and the part that were entered.
+spec fn Details.is_saved_as(self, db: State, id: Text, engineer_id: Text) -> Bool {
+  db.plans.row(id) is some(stored)
+    and stored.read(private_rows.read_as(engineer_id)) is some(plan)
+    and plan.points == @points
+    and plan.part_id == @part_id
+}
+
 // A test that doesn't pass can be saved too, to finish later or to show to a supervisor.
 export mutation add(_: User, edit db: State, edit tx: Tx, details: Details) -> Text {
+  claim if succeeds {
+    details.is_saved_as(db, result, tx.user_id) and db.plans.differs_only_at(old db.plans, result)
+  }
+
   id = tx.new_id()
   plan = plan_from(db, details)
   db.plans.insert(id, Private(tx.user_id, plan))
@@ -94,6 +106,12 @@ export mutation update(
   id: Text,
   change: Edit<Details>,
 ) -> Details {
+  claim if succeeds {
+    result == change.over(Details(access.plan(old db, user, id).0))
+      and result.is_saved_as(db, id, tx.user_id)
+      and db.plans.differs_only_at(old db.plans, id)
+  }
+
   saved = access.own_plan(db, user, tx, id)
   details = change.over(Details(saved))
   plan = plan_from(db, details)

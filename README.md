@@ -28,7 +28,9 @@ The check uses exact fractions, and it's proved for any curves that can be enter
 On the server, taking Stet's store and time zones on trust, whenever a call is answered:
 - A saved test is reported as passing, by itself or in any of the three lists, if and only if it's within the part's limit as it's saved now, and within its engineer's saved limit or their increases that haven't ended. The last day of its pass follows from those increases' last days. Its own report has the saved curves, and the marks for those.
 - Each list has all the tests that it's about and the user may see, and no others. An engineer may see only their own.
-- The points that a supervisor enters for a limit or an increase are the ones that are saved.
+- The points that are sent for a limit, an increase or a test are the ones that are saved, and so is a test's part. Saving one changes no other of its kind.
+- Withdrawing an increase removes that one, and no other.
+- The limits that the page is sent for a part or an engineer are the saved ones, with just the increases that haven't ended.
 - A granted increase's last day is from today to a year ahead, and it ends at the first moment when that day is over in the lab's time zone. That last part leaves out the years 0, 9998 and 9999.
 - The function that opens an engineer's limits and tests for a query does so only for that engineer or a supervisor.
 - An engineer's standing limit makes no difference to what another engineer is told, even in a refusal, when they ask for an engineer, their own limit or a test, or to any row of their lists. src/privacy.stet names those queries, and says nothing of timing.
@@ -41,26 +43,26 @@ For every change that the server can save, by any route or job:
 ## What's checked at run time
 - A trimmed test is offered only if it passes, and is nowhere stronger than the one that was typed. The claim on `trimmed` holds because that's checked on every call.
 - A change is refused if it saves an increase that doesn't end with its last day, or lasts over a year. That rule isn't told the lab's time zone, so it allows for any real one.
-- A change is refused if it edits a test's history, or if an engineer sets someone else's name.
+- A change is refused if it edits a test's history, gives a part another's name, or has an engineer set someone else's name.
 
 ## What's only tested
-- That the server answers valid calls, since the proofs above would mostly allow a refusal.
+- That the server answers valid calls, since the proofs above would mostly allow a refusal. That includes how few verdicts it takes to find a pass's last day.
 - A test's history, "Lost its pass", and the preview of a change. src/model.tests compares these and the lists with a plain model, over generated steps and outages.
 - That no other reply or refusal gives away another engineer's limit, increases or tests, or whether they have any.
 - Invitations, roles and passwords. The request search can't follow a mailed link, so src/people.tests generates those steps itself.
 - That trimming takes off little more than it has to.
 - The order of the lists, and the names and figures in them.
-- All of the page, including the chart and the figures that describe a fault, which use floats.
-- Stale screens, races, lost replies and crashes. Each of the two race tests runs in about a dozen orders. test/largest.mjs runs the built server with 2,000 tests and 100-point curves.
+- All of the page, including the chart and the figures that describe a fault, which use floats. So it's only tested that a form sends the points that were typed, pasted or shown.
+- Stale screens, races, lost replies and crashes. Each of the two race tests runs in about a dozen orders. test/largest.mjs runs the built server with 2,000 tests and 100-point curves, and with 800 tests under 100 increases.
 
-The app goes by accounts. A supervisor who invited themselves at a second address could set that account's limit, though the history would show who did. Admins can demote or disable each other.
+All of this goes by accounts, so a supervisor or an admin with a second address can get round "never their own". NOTES.md asks about that. An open test's "As of" time can also show an engineer when someone has saved something, though not who or what.
 
 ## Where things are
 - share/ runs on both sides. share/verdict.stet judges a test, with the arithmetic in share/check/.
 - src/ is the server. Start at state.stet for the data and its rules, record_rules.stet for what the record has to say, access.stet for who may do what, and limits.stet for what a pass promises.
 - site/src/ is the page, with a file for each screen, and the chart in chart/.
 
-The page uses Stet's look, data_table, combobox, dialog, toasts and icons. It leaves out data_table's grid for entering points, since that edits the cells of existing rows, and these are a form's rows to add and remove. It also leaves out zoomable, which would magnify the chart as a picture and lose its axes.
+The page uses Stet's look, data_table, combobox, dialog, drafts, toasts and icons. It leaves out data_table's grid for entering points, since that edits the cells of existing rows, and these are a form's rows to add and remove. It also leaves out zoomable, which would magnify the chart as a picture and lose its axes.
 
 ## Putting it online
 Stet's pages are experimental, and `stet doc KNOWN.pages` lists their known bugs.

@@ -46,7 +46,7 @@ fn Form.open(self, lab: Lab) -> BrowserTab {
 const notched: List<Text> = ["10.0\t8.00", "50.0\t7.00", "60.0\t1.00", "70.0\t6.00", "200.0\t5.00"]
 
 // Gives each row of a form's points as a line to paste.
-pub fn rows_in(tab: BrowserTab) -> List<Text> {
+fn rows_in(tab: BrowserTab) -> List<Text> {
   List.filled_by(
     tab.count(css(".points li")),
     i => "{tab.value("Frequency {i + 1}")}\t{tab.value("Strength {i + 1}")}",

@@ -1,40 +1,35 @@
 # Notes
 
 ## Open questions about the spec
-- **Straight on which axes?** The brief joins points "by straight lines". Many labs draw those on log-log paper, which gives other values between the points. Here they're straight on ordinary axes, so halfway from 10 Hz at 2 g to 30 Hz at 4 g is 20 Hz at 3 g. A limit that comes from a log-log standard needs more points.
-- **Is it enough that nobody changes their own account's limit?** The app can't tell that two addresses are one person. A supervisor can invite themselves as an engineer and set that account's limit. An admin can invite themselves as a supervisor, under any name, and set their own, and the history then shows only that name. An engineer can do neither. The alternative is to have a second supervisor approve each raise, which a lab with one supervisor couldn't do.
-- **Should lowering a standing limit cap the increases?** It doesn't, so a test that an increase covers keeps its pass until that's withdrawn or ends. The form says so. The alternative is to end them all with the lowering.
 - **Should an engineer have a quota of tests?** There's none, and only its engineer deletes a test. A change to a limit judges all of its tests again, and is refused if that takes ten seconds. That's about 350,000 tests of 100 points, or fewer under many increases, which a script can save in a few minutes. The alternatives are a quota, or letting supervisors delete tests.
 - **May two people have the same name?** They may, and only People shows their addresses, so a supervisor could raise the wrong one's limit. Every admin from the settings is called "Admin", and a name can't be changed once its person has joined. The alternative is to refuse a name that's taken.
-- **May one admin remove another?** Any admin can demote or disable any other, so that one who has left can be removed. One is always left. Invitations and changes of role aren't in any history.
-- **What's allowed where a limit has no points?** Nothing. A test fails below a limit's first frequency and above its last, and everywhere if its engineer has neither a limit nor an increase.
-- **Does a test have a date?** The brief gives it none, so a verdict says whether it may run now. If a pass rests on an increase, the test says which day is its last.
-- **Does a lost pass come back?** Yes, by itself, if the limits allow the test again. Its history shows both changes.
-- **What is "strength"?** Peak acceleration, in g.
 
 ## Rules that always hold
 Who may do what:
 - Nobody sees anything until a supervisor has invited them.
 - An engineer sees every part and its limit, their own limit and increases, and their own tests. They see nobody else's limit or tests.
 - A supervisor sees everything, and sets the limits. They can plan tests too, under a limit that another supervisor sets.
-- An admin is a supervisor who also gives out the roles.
+- An admin is a supervisor who also gives out the roles. Admins may demote or disable each other, and one is always left.
 - Only a supervisor adds or changes a part, sets an engineer's limit, or grants or withdraws an increase.
-- Nobody changes their own limit or their own increases, not even a supervisor.
+- Nobody changes their own limit or their own increases, not even a supervisor. That goes by account, and no change needs a second approval.
 - Only its engineer changes or deletes a test.
 
 What passes:
 - A test passes only if it's within the part's limit and the engineer's at every frequency that it covers, between the listed points as well as at them. Touching a limit is within it.
+- Nothing is allowed where a limit has no points. A test fails below a limit's first frequency and above its last, and everywhere if its engineer has neither a limit nor an increase.
 - A test that doesn't pass has every frequency at fault marked.
 - An increase raises only its engineer's limit. It never lets a test go over a part's limit, and never lowers anything.
 - An increase counts for nothing once its last day is over in the lab's time zone.
 - A test that "passes through" a day keeps its pass through that day and no longer, unless a limit or the test is changed.
-- A saved test is always judged by the limits as they are now. It loses its pass as soon as a lowered limit, or the end of an increase, excludes it.
+- A saved test is always judged by the limits as they are now. It loses its pass as soon as a lowered limit, or the end of an increase, excludes it. The pass comes back by itself if the limits allow the test again, and its history shows both changes.
 
 What's kept:
 - Every change to a limit is recorded with who made it, when, and what it was, unless the limit goes with a deleted part or a withdrawn invitation. The record has nothing else, and is never edited.
 - Every test's part exists.
 
 ## Other rules
+- Lines are straight on linear axes, so halfway from 10 Hz at 2 g to 30 Hz at 4 g is 20 Hz at 3 g. A limit that comes from a log-log standard needs more points.
+- Strength is peak acceleration, in g.
 - A curve has 2 to 100 points, in order of rising frequency. Frequencies go from 0.1 to 20,000 Hz in steps of 0.1, and strengths from 0 to 1,000 g in steps of 0.01. For a sheer step, put two points 0.1 Hz apart.
 - The frequencies at fault are rounded outward to 0.1 Hz.
 - An engineer may have several increases. At each frequency, the highest of those and their standing limit counts, so an increase can also add frequencies.
@@ -43,9 +38,11 @@ What's kept:
 - Lowering a standing limit leaves the increases in force. An increase can't be edited, only withdrawn and granted again.
 - An increase ends at the midnight that was worked out when it was granted, even if the lab's time zone is changed later.
 - An increase that runs out is dated by its own midnight in the histories, even if the server was down then.
+- A test has no date, so a verdict says whether it may run now. If a pass rests on an increase, the test says which day is its last.
 - A test that doesn't pass can still be saved.
 - A test says "Lost its pass" if it has passed at some time since its points or its part were last changed.
 - A part can't be deleted while it has tests. No part can be given another's name, ignoring case, spacing and characters that don't show.
+- Invitations and changes of role aren't in any history.
 - Someone who is disabled leaves the list of engineers, but their limit and their tests stay, and so do the parts of those tests.
 - A paste of several lines replaces all of a form's points, or none of them if any line can't be read. That includes a number such as 2,000 or 2.000 that could be two or two thousand. A first line with no digits is skipped as a heading, so any units in it are ignored.
 - A form for a test, a part, a limit or an increase keeps what has been entered on that device, until it's saved or canceled, or its person signs out.

@@ -6,7 +6,7 @@ A vibration lab's test checker. Supervisors set a limit for each part and each e
 - Before saving a limit, a supervisor sees which saved tests would lose or gain a pass.
 - Open screens follow each change, and every limit and test has a history of who changed what.
 
-[NOTES.md](NOTES.md) has the rules, and the questions that the brief left open. **Lines are straight on linear axes, and not log-log ones.**
+[NOTES.md](NOTES.md) has the rules. **Lines are straight on linear axes, and not log-log ones.**
 
 ## Starting it
 
@@ -55,7 +55,7 @@ For every change that the server can save, by any route or job:
 - All of the page, including the chart and the figures that describe a fault, which use floats. So it's only tested that a form sends the points that were typed, pasted or shown.
 - Stale screens, races, lost replies and crashes. Each of the two race tests runs in about a dozen orders. test/largest.mjs runs the built server with 2,000 tests and 100-point curves, and with 800 tests under 100 increases.
 
-All of this goes by accounts, so a supervisor or an admin with a second address can get round "never their own". NOTES.md asks about that. An open test's "As of" time can also show an engineer when someone has saved something, though not who or what.
+All of this goes by accounts, so a supervisor or an admin with a second address can get round "never their own". An open test's "As of" time can also show an engineer when someone has saved something, though not who or what.
 
 ## Where things are
 - share/ runs on both sides. share/verdict.stet judges a test, with the arithmetic in share/check/.

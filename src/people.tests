@@ -10,10 +10,15 @@ import ./roles { Role }
 
 // Returns someone whom the admin has invited, and their account's id.
 pub fn invited(name: Str, role: Role = :engineer) -> (TestClient, Text) {
+  invited_as(name, mailbox: name, role: role)
+}
+
+// The same, where their address is `mailbox` at example.com.
+pub fn invited_as(name: Str, mailbox: Str, role: Role = :engineer) -> (TestClient, Text) {
   (admin, since) = (signed_in("admin"), checkpoint())
-  id = admin.send(Server.people.invite(name, "{name}@example.com", role))
-  anonymous().send(Server.reset.set_password(mailed_code(name, since), "a-password"))
-  (signed_in(name), id)
+  id = admin.send(Server.people.invite(name, "{mailbox}@example.com", role))
+  anonymous().send(Server.reset.set_password(mailed_code(mailbox, since), "a-password"))
+  (signed_in(mailbox), id)
 }
 
 fn id_of(staff: TestClient, name: Str) -> Text {

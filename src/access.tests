@@ -11,8 +11,8 @@ import ./impact
 import ./increases { grant_until }
 import ./main { play }
 import ./overview
-import ./parts { add_part }
-import ./people { invited }
+import ./parts { add_part, set_part_limit }
+import ./people { invited, invited_as }
 import ./plans { Lab, open_lab }
 
 // This fails if a user can see or change what's another's, or use what's only for staff. It finds
@@ -54,6 +54,29 @@ test "only a supervisor can tell what someone's email address is" with scenarios
     )
     write_a_test(lab)
   })
+}
+
+test "an engineer can't tell the address of a supervisor who is in their histories" with scenarios {
+  set_time_limit(5m)
+
+  // Ann would repeat Sue's own sign-in, which has her address and her password.
+  two_worlds.run(play, except: ["POST /_calls/account/sign_in"], worlds => {
+    lab = open_lab()
+    _ = lab.plan("Hard", "20:6 80:6")
+    _ = worlds.secretly_either(
+      owner: lab.admin,
+      outsiders: [lab.ann, anonymous()],
+      () => change_every_limit(lab, invited_as("Sue", "sue", :supervisor).0),
+      () => change_every_limit(lab, invited_as("Sue", "boss", :supervisor).0),
+    )
+    write_a_test(lab)
+  })
+}
+
+fn change_every_limit(lab: Lab, supervisor: TestClient) -> Reply {
+  set_limit_of(supervisor, lab.ann_id, "10:5 200:5")
+  set_part_limit(supervisor, lab.mirror, "10:7 200:7")
+  allow(supervisor, lab.ann_id, "10:9 90:9", is_increase: true)
 }
 
 test "an engineer can't tell what's in another's test" with scenarios {

@@ -1,13 +1,15 @@
 // People may share a name, so a supervisor sees an address with each. An engineer sees none.
-import test_tabs { css }
-import server/scenarios
+import calls { Edit }
+import test_tabs { BrowserTab, css }
+import server/scenarios { wait }
 import ./account { signed_in }
 import ./engineers { set_limit_of }
-import ./increases { grant_until }
+import ./increases { grant_until, increase_ids }
 import ./main { play }
-import ./parts { set_part_limit }
+import ./parts { set_part_limit, type_points }
 import ./people { invited_as }
-import ./plans { open_lab }
+import ./plans { Lab, open_lab }
+import ./roles
 
 with scenarios, test_tabs
 
@@ -65,5 +67,83 @@ test "the histories say which of two supervisors of one name it was, even once t
     tab.visit("/parts/{lab.mirror}")
     expect tab.texts(css(".changes strong"))[0] == "{by} set the limit"
     expect tab.received_text().contains("@example.com") == (by != "Sue Park")
+  })
+}
+
+// ## Every screen
+
+// Each name here is one person's, so that it says which address has to go with it.
+table Person | name_shown: Str | role: roles.Role {
+  planner    | "Pia Roth"      | :engineer
+  setter     | "Sal Voss"      | :supervisor
+  granter    | "Gus Orr"       | :supervisor
+  leaver     | "Lou Webb"      | :admin
+}
+
+// Gives the planner's id and their test's, once each history has one of every entry.
+fn do_everything(lab: Lab) -> (Text, Text) {
+  [(planner, id), (setter, _), (granter, _), (leaver, leaver_id)] =
+    Person.all.map(it => invited_as(it.name_shown, it.name, it.role)) else never
+  plan_id = planner.send(Server.plans.add(lab.details("Sweep", "20:6 180:6")))
+  set_limit_of(setter, id, "10:6 200:6")
+  set_part_limit(leaver, lab.mirror, "10:5 200:5")
+  set_part_limit(setter, lab.mirror, "10:8 200:8")
+  set_limit_of(leaver, id, "10:4 200:4")
+  grant_until(leaver, id, "10:7 200:7", "2027-03-05")
+  granter.send(Server.increases.withdraw(id, increase_ids(planner, id)[0]))
+  grant_until(granter, id, "10:7 50:7", "2027-03-05")
+  lab.admin.send(Server.people.set_disabled(leaver_id, true))
+  (id, plan_id)
+}
+
+// Calls `look` on every screen, and again for all that it can be made to show.
+fn tour(lab: Lab, visitor: Person, look: fn(BrowserTab)) {
+  (id, plan_id) = do_everything(lab)
+  tab = signed_in(visitor.name).open_tab("/account")
+  look(tab)
+  for path in [
+    "/", "/tests/new", "/tests/{plan_id}", "/tests/{plan_id}/copy", "/tests/{plan_id}/edit",
+    "/parts", "/parts/new", "/parts/{lab.mirror}", "/parts/{lab.mirror}/edit", "/people",
+    "/engineers", "/engineers/{id}", "/engineers/{id}/limit", "/engineers/{id}/increase",
+    "/engineers/{id}/increase/{plan_id}",
+  ] {
+    tab.visit(path)
+    look(tab)
+    filter = css("button[popovertarget]", showing: "Engineer")
+    if tab.count(filter) > 0 { tab.click(filter) }
+    if tab.is_visible("Frequency 1") { type_points(tab, "10:9 200:9") }
+    look(tab)
+  }
+
+  // The last form warns of an edit to its test, and other screens remind them of its draft.
+  edit_of_test = Edit.of(lab.details("Sweep", "20:6 180:6"), lab.details("Sweep", "20:7 180:7"))
+  _ = signed_in("planner").send(Server.plans.update(plan_id, edit_of_test))
+  wait(15s)
+  look(tab)
+  tab.click("Parts")
+  look(tab)
+}
+
+test "wherever a supervisor is shown a name, that person's address comes next" {
+  play(() => {
+    var seen = Set<Person>()
+    tour(open_lab(), :setter, tab => {
+      for person in Person.all {
+        for rest in "{tab.title()}\n{tab.screen()}".split_text(person.name_shown)[1..] {
+          expect rest.first_bytes(50).contains("{person.name}@example.com")
+          seen.add(person)
+        }
+      }
+    })
+
+    expect seen.size == Person.all.size
+  })
+}
+
+test "no screen shows an engineer an address, or is sent one" {
+  play(() => {
+    tour(open_lab(), :planner, tab => {
+      expect not "{tab.screen()}{tab.received_text()}".contains("@example.com")
+    })
   })
 }

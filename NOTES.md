@@ -2,13 +2,14 @@
 
 ## Open questions about the spec
 - **Should an engineer have a quota of tests?** There's none, and only its engineer deletes a test. A change to a limit judges all of its tests again, and is refused if that takes ten seconds. That's about 350,000 tests of 100 points, or fewer under many increases, which a script can save in a few minutes. The alternatives are a quota, or letting supervisors delete tests.
-- **May two people have the same name?** They may, and only People shows their addresses, so a supervisor could raise the wrong one's limit. Every admin from the settings is called "Admin", and a name can't be changed once its person has joined. The alternative is to refuse a name that's taken.
 
 ## Rules that always hold
 Who may do what:
 - Nobody sees anything until a supervisor has invited them.
 - An engineer sees every part and its limit, their own limit and increases, and their own tests. They see nobody else's limit or tests.
 - A supervisor sees everything, and sets the limits. They can plan tests too, under a limit that another supervisor sets.
+- A supervisor can always tell which account a limit, a test or a change belongs to. Wherever they're shown a name, its email address comes with it, even in an old entry or for someone who is disabled.
+- An engineer sees names alone. No reply to an engineer has another person's email address.
 - An admin is a supervisor who also gives out the roles. Admins may demote or disable each other, and one is always left.
 - Only a supervisor adds or changes a part, sets an engineer's limit, or grants or withdraws an increase.
 - Nobody changes their own limit or their own increases, not even a supervisor. That goes by account, and no change needs a second approval.
@@ -42,6 +43,7 @@ What's kept:
 - A test that doesn't pass can still be saved.
 - A test says "Lost its pass" if it has passed at some time since its points or its part were last changed.
 - A part can't be deleted while it has tests. No part can be given another's name, ignoring case, spacing and characters that don't show.
+- Two people may have the same name, and a filter by engineer keeps them apart. Every admin from the settings is called "Admin", and a name can't be changed once its person has joined.
 - Invitations and changes of role aren't in any history.
 - Someone who is disabled leaves the list of engineers, but their limit and their tests stay, and so do the parts of those tests.
 - A paste of several lines replaces all of a form's points, or none of them if any line can't be read. That includes a number such as 2,000 or 2.000 that could be two or two thousand. A first line with no digits is skipped as a heading, so any units in it are ignored.

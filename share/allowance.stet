@@ -1,13 +1,14 @@
 // How hard one engineer may shake things.
 import time
 import ./curve { Curve }
+import ./who { Who }
 
 pub data Increase {
   key id: Text,
   points: Curve,
   last_day: time.Date,
   reason: Text = "",
-  granted_by: Text = "",
+  granted_by: Who = Who { id: "", name: "" },
 }
 
 // `standing` is none until a supervisor sets it. `increases` has only those that are in force.

@@ -37,6 +37,18 @@
 .badge.for-now { background: color-mix(in srgb, var(--increase-ink) 12%, transparent) }
 .notes { white-space: pre-line; overflow-wrap: anywhere }
 
+/* The email address after a name. In a heading, a table and the bar, it has a line of its own. */
+small.address { display: inline; color: var(--muted-foreground); font-weight: 400; overflow-wrap: anywhere }
+:is(h1, td, .own-name) small.address { display: block }
+h1 small.address { font-size: 1rem; line-height: 1.5; letter-spacing: normal }
+
+/* A list or a filter would cut a long line short, and two addresses may differ only at the end. */
+.list small, [popover] label { white-space: normal; overflow-wrap: anywhere }
+
+/* The bar has little room for a supervisor's own. */
+.own-name .address { max-width: 16rem; overflow: hidden; text-overflow: ellipsis }
+@media (width < 64rem) { .own-name:has(.address) { display: none } }
+
 .lobby { max-width: 28rem; padding-top: 8vh }
 .lobby > hgroup { text-align: center }
 .wordmark { display: flex; gap: .5rem; align-items: center; justify-content: center; color: var(--foreground); font-size: 1.5rem; font-weight: 650 }

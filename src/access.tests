@@ -16,7 +16,8 @@ import ./people { invited, invited_as }
 import ./plans { Lab, open_lab }
 
 // This fails if a user can see or change what's another's, or use what's only for staff. It finds
-// each export by itself, and what's meant for everyone is listed here.
+// each export by itself, and what's meant for everyone is listed here. It notes that
+// account/addresses shows an engineer nothing, which is right.
 test "each route keeps users apart" with scenarios {
   set_time_limit(5m)
   access_test.run(play, set_up_users, [

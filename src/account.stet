@@ -2,6 +2,7 @@
 import calls
 import server/backend { Password, Session, User }
 import ../share/joining { anyone_may_join }
+import ../share/who { Who }
 import ./access
 import ./account_mail
 import ./roles { Role }
@@ -9,14 +10,25 @@ import ./state { database, State }
 
 pub type UserName = state.UserName
 
-pub fn name_of(db: State, user_id: Str) -> Text { db.names.get(user_id) else "" }
+pub fn who(db: State, id: Str) -> Who { Who { id, name: db.names.get(id) else "" } }
 
-pub data Me { id: Text, name: Text, role: Role, is_supervisor: Bool }
+// By user id.
+pub type Addresses = Map<Text, Text>
+
+// Every screen asks for these, so an engineer is given none in place of a refusal.
+export query addresses(user: User) -> Addresses {
+  claim if succeeds and user.role < Role.supervisor.rank() { result.is_empty() }
+
+  if not access.is_supervisor(user) { return Map() }
+  Map.of(database.members().list().items, member => (member.id, member.name))
+}
+
+pub data Me { id: Text, who: Who, role: Role, is_supervisor: Bool }
 
 export query me(user: User, db: State) -> Me {
   Me {
     id: user.id,
-    name: name_of(db, user.id),
+    who: who(db, user.id),
     role: roles.with_rank(user.role),
     is_supervisor: access.is_supervisor(user),
   }

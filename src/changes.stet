@@ -3,6 +3,7 @@ import time
 import server/backend { Tx, User }
 import server/private_rows { Private, Reader }
 import ../share/curve { Curve }
+import ../share/who { Who }
 import ./access
 import ./account
 import ./outcomes
@@ -10,11 +11,11 @@ import ./state { Change, Increase, State }
 
 pub type Cause = state.Cause
 
-// `by` is a name, and is empty for an increase that ran out.
+// `by` is empty for an increase that ran out.
 pub data Entry {
   key id: Text,
   at: Moment,
-  by: Text,
+  by: Who,
   cause: Cause,
   points: Curve,
   last_day: time.Date?,
@@ -23,7 +24,7 @@ pub data Entry {
 
 fn Entry.new(db: State, id: Str, change: Change) -> Entry {
   Change { at, by, cause, points, last_day, reason } = change
-  Entry { id, at, by: account.name_of(db, by), cause, points, last_day, reason }
+  Entry { id, at, by: account.who(db, by), cause, points, last_day, reason }
 }
 
 // These give the newest first.

@@ -56,6 +56,6 @@ test "an invitation can be withdrawn after its limit and an increase were set" {
     set_limit_of(admin, id, "10:4 200:4")
     grant_until(admin, id, "10:9 100:9", "2027-03-01")
     admin.send(Server.people.withdraw(id))
-    expect admin.send(Server.engineers.list()).map(it => it.name).sorted() == ["Admin", "ann"]
+    expect admin.send(Server.engineers.list()).map(it => it.who.name).sorted() == ["Admin", "ann"]
   })
 }

@@ -4,6 +4,7 @@ import server/backend { Now, Staff, Tx, User }
 import server/private_rows { Private }
 import ../share/allowance { Allowance }
 import ../share/curve { Curve }
+import ../share/who { Who }
 import ./access
 import ./account
 import ./changes
@@ -11,7 +12,7 @@ import ./limits
 import ./state { State }
 
 pub data Limit { points: Curve }
-pub data Engineer { key id: Text, name: Text, allowance: Allowance, may_change: Bool }
+pub data Engineer { key id: Text, who: Who, allowance: Allowance, may_change: Bool }
 
 export query list(staff: Staff, db: State, now: Now) -> List<Engineer> {
   db.names.all().keys().map(id => one(User.of_staff(staff), db, now, id))
@@ -25,7 +26,7 @@ export query one(user: User, db: State, now: Now, id: Text) -> Engineer {
   reader = access.engineer(db, user, id)
   Engineer {
     id,
-    name: account.name_of(db, id),
+    who: account.who(db, id),
     allowance: limits.allowance(db, reader, now),
     may_change: access.may_change_limit(user, id),
   }

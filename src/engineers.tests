@@ -29,8 +29,10 @@ test "a supervisor sets an engineer's limit, and the engineer's open screen show
     type_points(office, "5:1 50:3.5 500:2")
     office.click("Save limit")
     office.click("Engineers")
-    expect office.texts(css("tbody td"))
-      == ["Admin", "No limit yet", "", "", "ann", "5–500 Hz", "3.50 g", ""]
+    expect office.texts(css("tbody td")) == [
+      "Admin (admin@example.com)", "No limit yet", "", "",
+      "ann (ann@example.com)", "5–500 Hz", "3.50 g", "",
+    ]
 
     points: List<Text> = ["5.0", "1.00", "50.0", "3.50", "500.0", "2.00"]
     expect test_tabs.becomes_true(15s, () => ann.texts(css(".points-table td")) == points)

@@ -185,7 +185,9 @@ test "an engineer can't raise the increase that a supervisor is about to grant" 
     change = Edit.of(lab.details("Hard", "20:5 180:5"), lab.details("Hard", "20:900 180:900"))
     _ = lab.ann.send(Server.plans.update(id, change))
     wait(5s)
-    expect tab.is_visible("ann has changed the test's points since you opened this form.")
+    expect tab.is_visible(
+      "ann (ann@example.com) has changed the test's points since you opened this form."
+    )
     tab.type("Last day", "2027-03-05")
     tab.click("Grant increase")
     expect lab.ann.send(Server.engineers.own_allowance()).curves().has(curve_of("20:5 180:5"))

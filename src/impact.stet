@@ -4,6 +4,7 @@ import server/backend { Now, Staff, User }
 import ../share/allowance { Increase }
 import ../share/curve { Curve }
 import ../share/verdict { Limits }
+import ../share/who { Who }
 import ./access
 import ./account
 import ./limits
@@ -15,7 +16,7 @@ pub type Change = part_limit | standing_limit | increase
 pub data Proposal { change: Change, id: Text, points: Curve }
 
 // A test whose verdict would change.
-pub data Affected { key id: Text, title: Text, part: Text, engineer: Text, would_pass: Bool }
+pub data Affected { key id: Text, title: Text, part: Text, engineer: Who, would_pass: Bool }
 
 export query of(staff: Staff, db: State, now: Now, proposal: Proposal) -> List<Affected> {
   ids = if proposal.change is :part_limit {
@@ -34,7 +35,7 @@ export query of(staff: Staff, db: State, now: Now, proposal: Proposal) -> List<A
       id,
       title: plan.title,
       part: access.part(db, plan.part_id).name,
-      engineer: account.name_of(db, engineer.owner),
+      engineer: account.who(db, engineer.owner),
       would_pass,
     })
   }

@@ -25,7 +25,7 @@ test "a supervisor sees which tests a limit would affect, before saving it" with
     expect tab.is_visible("No saved test would lose or gain a pass.")
     type_points(tab, "10:2 200:6")
     expect tab.texts(css(".impact strong, .impact li"))
-      == ["1 saved test would lose a pass", "Low · Mirror · ann"]
+      == ["1 saved test would lose a pass", "Low · Mirror · ann (ann@example.com)"]
 
     tab.visit("/engineers/{lab.ann_id}/limit")
     type_points(tab, "10:2 200:6")

@@ -174,6 +174,6 @@ fn increase_in_force(db: State, engineer: Reader, id: Str, now: Moment) -> Incre
     points: saved.points,
     last_day: saved.last_day,
     reason: saved.reason,
-    granted_by: account.name_of(db, saved.granted_by),
+    granted_by: account.who(db, saved.granted_by),
   }
 }

@@ -1,6 +1,6 @@
 // People may share a name, so a supervisor sees an address with each. An engineer sees none.
 import calls { Edit }
-import test_tabs { BrowserTab, css }
+import test_tabs { BrowserTab, becomes_true, css }
 import server/scenarios { wait }
 import ./account { signed_in }
 import ./engineers { set_limit_of }
@@ -70,6 +70,39 @@ test "the histories say which of two supervisors of one name it was, even once t
   })
 }
 
+test "a name isn't shown ahead of its address, however slow that is" {
+  play(() => {
+    lab = open_lab()
+    tab = lab.admin.open_tab("/parts")
+    tab.set_network(:late_reply(5s), only: "/_calls/account/addresses")
+    if each(true, false) { tab.click("Engineers") } else { tab.visit("/engineers") }
+    expect becomes_true(20s, () => tab.is_visible("ann"))
+    expect tab.is_visible("(ann@example.com)")
+  })
+}
+
+test "an open screen gains a newcomer's address, and loses them all if its supervisor is demoted" {
+  play(() => {
+    (lab, (sue, sue_id)) = (open_lab(), invited_as("Sue Park", "sue", :supervisor))
+    tab = sue.open_tab("/parts/{lab.mirror}")
+    set_part_limit(invited_as("Sue Park", "boss2", :supervisor).0, lab.mirror, "10:6 200:6")
+    expect becomes_true(15s, () => tab.is_visible("Sue Park (boss2@example.com) set the limit"))
+    lab.admin.send(Server.people.set_role(sue_id, :engineer))
+    expect becomes_true(15s, () => not tab.screen().contains("@"))
+  })
+}
+
+test "a long address isn't cut short in a test's history or under People" {
+  play(() => {
+    lab = open_lab()
+    (sam, _) = invited_as("Sam Lee", "samuel.lee.chassis.and.suspension.prototypes")
+    id = sam.send(Server.plans.add(lab.details("Sweep", "20:1 30:1")))
+    tab = lab.admin.open_tab(each("/tests/{id}", "/people"))
+    tab.resize(390, 800)
+    expect not tab.overflows_horizontally(css(".list div > small", showing: "samuel"))
+  })
+}
+
 // ## Every screen
 
 // Each name here is one person's, so that it says which address has to go with it.
@@ -129,7 +162,9 @@ test "wherever a supervisor is shown a name, that person's address comes next" {
     var seen = Set<Person>()
     tour(open_lab(), :setter, tab => {
       for person in Person.all {
-        for rest in "{tab.title()}\n{tab.screen()}".split_text(person.name_shown)[1..] {
+        // An avatar shows initials, and has the name as its label.
+        shown = "{tab.title()}\n{tab.screen()}".replace("({person.name_shown})", "")
+        for rest in shown.split_text(person.name_shown)[1..] {
           expect rest.first_bytes(50).contains("{person.name}@example.com")
           seen.add(person)
         }

@@ -2,20 +2,21 @@
 // It's only a record, and never decides whether a test passes.
 import server/backend { Tx, User }
 import server/private_rows { Private, Reader }
+import ../share/who { Who }
 import ./access { opened }
 import ./account
 import ./limits
 import ./state { Cause, Change, Outcome, Plan, State }
 
-// `cause` is none if the engineer saved the test, and `by` is a name.
-pub data Event { key id: Text, at: Moment, by: Text, cause: Cause?, passes: Bool }
+// `cause` is none if the engineer saved the test.
+pub data Event { key id: Text, at: Moment, by: Who, cause: Cause?, passes: Bool }
 
 // This gives the newest first.
 export query of_plan(user: User, db: State, id: Text) -> List<Event> {
   (_, engineer) = access.plan(db, user, id)
   db.outcomes.all().under(id).reversed().map(row => {
     Outcome { at, by, cause, passes } = opened(row.value(), engineer)
-    Event { id: row.key().1, at, by: account.name_of(db, by), cause, passes }
+    Event { id: row.key().1, at, by: account.who(db, by), cause, passes }
   })
 }
 

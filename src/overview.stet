@@ -2,6 +2,7 @@
 import time
 import server/backend { Now, User }
 import ../share/curve { Hertz, Strength }
+import ../share/who { Who }
 import ./access
 import ./account
 import ./limits
@@ -15,7 +16,7 @@ pub data Summary {
   key id: Text,
   title: Text,
   part: Text,
-  engineer: Text,
+  engineer: Who,
   from: Hertz,
   to: Hertz,
   peak: Strength,
@@ -101,7 +102,7 @@ pub fn summary(user: User, db: State, now: Moment, id: Text) -> Summary {
     id,
     title: plan.title,
     part: access.part(db, plan.part_id).name,
-    engineer: account.name_of(db, engineer.owner),
+    engineer: account.who(db, engineer.owner),
     from: plan.points[0].hertz,
     to: plan.points[plan.points.size - 1].hertz,
     peak: curve.peak(plan.points),

@@ -46,9 +46,10 @@ test "an engineer's lists have their own tests, and a supervisor's have everyone
 
     office = lab.admin.open_tab("/")
     expect office.texts(css(".stats dd")) == ["1", "2", "1", "2"]
-    expect rows(office, 6)[1] == "Bump | Doesn't pass | Seat | bo | 5–9.5 Hz | 1.00 g"
+    expect rows(office, 6)[1]
+      == "Bump | Doesn't pass | Seat | bo (bo@example.com) | 5–9.5 Hz | 1.00 g"
     office.visit("/parts/{seat}")
-    expect rows(office, 5) == ["Bump | Doesn't pass | bo | 5–9.5 Hz | 1.00 g"]
+    expect rows(office, 5) == ["Bump | Doesn't pass | bo (bo@example.com) | 5–9.5 Hz | 1.00 g"]
     office.visit("/engineers/{bo_id}")
     expect rows(office, 5) == ["Bump | Doesn't pass | Seat | 5–9.5 Hz | 1.00 g"]
     expect bo.send(Server.overview.of_engineer(lab.ann_id)) fails e and e.kind is :not_found

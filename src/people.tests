@@ -145,7 +145,7 @@ test "a link works once, and only someone who hasn't used theirs is withdrawn" (
     var guest = Guest {}
     for i, step in [Step.invite] + steps {
       guest.take_step(step, admin, "shaken-not-stirred-{i}")
-      listed = admin.send(Server.engineers.list()).first_where(it => it.name == "cy")
+      listed = admin.send(Server.engineers.list()).first_where(it => it.who.name == "cy")
       expect listed?.id == guest.id
       expect (listed?.allowance.curves().size else 0) == if guest.has_limits { 2 } else { 0 }
     }

@@ -6,6 +6,7 @@ import server/backend { Now, Tx, User }
 import server/private_rows { Private }
 import ../share/curve { Curve }
 import ../share/verdict { Limits, Verdict }
+import ../share/who { Who }
 import ./access
 import ./account
 import ./limits
@@ -24,8 +25,7 @@ pub data Written { key id: Text, details: Details }
 // or a screen that has lost its connection.
 pub data Report {
   written: Written,
-  engineer_id: Text,
-  engineer: Text,
+  engineer: Who,
   part: Text,
   limits: Limits,
   verdict: Verdict,
@@ -65,8 +65,7 @@ export query one(user: User, db: State, now: Now, id: Text) -> Report {
   (plan, engineer) = access.plan(db, user, id)
   Report {
     written: Written { id, details: Details(plan) },
-    engineer_id: engineer.owner,
-    engineer: account.name_of(db, engineer.owner),
+    engineer: account.who(db, engineer.owner),
     part: access.part(db, plan.part_id).name,
     limits: limits.for_plan(db, engineer, plan, now),
     verdict: limits.verdict_on(db, engineer, plan, now),

@@ -14,7 +14,7 @@ import ./roles { Role }
 
 // Each private row's owner is the engineer whom it's about.
 pub type State {
-  // By user id. Show these to others, and not email addresses.
+  // By user id. Anyone may be shown these, but only a supervisor an email address.
   pub names: store.Table<Text, UserName> = store.Table(),
   pub parts: store.Table<Text, Part, store.InMemory, PartIndexes> = store.Table(),  // by id
   pub limits: store.Table<Text, Private<Limit>> = store.Table(),                    // by engineer

@@ -1,6 +1,7 @@
 // The history of a part's limit or an engineer's.
 import locale
 import ../../src/changes { Entry }
+import ./names { Name }
 import ./points_table { PointsTable }
 
 pub view ChangeList(entries: List<Entry>) {
@@ -19,7 +20,7 @@ view ChangeRow(entry: Entry) {
     <details on.toggle={@is_opened = true}>
       <summary>
         <span>
-          <strong>{what_happened(entry)}</strong>
+          <strong><WhatHappened entry={entry}/></strong>
           <small>
             {locale.date_time(entry.at)}
             if not entry.reason.is_empty() { " · {entry.reason}" }
@@ -31,12 +32,13 @@ view ChangeRow(entry: Entry) {
   </li>
 }
 
-fn what_happened(entry: Entry) -> Text {
+view WhatHappened(entry: Entry) {
   increase = "an increase through {entry.last_day.map(day => locale.date(day)) else ""}"
+
   match entry.cause {
-    :part_limit | :standing_limit => "{entry.by} set the limit"
-    :increase_granted => "{entry.by} granted {increase}"
-    :increase_withdrawn => "{entry.by} withdrew {increase}"
+    :part_limit | :standing_limit => { <Name who={entry.by}/>" set the limit" }
+    :increase_granted => { <Name who={entry.by}/>" granted {increase}" }
+    :increase_withdrawn => { <Name who={entry.by}/>" withdrew {increase}" }
     :increase_expired => "An increase ran out"
   }
 }

@@ -8,6 +8,7 @@ import ./change_list { ChangeList }
 import ./chart/chart { Chart }
 import ./increase_list { IncreaseList }
 import ./layout { Shell }
+import ./names
 import ./plans_table { PlansSection }
 import ./points_table { PointsTable }
 import ./traces
@@ -19,12 +20,15 @@ view EngineerScreen(id: Text) at "/engineers/{id}" in Shell {
   live tests = await Server.overview.of_engineer(id)
   live history = await Server.changes.of_engineer(id)
   live allowance = @engineer.allowance
-  live heading: Text = if id == @me.id { "My limit" } else { "{@engineer.name}'s limit" }
 
-  <title>{@heading}</title>
   <header>
     <hgroup>
-      <h1>{@heading}</h1>
+      if id == @me.id {
+        <title>"My limit"</title>
+        <h1>"My limit"</h1>
+      } else {
+        <names.Heading who={@engineer.who} text="{@engineer.who.name}'s limit"/>
+      }
       <p>
         if @allowance.standing is some(standing) { "It covers {words.range_of(standing)}. " }
         if id == @me.id and @me.is_supervisor {

@@ -4,20 +4,24 @@ import locale
 import time
 import extra/data_table { DataTable }
 import ../../share/curve { Strength }
+import ../../share/who { Who }
+import ../../src/account { Addresses }
 import ../../src/engineers { Engineer }
 import ../../src/people
 import ./layout { Shell }
+import ./names { Address }
 import ./words
 
-data Row { id: Text, name: Text, range: Text?, peak: Strength?, raised_through: time.Date? }
+// The table sorts and searches by `label`.
+data Row { who: Who, label: Text, range: Text?, peak: Strength?, raised_through: time.Date? }
 
 Row is fields.Fields
 
-fn Row.new(engineer: Engineer) -> Row {
+fn Row.new(engineer: Engineer, addresses: Addresses?) -> Row {
   standing = engineer.allowance.standing
   Row {
-    id: engineer.id,
-    name: engineer.name,
+    who: engineer.who,
+    label: names.with_address(engineer.who.name, engineer.who, addresses),
     range: standing.map(limit => words.range_of(limit)),
     peak: standing.map(limit => curve.peak(limit)),
     raised_through: engineer.allowance.increases.map(increase => increase.last_day).max(),
@@ -27,16 +31,18 @@ fn Row.new(engineer: Engineer) -> Row {
 view EngineersScreen() at "/engineers" in Shell {
   live everyone = await Server.engineers.list()
   live accounts = await Server.people.list()
+  live addresses = Server.account.addresses()
   live gone = @accounts.filter(person => person.is_disabled).map(person => person.id)
-  live rows =
-    @everyone.filter(engineer => not @gone.has(engineer.id)).map(engineer => Row(engineer))
+  live rows = @everyone
+    .filter(engineer => not @gone.has(engineer.id))
+    .map(engineer => Row(engineer, @addresses))
   live columns = [
-    data_table.column("name", "Engineer"),
+    data_table.column("label", "Engineer", cell_class: "wrap"),
     data_table.column("range", "Limit covers", sortable: false),
     data_table.column("peak", "Greatest strength"),
     data_table.column("raised_through", "Increase"),
   ]
-  live table = data_table.table(@rows, row => row.id, @columns, default_sort: "name")
+  live table = data_table.table(@rows, row => row.who.id, @columns, default_sort: "label")
 
   <title>"Engineers"</title>
   <header>
@@ -48,7 +54,10 @@ view EngineersScreen() at "/engineers" in Shell {
   <DataTable table={@table} label="Engineers">
     view cell(row, field) {
       match field {
-        "name" => <a class="row-link" href="/engineers/{row.id}">{row.name}</a>
+        "label" => {
+          <a class="row-link" href="/engineers/{row.who.id}">{row.who.name}</a>
+          <Address who={row.who}/>
+        }
         "range" => if row.range is some(range) {
           "{range}"
         } else {

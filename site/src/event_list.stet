@@ -1,6 +1,7 @@
 // When a test was saved, and when it gained or lost its pass.
 import locale
 import ../../src/outcomes { Event }
+import ./names { Name }
 
 pub view EventList(events: List<Event>) {
   <div>
@@ -12,7 +13,7 @@ pub view EventList(events: List<Event>) {
             <strong class={if event.passes { "status success" } else { "status danger" }}>
               {result_of(event)}
             </strong>
-            <small>{why(event)}</small>
+            <small><Why event={event}/></small>
             <small>{locale.date_time(event.at)}</small>
           </div>
         </li>
@@ -32,13 +33,13 @@ table result_words(is_saving: Bool, passes: Bool) -> Str {
   false | false => "Lost its pass"
 }
 
-fn why(event: Event) -> Text {
+view Why(event: Event) {
   match event.cause {
-    none => "{event.by} saved it."
-    some(:part_limit) => "{event.by} changed the part's limit."
-    some(:standing_limit) => "{event.by} changed the engineer's limit."
-    some(:increase_granted) => "{event.by} granted an increase."
-    some(:increase_withdrawn) => "{event.by} withdrew an increase."
+    none => { <Name who={event.by}/>" saved it." }
+    some(:part_limit) => { <Name who={event.by}/>" changed the part's limit." }
+    some(:standing_limit) => { <Name who={event.by}/>" changed the engineer's limit." }
+    some(:increase_granted) => { <Name who={event.by}/>" granted an increase." }
+    some(:increase_withdrawn) => { <Name who={event.by}/>" withdrew an increase." }
     some(:increase_expired) => "An increase ran out."
   }
 }

@@ -1,6 +1,7 @@
 // Shows which saved tests would lose or gain a pass, while a supervisor types a limit.
 import ../../share/curve { Curve }
 import ../../src/impact { Affected, Change, Proposal }
+import ./names { Name }
 
 // `points` is none until all of them are valid.
 pub view ImpactPanel(change: Change, id: Text, points: Curve?) {
@@ -35,7 +36,7 @@ view Group(tone: Literal, outcome: Str, tests: List<Affected>) {
         for affected in tests {
           <li>
             <a href="/tests/{affected.id}" target="_blank">{affected.title}</a>
-            " · {affected.part} · {affected.engineer}"
+            " · {affected.part} · "<Name who={affected.engineer}/>
           </li>
         }
       </ul>

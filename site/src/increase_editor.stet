@@ -9,6 +9,7 @@ import ../../src/plans { Details }
 import ./chart/chart { Chart }
 import ./impact_panel { ImpactPanel }
 import ./layout { Field, FormButtons, SupervisorShell }
+import ./names { Name }
 import ./points_field { PointsField, add_blank_points, typed_so_far }
 import ./traces
 
@@ -33,7 +34,9 @@ view IncreaseForPlan(
 
   if @report.written.details.points != @as_opened.points {
     <p class="alert warning" role="status">
-      "{@report.engineer} has changed the test's points since you opened this form."
+      <span>
+        <Name who={@report.engineer}/>" has changed the test's points since you opened this form."
+      </span>
     </p>
   }
   <IncreasePage
@@ -45,10 +48,9 @@ view IncreaseForPlan(
 }
 
 view IncreasePage(engineer: Engineer, today: time.Date, plan: Details? = none, on.done) {
-  <title>"Raise {engineer.name}'s limit"</title>
   <header>
     <hgroup>
-      <h1>"Raise {engineer.name}'s limit for a while"</h1>
+      <names.Heading who={engineer.who} text="Raise {engineer.who.name}'s limit for a while"/>
       <p>"It needs points only where they need more. Every part's limit still applies."</p>
     </hgroup>
   </header>

@@ -6,6 +6,7 @@ import router
 import widgets/dialog
 import widgets/toasts
 import ../../src/account
+import ./names { Name }
 import ./sign_in { SignInAgain }
 
 // Goes around every screen.
@@ -40,6 +41,7 @@ pub view Lobby(children: view()) {
 // Goes around the screens that need an account.
 pub view Shell(children: view()) in Layout {
   live me = await Server.account.me()
+  live _addresses = await Server.account.addresses()  // for each `Name`
   live section: Text = router.segments().first() else "tests"
 
   // A verdict on an open screen changes as soon as a limit does.
@@ -80,8 +82,8 @@ pub view Shell(children: view()) in Layout {
       </nav>
       <div class="row">
         <a class="button ghost" href="/account" aria-label="Your account">
-          <Avatar name={@me.name}/>
-          <span class="wide-only">{@me.name}</span>
+          <Avatar name={@me.who.name}/>
+          <span class="wide-only own-name"><Name who={@me.who}/></span>
         </a>
         <button
           class="ghost icon"

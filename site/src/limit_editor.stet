@@ -7,14 +7,14 @@ import ../../src/engineers { Engineer, Limit }
 import ./chart/chart { Chart }
 import ./impact_panel { ImpactPanel }
 import ./layout { FormButtons, SupervisorShell }
+import ./names
 import ./points_field { PointsField, add_blank_points, typed_so_far }
 import ./traces
 
 view LimitEditor(id: Text) at "/engineers/{id}/limit" in SupervisorShell {
   live engineer = await Server.engineers.one(id)
 
-  <title>"Set {@engineer.name}'s limit"</title>
-  <h1>"Set {@engineer.name}'s limit"</h1>
+  <names.Heading who={@engineer.who} text="Set {@engineer.who.name}'s limit"/>
   if @engineer.may_change {
     <LimitForm engineer={@engineer} on.done={router.push("/engineers/{id}")}/>
   } else {

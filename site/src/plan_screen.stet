@@ -9,6 +9,7 @@ import ../../src/plans { Written }
 import ./chart/chart { Chart }
 import ./event_list { EventList }
 import ./layout { Shell }
+import ./names { Address }
 import ./points_table { PointsTable }
 import ./traces
 import ./verdict_panel { VerdictPanel }
@@ -26,7 +27,8 @@ view PlanScreen(id: Text) at "/tests/{id}" in Shell {
       <p>
         <a href="/parts/{@details.part_id else ""}">{@report.part}</a>
         " · planned by "
-        <a href="/engineers/{@report.engineer_id}">{@report.engineer}</a>
+        <a href="/engineers/{@report.engineer.id}"><bdi>{@report.engineer.name}</bdi></a>
+        <Address who={@report.engineer}/>
       </p>
     </hgroup>
     if @report.may_change { <DeleteButton written={@report.written}/> }
@@ -45,7 +47,7 @@ view PlanScreen(id: Text) at "/tests/{id}" in Shell {
         has_passed={@report.has_passed}
       >
         if @report.may_raise_limit and @an_increase_would_do {
-          <a class="button small" href="/engineers/{@report.engineer_id}/increase/{id}">
+          <a class="button small" href="/engineers/{@report.engineer.id}/increase/{id}">
             "Grant an increase"
           </a>
         }

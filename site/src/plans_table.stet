@@ -2,7 +2,10 @@
 import fields
 import locale
 import extra/data_table { Column, DataTable, FilterOption }
+import ../../share/who { Who }
+import ../../src/account { Addresses }
 import ../../src/overview { Status, Summary }
+import ./names { Name }
 import ./words
 
 // The table sorts, filters and searches by these fields.
@@ -12,14 +15,15 @@ data Row {
   status: Status,
   badge: Text,
   part: Text,
-  engineer: Text,
+  who: Who,
+  engineer: Text,  // with their address, which keeps namesakes apart
   range: Text,
   peak: F64,
 }
 
 Row is fields.Fields
 
-fn Row.new(summary: Summary) -> Row {
+fn Row.new(summary: Summary, addresses: Addresses?) -> Row {
   Row {
     id: summary.id,
     title: summary.title,
@@ -29,7 +33,8 @@ fn Row.new(summary: Summary) -> Row {
       none => label_of(summary.status)
     },
     part: summary.part,
-    engineer: summary.engineer,
+    who: summary.engineer,
+    engineer: names.with_address(summary.engineer.name, summary.engineer, addresses),
     range: words.range(summary.from, summary.to),
     peak: F64(summary.peak),
   }
@@ -55,7 +60,7 @@ fn columns_without(left_out: [Text]) -> List<Column> {
     data_table.column("title", "Test", cell_class: "wrap"),
     data_table.column("status", "Verdict", options: statuses, also_shows: ["badge"]),
     data_table.column("part", "Part", filter: true, cell_class: "wrap"),
-    data_table.column("engineer", "Engineer", filter: true),
+    data_table.column("engineer", "Engineer", filter: true, cell_class: "wrap"),
     data_table.column("range", "Frequencies", sortable: false),
     data_table.column("peak", "Peak"),
   ]
@@ -66,14 +71,16 @@ fn columns_without(left_out: [Text]) -> List<Column> {
 // `left_out` names the columns that would be the same in every row.
 pub view PlansTable(tests: List<Summary>, left_out: List<Text>) {
   live columns = columns_without(left_out)
-  live table =
-    data_table.table(tests.map(it => Row(it)), row => row.id, @columns, default_sort: "status")
+  live addresses = Server.account.addresses()
+  live rows = tests.map(it => Row(it, @addresses))
+  live table = data_table.table(@rows, row => row.id, @columns, default_sort: "status")
 
   <DataTable table={@table} label="Tests" class="tests">
     view cell(row, field) {
       match field {
         "title" => <a class="row-link" href="/tests/{row.id}">{row.title}</a>
         "status" => <span class="badge {tone_of(row.status)}">{row.badge}</span>
+        "engineer" => <Name who={row.who}/>
         "peak" => "{words.strength(row.peak)}"
         else => "{@table.cell_text(row, field)}"
       }

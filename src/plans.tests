@@ -121,6 +121,36 @@ test "if a part is deleted just as a test of it is saved, only one of them happe
   })
 }
 
+// ## How many someone may have
+
+const too_many = "You have as many saved tests as are allowed (5,000). Delete some first."
+
+test "with 5,000 tests, an engineer can edit or delete one, but not save another" with test_tabs {
+  set_time_limit(5m)
+  play(() => {
+    lab = open_lab()
+    ids = List.filled_by(5_000, _ => lab.plan("Sweep", "20:3 180:3"))
+    tab = lab.ann.open_tab("/tests/new")
+    for path in ["/tests/new?part={lab.mirror}", "/tests/{ids[0]}/copy"] {
+      tab.visit(path)
+      tab.type("Name", "One more")
+      type_points(tab, "30:1.25 90:2")
+      tab.click("Save test")
+      expect tab.is_visible(too_many)
+      expect ["Name", "Frequency 1", "Strength 1"].map(field => tab.value(field))
+        == ["One more", "30", "1.25"]
+    }
+
+    (first, edited) = (lab.details("Sweep", "20:3 180:3"), lab.details("Edited", "20:2 180:2"))
+    _ = lab.ann.send(Server.plans.update(ids[0], Edit.of(first, edited)))
+    _ = joined("bo").send(Server.plans.add(first))
+    lab.ann.send(Server.plans.delete(Seen.of(Written { id: ids[1], details: first })))
+    replies = tasks.map_index(2, _ => lab.ann.post_call(Server.plans.add(first)))
+    expect replies.count(reply => reply.status() < 300) == 1
+    expect replies.count(reply => reply.contains(too_many)) == 1
+  })
+}
+
 // ## A test's screen
 
 pub fn headline(tab: BrowserTab) -> Text { tab.texts(css(".verdict h2")).join("") }

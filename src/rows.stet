@@ -64,6 +64,9 @@ pub fn is_over(stored: Private<Increase>, now: Moment) -> Bool {
 // A planned test.
 pub data Plan { title: Title, part_id: Text, points: Curve, notes: Notes }
 
+// For each person. A change to a limit judges all of its tests again, so they have to be bounded.
+pub const max_plans = 5_000
+
 pub data PlanIndexes { engineer: store.Index<Text>, part: store.Index<Text> }
 
 pub PlanIndexes is store.Indexes<Text, Private<Plan>> {

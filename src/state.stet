@@ -104,6 +104,15 @@ pub State is saved_state.Stored {
     kept_plans = tx.keeps_rule("only its engineer saves or deletes a test", only_own_plans)
     proved require kept_plans
 
+    // This isn't an invariant, since someone who already has more keeps them.
+    within_quota = plans.all_new_values(
+      before.plans,
+      row => row.owner,
+      owner => plans.count_by(it => it.engineer, owner) <= max_plans,
+    )
+    kept_quota = tx.keeps_rule("no save takes anyone beyond their quota of tests", within_quota)
+    proved require kept_quota
+
     author = Author { id: tx.user_id, now: tx.now }
     kept_is_recorded =
       tx.keeps_rule("every change to a limit is recorded", is_recorded(before, after, author))

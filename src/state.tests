@@ -44,8 +44,11 @@ fn sample_state() -> State {
 
 // Sue is a supervisor, and everyone else is an engineer.
 fn broken_by(user_id: Str, make_edit: fn(edit State)) -> Text? {
+  broken_from(sample_state(), user_id, make_edit)
+}
+
+fn broken_from(before: State, user_id: Str, make_edit: fn(edit State)) -> Text? {
   role = if user_id == "sue" { Role.supervisor } else { Role.engineer }
-  before = sample_state()
   var after = copy before, tx = saved_state.fake_tx(user_id, Moment.epoch(), role.rank())
   make_edit(edit after)
   saved_state.run_rules(before, after, edit tx)
@@ -191,6 +194,20 @@ test "only its engineer saves or deletes a test" {
     == (user == "ann")
   expect is_allowed(user, current => current.plans.remove("sweep")) == (user == "ann")
   expect not is_allowed("bo", current => current.plans.put("sweep", plan_by("bo")))
+}
+
+test "no save takes anyone beyond 5,000 tests, and someone who has more can edit or delete them" {
+  (user, count) = (each("bo", "sue"), each(4_999, 5_000, 5_002))
+  var before = sample_state()
+  for i in 0..count { before.plans.insert("{i}", plan_by(user)) }
+
+  refusal = broken_from(before, user, current => current.plans.put("new", plan_by(user)))
+  expect refusal
+    == if count >= 5_000 { some("no save takes anyone beyond their quota of tests") } else { none }
+  expect broken_from(before, user, current => current.plans.put("0", plan_by(user, "mirror")))
+    is none
+  expect broken_from(before, user, current => current.plans.remove("0")) is none
+  expect broken_from(before, "ann", current => current.plans.put("new", plan_by("ann"))) is none
 }
 
 test "a limit is kept under its engineer" {

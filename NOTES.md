@@ -1,7 +1,7 @@
 # Notes
 
 ## Open questions about the spec
-- **Should an engineer have a quota of tests?** There's none, and only its engineer deletes a test. A change to a limit judges all of its tests again, and is refused if that takes ten seconds. That's about 350,000 tests of 100 points, or fewer under many increases, which a script can save in a few minutes. The alternatives are a quota, or letting supervisors delete tests.
+None.
 
 ## Rules that always hold
 Who may do what:
@@ -27,6 +27,7 @@ What passes:
 What's kept:
 - Every change to a limit is recorded with who made it, when, and what it was, unless the limit goes with a deleted part or a withdrawn invitation. The record has nothing else, and is never edited.
 - Every test's part exists.
+- No save takes anyone beyond 5,000 tests, even when two arrive at once. That goes for supervisors too. Someone who already has more keeps them all, and can edit and delete them.
 
 ## Other rules
 - Lines are straight on linear axes, so halfway from 10 Hz at 2 g to 30 Hz at 4 g is 20 Hz at 3 g. A limit that comes from a log-log standard needs more points.

@@ -11,7 +11,7 @@ import ./access
 import ./account
 import ./limits
 import ./outcomes
-import ./state { Notes, Plan, State }
+import ./state { Notes, Plan, State, max_plans }
 
 pub type Title = state.Title
 
@@ -89,6 +89,12 @@ spec fn Details.is_saved_as(self, db: State, id: Text, engineer_id: Text) -> Boo
 export mutation add(_: User, edit db: State, edit tx: Tx, details: Details) -> Text {
   claim if succeeds {
     details.is_saved_as(db, result, tx.user_id) and db.plans.differs_only_at(old db.plans, result)
+  }
+
+  if db.plans.count_by(it => it.engineer, tx.user_id) >= max_plans {
+    fail calls.invalid(
+      "You have as many saved tests as are allowed ({max_plans.with_commas()}). Delete some first."
+    )
   }
 
   id = tx.new_id()

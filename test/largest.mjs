@@ -1,6 +1,6 @@
 #!/usr/bin/env node
-// Runs the built server with the largest curves, and a few years' worth of tests. It checks their
-// verdicts, and that curves which the page wouldn't send are refused.
+// Runs the built server with the largest curves, and as many tests as one person may have. It
+// checks their verdicts, and that curves which the page wouldn't send are refused.
 import assert from "node:assert/strict";
 import { spawn } from "node:child_process";
 import { mkdtempSync, rmSync } from "node:fs";
@@ -105,15 +105,21 @@ async function run() {
     await assert.rejects(plan(points), /plans\/add: 4\d\d/);
   }
 
-  for (let batch = 0; batch < 100; batch++) {
-    await Promise.all(Array.from({ length: 20 }, (_, i) => plan(zigzag(i ? 10 : 100, 300, 400))));
+  // She has two already, so the last batch races for the last 18 places.
+  const refusals = [];
+  for (let batch = 0; batch < 250; batch++) {
+    const saves = await Promise.allSettled(Array.from({ length: 20 }, () => plan(zigzag(100, 300, 400))));
+    refusals.push(...saves.filter(it => it.status === "rejected"));
   }
 
+  assert.equal(refusals.length, 2);
+  for (const { reason } of refusals) assert.match(reason.message, /as many saved tests as are allowed/);
+
   const count = async status => (await admin("overview/everything")).filter(it => it.status === status).length;
-  assert.equal(await timed("listing 2,002 tests", () => count("passes_for_now")), 2001);
+  assert.equal(await timed("listing 5,000 tests", () => count("passes_for_now")), 4999);
   const change = { was: part, now: { ...part, limit: zigzag(100, 1000, 1) } };
   await timed("lowering their part's limit", () => admin("parts/update", { id: part_id, change }));
-  assert.equal(await count("lost_pass"), 2001);
+  assert.equal(await count("lost_pass"), 4999);
   await withManyIncreases(admin);
 }
 

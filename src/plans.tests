@@ -188,13 +188,44 @@ test "the worst of a fault may be where an increase crosses the limit, or ends" 
       "Worst at 60 Hz: 5.60 g, where 5.00 g is allowed.",
       "150–180 Hz",
       "Over the engineer's limit",
-      "Worst at 150 Hz: 5.60 g, where 2.00 g is allowed.",
+      "Worst just above 150 Hz: 5.60 g, where 2.00 g is allowed.",
       "200–220 Hz",
       "Outside the part's limit",
       "No limit is set here, so nothing is allowed.",
       "200–220 Hz",
       "Outside the engineer's limit",
       "No limit is set here, so nothing is allowed.",
+    ]
+  })
+}
+
+test "figures that hold only beside the edge of an increase say which side" with test_tabs {
+  play(() => {
+    lab = open_lab()
+    set_part_limit(lab.admin, lab.mirror, "20:8 2000:8")
+    set_limit_of(lab.admin, lab.ann_id, "10:4 2000:4")
+    grant_until(lab.admin, lab.ann_id, "200:7 600:7", "2027-03-05")
+    tab = lab.ann.open_tab("/tests/{lab.plan("Wide", "100:3 300:6 500:6 1000:1")}")
+    expect faults_listed(tab) == [
+      "166.6–200 Hz",
+      "Over the engineer's limit",
+      "Worst just below 200 Hz: 4.50 g, where 4.00 g is allowed.",
+      "600–700 Hz",
+      "Over the engineer's limit",
+      "Worst just above 600 Hz: 5.00 g, where 4.00 g is allowed.",
+    ]
+
+    tab.visit("/tests/{lab.plan("Close", "100:2 200:3.5 300:6")}")
+    expect tab.has_text(
+      css(".verdict"),
+      "It comes closest just below 200 Hz, with 0.50 g to spare.",
+    )
+
+    tab.visit("/tests/{lab.plan("Peaked", "300:6 400:8 500:6")}")
+    expect faults_listed(tab) == [
+      "350–450 Hz",
+      "Over the engineer's limit",
+      "Worst at 400 Hz: 8.00 g, where 7.00 g is allowed.",
     ]
   })
 }

@@ -1,0 +1,100 @@
+// These read each sentence back, and compare it with what the chart shows where it says to look.
+import messages
+import time
+import ../../share/allowance { Allowance, Increase }
+import ../../share/curve { Hertz, Point, Strength, curve_of }
+import ../../share/verdict { judge }
+
+with Intl = messages.English {}
+
+// The part takes 20 g at every frequency.
+fn limits_of(standing: Curve, increases: [Curve]) -> Limits {
+  granted =
+    increases.map(points => Increase { id: "", points, last_day: time.date(Moment.epoch()) })
+  Limits { part: curve_of("0.1:20 20000:20"), engineer: Allowance { standing, increases: granted } }
+}
+
+fn sentences(planned: Curve, limits: Limits) -> List<Text> {
+  judged = judge(planned, limits)
+  if judged.passes() { return [closest_approach(planned, limits)] }
+  findings(planned, limits, judged).map(finding => finding.detail)
+}
+
+fn said_of(planned: Str, standing: Str, increase: Str) -> List<Text> {
+  sentences(curve_of(planned), limits_of(curve_of(standing), [curve_of(increase)]))
+}
+
+test "an increase that begins with a sheer step has an edge too" {
+  expect said_of("150:4 250:5", "10:4 900:4", "199.9:0 200:7 600:7")
+    == ["Worst just below 200 Hz: 4.50 g, where 4.00 g is allowed."]
+}
+
+test "an edge where the limit doesn't jump, or a gentle crossing, is at its frequency" {
+  expect said_of("100:3 300:6", "10:4 900:4", "200:4 600:19")
+    == ["Worst at 200 Hz: 4.50 g, where 4.00 g is allowed."]
+  expect said_of("10:6 110:6", "10:8 110:2", "10:2 110:7")
+    == ["Worst at 64.5 Hz: 6.00 g, where 4.73 g is allowed."]
+}
+
+test "a test that touches or barely tops its limit beside an edge says which side" {
+  expect said_of("500:5 600:4 700:3", "10:4 900:4", "200:7 600:7")
+    == ["It has no room to spare just above 600 Hz."]
+  expect said_of("100:3 200:4", "100:3.99 220:4", "200:4 600:4")
+    == ["By less than 0.01 g, just below 200 Hz."]
+}
+
+// Where a curve starts, and each point's strength and its distance from the next.
+type Sketch = (u8, [(u8, u8); 4])
+
+// One line in four is a sheer step. A test is `scale` times as strong, so that some pass.
+fn drawn(sketch: Sketch, start: Int, scale: Int = 4) -> Curve {
+  var points = List<Point>(), step = start + Int(sketch.0)
+  for (width, height) in sketch.1 {
+    points.push(Point { hertz: Hertz.units(step), strength: Strength.units(Int(height) * scale) })
+    step += if width % 4 == 0 { 1 } else { Int(width) }
+  }
+
+  Curve.of(points) else panic("the frequencies rise")
+}
+
+fn numbers_in(sentence: Str) -> List<F64> {
+  sentence.words().list().filter_map(word => word.to_float())
+}
+
+// What a sentence like this one would have to say of `hertz`, and what it does say.
+fn figures(sentence: Str, hertz: F64, planned: Curve, limits: Limits) -> List<(F64, F64)> {
+  wanted = strength_at(planned, hertz) else -1.0
+  allowed = highest_at(limits.engineer.curves(), hertz) else -1.0
+  match numbers_in(sentence) {
+    [_, said_wanted, said_allowed] => [(wanted, said_wanted), (allowed, said_allowed)]
+    [_, said_room] if sentence.starts_with("It") => [(allowed - wanted, said_room)]
+    else => [(allowed - wanted, 0.0)]
+  }
+}
+
+test "the figures are the chart's at the frequency that's named, or else on the side that's named" (
+  sketches: [Sketch; 3],
+  level: u8,
+) {
+  planned = drawn(sketches[0], 100, scale: each(1, 4))
+  standing = curve_of("1:{level / 32}.5 999:{level % 8}")
+  limits = limits_of(standing, [drawn(sketches[1], 100), drawn(sketches[2], 200)])
+  for sentence in sentences(planned, limits) {
+    if not sentence.contains(" Hz") { continue }
+    named = numbers_in(sentence)[if sentence.starts_with("By") { 1 } else { 0 }]
+    there = figures(sentence, named, planned, limits)
+    if sentence.contains(" at ") {
+      // A frequency is rounded as well as a strength, and each can put it out by 0.005 g.
+      expect there.all(((actual, said)) => (actual - said).abs() < 0.015)
+      continue
+    }
+
+    sign = if sentence.contains(" just below ") { -1.0 } else { 1.0 }
+    beside = corners(limits.engineer.curves()).filter(it => 0.0 < sign * (it - named) < 0.051)
+    expect there.any(((actual, said)) => actual != said)
+    expect beside.any(hertz => {
+      figures(sentence, hertz, planned, limits)
+        .all(((actual, said)) => (actual - said).abs() < 0.01)
+    })
+  }
+}

@@ -34,6 +34,7 @@ What's kept:
 - Strength is peak acceleration, in g.
 - A curve has 2 to 100 points, in order of rising frequency. Frequencies go from 0.1 to 20,000 Hz in steps of 0.1, and strengths from 0 to 1,000 g in steps of 0.01. For a sheer step, put two points 0.1 Hz apart.
 - The frequencies at fault are rounded outward to 0.1 Hz.
+- The worst of a fault, or where a pass comes closest, is "just below" or "just above" a frequency if its figures hold only on that side. That happens at the edge of an increase, and where a steep one crosses the limit between two tenths of a hertz.
 - An engineer may have several increases. At each frequency, the highest of those and their standing limit counts, so an increase can also add frequencies.
 - An increase needs a reason, has to go beyond the standing limit somewhere, and lasts a year at most. It includes its last day.
 - An increase or a copy that's begun from a test has the points that the test had when the form was opened, even if its engineer changes them meanwhile.

@@ -1,32 +1,35 @@
 // Puts a verdict into words: where each fault is, and how far over the test goes there.
 import ../../share/check/faults { Band }
-import ../../share/curve { Curve }
+import ../../share/curve { Curve, Hertz }
 import ../../share/verdict { Limits, Verdict }
-import ./chart/readings { corners, highest_at, strength_at }
+import ./chart/readings { corners, highest_at, strength_at, to_tenths }
 import ./words
 
 pub data Finding { range: Text, problem: Text, detail: Text }
 
 // In order of frequency.
 pub fn findings(planned: Curve, limits: Limits, verdict: Verdict) -> List<Finding> {
-  (to_part, to_engineer) =
-    (readings(planned, [limits.part]), readings(planned, limits.engineer.curves()))
-  of_part = verdict.over_part.map(band => (band.from, describe(to_part, band, "part's")))
-  of_engineer =
-    verdict.over_engineer.map(band => (band.from, describe(to_engineer, band, "engineer's")))
+  (to_part, to_engineer) = Comparison.with_both(planned, limits)
+  of_part = to_part.describe_all(verdict.over_part, "part's")
+  of_engineer = to_engineer.describe_all(verdict.over_engineer, "engineer's")
   (of_part + of_engineer).sorted_by(found => found.0).map(found => found.1)
 }
 
 // For a test that passes.
 pub fn closest_approach(planned: Curve, limits: Limits) -> Text {
-  both = readings(planned, [limits.part]) + readings(planned, limits.engineer.curves())
+  (to_part, to_engineer) = Comparison.with_both(planned, limits)
+  both = to_part.readings() + to_engineer.readings()
   closest = both.filter(it => it.allowed is not none).max_by(it => it.excess()) else return ""
   room = -closest.excess()
-  place = words.hertz(closest.hertz)
+  place = place_of(closest, hertz => {
+    excesses = [to_part.at(hertz), to_engineer.at(hertz)].filter_map(it => it?.excess())
+    excesses.any(excess => is_close(-excess, room))
+  })
+
   if room < 0.005 {
-    "It has no room to spare at {place}."
+    "It has no room to spare {place}."
   } else {
-    "It comes closest at {place}, with {words.strength(room)} to spare."
+    "It comes closest {place}, with {words.strength(room)} to spare."
   }
 }
 
@@ -38,13 +41,57 @@ fn Reading.excess(self) -> F64 {
   ((@wanted - (@allowed else 0.0)) * 10_000.0).round() / 10_000.0
 }
 
-fn readings(planned: Curve, limit: [Curve]) -> List<Reading> {
-  corners(limit + [planned]).filter_map(hertz => {
-    Reading { hertz, wanted: try strength_at(planned, hertz), allowed: highest_at(limit, hertz) }
-  })
+fn Reading.is_like(self, other: Reading) -> Bool {
+  is_close(@wanted, other.wanted)
+    and is_close(@allowed else 0.0, other.allowed else 0.0)
+    and (@excess() > 0.0) == (other.excess() > 0.0)
 }
 
-fn describe(everywhere: [Reading], band: Band, whose: Str) -> Finding {
+// Whether two strengths would read the same, or differ only by how they're rounded.
+fn is_close(first: F64, second: F64) -> Bool {
+  words.strength(first) == words.strength(second) or (first - second).abs() < 0.005
+}
+
+// A test beside one of its limits.
+data Comparison { planned: Curve, limit: List<Curve> }
+
+fn Comparison.with_both(planned: Curve, limits: Limits) -> (Comparison, Comparison) {
+  (
+    Comparison { planned, limit: [limits.part] },
+    Comparison { planned, limit: limits.engineer.curves() },
+  )
+}
+
+fn Comparison.at(self, hertz: F64) -> Reading? {
+  Reading { hertz, wanted: try strength_at(@planned, hertz), allowed: highest_at(@limit, hertz) }
+}
+
+fn Comparison.readings(self) -> List<Reading> {
+  corners(@limit + [@planned]).filter_map(hertz => @at(hertz))
+}
+
+// A frequency is shown to 0.1 Hz. Where a limit jumps or is steep, as at the edge of an increase,
+// what's said of `found` may hold only to one side of that.
+fn place_of(found: Reading, holds_at: fn(F64) -> Bool) -> Text {
+  shown = to_tenths(found.hertz)
+  side = if holds_at(shown) {
+    "at"
+  } else if found.hertz < shown {
+    "just below"
+  } else {
+    "just above"
+  }
+
+  "{side} {words.hertz(shown)}"
+}
+
+// Gives each finding with the frequency that it begins at.
+fn Comparison.describe_all(self, bands: [Band], whose: Str) -> List<(Hertz, Finding)> {
+  everywhere = @readings()
+  bands.map(band => (band.from, @describe(everywhere, band, whose)))
+}
+
+fn Comparison.describe(self, everywhere: [Reading], band: Band, whose: Str) -> Finding {
   range = words.range(band.from, band.to)
   inside = everywhere.filter(it => F64(band.from) <= it.hertz <= F64(band.to))
   has_gap = inside.any(it => it.allowed is none)
@@ -54,12 +101,12 @@ fn describe(everywhere: [Reading], band: Band, whose: Str) -> Finding {
     (some(over), false) => Finding {
       range,
       problem: "Over the {whose} limit",
-      detail: how_far(over),
+      detail: @how_far(over),
     }
     (some(over), true) => Finding {
       range,
       problem: "Over or outside the {whose} limit",
-      detail: how_far(over),
+      detail: @how_far(over),
     }
     (none, true) => Finding {
       range,
@@ -74,9 +121,9 @@ fn describe(everywhere: [Reading], band: Band, whose: Str) -> Finding {
   }
 }
 
-fn how_far(worst: Reading) -> Text {
+fn Comparison.how_far(self, worst: Reading) -> Text {
   (wanted, allowed) = (words.strength(worst.wanted), words.strength(worst.allowed else 0.0))
-  place = words.hertz(worst.hertz)
-  if wanted == allowed { return "By less than 0.01 g, at {place}." }
-  "Worst at {place}: {wanted}, where {allowed} is allowed."
+  place = place_of(worst, hertz => @at(hertz) is some(there) and there.is_like(worst))
+  if wanted == allowed { return "By less than 0.01 g, {place}." }
+  "Worst {place}: {wanted}, where {allowed} is allowed."
 }

@@ -34,6 +34,10 @@ test "an edge where the limit doesn't jump, or a gentle crossing, is at its freq
     == ["Worst at 200 Hz: 4.50 g, where 4.00 g is allowed."]
   expect said_of("10:6 110:6", "10:8 110:2", "10:2 110:7")
     == ["Worst at 64.5 Hz: 6.00 g, where 4.73 g is allowed."]
+
+  // Here it does jump, but by too little to show.
+  expect said_of("11.5:0 14.2:0", "1:0.5 999:5", "11.5:0.56 13.2:0.56")
+    == ["It comes closest at 13.2 Hz, with 0.56 g to spare."]
 }
 
 test "a test that touches or barely tops its limit beside an edge says which side" {
@@ -67,7 +71,8 @@ fn figures(sentence: Str, hertz: F64, planned: Curve, limits: Limits) -> List<(F
   allowed = highest_at(limits.engineer.curves(), hertz) else -1.0
   match numbers_in(sentence) {
     [_, said_wanted, said_allowed] => [(wanted, said_wanted), (allowed, said_allowed)]
-    [_, said_room] if sentence.starts_with("It") => [(allowed - wanted, said_room)]
+    _ if sentence.starts_with("By less than") => [(wanted - allowed, 0.005)]
+    [_, said_room] => [(allowed - wanted, said_room)]
     else => [(allowed - wanted, 0.0)]
   }
 }

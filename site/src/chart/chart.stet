@@ -4,6 +4,7 @@ import ../../../share/check/faults { Band }
 import ./axis { Axis, side }
 import ./layers { Faults, Grid, Labels, Legend, Line }
 import ./plot { Plot, Trace, curves_of }
+import ./readings { to_tenths }
 
 // This is shared by every chart, so it lasts from one screen to the next.
 var is_log = false
@@ -85,8 +86,6 @@ pub view Chart(label: Str, traces: List<Trace>, faults: List<Band>? = none) {
     <Legend traces={traces} pointed={@pointed} is_log={@is_log} has_faults={not @bands.is_empty()}/>
   </figure>
 }
-
-fn to_tenths(hertz: F64) -> F64 { (hertz * 10.0).round() / 10.0 }
 
 fn frequencies_in(zoom: Zoom, traces: [Trace], bands: [Band]) -> List<F64> {
   curves = match zoom {

@@ -15,6 +15,8 @@ pub fn highest_at(curves: [Curve], hertz: F64) -> F64? {
   curves.filter_map(curve => strength_at(curve, hertz)).max()
 }
 
+pub fn to_tenths(hertz: F64) -> F64 { (hertz * 10.0).round() / 10.0 }
+
 // Far enough from a curve's end to be past it, and too near to show.
 const hair = 0.000_001
 

@@ -96,6 +96,21 @@ test "however Remove is pressed, it takes its own point and no other" {
   })
 }
 
+// ## Pasting
+
+test "a paste with a number that could be read two ways says so, and changes nothing" {
+  play(() => {
+    tab = Form.saved_test.open(open_lab())
+    (pasted, start) = each(
+      ("10\t1.000\n200\t2.5", "Line 1 has 1.000, which could be 1 or 1000."),
+      ("10\t2\n2,000\t2.5", "Line 2 has 2,000, which could be 2 or 2000."),
+    )
+    tab.paste("Frequency 1", pasted)
+    expect tab.has_text(css("body"), "{start} Write it without a thousands mark or extra zeros.")
+    expect rows_in(tab) == ["20.0\t6.00", "180.0\t6.00"]
+  })
+}
+
 // ## Keeping what has been entered
 
 test "a test that's being written is still there after a look at the parts" {

@@ -14,7 +14,7 @@ test "points are read from a spreadsheet, a CSV file or plain columns" {
 }
 
 test "a line that's in doubt refuses the whole paste" {
-  line = each("1,000\t2", "20\t2\t3", "20", "20\t2.005", "20\t-1", "Hz\tg", "20,5,2")
+  line = each("1,250\t2", "20\t1,500", "20\t2\t3", "20", "20\t2.005", "20\t-1", "Hz\tg", "20,5,2")
   expect read("0.5\t1\n{line}\n3000\t1") fails e and e.reason.starts_with("Line 2 isn't")
   expect read("1O\t1\n20\t1\n30\t1") fails e and e.reason.starts_with("Line 1 isn't")
   expect read("20\t1\n10\t1") fails e and e.reason.starts_with("Each frequency")
@@ -22,7 +22,23 @@ test "a line that's in doubt refuses the whole paste" {
 }
 
 test "1.000 and 2.000 Hz from a German spreadsheet aren't taken for 1 and 2 Hz" {
-  expect read("1.000\t2,5\n2.000\t3") fails e and e.reason.starts_with("Line 1 isn't")
+  expect read("1.000\t2,5\n2.000\t3") fails e and e.reason.starts_with("Line 1 has 1.000,")
+}
+
+test "a number that could be read two ways is named, with both readings" {
+  (text, start) = each(
+    ("10\t1.000\n200\t2.5", "Line 1 has 1.000, which could be 1 or 1000."),
+    ("10\t2\n2,000\t2.5", "Line 2 has 2,000, which could be 2 or 2000."),
+    ("0.5\t1\n1,000\t2\n3000\t1", "Line 2 has 1,000, which could be 1 or 1000."),
+    ("Hz;g\n\n12,500;1,000\n20.000;1", "Line 3 has 12,500, which could be 12.5 or 12500."),
+    ("10, 1.000\n200, 2.5", "Line 1 has 1.000, which could be 1 or 1000."),
+  )
+  expect read(text) fails e
+    and e.reason == "{start} Write it without a thousands mark or extra zeros."
+}
+
+test "a strength of 1.500 is read, since 1,500 g can't be entered" {
+  expect read("10\t1.500\n200\t2.500") == curve_of("10:1.5 200:2.5")
 }
 
 // Writes `units` with that many decimals, as a spreadsheet that marks thousands would.

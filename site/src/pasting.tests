@@ -73,3 +73,32 @@ test "a paste is read as it was meant or refused, however its numbers are marked
     expect found == point or (found is none and marks.0 != "")
   }
 }
+
+type Thousands = Int where 1 <= it <= 25
+
+test "a number with three digits after its mark is said to have two readings if both could be entered" (
+  whole: Thousands,
+  hundreds: u8,
+) {
+  (mark, separator) = (each(".", ","), each("\t", ";"))
+  rest = Int(hundreds % 10) * 100 + each(0, 50, 5)
+  (number, large) = ("{whole}{mark}{rest.zero_pad(3)}", whole * 1000 + rest)
+  small = if rest == 0 { "{whole}" } else { "{whole}.{rest / 100}" }
+  (line, is_either) = each(
+    ("{number}{separator}3", rest % 100 == 0 and large <= 20_000),
+    ("3{separator}{number}", large == 1000),
+  )
+
+  reason = {
+    _ = read("0.1{separator}1\n{line}")
+    ""
+  } catch e {
+    e.reason
+  }
+
+  if is_either {
+    expect reason.starts_with("Line 2 has {number}, which could be {small} or {large}. ")
+  } else {
+    expect reason == "" or reason.starts_with("Line 2 isn't a frequency and a strength")
+  }
+}

@@ -48,5 +48,5 @@ What's kept:
 - Two people may have the same name, and a filter by engineer keeps them apart. Every admin from the settings is called "Admin", and a name can't be changed once its person has joined.
 - Invitations and changes of role aren't in any history.
 - Someone who is disabled leaves the list of engineers, but their limit and their tests stay, and so do the parts of those tests.
-- A paste of several lines replaces all of a form's points, or none of them if any line can't be read. That includes a number such as 2,000 or 2.000 that could be two or two thousand. A first line with no digits is skipped as a heading, so any units in it are ignored.
+- A paste of several lines replaces all of a form's points, or none of them if any line can't be read. That includes a number such as 2,000 or 2.000 that could be entered as two or as two thousand, and the refusal names the first one with both readings. If only one reading could be entered, as with 1,250 Hz or 1,500 g, the refusal says just that the line isn't a point, though 1.500 g is read as 1.5. A first line with no digits is skipped as a heading, so any units in it are ignored.
 - A form for a test, a part, a limit or an increase keeps what has been entered on that device, until it's saved or canceled, or its person signs out.

@@ -15,9 +15,7 @@ pub fn read(text: Str) -> Curve {
   for i, line in text.lines() {
     is_heading = i == 0 and not line.bytes.any(byte => byte.is_digit())
     if is_heading or line.is_blank() { continue }
-    points.push(point_in(line) else fail Unreadable {
-      reason: "Line {i + 1} isn't a frequency and a strength, such as 12.5 and 3.25.",
-    })
+    points.push(point_in(line) else fail Unreadable { reason: "Line {i + 1} {problem_with(line)}" })
   }
 
   if not curve.is_rising(points) {
@@ -28,6 +26,19 @@ pub fn read(text: Str) -> Curve {
 }
 
 fn point_in(line: Str) -> Point? {
+  (hertz, strength) = try cells_in(line)
+  if doubt_in(line) is not none { return none }
+  Point.read(with_decimal_point(hertz), with_decimal_point(strength))
+}
+
+fn problem_with(line: Str) -> Text {
+  Doubt { number, small, large } =
+    doubt_in(line) else return "isn't a frequency and a strength, such as 12.5 and 3.25."
+  advice = "Write it without a thousands mark or extra zeros."
+  "has {number}, which could be {small} or {large}. {advice}"
+}
+
+fn cells_in(line: Str) -> (Text, Text)? {
   separator: u8 = if line.has('\t') {
     '\t'
   } else if line.has(';') {
@@ -40,16 +51,27 @@ fn point_in(line: Str) -> Point? {
 
   [hertz, strength] =
     line.trim().split(separator).list().filter(cell => not cell.is_blank()) else return none
-  (first, second) = (with_decimal_point(hertz.trim()), with_decimal_point(strength.trim()))
-  if as_thousands(first) is some(other) and Point.read(other, second) is not none { return none }
-  if as_thousands(second) is some(other) and Point.read(first, other) is not none { return none }
-  Point.read(first, second)
+  (hertz.trim(), strength.trim())
 }
 
-// In much of Europe, 2.000 is two thousand. A line that makes sense both ways is refused.
-fn as_thousands(number: Str) -> Text? {
-  (thousands, some(rest)) = number.cut('.') else return none
-  if rest.size == 3 and not thousands.starts_with("0") { thousands + rest } else { none }
+// A number as it was pasted, and its two readings. 2.000 is two thousand in much of Europe, and
+// 2,000 is two.
+data Doubt { number: Text, small: F64, large: Int }
+
+// Gives the first number that could be entered whichever way it's read.
+fn doubt_in(line: Str) -> Doubt? {
+  (hertz, strength) = try cells_in(line)
+  if doubt_about(hertz, it => Point.read(it, "1") is not none) is some(doubt) { return doubt }
+  doubt_about(strength, it => Point.read("1", it) is not none)
+}
+
+fn doubt_about(number: Str, can_be_entered: fn(Str) -> Bool) -> Doubt? {
+  small = number.replace(",", ".")
+  (thousands, some(rest)) = small.cut('.') else return none
+  if rest.size != 3 or thousands.starts_with("0") { return none }
+  large = thousands + rest
+  if not can_be_entered(small) or not can_be_entered(large) { return none }
+  Doubt { number, small: try small.to_float(), large: try large.to_int() }
 }
 
 // A comma before three digits may be for thousands, so it's left to be refused.

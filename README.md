@@ -5,6 +5,7 @@ A vibration lab's test checker. Supervisors set a limit for each part and each e
 - Points can be pasted from a spreadsheet, and a test that goes too far can be trimmed to fit.
 - Before saving a limit, a supervisor sees which saved tests would lose or gain a pass.
 - Open screens follow each change, and every limit and test has a history of who changed what.
+- A supervisor sees an email address with each name, so people who share one can be told apart.
 
 [NOTES.md](NOTES.md) has the rules. **Lines are straight on linear axes, and not log-log ones.**
 
@@ -33,12 +34,14 @@ On the server, taking Stet's store and time zones on trust, whenever a call is a
 - The limits that the page is sent for a part or an engineer are the saved ones, with just the increases that haven't ended.
 - A granted increase's last day is from today to a year ahead, and it ends at the first moment when that day is over in the lab's time zone. That last part leaves out the years 0, 9998 and 9999.
 - The function that opens an engineer's limits and tests for a query does so only for that engineer or a supervisor.
+- The query that gives a supervisor's page everyone's email address gives an engineer none.
 - An engineer's standing limit makes no difference to what another engineer is told, even in a refusal, when they ask for an engineer, their own limit or a test, or to any row of their lists. src/privacy.stet names those queries, and says nothing of timing.
 
 For every change that the server can save, by any route or job:
 - Only a supervisor changes a part. Only a supervisor sets a limit, grants an increase or ends one early, and never their own. Only its engineer saves or deletes a test.
 - Each change to a limit adds an entry with the right person, time, cause and points, and an increase's last day and reason. The exception is a limit that's removed with its part or its person. No entry is added without its change, and none is ever edited.
 - An increase is never edited. Each limit and increase is kept under its own engineer, and every test's part exists.
+- Nobody gains a test that takes them beyond 5,000.
 
 ## What's checked at run time
 - A trimmed test is offered only if it passes, and is nowhere stronger than the one that was typed. The claim on `trimmed` holds because that's checked on every call.
@@ -49,13 +52,15 @@ For every change that the server can save, by any route or job:
 - That the server answers valid calls, since the proofs above would mostly allow a refusal. That includes how few verdicts it takes to find a pass's last day.
 - A test's history, "Lost its pass", and the preview of a change. src/model.tests compares these and the lists with a plain model, over generated steps and outages.
 - That no other reply or refusal gives away another engineer's limit, increases or tests, or whether they have any.
+- That no other reply gives an engineer an address, and that a supervisor sees the right one with every name.
+- That the 5,001st test gets its own message, and that someone who has more can still edit and delete them.
 - Invitations, roles and passwords. The request search can't follow a mailed link, so src/people.tests generates those steps itself.
 - That trimming takes off little more than it has to.
 - The order of the lists, and the names and figures in them.
 - All of the page, including the chart and the figures that describe a fault, which use floats. So it's only tested that a form sends the points that were typed, pasted or shown.
-- Stale screens, races, lost replies and crashes. Each of the two race tests runs in about a dozen orders. test/largest.mjs runs the built server with 2,000 tests and 100-point curves, and with 800 tests under 100 increases.
+- Stale screens, races, lost replies and crashes. Two of the race tests run in about a dozen orders each, and the race for the last of 5,000 tests in one. test/largest.mjs runs that race on the built server too, with 100-point curves, and lists 800 tests under 100 increases.
 
-All of this goes by accounts, so a supervisor or an admin with a second address can get round "never their own". An open test's "As of" time can also show an engineer when someone has saved something, though not who or what.
+All of this goes by accounts, so a supervisor or an admin with a second address can get round "never their own", though the history shows other supervisors that address. An open test's "As of" time can also show an engineer when someone has saved something, though not who or what.
 
 ## Where things are
 - share/ runs on both sides. share/verdict.stet judges a test, with the arithmetic in share/check/.

@@ -8,7 +8,7 @@ import ../share/curve { curve_of }
 import ./account { joined, own_id, signed_in }
 import ./engineers { Limit, set_limit_of }
 import ./impact
-import ./increases { grant_until }
+import ./increases { grant_until, increase_ids }
 import ./main { play }
 import ./overview
 import ./parts { add_part, set_part_limit }
@@ -208,9 +208,10 @@ fn set_up_work(name: Str, admin: TestClient, engineer: TestClient) {
 // Each of these works only once. They come last, so that everyone else can try them first.
 fn send_one_offs(name: Str, admin: TestClient) {
   guest_id = admin.send(Server.people.invite("guest-{name}", "guest-{name}@example.com", :engineer))
-  grant_until(admin, guest_id, "50:7 80:7", "2027-03-05")
+  for day in ["2027-03-05", "2027-03-09"] { grant_until(admin, guest_id, "50:7 80:7", day) }
   spare = add_part(admin, "Spare", "10:8 100:8")
   deletion = Server.parts.delete(Seen.of(admin.send(Server.parts.one(spare))))
+  admin.send(Server.increases.withdraw(guest_id, increase_ids(admin, guest_id)[0]))
   admin.send(Server.people.withdraw(guest_id))
   admin.send(deletion)
 }

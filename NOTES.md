@@ -17,27 +17,32 @@ Who may do what:
 
 What passes:
 - A test passes only if it's within the part's limit and the engineer's at every frequency that it covers, between the listed points as well as at them. Touching a limit is within it.
+- Each curve is read by its own lines, in any mixture. Between two linear lines the check is exact. Where either is log-log, an excess of under 0.0001 g may be overlooked, and no more. A test that's within both limits everywhere always passes.
 - Nothing is allowed where a limit has no points. A test fails below a limit's first frequency and above its last, and everywhere if its engineer has neither a limit nor an increase.
-- A test that doesn't pass has every frequency at fault marked.
+- A test that doesn't pass has every frequency at fault marked, apart from an excess that may be overlooked.
 - An increase raises only its engineer's limit. It never lets a test go over a part's limit, and never lowers anything.
 - An increase counts for nothing once its last day is over in the lab's time zone.
 - A test that "passes through" a day keeps its pass through that day and no longer, unless a limit or the test is changed.
 - A saved test is always judged by the limits as they are now. It loses its pass as soon as a lowered limit, or the end of an increase, excludes it. The pass comes back by itself if the limits allow the test again, and its history shows both changes.
 
 What's kept:
+- A curve never parts from its choice of lines. It's judged, charted, copied and recorded with the one that it was saved with.
 - Every change to a limit is recorded with who made it, when, and what it was, unless the limit goes with a deleted part or a withdrawn invitation. The record has nothing else, and is never edited.
 - Every test's part exists.
 - No save takes anyone beyond 5,000 tests, even when two arrive at once. That goes for supervisors too. Someone who already has more keeps them all, and can edit and delete them.
 
 ## Other rules
-- Lines are straight on linear axes, so halfway from 10 Hz at 2 g to 30 Hz at 4 g is 20 Hz at 3 g. A limit that comes from a log-log standard needs more points.
+- Every limit, increase and test has "Lines", which are "Linear" or "Log-log" for the whole curve. Between (f0, g0) and (f1, g1), a log-log curve's strength at f is g0 × (g1/g0)^(log(f/f0) / log(f1/f0)). So from 5 Hz at 0.5 g to 20 Hz at 8 g, it has 2 g at 10 Hz, where a linear one has 3 g.
+- A blank form starts as Linear. So is whatever was saved before there was a choice, including history entries and unfinished forms.
+- A log-log curve can't have 0 g.
+- Changing only the lines counts as changing the points: for who may do it, previews, histories, "Lost its pass" and forms that are open elsewhere. Every table of points says which lines it has.
 - Strength is peak acceleration, in g.
 - A curve has 2 to 100 points, in order of rising frequency. Frequencies go from 0.1 to 20,000 Hz in steps of 0.1, and strengths from 0 to 1,000 g in steps of 0.01. For a sheer step, put two points 0.1 Hz apart.
 - The frequencies at fault are rounded outward to 0.1 Hz.
-- The worst of a fault, or where a pass comes closest, is "just below" or "just above" a frequency if its figures hold only on that side. That happens at the edge of an increase, and where a steep one crosses the limit between two tenths of a hertz.
+- The worst of a fault, or where a pass comes closest, may lie between points. It's "just below" or "just above" a frequency if its figures hold only on that side. That happens at the edge of an increase, and where a steep one crosses the limit between two tenths of a hertz.
 - An engineer may have several increases. At each frequency, the highest of those and their standing limit counts, so an increase can also add frequencies.
 - An increase needs a reason, has to go beyond the standing limit somewhere, and lasts a year at most. It includes its last day.
-- An increase or a copy that's begun from a test has the points that the test had when the form was opened, even if its engineer changes them meanwhile.
+- An increase or a copy that's begun from a test has the points and the lines that the test had when the form was opened, even if its engineer changes them meanwhile.
 - Lowering a standing limit leaves the increases in force. An increase can't be edited, only withdrawn and granted again.
 - An increase ends at the midnight that was worked out when it was granted, even if the lab's time zone is changed later.
 - An increase that runs out is dated by its own midnight in the histories, even if the server was down then.
@@ -48,5 +53,7 @@ What's kept:
 - Two people may have the same name, and a filter by engineer keeps them apart. Every admin from the settings is called "Admin", and a name can't be changed once its person has joined.
 - Invitations and changes of role aren't in any history.
 - Someone who is disabled leaves the list of engineers, but their limit and their tests stay, and so do the parts of those tests.
-- A paste of several lines replaces all of a form's points, or none of them if any line can't be read. That includes a number such as 2,000 or 2.000 that could be entered as two or as two thousand, and the refusal names the first one with both readings. If only one reading could be entered, as with 1,250 Hz or 1,500 g, the refusal says just that the line isn't a point, though 1.500 g is read as 1.5. A first line with no digits is skipped as a heading, so any units in it are ignored.
+- A paste of several lines replaces all of a form's points, or none of them if any line can't be read, and leaves the choice of lines alone. One can't be read if it has a number such as 2,000 or 2.000 that could be entered as two or as two thousand, and the refusal names the first one with both readings. If only one reading could be entered, as with 1,250 Hz or 1,500 g, the refusal says just that the line isn't a point, though 1.500 g is read as 1.5. A first line with no digits is skipped as a heading, so any units in it are ignored.
 - A form for a test, a part, a limit or an increase keeps what has been entered on that device, until it's saved or canceled, or its person signs out.
+- "Trim to fit" keeps the test's lines. Where a log-log line is involved, it gives up at most 2% or 0.05 g more than it must, whichever is larger, except within 0.1 Hz of a bend or a step. If that would take over 100 points, or a log-log zero, it offers nothing.
+- A chart's views are "Linear", "Log" and "Log-log". The last has both axes logarithmic, with 0 g at the bottom edge. Until someone picks a view, a chart that has a log-log curve opens in that one. Every view shows each curve's true shape, and the legend marks the log-log ones.

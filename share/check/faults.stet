@@ -56,7 +56,7 @@ pub spec fn Band.is_deserved(self, planned: Curve, limits: [Curve]) -> Bool {
   @from < @to and every step in @from.units..@to.units { has_fault_in(planned, limits, step) }
 }
 
-// The bands are rounded outward to 0.1 Hz, but whether there are any is decided exactly.
+// The bands are rounded outward to 0.1 Hz, but that has no say in whether there are any.
 pub fn faults(planned: Curve, limits: [Curve]) -> List<Band> {
   claim never panics
 

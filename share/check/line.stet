@@ -1,9 +1,14 @@
 // One straight piece of a curve, and where a test's line is within a limit's.
 import ../curve { Curve, Point }
 import ./fraction { Fraction }
+import ./log_log
 import ./span { Span }
 
-pub data Line { start: Point, end: Point } where start.hertz < end.hertz
+pub data Line { start: Point, end: Point }
+  where start.hertz < end.hertz,
+    start.lines == end.lines and start.suits_its_lines() and end.suits_its_lines()
+
+pub fn Line.is_linear(self) -> Bool { @start.lines is :linear }
 
 pub fn lines_of(curve: Curve) -> List<Line> {
   claim result.size == curve.size - 1
@@ -21,16 +26,27 @@ pub fn Line.span(self) -> Span {
 
 // ## What it means to be within a line
 
-// The strength at `f` is the average of the two ends, each weighted by how near `f` is to it. This
-// gives it as a numerator and a denominator, in units of 0.01 g / f.bottom.
+// A linear line's strength at `f` is the average of its ends, each weighted by how near `f` is to
+// it. This gives it as a numerator and a denominator, in units of 0.01 g / f.bottom.
 spec fn Line.strength_at(self, f: Fraction) -> (Int, Int) {
   (low, high) = (@start.hertz.units, @end.hertz.units)
   (to_end, from_start) = (high * f.bottom - f.top, f.top - low * f.bottom)
   (@start.strength.units * to_end + @end.strength.units * from_start, high - low)
 }
 
-// Whether this line of a limit reaches `f`, and the planned line is no stronger there.
+// Whether this line of a limit reaches `f`, and the planned line is no stronger there. A proof
+// has no logarithms, so where either line is log-log, this takes the word of log_log.stet.
 pub spec fn Line.allows(self, planned: Line, f: Fraction) -> Bool {
+  if @is_linear() and planned.is_linear() { return @allows_exactly(planned, f) }
+  @span().has(f) and @allows_nearly(planned, f)
+}
+
+spec fn Line.allows_nearly(self, planned: Line, f: Fraction) -> Bool {
+  (first, second) = log_log.allowed_spans(self, planned)
+  (first is some(span) and span.has(f)) or (second is some(other) and other.has(f))
+}
+
+spec fn Line.allows_exactly(self, planned: Line, f: Fraction) -> Bool {
   opaque
   (wanted, allowed) = (planned.strength_at(f), @strength_at(f))
   @span().has(f) and wanted.0 * allowed.1 <= allowed.0 * wanted.1
@@ -59,24 +75,21 @@ pub proof fn allows_no_more_than_its_ends(limit: Line, planned: Line, point: Poi
 
 // ## Working it out
 
-// At frequency f, a line's strength is (rise × f + intercept) / width.
+// At frequency f, a linear line's strength is (rise × f + intercept) / width.
 fn Line.width(self) -> Int { @end.hertz.units - @start.hertz.units }
-fn Line.rise(self) -> Int { @end.strength.units - @start.strength.units }
+pub fn Line.rise(self) -> Int { @end.strength.units - @start.strength.units }
 
-fn Line.intercept(self) -> Int {
+pub fn Line.intercept(self) -> Int {
   @start.strength.units * @end.hertz.units - @end.strength.units * @start.hertz.units
 }
 
-// Two lines cross at most once, so what one allows of the other is a single span.
+// Two linear lines cross at most once, so what one allows of the other is a single span.
 fn Line.allowed_span(self, planned: Line) -> Span? {
   claim every f: Fraction {
     if planned.span().has(f) {
-      @allows(planned, f) == (result is some(span) and span.has(f))
+      @allows_exactly(planned, f) == (result is some(span) and span.has(f))
     }
   }
-
-  // Most of a long limit is nowhere near the planned line, so this saves most of the work.
-  if @end.hertz < planned.start.hertz or planned.end.hertz < @start.hertz { return none }
 
   // The planned line is too strong wherever slope × f + offset is above zero.
   slope = planned.rise() * @width() - @rise() * planned.width()
@@ -95,6 +108,11 @@ fn Line.allowed_span(self, planned: Line) -> Span? {
   span
 }
 
+fn Line.allowed_spans(self, planned: Line) -> (Span?, Span?) {
+  if @is_linear() and planned.is_linear() { return (@allowed_span(planned), none) }
+  log_log.allowed_spans(self, planned)
+}
+
 // The stretches of this planned line that none of the limits' lines allows.
 pub fn Line.faults(self, limits: [Line]) -> List<Span> {
   claim every f: Fraction {
@@ -109,5 +127,14 @@ pub fn Line.faults(self, limits: [Line]) -> List<Span> {
     }
   }
 
-  @span().without_all(limits.filter_map(limit => limit.allowed_span(self)))
+  var allowed = List<Span>()
+  for limit in limits {
+    // Most of a long limit is nowhere near the planned line, so this saves most of the work.
+    if limit.end.hertz < @start.hertz or @end.hertz < limit.start.hertz { continue }
+    (first, second) = limit.allowed_spans(self)
+    if first is some(span) { allowed.push(span) }
+    if second is some(span) { allowed.push(span) }
+  }
+
+  @span().without_all(allowed)
 }

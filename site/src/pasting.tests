@@ -57,9 +57,10 @@ fn written(units: Int, decimals: Int, marks: (Str, Str)) -> Text {
 type Round = Int where 1 <= it <= 200
 
 test "a paste is read as it was meant or refused, however its numbers are marked" (
-  drawn: Point,
+  numbers: (curve.Hertz, curve.Strength),
   round: Round,
 ) {
+  drawn = Point { hertz: numbers.0, strength: numbers.1 }
   marks = each((",", "."), (".", ","), (" ", ","), ("'", "."), ("", "."), ("", ","))
   point = each(
     drawn,

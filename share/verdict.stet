@@ -102,10 +102,21 @@ pub fn last_day_of_pass(planned: Curve, limits: Limits) -> time.Date? {
     }
   }
 
-  // Every list runs this for every test, so twice the increases may cost only one more verdict.
-  tested claim 1 << judge.calls.size <= 4 * (limits.engineer.increases.size + 1)
+  if judge(planned, limits).passes() { last_day_of_known_pass(planned, limits) } else { none }
+}
 
-  if not judge(planned, limits).passes() { return none }
+// The same, for a caller who has already judged the test.
+pub fn last_day_of_known_pass(planned: Curve, limits: Limits) -> time.Date? {
+  proved require stays_within(planned, [limits.part])
+    and stays_within(planned, limits.engineer.curves())
+  claim never panics
+  claim every day: time.Date {
+    passes_on(day, planned, limits) == (day <= (result else day))
+  }
+
+  // Every list runs this for every test, so twice the increases may cost only one more comparison.
+  tested claim 1 << faults.faults.calls.size <= 2 * (limits.engineer.increases.size + 1)
+
   days = limits.engineer.increases.map(increase => increase.last_day).sorted()
   var low = 0, high = days.size
   while low < high {
@@ -126,6 +137,7 @@ pub fn last_day_of_pass(planned: Curve, limits: Limits) -> time.Date? {
 }
 
 fn passes_after(day: time.Date, planned: Curve, limits: Limits) -> Bool {
+  proved require stays_within(planned, [limits.part])
   claim if not result {
     every later: time.Date {
       if day < later { not passes_on(later, planned, limits) }
@@ -141,5 +153,5 @@ fn passes_after(day: time.Date, planned: Curve, limits: Limits) -> Bool {
     }
   }
 
-  judge(planned, Limits { part: copy limits.part, engineer: limits.engineer.after(day) }).passes()
+  faults(planned, limits.engineer.after(day).curves()).is_empty()
 }

@@ -55,6 +55,12 @@ test "a pass lasts as long as the later of two increases that would each do" {
   expect last_day_of_pass(curve_of("10:6 200:6"), limits) == march(20)
 }
 
+test "the last day of a pass goes by each increase's own lines" {
+  limits = limits_with([("log 50:2 200:8", 5), ("log 10:5 200:8", 9), ("10:5 200:8", 20)])
+  expect last_day_of_pass(curve_of("10:5 200:8"), limits) == march(20)
+  expect last_day_of_pass(curve_of("log 10:5 200:8"), limits) == march(9)
+}
+
 type Level = Int where 1 <= it <= 9  // in g
 type Day = Int where 1 <= it <= 31
 type Raises = List<(Level, Day)> where it.size <= 40

@@ -110,10 +110,12 @@ pub fn verdict_on(db: State, engineer: Reader, plan: Plan, now: Moment) -> Verdi
   verdict.judge(plan.points, for_plan(db, engineer, plan, now))
 }
 
-pub fn last_day_of_pass(db: State, engineer: Reader, plan: Plan, now: Moment) -> time.Date? {
+pub fn last_day_of_pass(db: State, engineer: Reader, plan: Plan, now: Moment, judged: Verdict) -> time.Date? {
+  proved require judged.passes() == may_run(db, engineer, plan, now)
   claim ends_on(result, db, engineer, plan, now)
 
-  verdict.last_day_of_pass(plan.points, for_plan(db, engineer, plan, now))
+  if not judged.passes() { return none }
+  verdict.last_day_of_known_pass(plan.points, for_plan(db, engineer, plan, now))
 }
 
 pub fn for_plan(db: State, engineer: Reader, plan: Plan, now: Moment) -> Limits {

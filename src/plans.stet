@@ -63,14 +63,15 @@ export query one(user: User, db: State, now: Now, id: Text) -> Report {
   }
 
   (plan, engineer) = access.plan(db, user, id)
+  judged = limits.verdict_on(db, engineer, plan, now)
   Report {
     written: Written { id, details: Details(plan) },
     engineer: account.who(db, engineer.owner),
     part: access.part(db, plan.part_id).name,
     limits: limits.for_plan(db, engineer, plan, now),
-    verdict: limits.verdict_on(db, engineer, plan, now),
+    verdict: judged,
     checked_at: now,
-    pass_ends: limits.last_day_of_pass(db, engineer, plan, now),
+    pass_ends: limits.last_day_of_pass(db, engineer, plan, now, judged),
     has_passed: outcomes.has_passed(db, engineer, id),
     may_change: access.may_change_plan(user, engineer.owner),
     may_raise_limit: access.may_change_limit(user, engineer.owner),

@@ -54,6 +54,16 @@ function zigzag(count, first, second) {
   }));
 }
 
+// The same with log-log lines, and its points spread evenly on a log axis. Curves with different
+// `shift`s share no frequency but their ends, which makes the most pairs of lines to compare.
+function logZigzag(first, second, shift) {
+  return Array.from({ length: 100 }, (_, i) => ({
+    hertz: Math.round(20 * 10_000 ** (i % 99 ? (i + shift) / 99 : i / 99)) / 10,
+    strength: i % 2 ? second : first,
+    lines: "log_log",
+  }));
+}
+
 function inDays(days) {
   return new Date(Date.now() + days * 86_400_000).toISOString().slice(0, 10);
 }
@@ -83,6 +93,29 @@ async function withManyIncreases(admin) {
   const { increases } = await bo("engineers/own_allowance");
   const rows = await timed("listing 800 tests under 100 increases", () => bo("overview/everything"));
   assert.equal(rows.filter(it => it.pass_ends === increases[99].last_day).length, 800);
+}
+
+// Cy's tests need both her limit and her increase, and cross each of them on every line.
+async function withLogLogLines(admin) {
+  const [cy, id] = await invited(admin, "Cy");
+  const part = { name: "Wheel", notes: "", limit: logZigzag(990, 590, 0.2) };
+  const part_id = await admin("parts/add", { details: part });
+  await admin("engineers/set_limit", { id, change: { was: null, now: { points: logZigzag(999, 333, 0.4) } } });
+  const granted = { points: logZigzag(333, 999, 0.4), last_day: inDays(3), reason: "A trial" };
+  await admin("increases/grant", { engineer_id: id, granted });
+
+  const details = { title: "Sweep", part_id, points: logZigzag(490, 550, 0), notes: "" };
+  for (let batch = 0; batch < 250; batch++) {
+    await Promise.all(Array.from({ length: 20 }, () => cy("plans/add", { details })));
+  }
+
+  const count = async status => (await cy("overview/everything")).filter(it => it.status === status).length;
+  assert.equal(await timed("listing 5,000 log-log tests", () => count("passes_for_now")), 5000);
+  const change = { was: part, now: { ...part, limit: logZigzag(990, 190, 0.2) } };
+  const proposal = { change: "part_limit", id: part_id, points: change.now.limit };
+  assert.equal((await timed("previewing a lower log-log limit", () => admin("impact/of", { proposal }))).length, 5000);
+  await timed("lowering their part's log-log limit", () => admin("parts/update", { id: part_id, change }));
+  assert.equal(await timed("listing them once they fail", () => count("lost_pass")), 5000);
 }
 
 async function run() {
@@ -121,6 +154,7 @@ async function run() {
   await timed("lowering their part's limit", () => admin("parts/update", { id: part_id, change }));
   assert.equal(await count("lost_pass"), 4999);
   await withManyIncreases(admin);
+  await withLogLogLines(admin);
 }
 
 try {

@@ -27,6 +27,12 @@ pub fn allowed_spans(limit: Line, planned: Line) -> (Span?, Span?) {
   // A fault is never just one frequency wide, so lines that only meet end to end don't matter.
   if high <= low { return (none, none) }
 
+  // A line stays between the strengths of its ends, so most need no logarithms.
+  strongest = max(planned.start.strength, planned.end.strength)
+  if strongest <= min(limit.start.strength, limit.end.strength) {
+    return (span_of(low, high), none)
+  }
+
   pair = Pair { limit: Profile(limit), planned: Profile(planned) }
   (first, last) = (pair.at(low), pair.at(high))
   if pair.turn() is some(tick) and low < tick < high {
@@ -35,6 +41,13 @@ pub fn allowed_spans(limit: Line, planned: Line) -> (Span?, Span?) {
   }
 
   (pair.allowed_between(first, last), none)
+}
+
+fn span_of(from: Tick, to: Tick) -> Span {
+  Span {
+    from: Fraction { top: from, bottom: ticks_in_step },
+    to: Fraction { top: to, bottom: ticks_in_step },
+  }
 }
 
 // ## One line
@@ -92,16 +105,11 @@ fn Pair.turn(self) -> i128? {
 
 // The lines mustn't turn between the two readings.
 fn Pair.allowed_between(self, left: Reading, right: Reading) -> Span? {
-  (from, to) = match (left.excess <= slack, right.excess <= slack) {
-    (true, true) => (left.tick, right.tick)
-    (true, false) => (left.tick, @just_over(left, right))
-    (false, true) => (@just_over(right, left), right.tick)
-    (false, false) => return none
-  }
-
-  Span {
-    from: Fraction { top: from, bottom: ticks_in_step },
-    to: Fraction { top: to, bottom: ticks_in_step },
+  match (left.excess <= slack, right.excess <= slack) {
+    (true, true) => span_of(left.tick, right.tick)
+    (true, false) => span_of(left.tick, @just_over(left, right))
+    (false, true) => span_of(@just_over(right, left), right.tick)
+    (false, false) => none
   }
 }
 

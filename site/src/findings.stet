@@ -2,7 +2,7 @@
 import ../../share/check/faults { Band }
 import ../../share/curve { Curve, Hertz }
 import ../../share/verdict { Limits, Verdict }
-import ./chart/readings { corners, highest_at, strength_at, to_tenths }
+import ./chart/readings { corners, highest_at, strength_at, to_tenths, turns }
 import ./words
 
 pub data Finding { range: Text, problem: Text, detail: Text }
@@ -41,10 +41,12 @@ fn Reading.excess(self) -> F64 {
   ((@wanted - (@allowed else 0.0)) * 10_000.0).round() / 10_000.0
 }
 
+fn Reading.is_over(self) -> Bool { @excess() > 0.0 }
+
 fn Reading.is_like(self, other: Reading) -> Bool {
   is_close(@wanted, other.wanted)
     and is_close(@allowed else 0.0, other.allowed else 0.0)
-    and (@excess() > 0.0) == (other.excess() > 0.0)
+    and @is_over() == other.is_over()
 }
 
 // Whether two strengths would read the same, or differ only by how they're rounded.
@@ -67,7 +69,16 @@ fn Comparison.at(self, hertz: F64) -> Reading? {
 }
 
 fn Comparison.readings(self) -> List<Reading> {
-  corners(@limit + [@planned]).filter_map(hertz => @at(hertz))
+  between = @limit.flat_map(curve => turns(@planned, curve)).map(hertz => @rounded(hertz))
+  (corners(@limit + [@planned]) + between).sorted().filter_map(hertz => @at(hertz))
+}
+
+// The excess hardly changes around a turn, though the strengths do. So the figures are given for
+// the frequency that will be named, if that's as bad.
+fn Comparison.rounded(self, turn: F64) -> F64 {
+  (some(exact), some(near)) = (@at(turn), @at(to_tenths(turn))) else return turn
+  is_as_bad = (exact.excess() - near.excess()).abs() < 0.001 and exact.is_over() == near.is_over()
+  if is_as_bad { near.hertz } else { turn }
 }
 
 // A frequency is shown to 0.1 Hz. Where a limit jumps or is steep, as at the edge of an increase,
@@ -95,8 +106,7 @@ fn Comparison.describe(self, everywhere: [Reading], band: Band, whose: Str) -> F
   range = words.range(band.from, band.to)
   inside = everywhere.filter(it => F64(band.from) <= it.hertz <= F64(band.to))
   has_gap = inside.any(it => it.allowed is none)
-  worst =
-    inside.filter(it => it.allowed is not none and it.excess() > 0.0).max_by(it => it.excess())
+  worst = inside.filter(it => it.allowed is not none and it.is_over()).max_by(it => it.excess())
   match (worst, has_gap) {
     (some(over), false) => Finding {
       range,

@@ -2,7 +2,7 @@
 import messages
 import time
 import ../../share/allowance { Allowance, Increase }
-import ../../share/curve { Hertz, Point, Strength, curve_of }
+import ../../share/curve { Lines, curve_from, curve_of, true_strength }
 import ../../share/verdict { judge }
 
 with Intl = messages.English {}
@@ -47,18 +47,37 @@ test "a test that touches or barely tops its limit beside an edge says which sid
     == ["By less than 0.01 g, just below 200 Hz."]
 }
 
+test "the worst of a fault, or where a pass comes closest, may be between the points" {
+  (mirror, low) = ("log 5:0.5 20:8", "1:0 2:0")
+  expect said_of("10:3 20:3", mirror, low) == ["Worst at 10 Hz: 3.00 g, where 2.00 g is allowed."]
+  expect said_of("10:2 20:8", mirror, low) == ["Worst at 15 Hz: 5.00 g, where 4.50 g is allowed."]
+  expect said_of("7:0.9 17:5.7", mirror, low)
+    == ["Worst at 12 Hz: 3.30 g, where 2.88 g is allowed."]
+  expect said_of("7:0.4 17:5.2", mirror, low)
+    == ["It comes closest at 12 Hz, with 0.08 g to spare."]
+  expect said_of("7.5:1 12.5:3", mirror, low) == ["It has no room to spare at 10 Hz."]
+
+  // Two log-log lines cross only once, but they can be farthest apart between their points.
+  expect said_of("log 5:2 20:8", mirror, low)
+    == ["Worst at 10 Hz: 4.00 g, where 2.00 g is allowed."]
+
+  // This turns at 14.56 Hz, where the test has 4.66 g.
+  expect said_of("10:2 19.1:7.3", mirror, low)
+    == ["Worst at 14.6 Hz: 4.68 g, where 4.26 g is allowed."]
+}
+
 // Where a curve starts, and each point's strength and its distance from the next.
 type Sketch = (u8, [(u8, u8); 4])
 
 // One line in four is a sheer step. A test is `scale` times as strong, so that some pass.
-fn drawn(sketch: Sketch, start: Int, scale: Int = 4) -> Curve {
-  var points = List<Point>(), step = start + Int(sketch.0)
+fn drawn(sketch: Sketch, start: Int, lines: Lines, scale: Int = 4) -> Curve {
+  var points = List<(Int, Int)>(), step = start + Int(sketch.0)
   for (width, height) in sketch.1 {
-    points.push(Point { hertz: Hertz.units(step), strength: Strength.units(Int(height) * scale) })
+    points.push((step, Int(height) * scale))
     step += if width % 4 == 0 { 1 } else { Int(width) }
   }
 
-  Curve.of(points) else panic("the frequencies rise")
+  curve_from(lines, points) else panic("the frequencies rise")
 }
 
 fn numbers_in(sentence: Str) -> List<F64> {
@@ -80,10 +99,13 @@ fn figures(sentence: Str, hertz: F64, planned: Curve, limits: Limits) -> List<(F
 test "the figures are the chart's at the frequency that's named, or else on the side that's named" (
   sketches: [Sketch; 3],
   level: u8,
+  mixed: [Lines; 3],
 ) {
-  planned = drawn(sketches[0], 100, scale: each(1, 4))
+  lines = each([Lines.linear; 3], mixed)
+  planned = drawn(sketches[0], 100, lines[0], scale: each(1, 4))
   standing = curve_of("1:{level / 32}.5 999:{level % 8}")
-  limits = limits_of(standing, [drawn(sketches[1], 100), drawn(sketches[2], 200)])
+  limits =
+    limits_of(standing, [drawn(sketches[1], 100, lines[1]), drawn(sketches[2], 200, lines[2])])
   for sentence in sentences(planned, limits) {
     if not sentence.contains(" Hz") { continue }
     named = numbers_in(sentence)[if sentence.starts_with("By") { 1 } else { 0 }]
@@ -95,11 +117,40 @@ test "the figures are the chart's at the frequency that's named, or else on the 
     }
 
     sign = if sentence.contains(" just below ") { -1.0 } else { 1.0 }
-    beside = corners(limits.engineer.curves()).filter(it => 0.0 < sign * (it - named) < 0.051)
+    curves = limits.engineer.curves()
+    beside = (corners(curves) + curves.flat_map(it => turns(planned, it))).filter(
+      it => 0.0 < sign * (it - named) < 0.051
+    )
     expect there.any(((actual, said)) => actual != said)
     expect beside.any(hertz => {
       figures(sentence, hertz, planned, limits)
         .all(((actual, said)) => (actual - said).abs() < 0.01)
     })
+  }
+}
+
+test "whatever the lines, nowhere is worse than the worst that's named, or closer than the closest" (
+  sketches: [Sketch; 3],
+  lines: [Lines; 3],
+) {
+  planned = drawn(sketches[0], 100, lines[0], scale: each(1, 4))
+  limits = limits_of(curve_of("log 1:0.5 999:9"), [
+    drawn(sketches[1], 100, lines[1]),
+    drawn(sketches[2], 200, lines[2]),
+  ])
+  said = sentences(planned, limits).map(sentence => match numbers_in(sentence) {
+    [_, wanted, allowed] => wanted - allowed
+    _ if sentence.starts_with("By less than") => 0.01
+    [_, room] => -room
+    else => 0.0
+  })
+
+  (worst, curves) = (said.max() else never, limits.engineer.curves())
+  for step in planned[0].hertz.units..=planned[3].hertz.units {
+    hertz = F64(step) / 10.0
+    allowed = curves.filter_map(curve => true_strength(curve, hertz)).max() else never
+
+    // Each of the two figures is rounded.
+    expect (true_strength(planned, hertz) else never) - allowed < worst + 0.011
   }
 }

@@ -21,6 +21,7 @@
 @media (width < 56rem) { .bench, .editor { grid-template-columns: minmax(0, 1fr) } }
 @media (width >= 56rem) { .editor > :nth-child(2) { position: sticky; top: calc(var(--look-bars) + 1rem) } }
 .points-table { display: grid; grid-template-columns: minmax(0, 1fr); gap: .25rem }
+.points-table > p { margin: 0; color: var(--muted-foreground); font-size: .875rem }
 .points-table > button { justify-self: end }
 
 /* A list whose rows open to show their points. */

@@ -1,7 +1,6 @@
 // What was saved before there was a choice of lines. The build of that time wrote the files in
 // before_lines/, in a scene, so they can't be made again from this one.
 import test_tabs { css }
-import time
 import server/scenarios
 import ../share/check/faults { Band }
 import ../share/curve { curve_of }

@@ -2,10 +2,10 @@
 import calls { Edit }
 import test_tabs { BrowserTab, css }
 import server/scenarios { wait }
-import ../share/curve { curve_of }
+import ../share/curve { Curve, curve_of }
 import ./account { sign_in_by_form }
 import ./main { play }
-import ./parts { set_part_limit }
+import ./parts { set_part_limit, type_points }
 import ./plans { Lab, open_lab }
 import ./engineers
 import ./overview
@@ -108,6 +108,53 @@ test "a paste with a number that could be read two ways says so, and changes not
     tab.paste("Frequency 1", pasted)
     expect tab.has_text(css("body"), "{start} Write it without a thousands mark or extra zeros.")
     expect rows_in(tab) == ["20.0\t6.00", "180.0\t6.00"]
+  })
+}
+
+// ## Choosing the lines
+
+// Fills in the rest of the form, saves it, and gives the curve that was saved.
+fn Form.save(self, lab: Lab, tab: BrowserTab) -> Curve? {
+  match self {
+    :new_test | :copied_test | :saved_test => {
+      tab.type("Name", "Sweep")
+      tab.click("Save test")
+      id = lab.ann.send(Server.overview.everything())[0].id
+      lab.ann.send(Server.plans.one(id)).written.details.points
+    }
+    :new_part | :saved_part => {
+      tab.type("Name", "Axle")
+      tab.click("Save part")
+      lab.ann.send(Server.parts.list())[0].details.limit
+    }
+    :limit => {
+      tab.click("Save limit")
+      lab.ann.send(Server.engineers.own_allowance()).standing
+    }
+    :increase | :increase_for_test => {
+      tab.type("Last day", "2027-03-05")
+      tab.type("Reason", "A trial")
+      tab.click("Grant increase")
+      lab.ann.send(Server.engineers.own_allowance()).increases.first()?.points
+    }
+  }
+}
+
+test "every form keeps its choice of lines through a paste, new rows and a reload, and saves it" {
+  play(() => {
+    (lab, form) = (open_lab(), Form.all[each(0..Form.all.size)])
+    tab = form.open(lab)
+    expect tab.value("Lines") == "linear"
+    tab.type("Lines", "Log-log")
+    tab.reload()
+    tab.paste("Frequency 1", "10\t1\n20\t2")
+    tab.click("Insert a point after point 1")
+    tab.click("Remove point 1")
+    tab.click("Add a point")
+    tab.reload()
+    type_points(tab, "15:5 20:2 30:6")
+    expect tab.value("Lines") == "log_log"
+    expect form.save(lab, tab) == curve_of("log 15:5 20:2 30:6")
   })
 }
 
@@ -249,6 +296,19 @@ test "a supervisor grants the points that they were first shown, whatever the en
     tab.click("Grant increase")
     [granted] = lab.ann.send(Server.engineers.own_allowance()).increases else panic("it's one")
     expect granted.points.map(point => "{point.hertz}\t{point.strength}") == shown
+  })
+}
+
+test "a form that's begun from a test keeps the lines that the test had" {
+  play(() => {
+    (lab, form) = (open_lab(), each(Form.copied_test, Form.increase_for_test))
+    tab = form.open(lab)
+    change = Edit.of(lab.details("Hard", "20:6 180:6"), lab.details("Hard", "log 20:6 180:6"))
+    _ = lab.ann.send(Server.plans.update(lab.ann.send(Server.overview.everything())[0].id, change))
+    wait(5s)
+    expect tab.has_text(css("main"), "has changed the test's points")
+      == (form is :increase_for_test)
+    expect form.save(lab, tab) == curve_of("20:6 180:6")
   })
 }
 

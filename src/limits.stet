@@ -110,7 +110,13 @@ pub fn verdict_on(db: State, engineer: Reader, plan: Plan, now: Moment) -> Verdi
   verdict.judge(plan.points, for_plan(db, engineer, plan, now))
 }
 
-pub fn last_day_of_pass(db: State, engineer: Reader, plan: Plan, now: Moment, judged: Verdict) -> time.Date? {
+pub fn last_day_of_pass(
+  db: State,
+  engineer: Reader,
+  plan: Plan,
+  now: Moment,
+  judged: Verdict,
+) -> time.Date? {
   proved require judged.passes() == may_run(db, engineer, plan, now)
   claim ends_on(result, db, engineer, plan, now)
 

@@ -242,6 +242,7 @@ test "an entry with anything wrong in it doesn't count" {
     Change { ..right, by: "bo" },
     Change { ..right, at: right.at - 1s },
     Change { ..right, points: curve_of("10:9 100:8") },
+    Change { ..right, points: curve_of("log 10:9 100:9") },
     Change { ..right, cause: Cause.all[(Int(right.cause) + each(1..5)) % 5] },
     Change { ..right, last_day: time.Date.of(1970, 2, 1) },
     Change { ..right, reason: "Another" },

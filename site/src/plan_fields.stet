@@ -10,7 +10,7 @@ import ../../src/parts { Part }
 import ../../src/plans { Details }
 import ./chart/chart { Chart }
 import ./layout { Field, FormButtons }
-import ./points_field { PointsField, typed_so_far }
+import ./points_field { PointsField, has_log_log_zero, typed_so_far }
 import ./traces
 import ./trimming
 import ./verdict_panel { VerdictPanel }
@@ -99,6 +99,8 @@ view Preview(edit points: Draft<Curve>, part_limit: Curve?, own: Allowance) {
       </VerdictPanel>
     } else if part_limit is none {
       <p class="alert">"Choose a part to check this test."</p>
+    } else if has_log_log_zero(@points) {
+      <p class="alert">"To check this test, give every point at least 0.01 g, or choose Linear."</p>
     } else {
       <p class="alert">
         "To check this test, fill in every point, from the lowest frequency to the highest."

@@ -5,3 +5,4 @@ li > div { min-width: 0 }
 li > button { margin-top: .2rem }
 input { width: 100%; min-width: 0; text-align: end; font-variant-numeric: tabular-nums }
 label > span { padding-inline: 0 .625rem; color: var(--muted-foreground) }
+.lines { display: flex; gap: .75rem; align-items: center }

@@ -2,7 +2,7 @@
 import editing { Draft }
 import icons { Icon }
 import widgets/toasts
-import ../../share/curve { Curve, Point, max_points }
+import ../../share/curve { Curve, Lines, Point, max_points }
 import ./pasting
 
 pub fn add_blank_points(edit points: Draft<Curve>) {
@@ -11,10 +11,26 @@ pub fn add_blank_points(edit points: Draft<Curve>) {
 
 // The curve through the rows that have been filled in, to draw while the rest are being typed.
 pub fn typed_so_far(points: Draft<Curve>) -> Curve? {
-  Curve.of(points.filter_map(point => point.value()))
+  Curve.of(points.filter_map(point => point.value()).filter(point => point.suits_its_lines()))
+}
+
+pub fn has_log_log_zero(points: Draft<Curve>) -> Bool {
+  points.any(point => point.value()?.suits_its_lines() == false)
 }
 
 pub view PointsField(label: Str, edit points: Draft<Curve>) {
+  live lines = @points.first()?.lines.value() else Lines.linear
+
+  fn choose(chosen: Lines) {
+    for i in 0..@points.size { @points[i].lines.set(chosen) }
+  }
+
+  fn insert_at(position: Int) {
+    var blank = Draft<Point>.blank()
+    blank.lines.set(@lines)
+    @points.insert(position, blank)
+  }
+
   // A single number goes into its field as usual.
   fn paste(event: TextEvent) {
     if event.text.trim().lines().size < 2 { return }
@@ -24,11 +40,21 @@ pub view PointsField(label: Str, edit points: Draft<Curve>) {
       return
     }
 
+    chosen = @lines
     @points.set(pasted)
+    choose(chosen)
   }
 
   <fieldset class="points" form-part={edit @points} on.paste={paste(event)}>
     <legend>{label}</legend>
+    <label class="lines">
+      "Lines"
+      <select value={@lines} on.change={choose(value)}>
+        for choice in Lines.all {
+          <option value={choice.name}>{choice.label}</option>
+        }
+      </select>
+    </label>
     <ol>
       for i, _ in @points key i {
         <li>
@@ -40,7 +66,7 @@ pub view PointsField(label: Str, edit points: Draft<Curve>) {
             aria-label="Insert a point after point {i + 1}"
             title="Insert a point below"
             disabled={@points.size >= max_points}
-            on.click={@points.insert(i + 1, Draft<Point>.blank())}
+            on.click={insert_at(i + 1)}
           >
             <Icon name={icons.plus}/>
           </button>
@@ -62,7 +88,7 @@ pub view PointsField(label: Str, edit points: Draft<Curve>) {
       type="button"
       class="small"
       disabled={@points.size >= max_points}
-      on.click={_ = @points.add()}
+      on.click={insert_at(@points.size)}
     >
       "Add a point"
     </button>

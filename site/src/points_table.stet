@@ -22,6 +22,7 @@ pub view PointsTable(label: Str, points: Curve) {
   })
 
   <div class="points-table">
+    <p>"Lines: {points[0].lines.label}"</p>
     <data_table.Table table={@table} label={label} cards={false} style.max-height="26rem">
       view cell(row, field) {
         match field {

@@ -9,6 +9,7 @@ import ./parts { set_part_limit, type_points }
 import ./plans { Lab, open_lab }
 import ./engineers
 import ./overview
+import ./people
 
 with scenarios, test_tabs
 
@@ -233,6 +234,53 @@ test "points that were kept say so, and don't undo a lowering that was saved mea
     expect tab.is_visible("You typed this earlier, and it hasn't been saved.")
     tab.click("Save part")
     expect lab.admin.send(Server.parts.one(lab.mirror)).details.limit == curve_of("10:1 200:1")
+  })
+}
+
+// Each line has a form's name, and what the page kept of it before there was a choice of lines.
+const old_drafts: Str = embed "before_lines/drafts.txt"
+
+fn keep_old_draft(tab: BrowserTab, name: Str, ids: [(Str, Str)]) {
+  var draft = Text(old_drafts.lines().filter_map(line => line.strip_prefix("{name} "))[0])
+  for (mark, id) in ids { draft = draft.replace(mark, id) }
+  tab.store(:unsent, "stet-draft/old", draft)
+  tab.reload()
+}
+
+test "a form that was left unfinished before there was a choice of lines comes back as Linear" {
+  play(() => {
+    (lab, form) = (open_lab(), Form.all[each(0..Form.all.size)])
+    tab = form.open(lab)
+    id = lab.ann.send(Server.overview.everything())[0].id
+    keep_old_draft(tab, form.name, [("PART", lab.mirror), ("ENGINEER", lab.ann_id), ("TEST", id)])
+    for _ in 0..2 {
+      expect rows_in(tab) == ["10.0\t2.00", "90.0\t3.00"] and tab.value("Lines") == "linear"
+      tab.reload()
+    }
+
+    tab.type("Strength 1", "9")
+    expect form.save(lab, tab) == curve_of("10:9 90:3")
+  })
+}
+
+test "an old form for someone's first limit comes back too" {
+  play(() => {
+    (lab, (_, id)) = (open_lab(), people.invited("bo"))
+    tab = lab.admin.open_tab("/engineers/{id}/limit")
+    keep_old_draft(tab, "first_limit", [("ENGINEER", id)])
+    tab.click("Save limit")
+    expect lab.admin.send(Server.engineers.one(id)).allowance.standing == curve_of("10:2 90:3")
+  })
+}
+
+test "an old form stays Linear, and doesn't undo a change to log-log that was saved meanwhile" {
+  play(() => {
+    lab = open_lab()
+    set_part_limit(lab.admin, lab.mirror, "log 10:8 200:8")
+    tab = Form.saved_part.open(lab)
+    keep_old_draft(tab, "saved_part", [("PART", lab.mirror)])
+    expect tab.value("Lines") == "linear"
+    expect Form.saved_part.save(lab, tab) == curve_of("log 10:8 200:8")
   })
 }
 

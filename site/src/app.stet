@@ -8,6 +8,7 @@ import ./engineer_screen
 import ./engineers_screen
 import ./increase_editor
 import ./limit_editor
+import ./old_drafts
 import ./part_editor
 import ./part_screen
 import ./parts_screen
@@ -20,6 +21,9 @@ import ./sign_in { SignInForm }
 
 // A lab's computers are shared, so what someone hasn't saved goes when they sign out.
 const config = site.Config { erase_unsent_at_sign_out: true }
+
+// Stet reads the kept forms before it draws anything, so a task would be too late for this.
+var _upgraded = old_drafts.upgrade_all()
 
 // This takes a screen's place if there's no such address, or if a query that the screen awaits is
 // refused.

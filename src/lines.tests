@@ -220,3 +220,55 @@ test "an engineer can't change even the lines of a limit" {
     expect set_limit_of(lab.ann, lab.ann_id, "log 1:100 5000:100") fails e and e.kind is :forbidden
   })
 }
+
+// ## The chart
+
+fn view_of(tab: BrowserTab) -> Text {
+  tab.texts(css(`[aria-label="Axes"] [aria-pressed="true"]`)).join("")
+}
+
+// How far below the straight line between its ends the part's limit is drawn, at the most.
+fn sag_of_limit(tab: BrowserTab) -> F64 {
+  places = (tab.attribute(css(".part polyline"), "points") else "").words().list().map(place => {
+    (x, y) = place.cut(',')
+    (x.to_float() else never, y?.to_float() else never)
+  })
+
+  ((x0, y0), (x1, y1)) = (places[0], places[places.size - 1])
+  places.map(((x, y)) => y - y0 - (y1 - y0) * (x - x0) / (x1 - x0)).max() else never
+}
+
+test "a chart that has a log-log curve opens in Log-log, and reads the same in every view" {
+  play(() => {
+    lab = mirror_lab()
+    tab = lab.ann.open_tab("/tests/{lab.plan("Sweep", "10:2 20:8")}")
+    expect view_of(tab) == "Log-log" and sag_of_limit(tab) < 0.2
+    expect tab.texts(css(".legend li"))
+      == ["Part's limit (log-log)", "Engineer's limit", "Planned test"]
+    expect tab.texts(css(".strengths span")) == ["2", "5", "10", "20"]
+
+    // From 9.7 to 20 Hz, it's up to 0.53 g under its chord, on an axis of 20 g.
+    tab.click("Linear")
+    expect sag_of_limit(tab).is_near(1000.0 * 0.53 / 20.0, 0.3)
+    for view in ["Linear", "Log", "Log-log"] {
+      tab.click(view)
+      tab.focus(css(".chart svg"))
+      tab.press("right")
+      expect view_of(tab) == view and tab.is_visible("At 10 Hz")
+      expect tab.texts(css(".legend b")) == ["2.00 g", "100.00 g", "2.00 g"]
+    }
+  })
+}
+
+test "each chart's curves choose its view, until someone picks one" {
+  play(() => {
+    lab = mirror_lab()
+    tab = lab.ann.open_tab("/parts/{lab.mirror}")
+    expect view_of(tab) == "Log-log"
+    tab.click("My limit")
+    expect view_of(tab) == "Linear"
+    tab.click("Linear")
+    tab.back()
+    expect view_of(tab) == "Linear"
+  })
+}

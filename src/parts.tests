@@ -133,7 +133,7 @@ test "a chart's values can be read with the keyboard" with test_tabs {
   play(() => {
     id = add_part(signed_in("admin"), "Mirror", "100:2 350:7 600:4")
     tab = joined("ann").open_tab("/parts/{id}")
-    tab.focus("Log")
+    tab.focus("Log-log")
     tab.press("tab")
     tab.press("right")
     expect tab.is_visible("At 100 Hz") and tab.texts(css(".legend b")) == ["2.00 g"]

@@ -397,7 +397,7 @@ test "the keys go to every point and fault on a chart, and to the frequencies be
     listed = Set.of([11, 150] + spots.map(spot => 20 + Int(spot) % 60)).keys().sorted()
     set_part_limit(lab.admin, lab.mirror, listed.map(hertz => "{hertz}:8").join(" "))
     tab = lab.ann.open_tab("/tests/{lab.plan("Sweep", "11:3 90:3 110:5")}")
-    tab.focus("Log")
+    tab.focus("Log-log")
     tab.press("tab")
 
     // The test goes over Ann's 4 g at 100 Hz, and the chart is of 8 to 113 Hz.

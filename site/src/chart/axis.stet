@@ -12,6 +12,12 @@ pub fn Axis.up_to(peak: F64) -> Axis {
   Axis { low: 0.0, high: (needed / step).ceil() * step }
 }
 
+// A log axis, with some room below `lowest` and above `peak`. It has no zero, so for a curve that
+// has one, it goes down to the least strength that can be entered.
+pub fn Axis.log_from(lowest: F64, peak: F64) -> Axis {
+  Axis { low: max(lowest, 0.01) / 1.5, high: max(peak, max(lowest, 0.01)) * 1.25, is_log: true }
+}
+
 // The range, with a margin of this share of it on each side.
 pub fn Axis.around(low: F64, high: F64, margin: F64, is_log: Bool) -> Axis {
   exact = Axis { low, high, is_log }
@@ -33,7 +39,7 @@ pub fn Axis.has(self, value: F64) -> Bool { @low <= value <= @high }
 pub fn Axis.ticks(self) -> List<F64> {
   if @is_log and @high / @low > 10.0 {
     multiples: List<F64> = if @high / @low > 1000.0 { [1.0] } else { [1.0, 2.0, 5.0] }
-    decades = [0.1, 1.0, 10.0, 100.0, 1000.0, 10000.0]
+    decades = [0.01, 0.1, 1.0, 10.0, 100.0, 1000.0, 10000.0]
     return decades.flat_map(decade => multiples.map(it => it * decade)).filter(it => @has(it))
   }
 
@@ -53,3 +59,5 @@ expect Axis.up_to(6.25).ticks() == [0.0, 1.0, 2.0, 3.0, 4.0, 5.0, 6.0, 7.0]
 expect Axis.up_to(0.0).high > 0.0
 expect Axis { low: 5.0, high: 520.0 }.ticks() == [100.0, 200.0, 300.0, 400.0, 500.0]
 expect Axis { low: 8.0, high: 300.0, is_log: true }.ticks() == [10.0, 20.0, 50.0, 100.0, 200.0]
+expect Axis.log_from(0.0, 1000.0).ticks() == [0.01, 0.1, 1.0, 10.0, 100.0, 1000.0]
+expect Axis.log_from(0.0, 0.0).has(0.01)

@@ -1,13 +1,14 @@
 // Draws curves together. The lines are in an SVG that stretches to any shape, and the words are
 // placed round it as HTML, so they're the same size on a phone.
 import ../../../share/check/faults { Band }
+import ../../../share/curve { is_log_log }
 import ./axis { Axis, side }
 import ./layers { Faults, Grid, Labels, Legend, Line }
-import ./plot { Plot, Trace, curves_of }
+import ./plot { Plot, Scale, Trace, curves_of }
 import ./readings { to_tenths }
 
 // This is shared by every chart, so it lasts from one screen to the next.
-var is_log = false
+var picked: Scale? = none
 
 table Zoom | label: Str   | margin: F64 {
   whole    | "Everything" | 0.02
@@ -23,8 +24,10 @@ pub view Chart(label: Str, traces: List<Trace>, faults: List<Band>? = none) {
   live zooms = Zoom.all.filter(zoom => not frequencies_in(zoom, traces, @bands).is_empty())
   live zoom = if @zooms.has(@chosen) { @chosen } else { Zoom.whole }
   live shown = frequencies_in(@zoom, traces, @bands)
-  live across = Axis.around(@shown.min() else 10.0, @shown.max() else 500.0, @zoom.margin, @is_log)
-  live plot = Plot(traces, @across, is_close: @zoom != :whole)
+  live has_log_log = traces.any(trace => is_log_log(trace.curve))
+  live scale = @picked else if @has_log_log { Scale.log_log } else { Scale.linear }
+  live across = Axis.around(@shown.min() else 10.0, @shown.max() else 500.0, @zoom.margin, @scale != :linear)
+  live plot = Plot(traces, @across, @scale, is_close: @zoom != :whole)
 
   // The arrows go from point to point, and with Shift they take small steps.
   fn move_pointer(event: KeyEvent) {
@@ -55,9 +58,10 @@ pub view Chart(label: Str, traces: List<Trace>, faults: List<Band>? = none) {
           }
         </div>
       }
-      <div class="segmented" role="group" aria-label="Frequency axis">
-        <Choice label="Linear" is_on={not @is_log} on.choose={@is_log = false}/>
-        <Choice label="Log" is_on={@is_log} on.choose={@is_log = true}/>
+      <div class="segmented" role="group" aria-label="Axes">
+        for choice in Scale.all key choice {
+          <Choice label={choice.label} is_on={choice == @scale} on.choose={@picked = choice}/>
+        }
       </div>
     </div>
     <div class="frame">
@@ -83,7 +87,7 @@ pub view Chart(label: Str, traces: List<Trace>, faults: List<Band>? = none) {
         }
       </svg>
     </div>
-    <Legend traces={traces} pointed={@pointed} is_log={@is_log} has_faults={not @bands.is_empty()}/>
+    <Legend traces={traces} pointed={@pointed} scale={@scale} has_faults={not @bands.is_empty()}/>
   </figure>
 }
 

@@ -1,9 +1,10 @@
 // The pieces that a chart is drawn from.
 import locale
 import ../../../share/check/faults { Band }
+import ../../../share/curve { is_log_log }
 import ../words
 import ./axis { side }
-import ./plot { Plot, Trace }
+import ./plot { Plot, Scale, Trace }
 import ./readings { strength_at }
 
 pub view Labels(plot: Plot) {
@@ -59,12 +60,12 @@ pub view Line(plot: Plot, trace: Trace) {
 }
 
 // Names the curves, and gives each one's strength where the pointer is.
-pub view Legend(traces: List<Trace>, pointed: F64?, is_log: Bool, has_faults: Bool) {
+pub view Legend(traces: List<Trace>, pointed: F64?, scale: Scale, has_faults: Bool) {
   <figcaption>
     <ul class="legend">
       for i, trace in traces key i {
         <li class={trace.kind.name}>
-          <span>{trace.label}</span>
+          <span>{trace.label} if is_log_log(trace.curve) { " (log-log)" }</span>
           if pointed is some(hertz) {
             <b>{strength_at(trace.curve, hertz).map(words.strength) else "none"}</b>
           }
@@ -76,12 +77,15 @@ pub view Legend(traces: List<Trace>, pointed: F64?, is_log: Bool, has_faults: Bo
         "At {words.hertz(hertz)}"
       } else {
         if has_faults { "Green is allowed, and red is at fault. " } else { "Green is allowed. " }
-        if is_log {
-          "Straight lines look bent on a log axis."
-        } else {
-          "Point at the chart, or use the arrow keys, to read its values."
-        }
+        {hint(scale, has_bent_lines: traces.any(trace => not scale.straightens(trace.curve)))}
       }
     </p>
   </figcaption>
+}
+
+table hint(scale: Scale, has_bent_lines: Bool) -> Str {
+  :log | _ => "Straight lines look bent on a log axis."
+  :linear | true => "Log-log lines look bent on linear axes."
+  :log_log | true => "Linear lines look bent on log-log axes."
+  _ | false => "Point at the chart, or use the arrow keys, to read its values."
 }

@@ -1,5 +1,5 @@
 // Works out the shapes that a chart draws.
-import ../../../share/curve { Curve }
+import ../../../share/curve { Curve, is_log_log }
 import ./axis { Axis, side }
 import ./readings { corners, highest_at, strength_at }
 
@@ -7,6 +7,17 @@ pub type Kind = part | standing | increase | new_increase | planned | former
 
 // One curve on a chart.
 pub data Trace { kind: Kind, label: Text, curve: Curve }
+
+// Which of a chart's axes are logarithmic.
+pub table Scale | label: Str {
+  linear        | "Linear"
+  log           | "Log"
+  log_log       | "Log-log"
+}
+
+pub fn Scale.straightens(self, curve: Curve) -> Bool {
+  self == if is_log_log(curve) { Scale.log_log } else { Scale.linear }
+}
 
 pub type Plot {
   pub readonly across: Axis,
@@ -17,29 +28,57 @@ pub type Plot {
   samples: List<F64>,  // the frequencies that each shape is drawn through
 }
 
-// A straight line bends on a log axis, so there it's drawn in this many pieces.
-const log_pieces = 150
-
 // With `is_close`, a limit that's far above the test may run off the top.
-pub fn Plot.new(traces: [Trace], across: Axis, is_close: Bool) -> Plot {
+pub fn Plot.new(traces: [Trace], across: Axis, scale: Scale, is_close: Bool) -> Plot {
   curves = traces.map(trace => trace.curve)
   var samples = corners(curves).filter(hertz => across.has(hertz))
   samples.extend([across.low, across.high])
-  if across.is_log {
-    for i in 1..log_pieces { samples.push(across.value_at(F64(i) / F64(log_pieces))) }
-  }
+  samples.sort()
 
   planned = curves_of(traces, [:planned])
   var top = peak_at(samples, curves)
   if is_close { top = min(top, 2.0 * peak_at(samples, planned)) }
-  Plot {
+  lowest = curves.flat_map(curve => samples.filter_map(hertz => strength_at(curve, hertz))).min()
+  var plot = Plot {
     across,
-    up: Axis.up_to(top),
+    up: if scale is :log_log { Axis.log_from(lowest else 0.0, top) } else { Axis.up_to(top) },
     planned,
     part: curves_of(traces, [:part]),
     engineer: curves_of(traces, [:standing, :increase, :new_increase]),
-    samples: samples.sorted(),
+    samples: [samples[0]],
   }
+
+  bent = curves.filter(curve => not scale.straightens(curve))
+  for hertz in samples[1..] { plot.sample_to(hertz, bent) }
+  plot
+}
+
+// How far a shape may be from its curve, in a chart whose side is 1,000.
+const error = 0.25
+
+// Adds `hertz` to the samples, and as many before it as the curves need to look smooth.
+fn Plot.sample_to(edit self, hertz: F64, bent: [Curve]) {
+  last = @samples[@samples.size - 1]
+  if @x(hertz) - @x(last) > error and bent.any(curve => @strays(curve, last, hertz)) {
+    @sample_to(@part_way(last, hertz, 0.5), bent)
+    @sample_to(hertz, bent)
+  } else {
+    @samples.push(hertz)
+  }
+}
+
+fn Plot.part_way(self, from: F64, to: F64, share: F64) -> F64 {
+  @across.value_at(@across.share(from) * (1.0 - share) + @across.share(to) * share)
+}
+
+// Whether the curve leaves the straight line between two frequencies. One that runs into the bottom
+// edge bends both ways, so the middle alone wouldn't tell.
+fn Plot.strays(self, curve: Curve, from: F64, to: F64) -> Bool {
+  (some(left), some(right)) = (strength_at(curve, from), strength_at(curve, to)) else return false
+  [0.25, 0.5, 0.75].any(share => {
+    straight = @y(left) * (1.0 - share) + @y(right) * share
+    strength_at(curve, @part_way(from, to, share)) is some(it) and (@y(it) - straight).abs() > error
+  })
 }
 
 fn peak_at(samples: [F64], curves: [Curve]) -> F64 {
@@ -51,7 +90,9 @@ pub fn curves_of(traces: [Trace], kinds: [Kind]) -> List<Curve> {
 }
 
 pub fn Plot.x(self, hertz: F64) -> F64 { side * @across.share(hertz) }
-pub fn Plot.y(self, strength: F64) -> F64 { side * (1.0 - @up.share(strength)) }
+
+// On a log axis, 0 g is drawn at the bottom edge.
+pub fn Plot.y(self, strength: F64) -> F64 { side * (1.0 - @up.share(max(strength, @up.low))) }
 
 pub fn Plot.line(self, curve: Curve) -> Text {
   @outline(@samples.filter_map(hertz => (hertz, try strength_at(curve, hertz))))

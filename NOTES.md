@@ -1,7 +1,7 @@
 # Notes
 
 ## Open questions about the spec
-None.
+- Should "Trim to fit" offer anything where a limit is too steep for points 0.1 Hz apart to stay within 2% of it, as with a linear test under a log-log line that falls from 1,000 g to 10 g in 0.5 Hz? It does: what those steps cost is counted as what it must give up.
 
 ## Rules that always hold
 Who may do what:
@@ -55,5 +55,5 @@ What's kept:
 - Someone who is disabled leaves the list of engineers, but their limit and their tests stay, and so do the parts of those tests.
 - A paste of several lines replaces all of a form's points, or none of them if any line can't be read, and leaves the choice of lines alone. One can't be read if it has a number such as 2,000 or 2.000 that could be entered as two or as two thousand, and the refusal names the first one with both readings. If only one reading could be entered, as with 1,250 Hz or 1,500 g, the refusal says just that the line isn't a point, though 1.500 g is read as 1.5. A first line with no digits is skipped as a heading, so any units in it are ignored.
 - A form for a test, a part, a limit or an increase keeps what has been entered on that device, until it's saved or canceled, or its person signs out.
-- "Trim to fit" keeps the test's lines. Where a log-log line is involved, it gives up at most 2% or 0.05 g more than it must, whichever is larger, except within 0.1 Hz of a bend or a step. If that would take over 100 points, or a log-log zero, it offers nothing.
+- "Trim to fit" keeps the test's lines. Where a log-log line is involved, it gives up at most 2% or 0.05 g more than it must, whichever is larger, except within 0.1 Hz of a bend or a step. If that would take over 100 points, or a log-log zero, it offers nothing. It keeps the typed points that it can, unless that would take over 100.
 - A chart's views are "Linear", "Log" and "Log-log". The last has both axes logarithmic, with 0 g at the bottom edge. Until someone picks a view, a chart that has a log-log curve opens in that one. Every view shows each curve's true shape, and the legend marks the log-log ones.

@@ -1,5 +1,6 @@
 // What was saved before there was a choice of lines. The build of that time wrote the files in
-// before_lines/, in a scene, so they can't be made again from this one. forms.tests has the forms that it left unfinished.
+// before_lines/, in a scene, so they can't be made again from this one. forms.tests has the forms
+// that it left unfinished.
 import test_tabs { css }
 import server/scenarios
 import ../share/check/faults { Band }

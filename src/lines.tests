@@ -2,12 +2,11 @@
 import calls { Edit }
 import test_tabs { BrowserTab, css }
 import server/scenarios { TestClient, kill, start, wait }
-import ../share/curve { curve_of }
+import ../share/curve { curve_of, true_strength }
 import ./account { signed_in }
 import ./engineers { set_limit_of }
 import ./increases { grant_until }
 import ./main { play }
-import ./overview
 import ./parts { add_part, type_points }
 import ./people { invited }
 import ./plans { Lab, faults_listed, headline }
@@ -218,6 +217,29 @@ test "an engineer can't change even the lines of a limit" {
     lab = mirror_lab()
     expect parts.set_part_limit(lab.ann, lab.mirror, "5:0.5 20:8") fails e and e.kind is :forbidden
     expect set_limit_of(lab.ann, lab.ann_id, "log 1:100 5000:100") fails e and e.kind is :forbidden
+  })
+}
+
+test "a trim keeps the test's lines, and follows a log-log limit closely" {
+  play(() => {
+    lab = mirror_lab()
+    id = lab.plan("Sweep", "10:2 20:8")
+    tab = lab.ann.open_tab("/tests/{id}/edit")
+    tab.click("Trim to fit")
+    expect tab.value("Lines") == "linear"
+    tab.click("Save test")
+    points = lab.ann.send(Server.plans.one(id)).written.details.points
+    expect headline(tab) == "Passes" and points[0].hertz == 10 and points.last()?.hertz == 20
+    expect 4.41 <= (true_strength(points, 15.0) else 0.0) <= 4.5
+
+    tab.visit("/tests/{lab.plan("Flat", "log 5:2 20:2")}/edit")
+    tab.click("Trim to fit")
+    tab.click("Undo")
+    expect tab.value("Lines") == "log_log" and headline(tab) == "Doesn't pass"
+    tab.click("Trim to fit")
+    tab.click("Save test")
+    expect headline(tab) == "Passes" and lines_shown(tab) == ["Lines: Log-log"]
+    expect tab.texts(css(".points-table td")) == ["5.0", "0.50", "10.0", "2.00", "20.0", "2.00"]
   })
 }
 

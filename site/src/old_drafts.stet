@@ -4,7 +4,9 @@ import json { Tree }
 
 // How Stet describes a field of a row, in a kept form.
 fn field_of(kind: Str) -> Text {
-  `{"kind":"` + kind + `","isOptional":false,"names":[],"parts":[],"rowKey":null,"hasPassword":false}`
+  `{"kind":"`
+    + kind
+    + `","isOptional":false,"names":[],"parts":[],"rowKey":null,"hasPassword":false}`
 }
 
 const numbers: Text = "{field_of("number")},{field_of("number")}"
@@ -48,6 +50,4 @@ fn with_lines(tree: Tree) -> Tree {
 }
 
 // Only a point is made of just two of these.
-fn is_field(entry: Tree) -> Bool {
-  entry is :list([_, _, _, _, _, :list([])])
-}
+fn is_field(entry: Tree) -> Bool { entry is :list([_, _, _, _, _, :list([])]) }

@@ -1,9 +1,11 @@
 // Lowers a test just where it goes too far, which a lab calls notching it. The points are proposed
-// in floats, and the exact check then decides whether to offer them.
+// in floats, and the check then decides whether to offer them.
 import ../../share/check/faults { faults }
-import ../../share/curve { Curve, Hertz, Point, Strength }
+import ../../share/curve { Curve, Hertz, Point, Strength, is_log_log }
 import ../../share/verdict { Limits, judge, stays_within }
 import ./chart/readings { corners, highest_at, strength_at }
+import ./corridor
+import ./threading
 
 // It's none if no curve would do, as when a limit has a gap in the middle of the test.
 pub fn trimmed(planned: Curve, limits: Limits) -> Curve? {
@@ -13,7 +15,7 @@ pub fn trimmed(planned: Curve, limits: Limits) -> Curve? {
   }
 
   job = Job { planned, limits }
-  proposed = try Curve.of(job.points())
+  proposed = try job.proposal()
   if job.fits(proposed) { proposed } else { none }
 }
 
@@ -22,6 +24,18 @@ type Job { planned: Curve, limits: Limits }
 fn Job.fits(self, curve: Curve) -> Bool {
   judge(curve, @limits).passes() and faults(curve, [@planned]).is_empty()
 }
+
+fn Job.proposal(self) -> Curve? {
+  if not (@limits.engineer.curves() + [@limits.part, @planned]).any(is_log_log) {
+    return Curve.of(@points())
+  }
+
+  gates = try corridor.gates(@planned, @limits)
+  if threading.through(gates, @planned) is some(points) { return Curve.of(points) }
+  Curve.of(try threading.through(corridor.eased(gates, @planned[0].lines), @planned))
+}
+
+// ## Where every line is linear
 
 // The lowest of the test and its two limits.
 fn Job.ceiling(self, hertz: F64) -> F64? {

@@ -1,6 +1,6 @@
 import time
 import ../../share/allowance { Allowance, Increase }
-import ../../share/curve { curve_of }
+import ../../share/curve { Lines, curve_from, curve_of, max_points, true_strength }
 
 // The engineer may use 4 g from 10 to 200 Hz.
 fn trim(planned: Str, part: Str, increase: Str? = none) -> Curve? {
@@ -90,4 +90,202 @@ fn room_at(hertz: F64, planned: Curve, part: Curve, engineer: [Curve]) -> F64 {
       .map(it => it else 0.0)
       .min()
     else never
+}
+
+// ## With log-log lines
+
+fn limits_of(part: Curve, standing: Curve, increases: [Curve] = []) -> Limits {
+  granted =
+    increases.map(points => Increase { id: "", points, last_day: time.date(Moment.epoch()) })
+  Limits { part, engineer: Allowance { standing, increases: granted } }
+}
+
+fn under(part: Str) -> Limits { limits_of(curve_of(part), curve_of("0.1:1000 20000:1000")) }
+
+// The most that a trim could have, by the model in curve.tests, and the curve that decides it.
+// It's -1 g where a curve has no points.
+fn true_ceiling(planned: Curve, limits: Limits, hertz: F64) -> (F64, Int) {
+  engineer = limits.engineer.curves().map(curve => true_strength(curve, hertz) else -1.0)
+  highest = engineer.max() else -1.0
+  strengths = [
+    true_strength(planned, hertz) else -1.0,
+    true_strength(limits.part, hertz) else -1.0,
+    highest,
+  ]
+  lowest = strengths.min() else never
+  (
+    lowest,
+    if lowest == highest {
+      2 + (engineer.find(highest) else 0)
+    } else {
+      strengths.find(lowest) else never
+    },
+  )
+}
+
+fn is_near_a_bend(planned: Curve, limits: Limits, hertz: F64) -> Bool {
+  nearby = List.filled_by(201, i => true_ceiling(planned, limits, hertz + F64(i - 100) / 1000.0).1)
+  deciding = ([planned, limits.part] + limits.engineer.curves())[nearby[100]]
+  nearby.any(it => it != nearby[100])
+    or deciding.any(point => (F64(point.hertz) - hertz).abs() <= 0.1)
+}
+
+// How far the ceiling is from a line across one step of 0.1 Hz, in this step or the next on each
+// side.
+fn lost_to_steps(planned: Curve, limits: Limits, hertz: F64) -> F64 {
+  (here, step) = (true_ceiling(planned, limits, hertz).0, (hertz * 10.0).floor())
+  var most = 0.0
+  for start in [step - 1.0, step, step + 1.0] {
+    [f0, f1] = [start / 10.0, (start + 1.0) / 10.0]
+    [g0, g1] = [f0, f1].map(it => true_ceiling(planned, limits, it).0) else never
+    if min(g0, g1) < -0.5 { continue }
+    for share in List.filled_by(100, i => F64(i) / 100.0) {
+      most = max(
+        most,
+        if is_log_log(planned) {
+          ratio =
+            g0 * (g1 / g0).pow(share) / true_ceiling(planned, limits, f0 * (f1 / f0).pow(share)).0
+          here * (1.0 - min(ratio, 1.0 / ratio))
+        } else {
+          (g0 + (g1 - g0) * share - true_ceiling(planned, limits, f0 + 0.1 * share).0).abs()
+        },
+      )
+    }
+  }
+
+  most
+}
+
+// Checks all that's promised of an offer, at frequencies that can be entered and between them.
+fn check_offer(planned: Curve, limits: Limits, is_steep: Bool = false) -> Curve {
+  offer = trimmed(planned, limits) else panic("nothing was offered")
+  expect offer.all(point => point.lines == planned[0].lines)
+  (first, last) = (F64(offer[0].hertz), F64(offer[offer.size - 1].hertz))
+  expect [first - 0.01, last + 0.01].all(hertz => true_ceiling(planned, limits, hertz).0 == -1.0)
+  for i in 1..offer.size {
+    (from, to) = (F64(offer[i - 1].hertz), F64(offer[i].hertz))
+    for share in 0..40 {
+      hertz = from * (to / from).pow(F64(share) / 40.0)
+      (most, kept) =
+        (true_ceiling(planned, limits, hertz).0, true_strength(offer, hertz) else never)
+      expect kept < most + 0.0001
+      needless = most - kept - max(0.02 * most, 0.05)
+      expect needless <= 0.0
+        or (is_steep and needless <= lost_to_steps(planned, limits, hertz))
+        or is_near_a_bend(planned, limits, hertz)
+    }
+  }
+
+  offer
+}
+
+test "a linear test is trimmed to follow a log-log limit, and the reverse" {
+  offer = check_offer(curve_of("10:2 20:8"), under("log 5:0.5 20:8"))
+  expect offer.size <= 6 and 4.41 <= (strength_at(offer, 15.0) else 0.0) <= 4.5
+  _ = check_offer(curve_of("log 100:2 400:4"), under("100:2 400:4"))
+  _ = check_offer(curve_of("100:10 2000:1"), under("log 100:10 2000:1"))
+  _ = check_offer(curve_of("0.1:1000 20000:1000"), under("log 0.1:100 20000:99.99"))
+}
+
+test "a log-log test is notched where the part is weak, and otherwise left alone" {
+  expect trimmed(
+    curve_of("log 5:4 10:4 160:4 180:3.99 200:4 400:1"),
+    under("log 10:16 40:1 160:16 500:16"),
+  ) == curve_of("log 10:4 20:4 40:1 80:4 160:4 180:3.99 200:4 400:1")
+}
+
+test "a log-log test uses an increase to the full" {
+  expect trim("log 10:6 200:6", "10:9 200:9", "log 50:7 80:7")
+    == curve_of("log 10:4 50:4 50.1:6 79.9:6 80:4 200:4")
+}
+
+test "nothing is offered across a gap, or that would take a log-log zero" {
+  expect trim("log 100:1 400:1", "10:9 500:9", "300:7 400:7") is none
+  expect trim("log 300:1 400:1", "10:9 500:9") is none
+  expect trim("log 10:3 200:3", each("10:0 20:4 200:4", "10:4 50:0 200:4")) is none
+  expect trim("10:3 200:3", "10:4 50:0 200:4", "log 10:5 20:5") is not none
+}
+
+// It goes between 100 g and 400 g, and each of its lines doubles the frequency.
+fn zigzag(lines: Lines, count: Int) -> Curve {
+  curve_from(lines, List.filled_by(count, i => (10 << i, 10_000 + i % 2 * 30_000))) else never
+}
+
+test "nothing is offered that would take over 100 points" {
+  planned = curve_of("1:1000 20000:1000")
+  expect check_offer(planned, limits_of(zigzag(:log_log, 15), planned)).size <= max_points
+
+  teeth = List.filled_by(60, i => (1000 + 1000 * i, 1_000 + i % 2 * 90_000))
+  expect trimmed(planned, limits_of(curve_from(:log_log, teeth) else never, planned)) is none
+}
+
+test "a test of 100 points gives up some that make little difference, to make room for a notch" {
+  ripple = List.filled_by(100, i => (100 + 100 * i, 1000 + i % 2 * 5))
+  planned = curve_from(each(Lines.linear, Lines.log_log), ripple) else never
+  _ = check_offer(planned, under("log 10:20 502:20 505:2 508:20 1000:20"))
+}
+
+// Each step of 0.1 Hz has 40% of the last, and a line across one is 10% above the limit in the
+// middle.
+test "where steps of 0.1 Hz are too coarse to follow a limit, a trim gives up only what that costs" {
+  limits = under("log 100:1000 100.5:10")
+  offer = check_offer(curve_of("100:1000 100.5:1000"), limits, is_steep: true)
+  expect offer.size == 6
+}
+
+// Each line is at least 20 Hz wide, so that steps of 0.1 Hz are fine enough.
+fn drawn_gently(lines: Lines, sketch: Sketch) -> Curve {
+  var points = List<(Int, Int)>(), step = 200
+  for (width, height) in sketch {
+    points.push((step, 100 + Int(height) * 3))
+    step += 200 + Int(width) * 9
+  }
+
+  curve_from(lines, points) else panic("the frequencies rise")
+}
+
+test "with any mixture of lines, a trim keeps all the frequencies and nearly all the strength" (
+  sketches: [Sketch; 4],
+  lines: [Lines; 4],
+) {
+  if not lines.has(:log_log) { return }
+  [planned, part, standing, raised] =
+    [0, 1, 2, 3].map(i => drawn_gently(lines[i], sketches[i])) else never
+  _ = check_offer(planned, limits_of(part, standing, [raised]))
+}
+
+test "a line can duck far below a sheer step, to stay under a limit that sags on the way to zero" {
+  limits = limits_of(curve_of("10:0.18 10.1:0 20:0"), curve_of("log 10:0.36 10.1:0.01 20:0.01"))
+  _ = check_offer(curve_of("10:1 20:1"), limits)
+}
+
+test "something is offered for steep or faint curves too, unless it would take a log-log zero" (
+  sketches: [Sketch; 4],
+  lines: [Lines; 4],
+) {
+  if not lines.has(:log_log) { return }
+  [planned, part, standing, raised] = [0, 1, 2, 3].map(i => {
+    curve_from(lines[i], drawn(sketches[i]).map(it => (it.hertz.units, it.strength.units)))
+      else never
+  }) else never
+
+  limits = limits_of(part, standing, [raised])
+  takes_a_zero = lines[0] is :log_log and corners([planned, part, standing, raised])
+    .any(hertz => { -0.5 < true_ceiling(planned, limits, hertz).0 < 0.01 - 1e-12 })
+
+  if takes_a_zero {
+    expect trimmed(planned, limits) is none
+  } else {
+    _ = check_offer(planned, limits, is_steep: true)
+  }
+}
+
+// Every point is a bend, and a line could skip any of them.
+test "the largest curves are trimmed" {
+  [planned, part, standing, raised] = [0, 1, 2, 3].map(which => {
+    points = List.filled_by(100, i => (100 + 2000 * i + 500 * which, 50_000 + i % 2 * 300))
+    curve_from(Lines.all[(which + 1) % 2], points) else never
+  }) else never
+
+  _ = check_offer(planned, limits_of(part, standing, [raised]))
 }

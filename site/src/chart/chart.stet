@@ -26,7 +26,8 @@ pub view Chart(label: Str, traces: List<Trace>, faults: List<Band>? = none) {
   live shown = frequencies_in(@zoom, traces, @bands)
   live has_log_log = traces.any(trace => is_log_log(trace.curve))
   live scale = @picked else if @has_log_log { Scale.log_log } else { Scale.linear }
-  live across = Axis.around(@shown.min() else 10.0, @shown.max() else 500.0, @zoom.margin, @scale != :linear)
+  live across =
+    Axis.around(@shown.min() else 10.0, @shown.max() else 500.0, @zoom.margin, @scale != :linear)
   live plot = Plot(traces, @across, @scale, is_close: @zoom != :whole)
 
   // The arrows go from point to point, and with Shift they take small steps.

@@ -65,7 +65,9 @@ pub view Legend(traces: List<Trace>, pointed: F64?, scale: Scale, has_faults: Bo
     <ul class="legend">
       for i, trace in traces key i {
         <li class={trace.kind.name}>
-          <span>{trace.label} if is_log_log(trace.curve) { " (log-log)" }</span>
+          <span>
+            {trace.label} if is_log_log(trace.curve) { " (log-log)" }
+          </span>
           if pointed is some(hertz) {
             <b>{strength_at(trace.curve, hertz).map(words.strength) else "none"}</b>
           }
@@ -84,8 +86,8 @@ pub view Legend(traces: List<Trace>, pointed: F64?, scale: Scale, has_faults: Bo
 }
 
 table hint(scale: Scale, has_bent_lines: Bool) -> Str {
-  :log | _ => "Straight lines look bent on a log axis."
-  :linear | true => "Log-log lines look bent on linear axes."
-  :log_log | true => "Linear lines look bent on log-log axes."
-  _ | false => "Point at the chart, or use the arrow keys, to read its values."
+  :log     | _     => "Straight lines look bent on a log axis."
+  :linear  | true  => "Log-log lines look bent on linear axes."
+  :log_log | true  => "Linear lines look bent on log-log axes."
+  _        | false => "Point at the chart, or use the arrow keys, to read its values."
 }

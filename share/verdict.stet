@@ -4,7 +4,7 @@ import time
 import ./allowance { Allowance }
 import ./check/faults { Band, faults, is_at_fault }
 import ./check/fraction { Fraction }
-import ./curve { Curve }
+import ./curve { Curve, is_log_log }
 
 pub data Limits { part: Curve, engineer: Allowance }
 
@@ -61,7 +61,10 @@ pub proof fn no_increase_overrides_a_part(planned: Curve, part: Curve, engineer:
 // This doesn't go by the arithmetic that defines "within", so it would notice a slip in that.
 pub proof fn no_pass_is_beyond_the_parts_points(planned: Curve, limits: Limits, i: Int) {
   require 0 <= i < planned.size and judge(planned, limits).passes()
-  claim any point in limits.part { planned[i].strength <= point.strength }
+  claim if not is_log_log(planned) and not is_log_log(limits.part) {
+    any point in limits.part { planned[i].strength <= point.strength }
+  }
+
   claim any point in limits.part { point.hertz <= planned[i].hertz }
   claim any point in limits.part { planned[i].hertz <= point.hertz }
 
@@ -153,5 +156,11 @@ fn passes_after(day: time.Date, planned: Curve, limits: Limits) -> Bool {
     }
   }
 
-  faults(planned, limits.engineer.after(day).curves()).is_empty()
+  is_within(planned, limits.engineer.after(day).curves())
+}
+
+fn is_within(planned: Curve, curves: [Curve]) -> Bool {
+  claim result == stays_within(planned, curves)
+
+  faults(planned, curves).is_empty()
 }

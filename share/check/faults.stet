@@ -4,7 +4,7 @@
 // of them counts at each frequency. Where two of them cross, the limit has a dip that's at nobody's
 // listed points, so comparing at those isn't enough. Instead, each line of the test starts out
 // wholly at fault, and whatever a line of the limit allows is cut out of it.
-import ../curve { Curve, Hertz }
+import ../curve { Curve, Hertz, is_log_log }
 import ./fraction { Fraction, at_most }
 import ./line { Line, lines_of }
 import ./span { Span }
@@ -27,13 +27,16 @@ pub spec fn is_at_fault(planned: Curve, limits: [Curve], f: Fraction) -> Bool {
   }
 }
 
-// A point that isn't at fault is between two of the limit's, and no stronger than both of them.
+// A point that isn't at fault is between two of the limit's. If both curves are linear, it's no
+// stronger than both of those.
 pub proof fn is_bracketed(planned: Curve, limit: Curve, i: Int) {
   require 0 <= i < planned.size
   require not is_at_fault(planned, [limit], Fraction { top: planned[i].hertz.units, bottom: 1 })
   claim any j in 1..limit.size {
     limit[j - 1].hertz <= planned[i].hertz <= limit[j].hertz
-      and (planned[i].strength <= limit[j - 1].strength or planned[i].strength <= limit[j].strength)
+      and if not is_log_log(planned) and not is_log_log(limit) {
+        planned[i].strength <= limit[j - 1].strength or planned[i].strength <= limit[j].strength
+      }
   }
 
   (piece, f) =

@@ -37,13 +37,13 @@ spec fn Line.strength_at(self, f: Fraction) -> (Int, Int) {
 // Whether this line of a limit reaches `f`, and the planned line is no stronger there. A proof
 // has no logarithms, so where either line is log-log, this takes the word of log_log.stet.
 pub spec fn Line.allows(self, planned: Line, f: Fraction) -> Bool {
+  opaque
   if @is_linear() and planned.is_linear() { return @allows_exactly(planned, f) }
-  @span().has(f) and @allows_nearly(planned, f)
+  either_has(log_log.allowed_spans(self, planned), f)
 }
 
-spec fn Line.allows_nearly(self, planned: Line, f: Fraction) -> Bool {
-  (first, second) = log_log.allowed_spans(self, planned)
-  (first is some(span) and span.has(f)) or (second is some(other) and other.has(f))
+spec fn either_has(spans: (Span?, Span?), f: Fraction) -> Bool {
+  (spans.0 is some(first) and first.has(f)) or (spans.1 is some(second) and second.has(f))
 }
 
 spec fn Line.allows_exactly(self, planned: Line, f: Fraction) -> Bool {
@@ -60,13 +60,15 @@ pub proof fn allows_no_more_than_its_ends(limit: Line, planned: Line, point: Poi
   require point == planned.start or point == planned.end
   claim if limit.allows(planned, Fraction { top: point.hertz.units, bottom: 1 }) {
     limit.start.hertz <= point.hertz <= limit.end.hertz
-      and (point.strength <= limit.start.strength or point.strength <= limit.end.strength)
+      and if limit.is_linear() and planned.is_linear() {
+        point.strength <= limit.start.strength or point.strength <= limit.end.strength
+      }
   }
 
   f = Fraction { top: point.hertz.units, bottom: 1 }
   (wanted, allowed) = (planned.strength_at(f), limit.strength_at(f))
   highest = max(limit.start.strength.units, limit.end.strength.units)
-  if limit.allows(planned, f) {
+  if limit.allows_exactly(planned, f) {
     prove wanted.0 == point.strength.units * wanted.1
     prove point.strength.units * allowed.1 <= allowed.0
     prove allowed.0 <= highest * allowed.1
@@ -109,6 +111,12 @@ fn Line.allowed_span(self, planned: Line) -> Span? {
 }
 
 fn Line.allowed_spans(self, planned: Line) -> (Span?, Span?) {
+  claim every f: Fraction {
+    if planned.span().has(f) { @allows(planned, f) == either_has(result, f) }
+  }
+
+  // Most of a long limit is nowhere near the planned line, so this saves most of the work.
+  if @end.hertz < planned.start.hertz or planned.end.hertz < @start.hertz { return (none, none) }
   if @is_linear() and planned.is_linear() { return (@allowed_span(planned), none) }
   log_log.allowed_spans(self, planned)
 }
@@ -128,9 +136,13 @@ pub fn Line.faults(self, limits: [Line]) -> List<Span> {
   }
 
   var allowed = List<Span>()
-  for limit in limits {
-    // Most of a long limit is nowhere near the planned line, so this saves most of the work.
-    if limit.end.hertz < @start.hertz or @end.hertz < limit.start.hertz { continue }
+  for done, limit in limits {
+    invariant every f: Fraction {
+      if @span().has(f) {
+        (any span in allowed { span.has(f) }) == any i in 0..done { limits[i].allows(self, f) }
+      }
+    }
+
     (first, second) = limit.allowed_spans(self)
     if first is some(span) { allowed.push(span) }
     if second is some(span) { allowed.push(span) }

@@ -21,6 +21,17 @@ const slack = one >> 30
 // The lines draw apart or together, and may then turn back once. So there's at most one span on
 // each side of the turn.
 pub fn allowed_spans(limit: Line, planned: Line) -> (Span?, Span?) {
+  claim never panics
+  claim terminates
+  claim every span in [result.0, result.1] {
+    if span is some(it) {
+      it.from.bottom == ticks_in_step
+        and it.to.bottom == ticks_in_step
+        and limit.start.hertz.units * ticks_in_step <= it.from.top
+        and it.to.top <= limit.end.hertz.units * ticks_in_step
+    }
+  }
+
   low = max(limit.start.hertz, planned.start.hertz).units * ticks_in_step
   high = min(limit.end.hertz, planned.end.hertz).units * ticks_in_step
 
@@ -55,8 +66,11 @@ fn span_of(from: Tick, to: Tick) -> Span {
 // A line, with the logarithms of its first strength, of how many times stronger it gets, and of how
 // many times higher its frequency does. Only a log-log line needs them.
 data Profile { line: Line, base: Logarithm = 0, climb: Logarithm = 0, run: Logarithm = 1 }
+  where run > 0
 
 fn Profile.new(line: Line) -> Profile {
+  claim result.line == line
+
   if line.is_linear() { return Profile { line } }
   Profile {
     line,
@@ -66,8 +80,17 @@ fn Profile.new(line: Line) -> Profile {
   }
 }
 
+spec fn Profile.reaches(self, tick: Int) -> Bool {
+  @line.start.hertz.units * ticks_in_step <= tick <= @line.end.hertz.units * ticks_in_step
+}
+
 // The logarithm of the line's strength, in hundredths of a g.
 fn Profile.level_at(self, tick: Tick) -> i128 {
+  proved require @reaches(tick)
+  claim never panics
+  claim terminates
+  claim -(1 << 64) <= result <= 1 << 64
+
   (start, end) = (@line.start.hertz.units * ticks_in_step, @line.end.hertz.units * ticks_in_step)
   if @line.is_linear() {
     weighted = i128(@line.start.strength.units) * (end - tick)
@@ -79,8 +102,11 @@ fn Profile.level_at(self, tick: Tick) -> i128 {
   }
 
   if tick == start { return @base }
-  if tick == end { return i128(@base) + @climb }
-  @base + i128(@climb) * logarithm.of_ratio(tick, start) / @run
+  along = if tick == end { @run } else { logarithm.of_ratio(tick, start) }
+
+  // Rounding could put a tick that's just short of the end beyond it.
+  if along >= @run { return i128(@base) + @climb }
+  @base + i128(@climb) * along / @run
 }
 
 // ## Two lines
@@ -88,9 +114,14 @@ fn Profile.level_at(self, tick: Tick) -> i128 {
 data Pair { limit: Profile, planned: Profile }
 
 // `excess` is the logarithm of how many times stronger the test is than the limit.
-data Reading { tick: Tick, excess: i128 }
+data Reading { tick: Tick, excess: i128 } where -(1 << 65) <= excess <= 1 << 65
+
+spec fn Pair.reaches(self, tick: Int) -> Bool { @limit.reaches(tick) and @planned.reaches(tick) }
 
 fn Pair.at(self, tick: Tick) -> Reading {
+  proved require @reaches(tick)
+  claim result.tick == tick
+
   Reading { tick, excess: @planned.level_at(tick) - @limit.level_at(tick) }
 }
 
@@ -105,6 +136,8 @@ fn Pair.turn(self) -> i128? {
 
 // The lines mustn't turn between the two readings.
 fn Pair.allowed_between(self, left: Reading, right: Reading) -> Span? {
+  proved require @reaches(left.tick) and @reaches(right.tick)
+
   match (left.excess <= slack, right.excess <= slack) {
     (true, true) => span_of(left.tick, right.tick)
     (true, false) => span_of(left.tick, @just_over(left, right))
@@ -116,6 +149,11 @@ fn Pair.allowed_between(self, left: Reading, right: Reading) -> Span? {
 // Finds a tick between the two where the test is over, but by at most twice the slack, or else
 // where it was within a tick earlier.
 fn Pair.just_over(self, first_within: Reading, first_over: Reading) -> Tick {
+  proved require @reaches(first_within.tick) and @reaches(first_over.tick)
+  proved require first_within.excess <= slack < first_over.excess
+  claim never panics
+  claim terminates
+
   var within = first_within, over = first_over
 
   // Each guess is where a straight line between the two would be just over. If one end stays for
@@ -123,6 +161,10 @@ fn Pair.just_over(self, first_within: Reading, first_over: Reading) -> Tick {
   aim = slack + slack / 2
   var below = aim - within.excess, above = over.excess - aim, was_within: Bool? = none
   while over.excess > 2 * slack and (over.tick - within.tick).abs() > 1 {
+    invariant @reaches(within.tick) and @reaches(over.tick)
+    invariant 0 < below <= 1 << 66 and above <= 1 << 66 and (above >= 0 or over.excess <= 2 * slack)
+    decreases (over.tick - within.tick).abs()
+
     guess = within.tick + Int((over.tick - within.tick) * below / (below + above))
     next = @at(guess.clamp(min(within.tick, over.tick) + 1, max(within.tick, over.tick) - 1))
     is_within = next.excess <= slack

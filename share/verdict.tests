@@ -1,5 +1,5 @@
 import ./allowance { Increase }
-import ./curve { curve_of }
+import ./curve { Lines, curve_from, curve_of, peak }
 
 fn march(day: Int) -> time.Date { time.Date.of(2027, 3, day) else panic("that isn't a date") }
 
@@ -73,4 +73,21 @@ test "among any number of increases, a pass ends with the last that's high enoug
   limits = limits_with(List.filled_by(raises.size, i => (curves[i][..], raises[i].1)))
   last = raises.filter(((raised, _)) => 4 < level <= min(raised, 8)).map(it => it.1).max()
   expect last_day_of_pass(curve_of("10:{level} 200:{level}"), limits) == last.map(march)
+}
+
+// This is proved for linear curves. It doesn't go by any formula for a line.
+test "whatever the lines, a test never passes with a point above the part's strongest" (
+  lines: (Lines, Lines),
+  levels: [u16; 4],
+  step: u16,
+) {
+  [first, second, third, other] = levels.map(level => 1 + Int(level)) else never
+  part = curve_from(lines.0, [(1, first), (30_000, second), (70_000, third)]) else never
+  (at, too_strong) = (2 + Int(step), peak(part).units + 1)
+  planned = curve_from(
+    lines.1,
+    each([(at, too_strong), (at + 1, other)], [(1, other), (at, too_strong)]),
+  ) else never
+  engineer = Allowance { standing: curve_of("0.1:1000 20000:1000") }
+  expect not judge(planned, Limits { part, engineer }).passes()
 }

@@ -1,9 +1,10 @@
 // Runs generated steps on the real server and on a plain model of the lab, which is written from
-// NOTES.md alone. Every curve here is flat, since the geometry is proved.
+// NOTES.md alone. Every curve here is flat, since share/check/ has the geometry's own proofs and
+// tests.
 import calls { Edit, Seen }
 import time
 import server/scenarios { TestClient, kill, start, wait }
-import ../share/curve { Curve, curve_of }
+import ../share/curve { Curve, Lines, curve_of }
 import ./account { signed_in }
 import ./changes { Cause }
 import ./engineers { set_limit_of }
@@ -21,19 +22,22 @@ type Which = Int where 0 <= it <= 1  // of two engineers, or of two parts
 type Days = Int where 0 <= it <= 2
 
 type Step =
-  | set_part(Which, Level)
-  | set_limit(Which, Level)
+  | set_part(Which, Level, Lines)
+  | set_limit(Which, Level, Lines)
   | grant(Which, Level, Days)
   | withdraw(Which)
   | save(Which, Which, Level)
-  | rewrite(Which, Which, Level)
+  | rewrite(Which, Which, Level, Lines)
   | delete(Which)
   | next_day
   | outage(Days)
 
 type Steps = List<Step> where it.size <= 12
 
-fn flat(level: Int) -> Text { "10:{level} 200:{level}" }
+fn flat(level: Int, lines: Lines = :linear) -> Text {
+  "{if lines is :log_log { "log " } else { "" }}10:{level} 200:{level}"
+}
+
 fn march(day: Int) -> time.Date { time.Date.of(2027, 3, 1)?.plus_days(day - 1) else never }
 
 // ## The model
@@ -46,6 +50,7 @@ data Planned {
   engineer: Which,
   part: Which,
   level: Level,
+  lines: Lines = :linear,
   has_passed: Bool = false,
   history: List<Event> = [],
 }
@@ -117,26 +122,32 @@ fn World.new() -> World {
   World { admin, people: [ann, bo], part_ids }
 }
 
-fn World.details(self, part: Which, level: Level) -> Details {
-  Details { title: "Sweep", part_id: @part_ids[part], points: curve_of(flat(level)) }
+fn World.details(self, part: Which, level: Level, lines: Lines = :linear) -> Details {
+  Details { title: "Sweep", part_id: @part_ids[part], points: curve_of(flat(level, lines: lines)) }
 }
 
-fn World.preview(self, change: impact.Change, id: Str, level: Level) -> List<(Text, Bool)> {
-  proposal = Proposal { change, id, points: curve_of(flat(level)) }
+fn World.preview(
+  self,
+  change: impact.Change,
+  id: Str,
+  level: Level,
+  lines: Lines,
+) -> List<(Text, Bool)> {
+  proposal = Proposal { change, id, points: curve_of(flat(level, lines: lines)) }
   @admin.send(Server.impact.of(proposal)).map(it => (it.id, it.would_pass))
 }
 
 fn World.take_step(self, step: Step, edit model: Model) {
   match step {
-    :set_part(part, level) => {
-      preview = @preview(:part_limit, @part_ids[part], level)
-      set_part_limit(@admin, @part_ids[part], flat(level))
+    :set_part(part, level, lines) => {
+      preview = @preview(:part_limit, @part_ids[part], level, lines)
+      set_part_limit(@admin, @part_ids[part], flat(level, lines: lines))
       model.parts[part] = level
       expect preview == model.review(:part_limit)
     }
-    :set_limit(engineer, level) => {
-      preview = @preview(:standing_limit, @people[engineer].1, level)
-      set_limit_of(@admin, @people[engineer].1, flat(level))
+    :set_limit(engineer, level, lines) => {
+      preview = @preview(:standing_limit, @people[engineer].1, level, lines)
+      set_limit_of(@admin, @people[engineer].1, flat(level, lines: lines))
       model.limits[engineer] = level
       expect preview == model.review(:standing_limit)
     }
@@ -148,12 +159,12 @@ fn World.take_step(self, step: Step, edit model: Model) {
       model.tests.push(Planned { id, engineer, part, level })
       model.note(model.tests.size - 1, none)
     }
-    :rewrite(engineer, part, level) => @rewrite(engineer, part, level, edit model)
+    :rewrite(engineer, part, level, lines) => @rewrite(engineer, part, level, lines, edit model)
     :delete(engineer) => if model.tests.find_where(it => it.engineer == engineer) is some(at) {
-      Planned { id, part, level, .. } = model.tests.remove(at)
+      Planned { id, part, level, lines, .. } = model.tests.remove(at)
       @people[engineer].0.send(Server.plans.delete(Seen.of(plans.Written {
         id,
-        details: @details(part, level),
+        details: @details(part, level, lines: lines),
       })))
     }
     :next_day => {
@@ -178,7 +189,7 @@ fn World.grant(self, raise: Raise, edit model: Model) {
     return
   }
 
-  preview = @preview(:increase, id, raise.level)
+  preview = @preview(:increase, id, raise.level, :linear)
   grant_until(@admin, id, flat(raise.level), last_day)
   model.raises.push(raise)
   expect preview == model.review(:increase_granted)
@@ -195,13 +206,21 @@ fn World.withdraw(self, engineer: Which, edit model: Model) {
 }
 
 // Rewrites the oldest.
-fn World.rewrite(self, engineer: Which, part: Which, level: Level, edit model: Model) {
+fn World.rewrite(
+  self,
+  engineer: Which,
+  part: Which,
+  level: Level,
+  lines: Lines,
+  edit model: Model,
+) {
   at = model.tests.find_where(it => it.engineer == engineer) else return
   was = copy model.tests[at]
-  change = Edit.of(@details(was.part, was.level), @details(part, level))
+  change =
+    Edit.of(@details(was.part, was.level, lines: was.lines), @details(part, level, lines: lines))
   _ = @people[engineer].0.send(Server.plans.update(was.id, change))
-  model.tests[at] = Planned { ..was, part, level }
-  if (part, level) != (was.part, was.level) { model.note(at, none) }
+  model.tests[at] = Planned { ..was, part, level, lines }
+  if (part, level, lines) != (was.part, was.level, was.lines) { model.note(at, none) }
 }
 
 fn World.compare(self, model: Model) {

@@ -81,7 +81,7 @@ test "nothing is allowed beyond a log-log limit's points, or where a linear one 
 }
 
 test "two linear lines are compared exactly, even beside a log-log one" {
-  // At 0.2 Hz this is over by 0.000,000,05 g.
+  // At 0.2 Hz this is over by 0.00000005 g.
   limits: [Str] = ["0.1:999 0.2:999 0.3:1000 20000:1000", "log 0.1:1 20000:1"]
   expect faults_of("0.1:999 20000:999.01", limits) == ["0.1-0.3"]
 }

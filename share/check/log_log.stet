@@ -2,20 +2,20 @@
 //
 // No fraction is exactly where such lines cross, so this compares the logarithms of their
 // strengths, and errs only toward allowing. It allows every frequency at which the test is within
-// the limit, and none where it's over by 0.000,01 g. That much is only tested.
+// the limit, and none where it's over by 0.00001 g. That much is only tested.
 import ./fraction { Fraction }
 import ./line { Line }
 import ./logarithm { Logarithm, one }
 import ./span { Span }
 
 // Frequencies are counted in ticks here, and this many make a step of 0.1 Hz. In one tick, two
-// lines move apart by 0.000,008 g at most.
+// lines move apart by 0.000008 g at most.
 const ticks_in_step = 1 << 32
 
 type Tick = Int where ticks_in_step <= it <= 200_000 * ticks_in_step
 
 // A test is taken to be within a limit if its logarithm is over by no more than this. It's several
-// times what rounding can add, so a touch is never a fault. Twice this is 0.000,002 g in 1,000 g.
+// times what rounding can add, so a touch is never a fault. Twice this is 0.000002 g in 1,000 g.
 const slack = one >> 30
 
 // The lines draw apart or together, and may then turn back once. So there's at most one span on
@@ -23,6 +23,8 @@ const slack = one >> 30
 pub fn allowed_spans(limit: Line, planned: Line) -> (Span?, Span?) {
   claim never panics
   claim terminates
+
+  // Nothing is allowed beyond the limit's points.
   claim every span in [result.0, result.1] {
     if span is some(it) {
       it.from.bottom == ticks_in_step

@@ -27,7 +27,6 @@ fn of_rise(high: Positive, low: Positive) -> Logarithm {
   var doublings = 0, near: Int = low
   while 2 * near <= high {
     invariant 0 <= doublings <= 60 and 1 << doublings <= near <= high
-    invariant if doublings == 0 { near == low }
 
     doublings += 1
     near *= 2

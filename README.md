@@ -2,12 +2,13 @@
 
 A vibration lab's test checker. Supervisors set a limit for each part and each engineer, and can raise an engineer's until a date. Engineers enter a planned test, and see it charted against both limits as they type, with either a pass or the frequencies at fault.
 
+- Each limit, increase and test has linear or log-log lines, in any mixture.
 - Points can be pasted from a spreadsheet, and a test that goes too far can be trimmed to fit.
 - Before saving a limit, a supervisor sees which saved tests would lose or gain a pass.
 - Open screens follow each change, and every limit and test has a history of who changed what.
 - A supervisor sees an email address with each name, so people who share one can be told apart.
 
-[NOTES.md](NOTES.md) has the rules. **Lines are straight on linear axes, and not log-log ones.**
+[NOTES.md](NOTES.md) has the rules. **Between two linear lines the check is exact. Where either is log-log, an excess of under 0.0001 g may be overlooked, and no more.** Being within a limit or touching it is never a fault.
 
 ## Starting it
 
@@ -19,17 +20,17 @@ Open http://127.0.0.1:8081 and sign in as that admin. Add a part, invite an engi
     stet test --thorough --scripts    # some of these open Chromium
 
 ## What's proved
-The check uses exact fractions, and it's proved for any curves that can be entered:
+Between two linear lines, the check uses exact fractions, and "within" below has its exact meaning. Where either line is log-log, it means what share/check/log_log.stet finds, and it's only tested that this is right to within the allowance. On those terms, it's proved for any curves that can be entered:
 - A test passes if it's within the part's limit and the engineer's at every frequency, between the points too, and otherwise it doesn't. The check never panics.
 - Every frequency at fault is marked, and every marked step of 0.1 Hz has a fault against the limit that it names.
-- No point of a test that passes is stronger than the part's strongest, or outside the part's frequencies.
+- No point of a test that passes is outside the part's frequencies. If the test and the part's limit are linear, none is stronger than the part's strongest.
 - No increase lets a test over a part's limit pass, or takes a pass from one that's within the standing limit.
 - A test that "passes through" a day passes on each day up to that one and on none after it, if nothing is changed. One that passes with no such day goes on passing.
 
 On the server, taking Stet's store and time zones on trust, whenever a call is answered:
 - A saved test is reported as passing, by itself or in any of the three lists, if and only if it's within the part's limit as it's saved now, and within its engineer's saved limit or their increases that haven't ended. The last day of its pass follows from those increases' last days. Its own report has the saved curves, and the marks for those.
 - Each list has all the tests that it's about and the user may see, and no others. An engineer may see only their own.
-- The points that are sent for a limit, an increase or a test are the ones that are saved, and so is a test's part. Saving one changes no other of its kind.
+- The points that are sent for a limit, an increase or a test are the ones that are saved, with their lines, and so is a test's part. Saving one changes no other of its kind.
 - Withdrawing an increase removes that one, and no other.
 - The limits that the page is sent for a part or an engineer are the saved ones, with just the increases that haven't ended.
 - A granted increase's last day is from today to a year ahead, and it ends at the first moment when that day is over in the lab's time zone. That last part leaves out the years 0, 9998 and 9999.
@@ -39,26 +40,29 @@ On the server, taking Stet's store and time zones on trust, whenever a call is a
 
 For every change that the server can save, by any route or job:
 - Only a supervisor changes a part. Only a supervisor sets a limit, grants an increase or ends one early, and never their own. Only its engineer saves or deletes a test.
-- Each change to a limit adds an entry with the right person, time, cause and points, and an increase's last day and reason. The exception is a limit that's removed with its part or its person. No entry is added without its change, and none is ever edited.
+- Each change to a limit adds an entry with the right person, time, cause, points and lines, and an increase's last day and reason. The exception is a limit that's removed with its part or its person. No entry is added without its change, and none is ever edited.
 - An increase is never edited. Each limit and increase is kept under its own engineer, and every test's part exists.
 - Nobody gains a test that takes them beyond 5,000.
 
 ## What's checked at run time
-- A trimmed test is offered only if it passes, and is nowhere stronger than the one that was typed. The claim on `trimmed` holds because that's checked on every call.
+- A curve is refused if it has both kinds of lines, or is log-log and has 0 g.
+- A trimmed test is offered only if it passes, and is nowhere stronger than the one that was typed, with the same allowance for log-log lines. The claim on `trimmed` holds because that's checked on every call.
 - A change is refused if it saves an increase that doesn't end with its last day, or lasts over a year. That rule isn't told the lab's time zone, so it allows for any real one.
 - A change is refused if it edits a test's history, gives a part another's name, or has an engineer set someone else's name.
 
 ## What's only tested
-- That the server answers valid calls, since the proofs above would mostly allow a refusal. That includes how few verdicts it takes to find a pass's last day.
+- That where a line is log-log, the check finds every excess of 0.0001 g and faults no touch. The prover has no logarithms. The check works them out in whole numbers, and its tests compare it with the rule's formula, to a tenth of that allowance, on extreme, random and nearly touching lines.
+- That the server answers valid calls, since the proofs above would mostly allow a refusal. That includes how few comparisons it takes to find a pass's last day.
 - A test's history, "Lost its pass", and the preview of a change. src/model.tests compares these and the lists with a plain model, over generated steps and outages.
 - That no other reply or refusal gives away another engineer's limit, increases or tests, or whether they have any.
 - That no other reply gives an engineer an address, and that a supervisor sees the right one with every name.
 - That the 5,001st test gets its own message, and that someone who has more can still edit and delete them.
 - Invitations, roles and passwords. The request search can't follow a mailed link, so src/people.tests generates those steps itself.
-- That trimming takes off little more than it has to.
+- That trimming keeps a test's lines, takes off little more than it has to, and finds an offer. With log-log lines it searches for few points and not the very fewest, so it may miss one that only just fits in 100.
+- That data and unfinished forms from before log-log lines open as Linear.
 - The order of the lists, and the names and figures in them.
-- All of the page, including the chart and the figures that describe a fault, which use floats. So it's only tested that a form sends the points that were typed, pasted or shown.
-- Stale screens, races, lost replies and crashes. Two of the race tests run in about a dozen orders each, and the race for the last of 5,000 tests in one. test/largest.mjs runs that race on the built server too, with 100-point curves, and lists 800 tests under 100 increases.
+- All of the page, including the chart and the figures that describe a fault, which use floats. So it's only tested that a form sends the points and lines that were typed, pasted or shown.
+- Stale screens, races, lost replies and crashes. Two of the race tests run in about a dozen orders each, and the race for the last of 5,000 tests in one. test/largest.mjs runs that race on the built server too, with 100-point curves, lists 800 tests under 100 increases, and times 5,000 log-log tests.
 
 All of this goes by accounts, so a supervisor or an admin with a second address can get round "never their own", though the history shows other supervisors that address. An open test's "As of" time can also show an engineer when someone has saved something, though not who or what.
 

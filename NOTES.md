@@ -1,12 +1,12 @@
 # Notes
 
 ## Open questions about the spec
-- Should "Trim to fit" offer anything where a limit is too steep for points 0.1 Hz apart to stay within 2% of it, as with a linear test under a log-log line that falls from 1,000 g to 10 g in 0.5 Hz? It does: what those steps cost is counted as what it must give up.
+- Should an engineer see whom their own limit was copied from? They don't: "copied from Bo" would tell them exactly what Bo's limit was, and an engineer sees nobody else's. They read the ordinary "Admin set the limit", and only a supervisor reads the rest.
 
 ## Rules that always hold
 Who may do what:
 - Nobody sees anything until a supervisor has invited them.
-- An engineer sees every part and its limit, their own limit and increases, and their own tests. They see nobody else's limit or tests.
+- An engineer sees every part and its limit, their own limit and increases, and their own tests. They see nobody else's limit or tests, so they aren't told that their own limit was copied, or from whom.
 - A supervisor sees everything, and sets the limits. They can plan tests too, under a limit that another supervisor sets.
 - A supervisor can always tell which account a limit, a test or a change belongs to. Wherever they're shown a name, its email address comes with it, even in an old entry or for someone who is disabled.
 - An engineer sees names alone. No reply to an engineer has another person's email address.
@@ -28,6 +28,8 @@ What passes:
 What's kept:
 - A curve never parts from its choice of lines. It's judged, charted, copied and recorded with the one that it was saved with.
 - Every change to a limit is recorded with who made it, when, and what it was, unless the limit goes with a deleted part or a withdrawn invitation. The record has nothing else, and is never edited.
+- An entry says that a limit was copied from someone only if they were chosen, and it was exactly their standing limit when it was saved.
+- A copy of a limit is made once. It changes nobody else's limit, and a later change to either limit leaves the other alone.
 - Every test's part exists.
 - No save takes anyone beyond 5,000 tests, even when two arrive at once. That goes for supervisors too. Someone who already has more keeps them all, and can edit and delete them.
 
@@ -44,6 +46,10 @@ What's kept:
 - An increase needs a reason, has to go beyond the standing limit somewhere, and lasts a year at most. It includes its last day.
 - An increase or a copy that's begun from a test has the points and the lines that the test had when the form was opened, even if its engineer changes them meanwhile.
 - Lowering a standing limit leaves the increases in force. An increase can't be edited, only withdrawn and granted again.
+- "Copy from", on the form for a standing limit, lists by name everyone else on the list of engineers who has one, including the supervisor who is choosing. It's left out if there's nobody.
+- Choosing someone there replaces the form's points and lines with their standing limit's, without their increases. The form doesn't follow a later change to their limit, and nothing is saved until "Save limit".
+- The last person chosen counts, even if they've been disabled since, and nobody does if the choice has been cleared. If what's saved isn't exactly their standing limit at that moment, it's saved with an ordinary entry. Saving the limit that the engineer already has adds no entry.
+- A copy's entry ends "copied from Bo (bo@example.com)", even once Bo is disabled. If his invitation is withdrawn, it ends "copied from someone who never joined", even if that address is invited again.
 - An increase ends at the midnight that was worked out when it was granted, even if the lab's time zone is changed later.
 - An increase that runs out is dated by its own midnight in the histories, even if the server was down then.
 - A test has no date, so a verdict says whether it may run now. If a pass rests on an increase, the test says which day is its last.
@@ -54,6 +60,6 @@ What's kept:
 - Invitations and changes of role aren't in any history.
 - Someone who is disabled leaves the list of engineers, but their limit and their tests stay, and so do the parts of those tests.
 - A paste of several lines replaces all of a form's points, or none of them if any line can't be read, and leaves the choice of lines alone. One can't be read if it has a number such as 2,000 or 2.000 that could be entered as two or as two thousand, and the refusal names the first one with both readings. If only one reading could be entered, as with 1,250 Hz or 1,500 g, the refusal says just that the line isn't a point, though 1.500 g is read as 1.5. A first line with no digits is skipped as a heading, so any units in it are ignored.
-- A form for a test, a part, a limit or an increase keeps what has been entered on that device, until it's saved or canceled, or its person signs out.
-- "Trim to fit" keeps the test's lines. Where a log-log line is involved, it gives up at most 2% or 0.05 g more than it must, whichever is larger, except within 0.1 Hz of a bend or a step. If that would take over 100 points, or a log-log zero, it offers nothing. It keeps the typed points that it can, unless that would take over 100.
+- A form for a test, a part, a limit or an increase keeps what has been entered on that device, including whom a limit is copied from, until it's saved or canceled, or its person signs out.
+- "Trim to fit" keeps the test's lines. Where a log-log line is involved, it gives up at most 2% or 0.05 g more than it must, whichever is larger, except within 0.1 Hz of a bend or a step. If that would take over 100 points, or a log-log zero, it offers nothing. It keeps the typed points that it can, unless that would take over 100. Where a limit is too steep for points 0.1 Hz apart to stay that close, it still offers a test, and what those steps cost counts as what it must give up.
 - A chart's views are "Linear", "Log" and "Log-log". The last has both axes logarithmic, with 0 g at the bottom edge. Until someone picks a view, a chart that has a log-log curve opens in that one. Every view shows each curve's true shape, and the legend marks the log-log ones.

@@ -26,6 +26,9 @@ pub fn engineer(db: State, user: User, id: Str) -> Reader {
   private_rows.read_as(id)
 }
 
+// To say that an engineer's limit was copied from Bo is to tell them what Bo's was.
+pub fn may_see_sources(user: User) -> Bool { is_supervisor(user) }
+
 pub fn may_change_limit(user: User, engineer_id: Str) -> Bool {
   is_supervisor(user) and user.id != engineer_id
 }

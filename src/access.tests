@@ -128,6 +128,24 @@ test "an engineer can't tell whether another has a test, a limit or an increase"
   })
 }
 
+test "an engineer can't tell whose limit theirs was copied from, or that it was" with scenarios {
+  set_time_limit(5m)
+  two_worlds.run(play, worlds => {
+    (lab, (_, bo_id)) = (open_lab(), invited("bo"))
+    (was, points) = (Limit { points: curve_of("10:4 200:4") }, curve_of("10:5 200:5"))
+    set_limit_of(lab.admin, bo_id, "10:5 200:5")
+    copied = Edit<Limit?>.of(was, Limit { points, copy_from: bo_id })
+    typed = Edit<Limit?>.of(was, Limit { points })
+    _ = worlds.secretly_either(
+      owner: lab.admin,
+      outsiders: [lab.ann, anonymous()],
+      () => lab.admin.post_call(Server.engineers.set_limit(lab.ann_id, copied)),
+      () => lab.admin.post_call(Server.engineers.set_limit(lab.ann_id, typed)),
+    )
+    write_a_test(lab)
+  })
+}
+
 fn allow(supervisor: TestClient, id: Str, limit: Str, is_increase: Bool) -> Reply {
   points = curve_of(limit)
   if is_increase {

@@ -7,9 +7,18 @@ import ../share/who { Who }
 import ./access
 import ./account
 import ./outcomes
+import ./roles { Role }
 import ./state { Change, Increase, State }
 
 pub type Cause = state.Cause
+
+// Whom a limit was copied from.
+pub type Source = person(Who) | never_joined
+
+// Only a withdrawn invitation takes a name away.
+fn Source.new(db: State, id: Str) -> Source {
+  if db.names.has(id) { :person(account.who(db, id)) } else { :never_joined }
+}
 
 // `by` is empty for an increase that ran out.
 pub data Entry {
@@ -20,24 +29,30 @@ pub data Entry {
   points: Curve,
   last_day: time.Date?,
   reason: Text,
+  copied_from: Source?,
 }
 
-fn Entry.new(db: State, id: Str, change: Change) -> Entry {
-  Change { at, by, cause, points, last_day, reason } = change
-  Entry { id, at, by: account.who(db, by), cause, points, last_day, reason }
+fn Entry.new(db: State, user: User, id: Str, change: Change) -> Entry {
+  Change { at, by, cause, points, last_day, reason, copied_from } = change
+  source = if access.may_see_sources(user) { copied_from.map(it => Source(db, it)) } else { none }
+  Entry { id, at, by: account.who(db, by), cause, points, last_day, reason, copied_from: source }
 }
 
 // These give the newest first.
-export query of_part(_: User, db: State, id: Text) -> List<Entry> {
-  db.part_changes.all().under(id).reversed().map(row => Entry(db, row.key().1, row.value()))
+export query of_part(user: User, db: State, id: Text) -> List<Entry> {
+  db.part_changes.all().under(id).reversed().map(row => Entry(db, user, row.key().1, row.value()))
 }
 
 export query of_engineer(user: User, db: State, id: Text) -> List<Entry> {
+  claim if succeeds and user.role < Role.supervisor.rank() {
+    every entry in result { entry.copied_from is none }
+  }
+
   reader = access.engineer(db, user, id)
   db.engineer_changes.all()
     .under(id)
     .reversed()
-    .map(row => Entry(db, row.key().1, access.opened(row.value(), reader)))
+    .map(row => Entry(db, user, row.key().1, access.opened(row.value(), reader)))
 }
 
 // Call these once the limit has been changed. They also note which tests that has affected.
@@ -47,12 +62,19 @@ pub fn record_part_limit(edit db: State, edit tx: Tx, part_id: Str, points: Curv
   outcomes.review(edit db, edit tx, db.plans.all_with_key(it => it.part, part_id).keys(), change)
 }
 
-pub fn record_standing_limit(edit db: State, edit tx: Tx, engineer: Reader, points: Curve) {
+pub fn record_standing_limit(
+  edit db: State,
+  edit tx: Tx,
+  engineer: Reader,
+  points: Curve,
+  copied_from: Text?,
+) {
   record(edit db, edit tx, engineer, Change {
     at: tx.now,
     by: tx.user_id,
     cause: :standing_limit,
     points,
+    copied_from,
   })
 }
 

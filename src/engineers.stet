@@ -11,7 +11,10 @@ import ./changes
 import ./limits
 import ./state { State }
 
-pub data Limit { points: Curve }
+// `copy_from` is the last person who was chosen in the form. It's here so that an unfinished form
+// keeps it with the points, and a saved limit never has one.
+pub data Limit { points: Curve, copy_from: Text? = none }
+
 pub data Engineer { key id: Text, who: Who, allowance: Allowance, may_change: Bool }
 
 export query list(staff: Staff, db: State, now: Now) -> List<Engineer> {
@@ -43,7 +46,7 @@ export query own_allowance(user: User, db: State, now: Now) -> Allowance {
 
 // The form begins from none if the engineer has no limit yet.
 export mutation set_limit(
-  _: Staff,
+  staff: Staff,
   edit db: State,
   edit tx: Tx,
   id: Text,
@@ -52,19 +55,33 @@ export mutation set_limit(
   // The limit that was entered is the one that's saved, and nobody else's changes.
   spec engineer = private_rows.read_as(id)
   claim if succeeds {
-    result == change.over(limits.standing(old db, engineer).map(points => Limit { points }))
-      and result is some(limit)
-      and limits.saved_limit(db, engineer) == limit.points
+    change.over(limits.standing(old db, engineer).map(points => Limit { points })) is some(entered)
+      and result == Limit { points: entered.points }
+      and limits.saved_limit(db, engineer) == entered.points
       and db.limits.differs_only_at(old db.limits, id)
   }
 
   reader = access.limit_to_change(db, tx, id)
   saved = limits.standing(db, reader).map(points => Limit { points })
-  limit = change.over(saved) else fail calls.invalid("Enter the limit's points.")
+  entered = change.over(saved) else fail calls.invalid("Enter the limit's points.")
+  limit = Limit { points: entered.points }
   if limit != saved {
+    source = source_of(db, User.of_staff(staff), entered)
     db.limits.put(id, Private(id, state.Limit { points: limit.points }))
-    changes.record_standing_limit(edit db, edit tx, reader, limit.points)
+    changes.record_standing_limit(edit db, edit tx, reader, limit.points, copied_from: source)
   }
 
   limit
+}
+
+// The person who was chosen, if that's exactly their standing limit now. Since they were chosen,
+// the form or their limit may have been changed, or their invitation withdrawn.
+fn source_of(db: State, user: User, entered: Limit) -> Text? {
+  chosen = try entered.copy_from
+  if not db.names.has(chosen) { return none }
+  if limits.standing(db, access.engineer(db, user, chosen)) == entered.points {
+    chosen
+  } else {
+    none
+  }
 }

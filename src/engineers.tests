@@ -8,11 +8,12 @@ import ./people { invited }
 
 with scenarios
 
-pub fn set_limit_of(supervisor: TestClient, id: Str, points: Str) {
+pub fn set_limit_of(supervisor: TestClient, id: Str, points: Str, copy_from: Text? = none) {
   saved =
     supervisor.send(Server.engineers.one(id)).allowance.standing.map(it => Limit { points: it })
   _ = supervisor.send(Server.engineers.set_limit(id, Edit.of(saved, some(Limit {
     points: curve_of(points),
+    copy_from,
   }))))
 }
 

@@ -240,8 +240,11 @@ test "points that were kept say so, and don't undo a lowering that was saved mea
 // Each line has a form's name, and what the page kept of it before there was a choice of lines.
 const old_drafts: Str = embed "before_lines/drafts.txt"
 
-fn keep_old_draft(tab: BrowserTab, name: Str, ids: [(Str, Str)]) {
-  var draft = Text(old_drafts.lines().filter_map(line => line.strip_prefix("{name} "))[0])
+// The same for a limit's form, from when it had lines but no "Copy from".
+const drafts_before_copying: Str = embed "before_copying/drafts.txt"
+
+fn keep_old_draft(tab: BrowserTab, name: Str, ids: [(Str, Str)], drafts: Str = old_drafts) {
+  var draft = Text(drafts.lines().filter_map(line => line.strip_prefix("{name} "))[0])
   for (mark, id) in ids { draft = draft.replace(mark, id) }
   tab.store(:unsent, "stet-draft/old", draft)
   tab.reload()
@@ -270,6 +273,18 @@ test "an old form for someone's first limit comes back too" {
     keep_old_draft(tab, "first_limit", [("ENGINEER", id)])
     tab.click("Save limit")
     expect lab.admin.send(Server.engineers.one(id)).allowance.standing == curve_of("10:2 90:3")
+  })
+}
+
+test "a limit's form that was left unfinished before there was copying comes back as it was" {
+  play(() => {
+    (lab, (_, bo_id)) = (open_lab(), people.invited("bo"))
+    (name, id) = each(("limit", copy lab.ann_id), ("first_limit", copy bo_id))
+    tab = lab.admin.open_tab("/engineers/{id}/limit")
+    keep_old_draft(tab, name, [("ENGINEER", id)], drafts: drafts_before_copying)
+    tab.reload()
+    tab.click("Save limit")
+    expect lab.admin.send(Server.engineers.one(id)).allowance.standing == curve_of("log 10:2 90:3")
   })
 }
 

@@ -24,6 +24,7 @@ type Days = Int where 0 <= it <= 2
 type Step =
   | set_part(Which, Level, Lines)
   | set_limit(Which, Level, Lines)
+  | copy_limit(Which, Which, Level?, Lines?)  // to whom, from whom, and what's then changed
   | grant(Which, Level, Days)
   | withdraw(Which)
   | save(Which, Which, Level)
@@ -44,6 +45,7 @@ fn march(day: Int) -> time.Date { time.Date.of(2027, 3, 1)?.plus_days(day - 1) e
 
 data Raise { engineer: Which, level: Level, last_day: Int }
 data Event { day: time.Date, cause: Cause?, passes: Bool }
+data Setting { engineer: Which, level: Level, lines: Lines, copied_from: Which? = none }
 
 data Planned {
   id: Text,
@@ -60,8 +62,26 @@ data Model {
   today: Int = 1,
   parts: List<Int> = [4, 2],
   limits: List<Int> = [1, 0],
+  settings: List<Setting> = [Setting { engineer: 0, level: 1, lines: :linear }],
   raises: List<Raise> = [],
   tests: List<Planned> = [],
+}
+
+fn Model.limit_of(self, engineer: Which) -> (Level, Lines)? {
+  @settings.last_where(it => it.engineer == engineer).map(it => (it.level, it.lines))
+}
+
+fn Model.set_limit(edit self, engineer: Which, level: Level, lines: Lines, chosen: Which?) {
+  if @limit_of(engineer) == (level, lines) { return }
+  is_copy = chosen is some(source) and @limit_of(source) == (level, lines)
+  @settings.push(Setting {
+    engineer,
+    level,
+    lines,
+    copied_from: if is_copy { chosen } else { none },
+  })
+
+  @limits[engineer] = level
 }
 
 fn Model.passes_on(self, day: Int, planned: Planned) -> Bool {
@@ -145,11 +165,11 @@ fn World.take_step(self, step: Step, edit model: Model) {
       model.parts[part] = level
       expect preview == model.review(:part_limit)
     }
-    :set_limit(engineer, level, lines) => {
-      preview = @preview(:standing_limit, @people[engineer].1, level, lines)
-      set_limit_of(@admin, @people[engineer].1, flat(level, lines: lines))
-      model.limits[engineer] = level
-      expect preview == model.review(:standing_limit)
+    :set_limit(engineer, level, lines) => @set_limit(engineer, level, lines, none, edit model)
+    :copy_limit(engineer, chosen, level, lines) => {
+      // The server can be sent someone who has no limit, though the form wouldn't offer them.
+      theirs = model.limit_of(chosen) else (1, :linear)
+      @set_limit(engineer, level else theirs.0, lines else theirs.1, chosen, edit model)
     }
     :grant(engineer, level, days) =>
       @grant(Raise { engineer, level, last_day: model.today + days }, edit model)
@@ -179,6 +199,21 @@ fn World.take_step(self, step: Step, edit model: Model) {
       model.pass_days(days + 1)
     }
   }
+}
+
+fn World.set_limit(
+  self,
+  engineer: Which,
+  level: Level,
+  lines: Lines,
+  chosen: Which?,
+  edit model: Model,
+) {
+  (id, copy_from) = (@people[engineer].1, chosen.map(it => @people[it].1))
+  preview = @preview(:standing_limit, id, level, lines)
+  set_limit_of(@admin, id, flat(level, lines: lines), copy_from: copy_from)
+  model.set_limit(engineer, level, lines, chosen)
+  expect preview == model.review(:standing_limit)
 }
 
 fn World.grant(self, raise: Raise, edit model: Model) {
@@ -223,8 +258,22 @@ fn World.rewrite(
   if (part, level, lines) != (was.part, was.level, was.lines) { model.note(at, none) }
 }
 
+fn World.compare_limits(self, model: Model, engineer: Which) {
+  (person, id) = @people[engineer]
+  expect person.send(Server.engineers.own_allowance()).standing
+    == model.limit_of(engineer).map(((level, lines)) => curve_of(flat(level, lines: lines)))
+  expect person.send(Server.changes.of_engineer(id)).all(it => it.copied_from is none)
+
+  due = model.settings.filter(it => it.engineer == engineer).reversed()
+  entries = @admin.send(Server.changes.of_engineer(id)).filter(it => it.cause is :standing_limit)
+  expect entries.map(it => it.points) == due.map(it => curve_of(flat(it.level, lines: it.lines)))
+  expect entries.map(it => if it.copied_from is some(:person(who)) { some(who.id) } else { none })
+    == due.map(it => it.copied_from.map(source => @people[source].1))
+}
+
 fn World.compare(self, model: Model) {
   for engineer, (person, _) in @people {
+    @compare_limits(model, engineer)
     own = model.tests.filter(it => it.engineer == engineer).reversed()
     rows = person.send(Server.overview.everything())
     expect rows.map(row => row.id) == own.map(it => it.id)
@@ -258,4 +307,15 @@ test "the lists, the histories and the previews agree with a plain model" (steps
 test "if two increases run out during an outage, the pass is lost with the later one"
     with scenarios {
   follow([:save(0, 0, 2), :grant(0, 2, 1), :grant(0, 2, 0), :outage(1)])
+}
+
+test "a copy can be copied back, and nobody is their own source" with scenarios {
+  follow([
+    :copy_limit(1, 0, none, none),
+    :set_limit(0, 3, :log_log),
+    :copy_limit(0, 1, none, none),
+    :copy_limit(0, 0, 2, none),
+    :copy_limit(1, 0, none, :log_log),
+    :copy_limit(1, 0, 2, :linear),
+  ])
 }

@@ -11,6 +11,7 @@ fn Change.is_of_part(self, author: Author, old_part: Part?, new_part: Part?) -> 
   new_part is some(part)
     and old_part?.limit != part.limit
     and @sets(part.limit, :part_limit, author)
+    and @copied_from is none
 }
 
 fn Change.is_of_limit(self, author: Author, engineer: Reader, new_row: Private<Limit>?) -> Bool {
@@ -60,6 +61,16 @@ fn Change.describes(self, increase: Increase, author: Author) -> Bool {
     and @points == increase.points
     and @last_day == increase.last_day
     and @reason == increase.reason
+    and @copied_from is none
+}
+
+// If it names someone as copied from, the change found them with just those points and lines, and
+// left their limit alone.
+fn Change.has_true_source(self, before: State, after: State) -> Bool {
+  source_id = @copied_from else return true
+  stored = before.limits.get(source_id) else return false
+  stored.read(private_rows.read_as(source_id))?.points == @points
+    and after.limits.get(source_id) == stored
 }
 
 // ## Every change has its entry
@@ -128,7 +139,9 @@ fn is_truthful(before: State, after: State, author: Author) -> Bool {
       stored = row else return false
       entry = stored.read(engineer) else return false
       limit = after.limits.get(key.0)
-      is_of_limit = limit != before.limits.get(key.0) and entry.is_of_limit(author, engineer, limit)
+      is_of_limit = limit != before.limits.get(key.0)
+        and entry.is_of_limit(author, engineer, limit)
+        and entry.has_true_source(before, after)
       is_of_limit or any_change(after.increases, before.increases, key.0, (old_row, new_row) => {
         entry.is_of_increase(author, old_row?.read(engineer), new_row?.read(engineer))
       })

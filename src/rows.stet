@@ -89,7 +89,8 @@ pub type Cause =
   | increase_withdrawn
   | increase_expired
 
-// `by` is a user's id, or empty for the server itself. Only an increase has a day and a reason.
+// `by` is a user's id, or empty for the server itself. Only an increase has a day and a reason,
+// and only a standing limit can have been copied from someone.
 pub data Change {
   at: Moment,
   by: Text,
@@ -97,6 +98,7 @@ pub data Change {
   points: Curve,
   last_day: time.Date? = none,
   reason: Text = "",
+  copied_from: Text? = none,
 }
 
 // How a test stood after a change to a limit, or after it was saved if `cause` is none.

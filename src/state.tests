@@ -282,6 +282,39 @@ test "the record has only what happened" {
   }) == "the record has only what happened"
 }
 
+// Bo's standing limit is `his`, and Sue's entry for Ann says that it was copied from `source`.
+fn broken_by_copy(
+  his: Str,
+  source: Str,
+  act: Act = :set_limit,
+  changes_his: Bool = false,
+) -> Text? {
+  var before = sample_state()
+  before.limits.put("bo", Private("bo", Limit { points: curve_of(his) }))
+  broken_from(before, "sue", current => {
+    act.perform(edit current, "ann")
+    act.record(edit current, "ann", Change { ..act.true_entry("sue"), copied_from: source })
+    if changes_his {
+      points = curve_of(if his == "10:9 100:9" { "10:1 100:1" } else { "10:9 100:9" })
+      current.limits.put("bo", Private("bo", Limit { points }))
+      act.record(edit current, "bo", Change { ..act.true_entry("sue"), points })
+    }
+  })
+}
+
+test "an entry says that a limit was copied only from someone who had just that one, and keeps it" {
+  (same, rule) = ("10:9 100:9", "the record has only what happened")
+  expect broken_by_copy(same, "bo") is none
+  expect broken_by_copy(each("10:9 100:8", "log 10:9 100:9", "10:9 50:9 100:9"), "bo") == rule
+  expect broken_by_copy(same, each("ann", "cy")) == rule
+  expect broken_by_copy(each(same, "10:1 100:1"), "bo", changes_his: true) == rule
+}
+
+test "nothing but a standing limit is recorded as copied" {
+  act = each(Act.set_part, Act.grant, Act.withdraw, Act.tidy)
+  expect broken_by_copy("10:9 100:9", "bo", act: act) == "every change to a limit is recorded"
+}
+
 test "the record of changes is never edited" {
   expect not is_allowed(
     "sue",

@@ -1,13 +1,14 @@
-// Stet puts a kept form back only if its rows still have the same fields. So this gives Linear
-// lines to the points of any form that was left unfinished before there was a choice.
+// Stet puts a kept form back only if its records still have the same fields. So this converts the
+// forms that were left unfinished before there was a choice of lines, or before "Copy from".
 import json { Tree }
 
-// How Stet describes a field of a row, in a kept form.
-fn field_of(kind: Str) -> Text {
-  `{"kind":"`
-    + kind
-    + `","isOptional":false,"names":[],"parts":[],"rowKey":null,"hasPassword":false}`
+// How Stet describes a field of a record, in a kept form.
+fn field_of(kind: Str, is_optional: Bool = false) -> Text {
+  `{"kind":"` + kind + `","isOptional":` + "{is_optional}" + `,"names":[],"parts":[` + ending
 }
+
+// What follows the last of a description's parts.
+const ending = `],"rowKey":null,"hasPassword":false}`
 
 const numbers: Text = "{field_of("number")},{field_of("number")}"
 const old_fields: Text = `["hertz","strength"],"parts":[` + numbers
@@ -28,16 +29,24 @@ pub fn upgrade_all() {
 // It's none if there's nothing to change.
 fn upgraded(kept: Str) -> Text? {
   var draft = try Tree.read_json(kept)
-  (presets, changes) = (copy try draft.get("presets"), copy try draft.get("changes"))
-  if not (presets.json() + changes.json()).contains(old_fields.replace(`"`, `\"`)) { return none }
+  (old_presets, old_changes) = (copy try draft.get("presets"), copy try draft.get("changes"))
+  var presets = copy old_presets, changes = copy old_changes
+  if (presets.json() + changes.json()).contains(old_fields.replace(`"`, `\"`)) {
+    (presets, changes) = (with_lines(presets), with_lines(changes))
+  }
+
+  presets = with_copy_from(presets) else presets
+  if presets == old_presets and changes == old_changes { return none }
 
   // A draft's key ends with what its form began from.
-  key = (try draft.get("key")?.as_text()).replace(presets.json(), with_lines(presets).json())
+  key = (try draft.get("key")?.as_text()).replace(old_presets.json(), presets.json())
   _ = draft.put("key", :text(key))
-  _ = draft.put("presets", with_lines(presets))
-  _ = draft.put("changes", with_lines(changes))
+  _ = draft.put("presets", presets)
+  _ = draft.put("changes", changes)
   draft.json()
 }
+
+// ## Linear lines for every point
 
 fn with_lines(tree: Tree) -> Tree {
   match tree {
@@ -51,3 +60,29 @@ fn with_lines(tree: Tree) -> Tree {
 
 // Only a point is made of just two of these.
 fn is_field(entry: Tree) -> Bool { entry is :list([_, _, _, _, _, :list([])]) }
+
+// ## Nobody to copy from
+
+const old_limit = `{"kind":"record","isOptional":true,"names":["points"]`
+const new_limit = `{"kind":"record","isOptional":true,"names":["points","copy_from"]`
+
+// How Stet keeps an optional that's none.
+const none_entry = `[5,"","",null,false,[]]`
+
+// Only the form for someone's first limit holds a whole Limit, as its one preset. This is none for
+// any other.
+fn with_copy_from(presets: Tree) -> Tree? {
+  :list([:list([path, :text(description), was, now])]) = presets else return none
+  fields = try (try description.strip_prefix(old_limit)).strip_suffix(ending)
+  described = "{new_limit}{fields},{field_of("text", is_optional: true)}{ending}"
+  :list([:list([path, :text(described), with_none(was), with_none(now)])])
+}
+
+// Each list in a record's entry has an item for each of its fields.
+fn with_none(record: Tree) -> Tree {
+  :list(items) = record else return record
+  :list(items.map(item => match item {
+    :list(fields) => :list(fields + [Tree.read_json(none_entry) else never])
+    else => item
+  }))
+}

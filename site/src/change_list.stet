@@ -41,4 +41,9 @@ view WhatHappened(entry: Entry) {
     :increase_withdrawn => { <Name who={entry.by}/>" withdrew {increase}" }
     :increase_expired => "An increase ran out"
   }
+  match entry.copied_from {
+    some(:person(who)) => { ", copied from "<Name who={who}/> }
+    some(:never_joined) => ", copied from someone who never joined"
+    none => {}
+  }
 }

@@ -7,7 +7,7 @@ import ../../share/curve { Strength }
 import ../../share/who { Who }
 import ../../src/account { Addresses }
 import ../../src/engineers { Engineer }
-import ../../src/people
+import ../../src/people { Person }
 import ./layout { Shell }
 import ./names { Address }
 import ./words
@@ -28,14 +28,17 @@ fn Row.new(engineer: Engineer, addresses: Addresses?) -> Row {
   }
 }
 
+// Someone who is disabled leaves the list.
+pub fn listed(everyone: [Engineer], accounts: [Person]) -> List<Engineer> {
+  gone = accounts.filter(person => person.is_disabled).map(person => person.id)
+  everyone.filter(engineer => not gone.has(engineer.id))
+}
+
 view EngineersScreen() at "/engineers" in Shell {
   live everyone = await Server.engineers.list()
   live accounts = await Server.people.list()
   live addresses = Server.account.addresses()
-  live gone = @accounts.filter(person => person.is_disabled).map(person => person.id)
-  live rows = @everyone
-    .filter(engineer => not @gone.has(engineer.id))
-    .map(engineer => Row(engineer, @addresses))
+  live rows = listed(@everyone, @accounts).map(engineer => Row(engineer, @addresses))
   live columns = [
     data_table.column("label", "Engineer", cell_class: "wrap"),
     data_table.column("range", "Limit covers", sortable: false),

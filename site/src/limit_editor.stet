@@ -4,7 +4,10 @@ import editing { Draft }
 import router
 import ../../share/allowance { Allowance }
 import ../../src/engineers { Engineer, Limit }
+import ../../src/people
 import ./chart/chart { Chart }
+import ./copy_from_field { CopyFromField }
+import ./engineers_screen
 import ./impact_panel { ImpactPanel }
 import ./layout { FormButtons, SupervisorShell }
 import ./names
@@ -13,16 +16,19 @@ import ./traces
 
 view LimitEditor(id: Text) at "/engineers/{id}/limit" in SupervisorShell {
   live engineer = await Server.engineers.one(id)
+  live everyone = await Server.engineers.list()
+  live accounts = await Server.people.list()
+  live others = engineers_screen.listed(@everyone, @accounts).filter(it => it.id != id)
 
   <names.Heading who={@engineer.who} text="Set {@engineer.who.name}'s limit"/>
   if @engineer.may_change {
-    <LimitForm engineer={@engineer} on.done={router.push("/engineers/{id}")}/>
+    <LimitForm engineer={@engineer} others={@others} on.done={router.push("/engineers/{id}")}/>
   } else {
     <p class="alert warning">"You can't change your own limit. Ask another supervisor."</p>
   }
 }
 
-view LimitForm(engineer: Engineer, on.done) {
+view LimitForm(engineer: Engineer, others: List<Engineer>, on.done) {
   live saved = engineer.allowance.standing
   var draft = Draft.of(@saved.map(points => Limit { points }))
     .preset((edit new) => add_blank_points(edit new.points))
@@ -39,6 +45,11 @@ view LimitForm(engineer: Engineer, on.done) {
     }
   >
     <div class="stack">
+      <CopyFromField
+        others={others}
+        chosen={edit @draft.copy_from}
+        on.choose={@draft.points.set(value)}
+      />
       <PointsField label="The most that they may use" points={edit @draft.points}/>
       if not engineer.allowance.increases.is_empty() {
         <p class="alert">"Their increases stay in force, even if you lower this."</p>

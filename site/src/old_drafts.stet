@@ -30,12 +30,10 @@ pub fn upgrade_all() {
 fn upgraded(kept: Str) -> Text? {
   var draft = try Tree.read_json(kept)
   (old_presets, old_changes) = (copy try draft.get("presets"), copy try draft.get("changes"))
-  var presets = copy old_presets, changes = copy old_changes
-  if (presets.json() + changes.json()).contains(old_fields.replace(`"`, `\"`)) {
-    (presets, changes) = (with_lines(presets), with_lines(changes))
-  }
-
-  presets = with_copy_from(presets) else presets
+  lacks_lines = (old_presets.json() + old_changes.json()).contains(old_fields.replace(`"`, `\"`))
+  changes = if lacks_lines { with_lines(old_changes) } else { old_changes }
+  lined_presets = if lacks_lines { with_lines(old_presets) } else { old_presets }
+  presets = with_copy_from(lined_presets) else lined_presets
   if presets == old_presets and changes == old_changes { return none }
 
   // A draft's key ends with what its form began from.

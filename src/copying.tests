@@ -1,0 +1,193 @@
+// Copying one engineer's standing limit to another.
+import test_tabs { BrowserTab, css, role }
+import server/scenarios { TestClient, kill, start, wait }
+import ../share/curve { Curve, curve_of }
+import ./account { signed_in }
+import ./engineers { set_limit_of }
+import ./increases { grant_until }
+import ./main { play }
+import ./parts { add_part }
+import ./people { invited_as }
+import ./plans { Lab, faults_listed, headline }
+
+with scenarios, test_tabs
+
+const bo = "Bo (bo@example.com)"
+const ann = "Ann (ann@example.com)"
+const bos_limit = "log 100:10 2000:1"
+const ordinary = "Admin (admin@example.com) set the limit"
+const copied_from_bo = "Admin (admin@example.com) set the limit, copied from Bo (bo@example.com)"
+
+// Ann's limit has Bo's points, but is linear. Bo has an increase too, and Cy has no limit.
+type Team {
+  admin: TestClient,
+  ann: TestClient,
+  ann_id: Text,
+  bo_id: Text,
+  cy_id: Text,
+  sweep: Text,
+}
+
+fn Team.new() -> Team {
+  // They join out of order, so that a list has to be sorted.
+  (admin, bo_id, cy_id) = (signed_in("admin"), invited_as("Bo", "bo").1, invited_as("Cy", "cy").1)
+  (her, ann_id) = invited_as("Ann", "ann")
+  set_limit_of(admin, bo_id, bos_limit)
+  grant_until(admin, bo_id, "100:15 2000:15", "2027-03-05")
+  set_limit_of(admin, ann_id, "100:10 2000:1")
+  lab = Lab { admin, ann: her, ann_id, mirror: add_part(admin, "Mirror", "10:20 2000:20") }
+  Team { admin, ann: her, ann_id, bo_id, cy_id, sweep: lab.plan("Sweep", "500:3 1000:3") }
+}
+
+fn Team.form_for(self, id: Str) -> BrowserTab { @admin.open_tab("/engineers/{id}/limit") }
+
+fn Team.limit_of(self, id: Str) -> Curve? {
+  @admin.send(Server.engineers.one(id)).allowance.standing
+}
+
+fn Team.history_of(self, id: Str) -> List<Text> { history(@admin.open_tab("/engineers/{id}")) }
+
+fn Team.copy_to(self, id: Str, source: Str) {
+  tab = @form_for(id)
+  choose(tab, source)
+  tab.click("Save limit")
+}
+
+fn history(tab: BrowserTab) -> List<Text> { tab.texts(css(".changes strong")) }
+
+fn offered(tab: BrowserTab) -> List<Text> {
+  tab.click("Copy from")
+  labels = tab.texts(css(`[role="option"]`))
+  tab.press("escape")
+  labels
+}
+
+fn choose(tab: BrowserTab, label: Str) {
+  tab.click("Copy from")
+  tab.click(role(:option, label))
+}
+
+fn curve_in(tab: BrowserTab) -> Curve {
+  points = List.filled_by(
+    tab.count(css(".points li")),
+    i => "{tab.value("Frequency {i + 1}")}:{tab.value("Strength {i + 1}")}",
+  )
+  curve_of("{if tab.value("Lines") == "log_log" { "log " } else { "" }}{points.join(" ")}")
+}
+
+// ## The ticket's cases
+
+test "choosing someone fills in the form and previews it, and Cancel saves nothing" {
+  play(() => {
+    team = Team()
+    tab = team.form_for(team.ann_id)
+    expect offered(tab) == [bo]
+    choose(tab, bo)
+    expect curve_in(tab) == curve_of(bos_limit)
+    expect tab.texts(css(".legend li")) == ["Before this change", "Engineer's limit (log-log)"]
+    expect tab.texts(css(".impact strong, .impact a"))
+      == ["1 saved test would lose a pass", "Sweep"]
+
+    tab.click("Cancel")
+    expect team.limit_of(team.ann_id) == curve_of("100:10 2000:1") and history(tab) == [ordinary]
+    tab.click("Set limit")
+    expect tab.value("Copy from") == "" and curve_in(tab) == curve_of("100:10 2000:1")
+  })
+}
+
+test "a copy has the lines but not the increases, and is recorded once" {
+  play(() => {
+    team = Team()
+    his = (team.admin.send(Server.engineers.one(team.bo_id)), team.history_of(team.bo_id))
+    for _ in 0..2 {
+      team.copy_to(team.ann_id, bo)
+      expect team.history_of(team.ann_id) == [copied_from_bo, ordinary]
+    }
+
+    office = team.admin.open_tab("/engineers/{team.ann_id}")
+    office.click(css(".changes li:first-child summary"))
+    expect office.texts(css(".changes .points-table > p")) == ["Lines: Log-log"]
+    expect team.ann.send(Server.engineers.own_allowance()).curves() == [curve_of(bos_limit)]
+
+    hers = team.ann.open_tab("/tests/{team.sweep}")
+    expect headline(hers) == "Lost its pass"
+    expect faults_listed(hers) == [
+      "500–1,000 Hz",
+      "Over the engineer's limit",
+      "Worst at 1,000 Hz: 3.00 g, where 1.70 g is allowed.",
+    ]
+    expect (team.admin.send(Server.engineers.one(team.bo_id)), team.history_of(team.bo_id)) == his
+  })
+}
+
+test "a copy and its entry stay when its source is lowered and disabled" {
+  play(() => {
+    team = Team()
+    team.copy_to(team.ann_id, bo)
+    set_limit_of(team.admin, team.bo_id, "log 100:5 2000:1")
+    team.admin.send(Server.people.set_disabled(team.bo_id, true))
+    kill()
+    start([])
+    expect team.limit_of(team.ann_id) == curve_of(bos_limit)
+    expect team.history_of(team.ann_id) == [copied_from_bo, ordinary]
+    expect offered(team.form_for(team.cy_id)) == [ann]
+  })
+}
+
+test "it's a copy only of the last person chosen, and only if it ends up as their limit" {
+  play(() => {
+    team = Team()
+    tab = team.form_for(team.cy_id)
+    choose(tab, bo)
+    tab.type("Lines", "Linear")
+    tab.click("Save limit")
+    expect history(tab) == [ordinary] and team.limit_of(team.cy_id) == team.limit_of(team.ann_id)
+
+    tab.click("Set limit")
+    for source in [ann, bo] { choose(tab, source) }
+    for strength in ["9", "10"] { tab.type("Strength 1", strength) }
+    tab.click("Save limit")
+    expect history(tab) == [copied_from_bo, ordinary]
+  })
+}
+
+test "the form doesn't follow its source, and is then saved with an ordinary entry" {
+  play(() => {
+    (team, (sue, _)) = (Team(), invited_as("Sue", "sue", :supervisor))
+    tab = team.form_for(team.cy_id)
+    choose(tab, bo)
+    set_limit_of(sue, team.bo_id, "log 100:5 2000:1")
+    wait(5s)
+    expect curve_in(tab) == curve_of(bos_limit)
+    tab.click("Save limit")
+    expect history(tab) == [ordinary] and team.limit_of(team.cy_id) == curve_of(bos_limit)
+  })
+}
+
+test "a supervisor can copy their own limit to someone else" {
+  play(() => {
+    (team, (sue, sue_id)) = (Team(), invited_as("Sue", "sue", :supervisor))
+    set_limit_of(team.admin, sue_id, "10:2 500:2")
+    tab = sue.open_tab("/engineers/{team.cy_id}/limit")
+    expect offered(tab) == [ann, bo, "Sue (sue@example.com)"]
+    choose(tab, "Sue (sue@example.com)")
+    tab.click("Save limit")
+    expect history(tab)
+      == ["Sue (sue@example.com) set the limit, copied from Sue (sue@example.com)"]
+  })
+}
+
+test "a limit from a withdrawn invitation stays, and is from someone who never joined" {
+  play(() => {
+    (team, invitation) = (Team(), Server.people.invite("Di", "di@example.com", :engineer))
+    di_id = team.admin.send(invitation)
+    set_limit_of(team.admin, di_id, "10:3 500:3")
+    team.copy_to(team.cy_id, "Di (di@example.com)")
+    expect team.history_of(team.cy_id) == ["{ordinary}, copied from Di (di@example.com)"]
+
+    team.admin.send(Server.people.withdraw(di_id))
+    if each(false, true) { _ = team.admin.send(invitation) }
+    expect team.limit_of(team.cy_id) == curve_of("10:3 500:3")
+    expect team.history_of(team.cy_id) == ["{ordinary}, copied from someone who never joined"]
+  })
+}

@@ -1,14 +1,17 @@
 // Copying one engineer's standing limit to another.
-import test_tabs { BrowserTab, css, role }
+import calls { Edit }
+import tasks
+import test_tabs { BrowserTab, css }
 import server/scenarios { TestClient, kill, start, wait }
 import ../share/curve { Curve, curve_of }
 import ./account { signed_in }
-import ./engineers { set_limit_of }
+import ./changes
+import ./engineers { Limit, set_limit_of }
 import ./increases { grant_until }
 import ./main { play }
-import ./parts { add_part }
+import ./parts { add_part, type_points }
 import ./people { invited_as }
-import ./plans { Lab, faults_listed, headline }
+import ./plans { Lab, faults_listed, headline, open_lab }
 
 with scenarios, test_tabs
 
@@ -55,17 +58,9 @@ fn Team.copy_to(self, id: Str, source: Str) {
 
 fn history(tab: BrowserTab) -> List<Text> { tab.texts(css(".changes strong")) }
 
-fn offered(tab: BrowserTab) -> List<Text> {
-  tab.click("Copy from")
-  labels = tab.texts(css(`[role="option"]`))
-  tab.press("escape")
-  labels
-}
+fn offered(tab: BrowserTab) -> List<Text> { tab.texts(css(`.copy-from option:not([value=""])`)) }
 
-fn choose(tab: BrowserTab, label: Str) {
-  tab.click("Copy from")
-  tab.click(role(:option, label))
-}
+fn choose(tab: BrowserTab, label: Str) { tab.type("Copy from", label) }
 
 fn curve_in(tab: BrowserTab) -> Curve {
   points = List.filled_by(
@@ -189,5 +184,179 @@ test "a limit from a withdrawn invitation stays, and is from someone who never j
     if each(false, true) { _ = team.admin.send(invitation) }
     expect team.limit_of(team.cy_id) == curve_of("10:3 500:3")
     expect team.history_of(team.cy_id) == ["{ordinary}, copied from someone who never joined"]
+  })
+}
+
+// ## Who is offered, and who is told
+
+test "the choice is left out until somebody else has a standing limit" {
+  play(() => {
+    (lab, (_, bo_id)) = (open_lab(), invited_as("Bo", "bo"))
+    grant_until(lab.admin, bo_id, "100:15 2000:15", "2027-03-05")
+    tab = lab.admin.open_tab("/engineers/{lab.ann_id}/limit")
+    expect not tab.is_visible("Copy from")
+    set_limit_of(lab.admin, bo_id, bos_limit)
+    wait(5s)
+    expect offered(tab) == [bo]
+  })
+}
+
+test "two people of one name are told apart, in a list that ignores case" {
+  play(() => {
+    (team, namesake) = (Team(), "Bo (b.lund@example.com)")
+    set_limit_of(team.admin, invited_as("Bo", "b.lund").1, "10:2 500:2")
+    set_limit_of(team.admin, invited_as("al", "zed").1, "10:1 500:1")
+    tab = team.form_for(team.cy_id)
+    expect offered(tab) == ["al (zed@example.com)", ann, namesake, bo]
+    choose(tab, namesake)
+    expect curve_in(tab) == curve_of("10:2 500:2") and team.limit_of(team.cy_id) is none
+    tab.click("Save limit")
+    expect history(tab) == ["{ordinary}, copied from {namesake}"]
+  })
+}
+
+test "an engineer reads an ordinary entry, and is sent nothing about its source" {
+  play(() => {
+    team = Team()
+    team.copy_to(team.ann_id, bo)
+    tab = team.ann.open_tab("/engineers/{team.ann_id}")
+    expect history(tab) == ["Admin set the limit", "Admin set the limit"]
+    tab.visit("/engineers/{team.ann_id}/limit")
+    expect tab.is_visible("Only a supervisor can do that.")
+    expect not tab.received_text().contains(team.bo_id)
+  })
+}
+
+// ## Between the choice and the save
+
+test "a choice replaces every row, however many there are and whatever is in them" {
+  play(() => {
+    team = Team()
+    set_limit_of(team.admin, team.ann_id, "10:0 20:2 30:3")
+    tab = team.form_for(team.cy_id)
+    type_points(tab, "5:1 x:2 7: 8:4")
+    choose(tab, bo)
+    expect curve_in(tab) == curve_of(bos_limit)
+    choose(tab, ann)
+    expect curve_in(tab) == curve_of("10:0 20:2 30:3")
+  })
+}
+
+test "someone who is chosen again is copied as their limit is by then" {
+  play(() => {
+    team = Team()
+    tab = team.form_for(team.cy_id)
+    choose(tab, bo)
+    set_limit_of(team.admin, team.bo_id, "log 100:5 2000:1")
+    wait(5s)
+    for label in ["Nobody", bo] { choose(tab, label) }
+    expect curve_in(tab) == curve_of("log 100:5 2000:1")
+    tab.click("Save limit")
+    expect history(tab) == [copied_from_bo]
+  })
+}
+
+test "leaving the field to save doesn't copy a limit that has been raised meanwhile" {
+  play(() => {
+    team = Team()
+    tab = team.form_for(team.cy_id)
+    tab.focus("Copy from")
+    choose(tab, bo)
+    set_limit_of(team.admin, team.bo_id, "log 100:50 2000:1")
+    wait(5s)
+    tab.click("Save limit")
+    expect history(tab) == [ordinary] and team.limit_of(team.cy_id) == curve_of(bos_limit)
+  })
+}
+
+test "a choice that's cleared leaves the points, and nobody is named" {
+  play(() => {
+    team = Team()
+    tab = team.form_for(team.cy_id)
+    choose(tab, bo)
+    choose(tab, "Nobody")
+    tab.click("Save limit")
+    expect history(tab) == [ordinary] and team.limit_of(team.cy_id) == curve_of(bos_limit)
+  })
+}
+
+test "an unfinished form keeps whom it was copied from" {
+  play(() => {
+    team = Team()
+    tab = team.form_for(each(copy team.ann_id, copy team.cy_id))
+    choose(tab, bo)
+    tab.reload()
+    tab.click("Parts")
+    tab.back()
+    expect tab.value("Copy from") == team.bo_id and curve_in(tab) == curve_of(bos_limit)
+    tab.click("Save limit")
+    expect history(tab)[0] == copied_from_bo
+  })
+}
+
+test "the form is still saved if its source has left the list, even if that's now empty" {
+  play(() => {
+    (team, di) = (Team(), "Di (di@example.com)")
+    di_id = team.admin.send(Server.people.invite("Di", "di@example.com", :engineer))
+    set_limit_of(team.admin, di_id, "10:3 500:3")
+    tab = team.form_for(team.ann_id)
+    choose(tab, di)
+
+    (is_withdrawn, is_last) = (each(false, true), each(false, true))
+    if is_withdrawn {
+      team.admin.send(Server.people.withdraw(di_id))
+    } else {
+      team.admin.send(Server.people.set_disabled(di_id, true))
+    }
+
+    team.admin.send(Server.people.set_disabled(team.bo_id, is_last))
+    wait(5s)
+    if each(false, true) { tab.reload() }
+    expect if is_last { not tab.is_visible("Copy from") } else { tab.value("Copy from") == di_id }
+    tab.click("Save limit")
+    expect history(tab)[0] == if is_withdrawn { ordinary } else { "{ordinary}, copied from {di}" }
+    expect team.limit_of(team.ann_id) == curve_of("10:3 500:3")
+  })
+}
+
+test "a copy doesn't undo another supervisor's change without asking" {
+  play(() => {
+    (team, (sue, _)) = (Team(), invited_as("Sue", "sue", :supervisor))
+    tab = team.form_for(team.ann_id)
+    choose(tab, bo)
+    set_limit_of(sue, team.ann_id, "100:1 2000:1")
+    wait(5s)
+    tab.click("Save limit")
+    expect team.limit_of(team.ann_id) == curve_of("100:1 2000:1")
+
+    (answer, entry) =
+      each(("Keep mine", copied_from_bo), ("Use theirs", "Sue (sue@example.com) set the limit"))
+    tab.click(answer)
+    wait(1s)
+    tab.click("Save limit")
+    expect history(tab)[0] == entry
+  })
+}
+
+test "a copy that's saved just as its source is lowered names him only if it came first" {
+  play(() => {
+    simulate(only: [], () => {
+      (team, (sue, _)) = (Team(), invited_as("Sue", "sue", :supervisor))
+      (points, lower) = (curve_of(bos_limit), curve_of("log 100:5 2000:1"))
+      copying = Edit<Limit?>.of(none, Limit { points, copy_from: team.bo_id })
+      lowering = Edit<Limit?>.of(Limit { points }, Limit { points: lower })
+      _ = tasks.map_index(2, i => if i == 0 {
+        team.admin.post_call(Server.engineers.set_limit(team.cy_id, copying))
+      } else {
+        sue.post_call(Server.engineers.set_limit(team.bo_id, lowering))
+      })
+
+      expect team.limit_of(team.cy_id) == points and team.limit_of(team.bo_id) == lower
+
+      // An entry's id sorts after those of earlier ones.
+      [copied, lowered] =
+        [team.cy_id, team.bo_id].map(id => sue.send(Server.changes.of_engineer(id))[0]) else never
+      expect (copied.copied_from is not none) == (copied.id < lowered.id)
+    })
   })
 }

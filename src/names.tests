@@ -115,13 +115,14 @@ table Person | name_shown: Str | role: roles.Role {
 
 // Gives the planner's id and their test's, once each history has one of every entry.
 fn do_everything(lab: Lab) -> (Text, Text) {
-  [(planner, id), (setter, _), (granter, _), (leaver, leaver_id)] =
+  [(planner, id), (setter, _), (granter, granter_id), (leaver, leaver_id)] =
     Person.all.map(it => invited_as(it.name_shown, it.name, it.role)) else never
   plan_id = planner.send(Server.plans.add(lab.details("Sweep", "20:6 180:6")))
   set_limit_of(setter, id, "10:6 200:6")
   set_part_limit(leaver, lab.mirror, "10:5 200:5")
   set_part_limit(setter, lab.mirror, "10:8 200:8")
-  set_limit_of(leaver, id, "10:4 200:4")
+  set_limit_of(setter, granter_id, "10:4 200:4")
+  set_limit_of(leaver, id, "10:4 200:4", copy_from: granter_id)
   grant_until(leaver, id, "10:7 200:7", "2027-03-05")
   granter.send(Server.increases.withdraw(id, increase_ids(planner, id)[0]))
   grant_until(granter, id, "10:7 50:7", "2027-03-05")
@@ -145,6 +146,7 @@ fn tour(lab: Lab, visitor: Person, look: fn(BrowserTab)) {
     filter = css("button[popovertarget]", showing: "Engineer")
     if tab.count(filter) > 0 { tab.click(filter) }
     if tab.is_visible("Frequency 1") { type_points(tab, "10:9 200:9") }
+    if tab.is_visible("Copy from") { tab.type("Copy from", "Gus Orr (granter@example.com)") }
     look(tab)
   }
 

@@ -1,8 +1,6 @@
 // Where a supervisor chooses whose standing limit to start from.
 import editing { Draft }
 import locale
-import text_search
-import widgets/combobox
 import ../../share/curve { Curve }
 import ../../src/account { Addresses }
 import ../../src/engineers { Engineer }
@@ -22,32 +20,31 @@ fn sources_among(others: [Engineer], addresses: Addresses?) -> List<Source> {
   sources
 }
 
+// This isn't a combobox.SelectField, which sends a second `change` as it's left. That would copy
+// the limit again, as it is by then, just as "Save limit" is pressed.
 pub view CopyFromField(others: List<Engineer>, edit chosen: Draft<Text?>, on.choose: Curve) {
-  var search = ""
   live addresses = Server.account.addresses()
   live sources = sources_among(others, @addresses)
-  live options = @sources.map(source => combobox.Option { value: source.id, label: source.label })
 
-  // This goes by the field's words and not by `chosen`, since a search that's left unfinished is a
-  // change too, and mustn't copy the last choice over what has been typed since.
-  fn choose(label: Str) {
-    if @sources.first_where(it => it.label == label) is some(source) { on.choose(source.points) }
+  fn copy_chosen() {
+    source = @sources.first_where(it => @chosen.value() == it.id) else return
+    on.choose(source.points)
   }
 
-  if not @sources.is_empty() {
-    <div>
-      <label>
-        "Copy from"
-        <combobox.SelectField
-          value={edit @chosen}
-          options={@options.filter(option => text_search.contains(option.label, @search))}
-          no_options="Nobody of that name has a limit to copy."
-          style.width="100%"
-          placeholder="Choose or search"
-          on.search={@search = value}
-          on.change={choose(value)}
-        />
-      </label>
-    </div>
-  }
+  if @sources.is_empty() { return }
+
+  <label class="copy-from">
+    "Copy from"
+    <select value={edit @chosen} on.change={copy_chosen()}>
+      <option value="">"Nobody"</option>
+      for source in @sources key source.id {
+        <option value={source.id}>{source.label}</option>
+      }
+
+      // They've been disabled or withdrawn since, and without an option the form would be stopped.
+      if @chosen.value() is some(id) and not @sources.any(it => it.id == id) {
+        <option value={id}>"Someone who has left the list"</option>
+      }
+    </select>
+  </label>
 }

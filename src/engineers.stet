@@ -44,6 +44,13 @@ export query own_allowance(user: User, db: State, now: Now) -> Allowance {
   limits.allowance(db, access.engineer(db, user, user.id), now)
 }
 
+spec fn due_source(db: State, entered: Limit) -> Text? {
+  chosen = try entered.copy_from
+  is_theirs = db.names.row(chosen) is not none
+    and limits.saved_limit(db, private_rows.read_as(chosen)) == entered.points
+  if is_theirs { chosen } else { none }
+}
+
 // The form begins from none if the engineer has no limit yet.
 export mutation set_limit(
   staff: Staff,
@@ -60,6 +67,26 @@ export mutation set_limit(
       and limits.saved_limit(db, engineer) == entered.points
       and db.limits.differs_only_at(old db.limits, id)
   }
+
+  // A new entry names whoever was chosen if that was exactly their limit, and otherwise nobody.
+  claim if succeeds
+      and change.over(limits.standing(old db, engineer).map(points => Limit { points }))
+        is some(entered) {
+    every key: (Text, Text) {
+      if (old db).engineer_changes.row(key) is none
+          and db.engineer_changes.row(key) is some(stored) {
+        stored.read(engineer) is some(entry) and entry.copied_from == due_source(old db, entered)
+      }
+    }
+  }
+
+  // Saving the limit that they already have changes nothing, whoever was chosen.
+  claim if succeeds and limits.saved_limit(db, engineer) == limits.saved_limit(old db, engineer) {
+    identical(db, old db)
+  }
+
+  // It gives nobody an increase, and takes none away.
+  claim identical(db.increases, old db.increases)
 
   reader = access.limit_to_change(db, tx, id)
   saved = limits.standing(db, reader).map(points => Limit { points })

@@ -116,6 +116,21 @@ async function withLogLogLines(admin) {
   assert.equal((await timed("previewing a lower log-log limit", () => admin("impact/of", { proposal }))).length, 5000);
   await timed("lowering their part's log-log limit", () => admin("parts/update", { id: part_id, change }));
   assert.equal(await timed("listing them once they fail", () => count("lost_pass")), 5000);
+  await copyLimitTo(admin, id);
+}
+
+// Copying a limit judges all of the engineer's tests again.
+async function copyLimitTo(admin, id) {
+  const [, copy_from] = await invited(admin, "Di");
+  const points = logZigzag(998, 334, 0.4);
+  await admin("engineers/set_limit", { id: copy_from, change: { was: null, now: { points } } });
+  const everyone = await timed("listing whom to copy from", () => admin("engineers/list"));
+  const was = { points: everyone.find(it => it.id === id).allowance.standing };
+  const change = { was, now: { points, copy_from } };
+  await timed("copying a limit to someone with 5,000 tests", () => admin("engineers/set_limit", { id, change }));
+  const [entry] = await admin("changes/of_engineer", { id });
+  assert.deepEqual(entry.points, points);
+  assert.match(JSON.stringify(entry.copied_from), /"name":"Di"/);
 }
 
 async function run() {

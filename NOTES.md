@@ -48,7 +48,7 @@ What's kept:
 - Lowering a standing limit leaves the increases in force. An increase can't be edited, only withdrawn and granted again.
 - "Copy from", on the form for a standing limit, lists by name everyone else on the list of engineers who has one, including the supervisor who is choosing. It's left out if there's nobody.
 - Choosing someone there replaces the form's points and lines with their standing limit's, without their increases. The form doesn't follow a later change to their limit, and nothing is saved until "Save limit".
-- The last person chosen counts, even if they've been disabled since, and nobody does if the choice has been cleared. If what's saved isn't exactly their standing limit at that moment, it's saved with an ordinary entry. Saving the limit that the engineer already has adds no entry.
+- The last person chosen counts, even if they've been disabled since, and nobody does if the choice is put back to "Nobody", which leaves the points as they are. If what's saved isn't exactly their standing limit at that moment, it's saved with an ordinary entry. Saving the limit that the engineer already has adds no entry.
 - A copy's entry ends "copied from Bo (bo@example.com)", even once Bo is disabled. If his invitation is withdrawn, it ends "copied from someone who never joined", even if that address is invited again.
 - An increase ends at the midnight that was worked out when it was granted, even if the lab's time zone is changed later.
 - An increase that runs out is dated by its own midnight in the histories, even if the server was down then.

@@ -4,6 +4,7 @@ A vibration lab's test checker. Supervisors set a limit for each part and each e
 
 - Each limit, increase and test has linear or log-log lines, in any mixture.
 - Points can be pasted from a spreadsheet, and a test that goes too far can be trimmed to fit.
+- A supervisor can copy one engineer's standing limit to another. Its history tells supervisors, but not engineers, where it came from.
 - Before saving a limit, a supervisor sees which saved tests would lose or gain a pass.
 - Open screens follow each change, and every limit and test has a history of who changed what.
 - A supervisor sees an email address with each name, so people who share one can be told apart.
@@ -31,6 +32,8 @@ On the server, taking Stet's store and time zones on trust, whenever a call is a
 - A saved test is reported as passing, by itself or in any of the three lists, if and only if it's within the part's limit as it's saved now, and within its engineer's saved limit or their increases that haven't ended. The last day of its pass follows from those increases' last days. Its own report has the saved curves, and the marks for those.
 - Each list has all the tests that it's about and the user may see, and no others. An engineer may see only their own.
 - The points that are sent for a limit, an increase or a test are the ones that are saved, with their lines, and so is a test's part. Saving one changes no other of its kind.
+- The entry for a standing limit is saved as copied from someone if and only if the form sent them as its choice, their invitation hasn't been withdrawn, and the points and lines are exactly their standing limit at that moment. Saving a limit changes no increase, and saving the one that the engineer already has changes no limit or history.
+- When an engineer asks for their limit's history, no entry in the reply says that it was copied.
 - Withdrawing an increase removes that one, and no other.
 - The limits that the page is sent for a part or an engineer are the saved ones, with just the increases that haven't ended.
 - A granted increase's last day is from today to a year ahead, and it ends at the first moment when that day is over in the lab's time zone. That last part leaves out the years 0, 9998 and 9999.
@@ -41,6 +44,7 @@ On the server, taking Stet's store and time zones on trust, whenever a call is a
 For every change that the server can save, by any route or job:
 - Only a supervisor changes a part. Only a supervisor sets a limit, grants an increase or ends one early, and never their own. Only its engineer saves or deletes a test.
 - Each change to a limit adds an entry with the right person, time, cause, points and lines, and an increase's last day and reason. The exception is a limit that's removed with its part or its person. No entry is added without its change, and none is ever edited.
+- A new entry is recorded as copied only if it's for a standing limit, and the person whom it names had exactly those points and lines, and still has them once it's saved.
 - An increase is never edited. Each limit and increase is kept under its own engineer, and every test's part exists.
 - Nobody gains a test that takes them beyond 5,000.
 
@@ -56,13 +60,14 @@ For every change that the server can save, by any route or job:
 - A test's history, "Lost its pass", and the preview of a change. src/model.tests compares these and the lists with a plain model, over generated steps and outages.
 - That no other reply or refusal gives away another engineer's limit, increases or tests, or whether they have any.
 - That no other reply gives an engineer an address, and that a supervisor sees the right one with every name.
+- Whom "Copy from" offers, that it fills in the form and sends the last person chosen, and that a supervisor's history shows the person who was recorded, or "someone who never joined". src/model.tests has copies among its steps.
 - That the 5,001st test gets its own message, and that someone who has more can still edit and delete them.
 - Invitations, roles and passwords. The request search can't follow a mailed link, so src/people.tests generates those steps itself.
 - That trimming keeps a test's lines, takes off little more than it has to, and finds an offer. With log-log lines it searches for few points and not the very fewest, so it may miss one that only just fits in 100.
-- That data and unfinished forms from before log-log lines open as Linear.
+- That data and unfinished forms from before log-log lines open as Linear, and that a limit's unfinished form from before "Copy from" comes back.
 - The order of the lists, and the names and figures in them.
 - All of the page, including the chart and the figures that describe a fault, which use floats. So it's only tested that a form sends the points and lines that were typed, pasted or shown.
-- Stale screens, races, lost replies and crashes. Two of the race tests run in about a dozen orders each, and the race for the last of 5,000 tests in one. test/largest.mjs runs that race on the built server too, with 100-point curves, lists 800 tests under 100 increases, and times 5,000 log-log tests.
+- Stale screens, races, lost replies and crashes. Two of the race tests run in about a dozen orders each, and the race for the last of 5,000 tests in one. Another has a copy race a change to its source. test/largest.mjs runs that race on the built server too, with 100-point curves, lists 800 tests under 100 increases, and times 5,000 log-log tests and a copy of a limit to their engineer.
 
 All of this goes by accounts, so a supervisor or an admin with a second address can get round "never their own", though the history shows other supervisors that address. An open test's "As of" time can also show an engineer when someone has saved something, though not who or what.
 
@@ -71,7 +76,7 @@ All of this goes by accounts, so a supervisor or an admin with a second address 
 - src/ is the server. Start at state.stet for the data and its rules, record_rules.stet for what the record has to say, access.stet for who may do what, and limits.stet for what a pass promises.
 - site/src/ is the page, with a file for each screen, and the chart in chart/.
 
-The page uses Stet's look, data_table, combobox, dialog, drafts, toasts and icons. It leaves out data_table's grid for entering points, since that edits the cells of existing rows, and these are a form's rows to add and remove. It also leaves out zoomable, which would magnify the chart as a picture and lose its axes.
+The page uses Stet's look, data_table, combobox, dialog, drafts, toasts and icons. It leaves out data_table's grid for entering points, since that edits the cells of existing rows, and these are a form's rows to add and remove. It also leaves out zoomable, which would magnify the chart as a picture and lose its axes. "Copy from" is a plain select and not a combobox, whose field sends a second change as it's left, which would copy the limit again just as it's saved.
 
 ## Putting it online
 Stet's pages are experimental, and `stet doc KNOWN.pages` lists their known bugs.

@@ -67,7 +67,7 @@ For every change that the server can save, by any route or job:
 - That data and unfinished forms from before log-log lines open as Linear, and that a limit's unfinished form from before "Copy from" comes back.
 - The order of the lists, and the names and figures in them.
 - All of the page, including the chart and the figures that describe a fault, which use floats. So it's only tested that a form sends the points and lines that were typed, pasted or shown.
-- Stale screens, races, lost replies and crashes. Two of the race tests run in about a dozen orders each, and the race for the last of 5,000 tests in one. Another has a copy race a change to its source. test/largest.mjs runs that race on the built server too, with 100-point curves, lists 800 tests under 100 increases, and times 5,000 log-log tests and a copy of a limit to their engineer.
+- Stale screens, races, lost replies and crashes. Two of the race tests run in about a dozen orders each, and the race for the last of 5,000 tests in one. The race between a copy and a change to its source runs in about eight. test/largest.mjs runs that race on the built server too, with 100-point curves, lists 800 tests under 100 increases, and times 5,000 log-log tests and a copy of a limit to their engineer.
 
 All of this goes by accounts, so a supervisor or an admin with a second address can get round "never their own", though the history shows other supervisors that address. An open test's "As of" time can also show an engineer when someone has saved something, though not who or what.
 

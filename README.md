@@ -21,29 +21,33 @@ Open http://127.0.0.1:8081 and sign in as that admin. Add a part, invite an engi
     stet test --thorough --scripts    # some of these open Chromium
 
 ## What's proved
-Between two linear lines, the check uses exact fractions, and "within" below has its exact meaning. Where either line is log-log, it means what share/check/log_log.stet finds, and it's only tested that this is right to within the allowance. On those terms, it's proved for any curves that can be entered:
+**Whether a test is within a limit is proved only where both have linear lines.** Where either is log-log, comparing the two lines is only tested, and the proofs below take that comparison's word for what's "within".
+
+For any curves that can be entered:
 - A test passes if it's within the part's limit and the engineer's at every frequency, between the points too, and otherwise it doesn't. The check never panics.
 - Every frequency at fault is marked, and every marked step of 0.1 Hz has a fault against the limit that it names.
 - No point of a test that passes is outside the part's frequencies. If the test and the part's limit are linear, none is stronger than the part's strongest.
-- No increase lets a test over a part's limit pass, or takes a pass from one that's within the standing limit.
+- An increase never lets a test go over a part's limit. It never takes the pass from a test that's within the standing limit.
 - A test that "passes through" a day passes on each day up to that one and on none after it, if nothing is changed. One that passes with no such day goes on passing.
 
-On the server, taking Stet's store and time zones on trust, whenever a call is answered:
-- A saved test is reported as passing, by itself or in any of the three lists, if and only if it's within the part's limit as it's saved now, and within its engineer's saved limit or their increases that haven't ended. The last day of its pass follows from those increases' last days. Its own report has the saved curves, and the marks for those.
-- Each list has all the tests that it's about and the user may see, and no others. An engineer may see only their own.
-- The points that are sent for a limit, an increase or a test are the ones that are saved, with their lines, and so is a test's part. Saving one changes no other of its kind.
-- The entry for a standing limit is saved as copied from someone if and only if the form sent them as its choice, their invitation hasn't been withdrawn, and the points and lines are exactly their standing limit at that moment. Saving a limit changes no increase, and saving the one that the engineer already has changes no limit or history.
-- When an engineer asks for their limit's history, no entry in the reply says that it was copied.
+For each answer that the server gives, taking Stet's store and time zones on trust. It isn't proved that the server does answer, and in a very large lab it can refuse to lower a limit ([REVIEWS.md](REVIEWS.md)).
+- A saved test is reported as passing exactly when it's within the limits as they are now: the part's, and its engineer's with the increases that haven't ended. The last day of its pass follows from those increases. That holds for the test's own screen and for every list.
+- A test's own screen is sent the saved curves, and the marks for those.
+- Each list of tests has all those that it's about and the user may see, and no others. An engineer may see only their own.
+- A limit, an increase or a test is saved with the points and lines that its form sent, and a test with the part that was sent. Saving one changes no other of its kind.
+- A standing limit is recorded as copied from someone exactly when the form sent them as its choice, their invitation hasn't been withdrawn, and the points and lines are their standing limit at that moment.
+- Saving a standing limit changes no increase. Saving the one that the engineer already has changes no limit or history.
+- The history of a limit never tells an engineer that it was copied.
 - Withdrawing an increase removes that one, and no other.
-- The limits that the page is sent for a part or an engineer are the saved ones, with just the increases that haven't ended.
-- A granted increase's last day is from today to a year ahead, and it ends at the first moment when that day is over in the lab's time zone. That last part leaves out the years 0, 9998 and 9999.
-- The function that opens an engineer's limits and tests for a query does so only for that engineer or a supervisor.
-- The query that gives a supervisor's page everyone's email address gives an engineer none.
-- An engineer's standing limit makes no difference to what another engineer is told, even in a refusal, when they ask for an engineer, their own limit or a test, or to any row of their lists. src/privacy.stet names those queries, and says nothing of timing.
+- The limits that are sent for the parts, or for one engineer, are the saved ones, with just the increases that haven't ended. The list of all the engineers' limits, which "Copy from" copies from, is only tested.
+- A new increase's last day is from today to a year ahead. It ends as soon as that day is over in the lab's time zone, in any year from 1 to 9997.
+- The check on who may read an engineer's limits and tests admits only that engineer and supervisors.
+- An engineer who asks for the list of email addresses is given none.
+- One engineer's standing limit makes no difference to what another is told about an engineer, their own limit, a test or a row of a list, even in a refusal. This says nothing of timing.
 
 For every change that the server can save, by any route or job:
 - Only a supervisor changes a part. Only a supervisor sets a limit, grants an increase or ends one early, and never their own. Only its engineer saves or deletes a test.
-- Each change to a limit adds an entry with the right person, time, cause, points and lines, and an increase's last day and reason. The exception is a limit that's removed with its part or its person. No entry is added without its change, and none is ever edited.
+- Each change to a limit is recorded with the right person, time, cause, points and lines, and an increase's last day and reason. The exception is a limit that's removed with its part or its person. No entry is added without its change, and none is ever edited. Reading the entries back for a history is only tested.
 - A new entry is recorded as copied only if it's for a standing limit, and the person whom it names had exactly those points and lines, and still has them once it's saved.
 - An increase is never edited. Each limit and increase is kept under its own engineer, and every test's part exists.
 - Nobody gains a test that takes them beyond 5,000.
@@ -58,7 +62,7 @@ For every change that the server can save, by any route or job:
 - That where a line is log-log, the check finds every excess of 0.0001 g and faults no touch. The prover has no logarithms. The check works them out in whole numbers, and its tests compare it with the rule's formula, to a tenth of that allowance, on extreme, random and nearly touching lines.
 - That the server answers valid calls, since the proofs above would mostly allow a refusal. That includes how few comparisons it takes to find a pass's last day.
 - A test's history, "Lost its pass", and the preview of a change. src/model.tests compares these and the lists with a plain model, over generated steps and outages.
-- That no other reply or refusal gives away another engineer's limit, increases or tests, or whether they have any.
+- That, beyond what's proved above, no reply or refusal gives away another engineer's limit, increases or tests, or whether they have any.
 - That no other reply gives an engineer an address, and that a supervisor sees the right one with every name.
 - Whom "Copy from" offers, that it fills in the form and sends the last person chosen, and that a supervisor's history shows the person who was recorded, or "someone who never joined". src/model.tests has copies among its steps.
 - That the 5,001st test gets its own message, and that someone who has more can still edit and delete them.

@@ -44,3 +44,51 @@ These look deliberate, but could hurt someone.
 - Calls for another engineer's data by a stranger and an engineer, calls by someone just demoted or disabled, inviting an address again, and two admins demoting each other at once.
 - Killing the server during 516 saves of a limit, restarting it with another ADMIN_EMAIL or a misspelled TZ, and a test's screen left open through an outage.
 - Numbers typed in English and German browsers, double clicks under People, and "Trim to fit" and Undo on notched, steep, zero and 100-point curves.
+
+## 2027-01-09, a second review, at b5e7cb5
+This one looked where the first didn't, and left its three bugs alone. The code hasn't changed since, so they're still open. Three more were found, and none gives a wrong verdict for a saved test. Each was seen on the built server in Chromium.
+
+### Bugs, worst first
+
+**4. "Trim to fit" offers nothing for a linear test under a deep step in a log-log limit.**
+- Input: Ann may use 20 g from 10 to 2,000 Hz. The part's limit is log-log: 20 g at 10 Hz, 20 g at 100 Hz, 0.2 g at 100.1 Hz and 0.2 g at 2,000 Hz. Her test is linear, 3 g at 10 Hz and 3 g at 2,000 Hz. She presses "Trim to fit".
+- Right answer: a trimmed test. The owner's ticket says that "under a very steep limit, it should still offer a test", and so does NOTES.md, which also says to enter a sheer step in this way. Four points will do: 3 g at 10 and 99.9 Hz, and 0.2 g at 100 and 2,000 Hz. That test passes, and gives up strength only within 0.1 Hz of the step.
+- What happened: "This test can't be trimmed to fit, so change its points by hand." A stronger test, of 5 g, was trimmed under the same limit. So was the 3 g one, once it was log-log or the limit was linear.
+- It also happens with a notch, and with the step in the engineer's limit. Calling `trimmed` on 4,800 flat tests under log-log steps and notches with round figures gave no offer for 485. All of those tests were linear, and their steps, up or down, were of 100 to 1 or more.
+
+**5. A paste drops its first point, with no warning, if that's in full-width digits.** A Japanese or Chinese keyboard can type those.
+- Input: the mirror allows 8 g and Ann 4 g. She pastes these lines into a test of it. Each → is a tab.
+
+      １０→９
+      20→1
+      30→1
+
+- Right answer: it's read as 9 g at 10 Hz, or else nothing is pasted, as happens when such a line comes second. NOTES.md says that only a first line with no digits is skipped.
+- What happened: the form got just the last two points, and said "Passes".
+
+**6. A test's name can make a supervisor's screen show an address backward.**
+- Input: Ann names a test "Sweep", followed by U+202E, the right-to-left override, which doesn't show. Admin types a limit that would take its pass. Separately, Admin grants an increase from such a test, and keeps the reason that's filled in.
+- Right answer: "Sweep · Mirror · Ann (ann@example.com)" in the preview, and "For Sweep · granted by Admin (admin@example.com)" among her increases. NOTES.md says that a supervisor can always tell which account a test or a change belongs to.
+- What happened: they're drawn as "Sweep(moc.elpmaxe@nna) Ann · rorriM ·" and "For Sweep(moc.elpmaxe@nimda) Admin yb detnarg ·". The limit's history was unaffected. An ordinary Hebrew name upsets the preview too: with a part called "2000 bracket", it's drawn between the "2000" and the "bracket".
+
+### For the owner to decide
+These look deliberate, or come from Stet's own parts, but could hurt someone.
+- **Renaming a part is in no history.** Admin renamed "Glass" (2 g) to "Glass old", and "Axle" (50 g) to "Glass". Ann's 4 g test of the axle then read "Glass" and "Passes", and neither its history nor the part's showed a change. Should a new name be recorded?
+- **The preview is silent about a pass that becomes temporary.** Ann had an increase that ended that night. Lowering her standing limit below her test said "No saved test would lose or gain a pass", though the test then passed only until midnight. The form does say that her increases stay in force. Should the preview list such tests?
+- **Over plain HTTP, a second tab takes the first one's unfinished form.** That's README.md's set-up for a local network. Opening "Plan a test" in a second tab emptied the form in the first, and Cancel in the second then erased it for good. On localhost, each tab kept its own.
+- **Back can show a pass that the page has already seen lost.** Ann's test said "Lost its pass", her network went down, and she pressed Back. The list said "Passes", under "Each is checked against the limits as they stand right now", with a notice that the page couldn't be brought up to date. On a slow line, Back to a test showed its old pass until the reply came. Should an old verdict be hidden?
+- **Where every line is linear, a trim does less than NOTES.md seems to promise.** It offered nothing for a 100-point test that went between 3.00 and 3.05 g and needed one notch, but gave 7 points once the limit was log-log. It also dropped the typed points at 50, 100 and 200 Hz from a flat test that it notched at 505 Hz. Are "It keeps the typed points that it can" and the rule on 100 points meant for linear trims too?
+- **A trim can leave next to nothing, and says only "The test has been trimmed to fit."** A sweep from 10 to 2,000 Hz became one from 100 to 200 Hz, and under a limit of 0 g it became a test of 0 g. Both then pass. Should it say when frequencies were cut off?
+- **Someone who is demoted can still read a limit in their unfinished form.** Di chose Cy under "Copy from" and was then made an engineer. The form's screen still listed Cy's name, address and points for her, even after a reload.
+- **Nobody is told when an invitation can't be delivered.** The relay refused one address, the call had already succeeded, and only the server's log said so.
+- **Signing out with an unfinished form says "A change made by the previous account may or may not have been saved",** though nothing was sent and the form has been erased.
+- **The lists and the legend leave out the year.** On January 9, a pass that ended that night and one that lasted another year both read "Passes through Jan 9".
+
+### What else was tried, and held
+- Trimming 2,979 random tests with mixed lines, steps and increases, which is how bug 4 was found. No offer with a log-log line gave up more than NOTES.md allows. With 100-point curves, a trim or a keystroke took about a second at most.
+- The words for 5,754 random faults against dense samples, the chart's shapes for stray values in all three views, and its readings under a real pointer.
+- The Lines field after "Copy from", Discard, "Use theirs", Back and someone else's change. Kept forms against later lowerings, two tabs on one form, and jumping through the history from one test's form to another's.
+- The Part field with half-typed, look-alike and renamed parts. Sorting and searching the tables, 4,000 tests in a preview, 2,000 parts, 160 people and nine open tabs.
+- Numbers in French, Swedish, Swiss, South African, Thai and Arabic browsers, a one-line paste, a phone, and the print layout of a 60-point test.
+- Every last day for a year in five awkward time zones, and two increases running out at the lab's midnight, on the real clock, with seven screens open.
+- A session that ends with someone else signing in, restarts after the first admin is demoted or disabled, a second server on the same data, a journal cut short, and bad addresses among good invitations.

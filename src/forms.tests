@@ -112,6 +112,39 @@ test "a paste with a number that could be read two ways says so, and changes not
   })
 }
 
+// Opens the form for the mirror's limit, which is 20 g from 10 to 2,000 Hz.
+fn mirror_form() -> BrowserTab {
+  lab = open_lab()
+  set_part_limit(lab.admin, lab.mirror, "10:20 2000:20")
+  lab.admin.open_tab("/parts/{lab.mirror}/edit")
+}
+
+const at_20_g: List<Text> = ["10.0\t20.00", "2000.0\t20.00"]
+
+test "points under a heading in other units aren't pasted, and the refusal names line 1" {
+  play(() => {
+    tab = mirror_form()
+    for heading in [
+      "Hz\tm/s²", "kHz\tg", "Hz\tmg", "Hz\tg²/Hz", "Hz\tg rms", "g\tHz", "Frequency\tLevel",
+    ] {
+      tab.reload()
+      tab.paste("Frequency 1", "{heading}\n10\t29.4\n200\t29.4")
+      expect rows_in(tab) == at_20_g
+      expect tab.has_text(css("body"), "Nothing was pasted. Line 1 ")
+        and tab.has_text(css("body"), "Points must be in Hz and g")
+    }
+  })
+}
+
+test "points are pasted under a heading in Hz and g, or under none" {
+  play(() => {
+    tab = mirror_form()
+    heading = each("Hz\tg\n", "Frequency (Hz)\tPeak [G]\n", "Frequency, Hz\tStrength, g\n", "")
+    tab.paste("Frequency 1", "{heading}10\t29.4\n200\t29.4")
+    expect rows_in(tab) == ["10.0\t29.40", "200.0\t29.40"]
+  })
+}
+
 // ## Choosing the lines
 
 // Fills in the rest of the form, saves it, and gives the curve that was saved.

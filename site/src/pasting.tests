@@ -103,3 +103,17 @@ test "a number with three digits after its mark is said to have two readings if 
     expect reason == "" or reason.starts_with("Line 2 isn't a frequency and a strength")
   }
 }
+
+// ## The first line
+
+fn is_refused_for_its_units(text: Str) -> Bool {
+  _ = read(text) catch e {
+    return e.reason.starts_with("Line 1 ") and e.reason.contains("Points must be in Hz and g")
+  }
+
+  false
+}
+
+test "a first point in full-width digits isn't dropped as a heading" {
+  expect is_refused_for_its_units("１０\t９\n20\t1\n30\t1")
+}

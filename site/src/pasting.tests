@@ -117,3 +117,59 @@ fn is_refused_for_its_units(text: Str) -> Bool {
 test "a first point in full-width digits isn't dropped as a heading" {
   expect is_refused_for_its_units("１０\t９\n20\t1\n30\t1")
 }
+
+// What may come before a cell's unit, and whether it has a digit.
+const openings: List<(Text, Bool)> = [
+  ("", false),
+  ("Peak ", false),
+  ("Peak, ", false),
+  ("Peak,", false),
+  ("Hz or g\u{a0}", false),
+  ("周波数 ", false),
+  ("\u{feff}", false),
+  ("10 ", true),
+  ("１０ ", true),
+  ("٣ ", true),
+  ("×¹⁰ ", true),
+]
+
+const brackets: List<(Text, Text)> = [
+  ("", ""),
+  ("(", ")"),
+  ("[ ", " ]"),
+  ("\{", "}"),
+  ("<", ">"),
+  ("（", "）"),
+]
+
+// The first three are hertz, and the next two are g.
+const unit_names: List<Text> = [
+  "Hz", "HZ", "hz", "g", "G", "kHz", "rad/s", "g²/Hz", "Hz max", "mg", "m/s²", "g rms", "mV/g",
+  "milli-g", "Level",
+]
+
+test "a first line is skipped just when it has no digit, and its cells end in Hz and then g" (
+  picks: [(u8, u8); 2],
+) {
+  [(first_opening, first_has_digit), (second_opening, second_has_digit)] =
+    picks.map(pick => openings[Int(pick.0) % openings.size]) else never
+  [first_brackets, second_brackets] =
+    picks.map(pick => brackets[Int(pick.1) % brackets.size]) else never
+  for i, first in unit_names {
+    for j, second in unit_names {
+      text = "{first_opening}{first_brackets.0}{first}{first_brackets.1}\t"
+        + "{second_opening}{second_brackets.0}{second}{second_brackets.1}\n10\t3\n200\t3"
+      if i < 3 and 3 <= j < 5 and not first_has_digit and not second_has_digit {
+        expect read(text) == curve_of("10:3 200:3")
+      } else {
+        expect is_refused_for_its_units(text)
+      }
+    }
+  }
+}
+
+test "any other first line gives a point or a refusal, and is never left out" (first: Text) {
+  if first.is_blank() or first.has('\n') or first.lower_ascii().contains("hz") { return }
+  points = read("{first}\n19000\t3\n20000\t3") catch _ { return }
+  expect points.size == 3
+}

@@ -1,4 +1,5 @@
 // Points as text, to and from a spreadsheet.
+import unicode
 import extra/data_table/clipboard_text
 import ../../share/curve { Curve, Point }
 
@@ -13,9 +14,8 @@ pub fn as_text(points: Curve) -> Text {
 pub fn read(text: Str) -> Curve {
   var points = List<Point>()
   for i, line in text.lines() {
-    is_heading = i == 0 and not line.bytes.any(byte => byte.is_digit())
-    if is_heading or line.is_blank() { continue }
-    points.push(point_in(line) else fail Unreadable { reason: "Line {i + 1} {problem_with(line)}" })
+    if line.is_blank() or (i == 0 and is_heading(line)) { continue }
+    points.push(point_in(line) else fail Unreadable { reason: problem_with(line, i + 1) })
   }
 
   if not curve.is_rising(points) {
@@ -25,17 +25,40 @@ pub fn read(text: Str) -> Curve {
   Curve.of(points) else fail Unreadable { reason: "Paste from 2 to {curve.max_points} points." }
 }
 
+// Nothing is converted, so a heading has to say that its columns are in Hz and g.
+fn is_heading(line: Str) -> Bool {
+  for char in line.chars {
+    if unicode.category(char) is :decimal_number | :letter_number | :other_number { return false }
+  }
+
+  (first, second) = cells_in(line) else return false
+  ends_in(first, "Hz") and ends_in(second, "g")
+}
+
+// A slash or a hyphen doesn't end a word, since mV/g and milli-g aren't g.
+fn ends_in(cell: Str, unit: Str) -> Bool {
+  pieces = unicode.split_where(cell, char => {
+    char is ',' | '<' | '>' or unicode.category(char) is :open_punctuation | :close_punctuation
+  })
+
+  unicode.words(pieces.join(" ")).last() is some(word) and unicode.equals_no_case(word, unit)
+}
+
 fn point_in(line: Str) -> Point? {
   (hertz, strength) = try cells_in(line)
   if doubt_in(line) is not none { return none }
   Point.read(with_decimal_point(hertz), with_decimal_point(strength))
 }
 
-fn problem_with(line: Str) -> Text {
-  Doubt { number, small, large } =
-    doubt_in(line) else return "isn't a frequency and a strength, such as 12.5 and 3.25."
-  advice = "Write it without a thousands mark or extra zeros."
-  "has {number}, which could be {small} or {large}. {advice}"
+fn problem_with(line: Str, line_number: Int) -> Text {
+  if doubt_in(line) is some(Doubt { number, small, large }) {
+    advice = "Write it without a thousands mark or extra zeros."
+    return "Line {line_number} has {number}, which could be {small} or {large}. {advice}"
+  }
+
+  problem = "Line {line_number} isn't a frequency and a strength, such as 12.5 and 3.25."
+  if line_number > 1 { return problem }
+  "{problem} Points must be in Hz and g, and a heading's two cells have to end in those."
 }
 
 fn cells_in(line: Str) -> (Text, Text)? {

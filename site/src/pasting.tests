@@ -106,6 +106,11 @@ test "a number with three digits after its mark is said to have two readings if 
 
 // ## The first line
 
+// It's none if the paste is refused.
+fn pasted(text: Str) -> Curve? {
+  some(read(text)) catch _ { none }
+}
+
 fn is_refused_for_its_units(text: Str) -> Bool {
   _ = read(text) catch e {
     return e.reason.starts_with("Line 1 ") and e.reason.contains("Points must be in Hz and g")
@@ -170,6 +175,5 @@ test "a first line is skipped just when it has no digit, and its cells end in Hz
 
 test "any other first line gives a point or a refusal, and is never left out" (first: Text) {
   if first.is_blank() or first.has('\n') or first.lower_ascii().contains("hz") { return }
-  points = read("{first}\n19000\t3\n20000\t3") catch _ { return }
-  expect points.size == 3
+  expect pasted("{first}\n19000\t3\n20000\t3")?.size is none | some(3)
 }

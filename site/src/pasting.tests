@@ -177,3 +177,30 @@ test "any other first line gives a point or a refusal, and is never left out" (f
   if first.is_blank() or first.has('\n') or first.lower_ascii().contains("hz") { return }
   expect pasted("{first}\n19000\t3\n20000\t3")?.size is none | some(3)
 }
+
+// ## The columns
+
+test "a sheet of Hz, mm and g isn't taken for points, even with a blank in each row" {
+  rows = each("5\t10\t\n20\t\t3\n200\t\t3", "5\t10\t\n20\t8\t")
+  expect pasted("Hz\tmm\tg\n{rows}") is none
+  expect read("5\t10\t\n20\t\t3\n200\t\t3") fails e
+    and e.reason == "Line 2 doesn't fill the same two columns as line 1."
+}
+
+test "one column of thousands isn't taken for points" { expect pasted("1,000\n2,000") is none }
+
+test "a column that's blank on every line is ignored" {
+  text = each(
+    "\t10\t3\n\t200\t3",
+    "10\t\t3\n200\t\t3",
+    "10\t3\t\n200\t3\t",
+    "10,3\n200,3",
+    "10   3\n200 3",
+  )
+  expect read(text) == curve_of("10:3 200:3")
+}
+
+test "a line of two numbers and a comma is a point, unless that could be a thousands comma" {
+  expect read("10,5\n20,50\n30, 100\n40.5,100\n1000,100")
+    == curve_of("10:5 20:50 30:100 40.5:100 1000:100")
+}

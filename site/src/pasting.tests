@@ -204,3 +204,52 @@ test "a line of two numbers and a comma is a point, unless that could be a thous
   expect read("10,5\n20,50\n30, 100\n40.5,100\n1000,100")
     == curve_of("10:5 20:50 30:100 40.5:100 1000:100")
 }
+
+// Each bit says whether one of a row's four cells is filled.
+type Filled = Int where 1 <= it <= 15
+
+fn row_of(filled: Filled, values: [Text], separator: Str) -> Text {
+  var used = 0, cells = List<Text>()
+  for column in 0..4 {
+    is_filled = (filled >> column) & 1 == 1
+    cells.push(if is_filled { values[min(used, 1)] } else { "" })
+    if is_filled { used += 1 }
+  }
+
+  cells.join(separator)
+}
+
+test "a sheet is pasted just when all of its lines fill the same two columns" (others: Filled) {
+  (separator, has_heading) = (each("\t", ";", ","), each(true, false))
+  rows: List<List<Text>> = [
+    if has_heading { ["Hz", "g"] } else { ["5", "1"] },
+    ["10", "2"],
+    ["20", "3"],
+  ]
+  for odd_one in 0..rows.size {
+    for its_own in 1..=15 {
+      lines = List.filled_by(
+        rows.size,
+        i => row_of(if i == odd_one { its_own } else { others }, rows[i], separator),
+      )
+      if its_own == others and others is 3 | 5 | 6 | 9 | 10 | 12 {
+        expect read(lines.join("\n"))
+          == curve_of(if has_heading { "10:2 20:3" } else { "5:1 10:2 20:3" })
+      } else {
+        expect pasted(lines.join("\n")) is none
+      }
+    }
+  }
+}
+
+type FourDigitsOrMore = Int where 1_000 <= it <= 999_999
+
+test "a line that's one number with a thousands mark is never a point" (whole: FourDigitsOrMore) {
+  marks = each((",", "."), (".", ","), (" ", "."), (" ", ","), ("\u{a0}", "."))
+  number = written(whole * 10 + each(0, 5), 1, marks)
+
+  // 1 500 is how plain columns give 500 g at 1 Hz, and 25.000,5 how a CSV file gives 5 g at 25 Hz.
+  if (marks.0 == " " and whole % 1000 >= 100) or (marks.0 == "." and whole > 20_000) { return }
+  line = each("{number}", " {number} ", "{number}\t", ";{number}", "{number},", "+{number}")
+  expect pasted("0.1,1\n{line}") is none and pasted("0.1,1,\n{line}") is none
+}

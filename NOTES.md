@@ -64,6 +64,8 @@ What's kept:
 - Someone who is disabled leaves the list of engineers, but their limit and their tests stay, and so do the parts of those tests.
 - A paste of several lines replaces all of a form's points, or none of them if any line can't be read, and leaves the choice of lines alone. One can't be read if it has a number such as 2,000 or 2.000 that could be entered as two or as two thousand, and the refusal names the first one with both readings. If only one reading could be entered, as with 1,250 Hz or 1,500 g, the refusal says just that the line isn't a point, though 1.500 g is read as 1.5.
 - A paste's first line is skipped as a heading only if it has no digits of any script, and the last words of its two cells are Hz and g, in that order, ignoring case and brackets. Spaces, commas and brackets end a word, and a slash or a hyphen doesn't. Any other first line has to be a point, or the refusal names line 1 and says that points must be in Hz and g. If it's a point with a number that could be read two ways, the refusal gives those readings instead. Nothing is converted.
+- Every line of a paste, including its heading, has to fill the same two columns and no others. A blank line is ignored, and so is a column that's blank on every line. Each line is split at its tabs, or else at semicolons, commas or runs of spaces, in that order.
+- A line that's just a number with a thousands comma, such as 1,000 or 10,100, can't be read. Nor can one such as 1 000 or 1 050, though 10 100 is 100 g at 10 Hz.
 - A form for a test, a part, a limit or an increase keeps what has been entered on that device, including whom a limit is copied from, until it's saved or canceled, or its person signs out.
 - "Trim to fit" keeps the test's lines. Where a log-log line is involved, it gives up at most 2% or 0.05 g more than it must, whichever is larger, except within 0.1 Hz of a bend or a step. If that would take over 100 points, or a log-log zero, it offers nothing. It keeps the typed points that it can, unless that would take over 100. Where a limit is too steep for points 0.1 Hz apart to stay that close, it still offers a test, and what those steps cost counts as what it must give up.
 - A chart's views are "Linear", "Log" and "Log-log". The last has both axes logarithmic, with 0 g at the bottom edge. Until someone picks a view, a chart that has a log-log curve opens in that one. Every view shows each curve's true shape, and the legend marks the log-log ones.

@@ -3,7 +3,7 @@
 A vibration lab's test checker. Supervisors set a limit for each part and each engineer, and can raise an engineer's until a date. Engineers enter a planned test, and see it charted against both limits as they type, with either a pass or the frequencies at fault.
 
 - Each limit, increase and test has linear or log-log lines, in any mixture.
-- Points can be pasted from a spreadsheet. **A paste with no heading is taken as Hz and g.** A heading has to name those units, and nothing is converted.
+- Points can be pasted from two columns of a spreadsheet. **A paste with no heading is taken as Hz and g.** A heading has to name those units, and nothing is converted. The line `10,5` is 10 Hz and 5 g, and not ten and a half.
 - A test that goes too far can be trimmed to fit.
 - A supervisor can copy one engineer's standing limit to another. Its history tells supervisors, but not engineers, where it came from.
 - Before saving a limit, a supervisor sees which saved tests would lose or gain a pass.

@@ -12,10 +12,17 @@ pub fn as_text(points: Curve) -> Text {
 // Reads a point from each line, after a heading if there is one. One bad line refuses them all,
 // since a point that's left out unseen could be a notch or a peak.
 pub fn read(text: Str) -> Curve {
+  lines = text.lines()
+  first = lines.find_where(line => not line.is_blank()) else 0
   var points = List<Point>()
-  for i, line in text.lines() {
+  for i, line in lines {
     if line.is_blank() or (i == 0 and is_heading(line)) { continue }
     points.push(point_in(line) else fail Unreadable { reason: problem_with(line, i + 1) })
+    if cells_in(line)?.columns != cells_in(lines[first])?.columns {
+      fail Unreadable {
+        reason: "Line {i + 1} doesn't fill the same two columns as line {first + 1}.",
+      }
+    }
   }
 
   if not curve.is_rising(points) {
@@ -31,8 +38,8 @@ fn is_heading(line: Str) -> Bool {
     if unicode.category(char) is :decimal_number | :letter_number | :other_number { return false }
   }
 
-  (first, second) = cells_in(line) else return false
-  ends_in(first, "Hz") and ends_in(second, "g")
+  Cells { hertz, strength, .. } = cells_in(line) else return false
+  ends_in(hertz, "Hz") and ends_in(strength, "g")
 }
 
 // A slash or a hyphen doesn't end a word, since mV/g and milli-g aren't g.
@@ -45,7 +52,7 @@ fn ends_in(cell: Str, unit: Str) -> Bool {
 }
 
 fn point_in(line: Str) -> Point? {
-  (hertz, strength) = try cells_in(line)
+  Cells { hertz, strength, .. } = try cells_in(line)
   if doubt_in(line) is not none { return none }
   Point.read(with_decimal_point(hertz), with_decimal_point(strength))
 }
@@ -56,12 +63,21 @@ fn problem_with(line: Str, line_number: Int) -> Text {
     return "Line {line_number} has {number}, which could be {small} or {large}. {advice}"
   }
 
-  problem = "Line {line_number} isn't a frequency and a strength, such as 12.5 and 3.25."
+  problem = if is_one_number(line) {
+    "Line {line_number} could be one number with a thousands mark, and not two columns."
+  } else {
+    "Line {line_number} isn't a frequency and a strength, such as 12.5 and 3.25."
+  }
+
   if line_number > 1 { return problem }
   "{problem} Points must be in Hz and g, and a heading's two cells have to end in those."
 }
 
-fn cells_in(line: Str) -> (Text, Text)? {
+// The two cells that a line fills, and which columns those are.
+data Cells { hertz: Text, strength: Text, columns: (Int, Int) }
+
+fn cells_in(line: Str) -> Cells? {
+  if is_one_number(line) { return none }
   separator: u8 = if line.has('\t') {
     '\t'
   } else if line.has(';') {
@@ -72,9 +88,23 @@ fn cells_in(line: Str) -> (Text, Text)? {
     ' '
   }
 
-  [hertz, strength] =
-    line.trim().split(separator).list().filter(cell => not cell.is_blank()) else return none
-  (hertz.trim(), strength.trim())
+  // A run of spaces is one gap, and not a row of blank cells.
+  cells = if separator == ' ' { line.words().list() } else { line.split(separator).list() }
+  [left, right] =
+    List.filled_by(cells.size, i => i).filter(i => not cells[i].is_blank()) else return none
+  Cells { hertz: cells[left].trim(), strength: cells[right].trim(), columns: (left, right) }
+}
+
+// Whether a line's comma or space may mark thousands, and not a second column. Plain columns can
+// have 10 100, so a space only counts before a zero, as in 1 000.
+fn is_one_number(line: Str) -> Bool {
+  number = unicode.trim_where(line, char => char is ',' | '+' or char.is_space())
+  [thousands, rest] = unicode.split_where(number, char => char is ',' | ' ') else return false
+  hundreds = rest.cut('.').0
+  thousands.size <= 3
+    and hundreds.size == 3
+    and (thousands + hundreds).bytes.all(byte => byte.is_digit())
+    and (number.has(',') or hundreds.starts_with("0"))
 }
 
 // A number as it was pasted, and its two readings. 2.000 is two thousand in much of Europe, and
@@ -83,7 +113,7 @@ data Doubt { number: Text, small: F64, large: Int }
 
 // Gives the first number that could be entered whichever way it's read.
 fn doubt_in(line: Str) -> Doubt? {
-  (hertz, strength) = try cells_in(line)
+  Cells { hertz, strength, .. } = try cells_in(line)
   if doubt_about(hertz, it => Point.read(it, "1") is not none) is some(doubt) { return doubt }
   doubt_about(strength, it => Point.read("1", it) is not none)
 }

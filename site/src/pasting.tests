@@ -187,7 +187,11 @@ test "a sheet of Hz, mm and g isn't taken for points, even with a blank in each 
     and e.reason == "Line 2 doesn't fill the same two columns as line 1."
 }
 
-test "one column of thousands isn't taken for points" { expect pasted("1,000\n2,000") is none }
+test "one column of thousands isn't taken for points" {
+  expect is_refused_for_its_units("1,000\n2,000")
+  expect read("10,5\n2,000") fails e
+    and e.reason == "Line 2 could be one number with a thousands mark, and not two columns."
+}
 
 test "a column that's blank on every line is ignored" {
   text = each(

@@ -289,3 +289,22 @@ test "the largest curves are trimmed" {
 
   _ = check_offer(planned, limits_of(part, standing, [raised]))
 }
+
+// ## Under a deep step
+
+const flat_test = curve_of("10:3 2000:3")
+const wide_open = curve_of("10:20 2000:20")
+
+test "a linear test is trimmed under a log-log step from 20 g to 0.2 g, or the reverse" {
+  (step, offer) = each(
+    ("log 10:20 100:20 100.1:0.2 2000:0.2", "10:3 99.9:3 100:0.2 2000:0.2"),
+    ("log 10:0.2 100:0.2 100.1:20 2000:20", "10:0.2 100.1:0.2 100.2:3 2000:3"),
+  )
+  expect trimmed(flat_test, limits_of(curve_of(step), wide_open)) == curve_of(offer)
+}
+
+test "a linear test is trimmed under a deep notch in its engineer's log-log limit" {
+  notch = curve_of("log 10:20 100:20 100.1:0.2 120:0.2 120.1:20 2000:20")
+  expect trimmed(flat_test, limits_of(wide_open, notch))
+    == curve_of("10:3 99.9:3 100:0.2 120.1:0.2 120.2:3 2000:3")
+}

@@ -308,3 +308,53 @@ test "a linear test is trimmed under a deep notch in its engineer's log-log limi
   expect trimmed(flat_test, limits_of(wide_open, notch))
     == curve_of("10:3 99.9:3 100:0.2 120.1:0.2 120.2:3 2000:3")
 }
+
+// In hundredths of a g. These are spread evenly on a log axis, so most steps between them are deep.
+fn level_of(pick: u8) -> Int { [1, 2, 3, 5, 8][Int(pick) % 5] * 10.pow(Int(pick) / 5 % 5) }
+
+// A step of 0.1 to 0.3 Hz to a new level, which then lasts for up to 20 Hz.
+data Stair { width: u8, level: u8, length: u8 }
+
+type Holder = part | standing | increase
+
+test "under any steps and notches, a test is offered that loses strength only beside them" (
+  start: (u8, u8),
+  stairs: [Stair; 3],
+  ends: [u8; 2],
+  holder: Holder,
+) {
+  (own_lines, their_lines) = (Lines.all[each(0, 1)], Lines.all[each(0, 1)])
+  var at = [2, 50, 1_000, 190_000][Int(start.0) % 4], steps = List<(Int, Int)>()
+  var points: List<(Int, Int)> = [(1, level_of(start.1)), (at, level_of(start.1))]
+  for stair in stairs {
+    foot = at + [1, 1, 2, 3][Int(stair.width) % 4]
+    steps.push((at, foot))
+    at = foot + [200, 0, 1, 2, 3, 10][Int(stair.length) % 6]
+    points.push((foot, level_of(stair.level)))
+    if at > foot { points.push((at, level_of(stair.level))) }
+  }
+
+  stepped = curve_from(their_lines, points) else never
+  planned =
+    curve_from(own_lines, [(1, level_of(ends[0])), (at, level_of(ends[each(0, 1)]))]) else never
+  open = curve_of("0.1:1000 20000:1000")
+  limits = match holder {
+    :part => limits_of(stepped, open)
+    :standing => limits_of(open, stepped)
+    :increase => limits_of(open, curve_of("0.1:0.05 20000:0.05"), [stepped])
+  }
+
+  offer = trimmed(planned, limits) else panic("nothing was offered")
+  expect offer[0].hertz == 0.1 and last_step(offer) == at and offer[0].lines == own_lines
+  for (from, to) in steps {
+    for hertz in [from - 100, from - 2, from - 1, to + 1, to + 2, to + 100].map(
+      it => F64(it) / 10.0
+    ) {
+      if steps.any(it => F64(it.0 - 1) / 10.0 < hertz < F64(it.1 + 1) / 10.0) { continue }
+      (most, kept) =
+        (true_ceiling(planned, limits, hertz).0, true_strength(offer, hertz) else continue)
+      expect most - kept <= max(0.02 * most, 0.05) + lost_to_steps(planned, limits, hertz)
+        or is_near_a_bend(planned, limits, hertz)
+    }
+  }
+}

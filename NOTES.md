@@ -67,5 +67,5 @@ What's kept:
 - Every line of a paste, including its heading, has to fill the same two columns and no others. A blank line is ignored, and so is a column that's blank on every line. Each line is split at its tabs, or else at semicolons, commas or runs of spaces, in that order.
 - A line that's just a number with a thousands comma, such as 1,000 or 10,100, can't be read. Nor can one such as 1 000 or 1 050, though 10 100 is 100 g at 10 Hz.
 - A form for a test, a part, a limit or an increase keeps what has been entered on that device, including whom a limit is copied from, until it's saved or canceled, or its person signs out.
-- "Trim to fit" keeps the test's lines. Where a log-log line is involved, it gives up at most 2% or 0.05 g more than it must, whichever is larger, except within 0.1 Hz of a bend or a step. If that would take over 100 points, or a log-log zero, it offers nothing. It keeps the typed points that it can, unless that would take over 100. Where a limit is too steep for points 0.1 Hz apart to stay that close, it still offers a test, and what those steps cost counts as what it must give up.
+- "Trim to fit" keeps the test's lines. Where a log-log line is involved, it gives up at most 2% or 0.05 g more than it must, whichever is larger, except within 0.1 Hz of a bend or a step. If that would take over 100 points, or a log-log zero, it offers nothing. It keeps the typed points that it can, unless that would take over 100. Where a limit is too steep for points 0.1 Hz apart to stay that close, it still offers a test, and what those steps cost counts as what it must give up. That includes a step up or down or a notch of any depth, in either limit, where it may give up any amount from 0.1 Hz before the step to 0.1 Hz after it.
 - A chart's views are "Linear", "Log" and "Log-log". The last has both axes logarithmic, with 0 g at the bottom edge. Until someone picks a view, a chart that has a log-log curve opens in that one. Every view shows each curve's true shape, and the legend marks the log-log ones.

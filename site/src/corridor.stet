@@ -156,8 +156,7 @@ pub fn eased(strict: [Gate], lines: Lines) -> List<Gate> {
   for i in 1..whole.size {
     (left, right) = (strict[whole[i - 1]], strict[whole[i]])
     if right.step - left.step > 1.0 { continue }
-    forced =
-      strict[whole[i - 1]..whole[i]].map(it => it.off_chord(left, right, lines)).max() else 0.0
+    forced = forced_between(strict[whole[i - 1]..=whole[i]], lines)
     first = strict.partition_point(gate => gate.step <= left.step - 1.0)
     for at in first..strict.partition_point(gate => gate.step < right.step + 1.0) {
       bottom = max(off_axis(lines, onto_axis(lines, strict[at].bottom) - forced), least(lines))
@@ -166,6 +165,16 @@ pub fn eased(strict: [Gate], lines: Lines) -> List<Gate> {
   }
 
   lowered
+}
+
+// What has to be given up across the gates of one step. A line gets under a sag by lowering both of
+// its ends. If the lower end hasn't room for that, it's a sheer step, and the other may have to drop
+// all the way.
+fn forced_between(across: [Gate], lines: Lines) -> F64 {
+  (left, right) = (across[0], across[across.size - 1])
+  sag = across.map(it => it.off_chord(left, right, lines)).max() else 0.0
+  room = onto_axis(lines, min(left.top, right.top)) - onto_axis(lines, least(lines))
+  if sag > room { F64.infinity() } else { sag }
 }
 
 // How far its top is from the line between two others' tops. Beside a bend, being above is no loss.

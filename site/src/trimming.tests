@@ -295,18 +295,34 @@ test "the largest curves are trimmed" {
 const flat_test = curve_of("10:3 2000:3")
 const wide_open = curve_of("10:20 2000:20")
 
+// The offer for the flat test, which has to be linear and cover the same frequencies.
+fn offer_under(limits: Limits) -> Curve {
+  offer = trimmed(flat_test, limits) else panic("nothing was offered")
+  expect judge(offer, limits).passes() and not is_log_log(offer)
+  expect offer[0].hertz == 10 and offer[offer.size - 1].hertz == 2000
+  offer
+}
+
+fn weakest_in(offer: Curve, from: F64, to: F64) -> F64 {
+  inside = offer.map(point => F64(point.hertz)).filter(hertz => from < hertz < to)
+  (inside + [from, to]).map(hertz => true_strength(offer, hertz) else never).min() else never
+}
+
 test "a linear test is trimmed under a log-log step from 20 g to 0.2 g, or the reverse" {
-  (step, offer) = each(
-    ("log 10:20 100:20 100.1:0.2 2000:0.2", "10:3 99.9:3 100:0.2 2000:0.2"),
-    ("log 10:0.2 100:0.2 100.1:20 2000:20", "10:0.2 100.1:0.2 100.2:3 2000:3"),
-  )
-  expect trimmed(flat_test, limits_of(curve_of(step), wide_open)) == curve_of(offer)
+  down = offer_under(limits_of(curve_of("log 10:20 100:20 100.1:0.2 2000:0.2"), wide_open))
+  expect down.size == 4
+  expect weakest_in(down, 10.0, 99.9) == 3.0 and weakest_in(down, 100.2, 2000.0) >= 0.15
+
+  up = offer_under(limits_of(curve_of("log 10:0.2 100:0.2 100.1:20 2000:20"), wide_open))
+  expect up.size == 4
+  expect weakest_in(up, 10.0, 99.9) >= 0.15 and weakest_in(up, 100.2, 2000.0) == 3.0
 }
 
 test "a linear test is trimmed under a deep notch in its engineer's log-log limit" {
   notch = curve_of("log 10:20 100:20 100.1:0.2 120:0.2 120.1:20 2000:20")
-  expect trimmed(flat_test, limits_of(wide_open, notch))
-    == curve_of("10:3 99.9:3 100:0.2 120.1:0.2 120.2:3 2000:3")
+  offer = offer_under(limits_of(wide_open, notch))
+  expect weakest_in(offer, 10.0, 99.8) >= 2.94 and weakest_in(offer, 120.3, 2000.0) >= 2.94
+  expect weakest_in(offer, 100.3, 119.8) >= 0.15
 }
 
 // In hundredths of a g. These are spread evenly on a log axis, so most steps between them are deep.

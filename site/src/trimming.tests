@@ -125,9 +125,13 @@ fn true_ceiling(planned: Curve, limits: Limits, hertz: F64) -> (F64, Int) {
 
 fn is_near_a_bend(planned: Curve, limits: Limits, hertz: F64) -> Bool {
   nearby = List.filled_by(201, i => true_ceiling(planned, limits, hertz + F64(i - 100) / 1000.0).1)
-  deciding = ([planned, limits.part] + limits.engineer.curves())[nearby[100]]
+
+  // Curves that lie along each other decide it together.
+  deciding = ([planned, limits.part] + limits.engineer.curves()).filter(
+    curve => true_strength(curve, hertz) == true_ceiling(planned, limits, hertz).0
+  )
   nearby.any(it => it != nearby[100])
-    or deciding.any(point => (F64(point.hertz) - hertz).abs() <= 0.1)
+    or deciding.any(curve => curve.any(point => (F64(point.hertz) - hertz).abs() <= 0.1))
 }
 
 // How far the ceiling is from a line across one step of 0.1 Hz, in this step or the next on each
@@ -278,6 +282,12 @@ test "something is offered for steep or faint curves too, unless it would take a
   } else {
     _ = check_offer(planned, limits, is_steep: true)
   }
+}
+
+test "a point of the part's limit counts as a bend even where an increase lies along it" {
+  part = curve_of("10:0.03 11:0.12 11.4:0.12 11.5:0.12 11.6:0.03")
+  limits = limits_of(part, curve_of("10:0 10.4:0"), [curve_of("10:0.03 10.7:0.12 11.7:0.12")])
+  _ = check_offer(curve_of("log 10:0.01 10.7:0.06 11.4:0.15 11.8:0.06"), limits)
 }
 
 // Every point is a bend, and a line could skip any of them.

@@ -149,14 +149,18 @@ fn Corridor.halfway(self, a: F64, b: F64) -> F64 {
 // ## Where steps of 0.1 Hz are too coarse
 
 // A steep ceiling can bend so much within one step that no line follows it closely. This lowers the
-// floor around each step by what has to be given up there.
-pub fn eased(strict: [Gate], lines: Lines) -> List<Gate> {
+// floor around each step by what has to be given up there, if a line gets under by lowering both of
+// its ends. At the foot of a sheer step the lower end hasn't room for that, and the other may have
+// to drop all the way, which `may_drop` allows.
+pub fn eased(strict: [Gate], lines: Lines, may_drop: Bool) -> List<Gate> {
   var lowered: List<Gate> = strict
   whole = List.filled_by(strict.size, i => i).filter(i => strict[i].is_on_a_step())
   for i in 1..whole.size {
     (left, right) = (strict[whole[i - 1]], strict[whole[i]])
     if right.step - left.step > 1.0 { continue }
-    forced = forced_between(strict[whole[i - 1]..=whole[i]], lines)
+    sag = strict[whole[i - 1]..whole[i]].map(it => it.off_chord(left, right, lines)).max() else 0.0
+    room = onto_axis(lines, min(left.top, right.top)) - onto_axis(lines, least(lines))
+    forced = if may_drop and sag > room { F64.infinity() } else { sag }
     first = strict.partition_point(gate => gate.step <= left.step - 1.0)
     for at in first..strict.partition_point(gate => gate.step < right.step + 1.0) {
       bottom = max(off_axis(lines, onto_axis(lines, strict[at].bottom) - forced), least(lines))
@@ -165,16 +169,6 @@ pub fn eased(strict: [Gate], lines: Lines) -> List<Gate> {
   }
 
   lowered
-}
-
-// What has to be given up across the gates of one step. A line gets under a sag by lowering both of
-// its ends. If the lower end hasn't room for that, it's a sheer step, and the other may have to drop
-// all the way.
-fn forced_between(across: [Gate], lines: Lines) -> F64 {
-  (left, right) = (across[0], across[across.size - 1])
-  sag = across.map(it => it.off_chord(left, right, lines)).max() else 0.0
-  room = onto_axis(lines, min(left.top, right.top)) - onto_axis(lines, least(lines))
-  if sag > room { F64.infinity() } else { sag }
 }
 
 // How far its top is from the line between two others' tops. Beside a bend, being above is no loss.

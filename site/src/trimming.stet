@@ -32,7 +32,12 @@ fn Job.proposal(self) -> Curve? {
 
   gates = try corridor.gates(@planned, @limits)
   if threading.through(gates, @planned) is some(points) { return Curve.of(points) }
-  Curve.of(try threading.through(corridor.eased(gates, @planned[0].lines), @planned))
+  for may_drop in [false, true] {
+    eased = corridor.eased(gates, @planned[0].lines, may_drop)
+    if threading.through(eased, @planned) is some(points) { return Curve.of(points) }
+  }
+
+  none
 }
 
 // ## Where every line is linear

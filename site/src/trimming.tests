@@ -160,6 +160,15 @@ fn lost_to_steps(planned: Curve, limits: Limits, hertz: F64) -> F64 {
   most
 }
 
+// Whether it's within 0.1 Hz of a step over which the ceiling rises or falls fivefold.
+fn is_near_a_sheer_step(planned: Curve, limits: Limits, hertz: F64) -> Bool {
+  step = (hertz * 10.0).floor()
+  [step - 1.0, step, step + 1.0].any(start => {
+    [g0, g1] = [start, start + 1.0].map(it => true_ceiling(planned, limits, it / 10.0).0) else never
+    min(g0, g1) >= 0.0 and max(g0, g1) >= 5.0 * min(g0, g1)
+  })
+}
+
 // Checks all that's promised of an offer, at frequencies that can be entered and between them.
 fn check_offer(planned: Curve, limits: Limits, is_steep: Bool = false) -> Curve {
   offer = trimmed(planned, limits) else panic("nothing was offered")
@@ -176,6 +185,7 @@ fn check_offer(planned: Curve, limits: Limits, is_steep: Bool = false) -> Curve 
       needless = most - kept - max(0.02 * most, 0.05)
       expect needless <= 0.0
         or (is_steep and needless <= lost_to_steps(planned, limits, hertz))
+        or (is_steep and is_near_a_sheer_step(planned, limits, hertz))
         or is_near_a_bend(planned, limits, hertz)
     }
   }
@@ -288,6 +298,23 @@ test "a point of the part's limit counts as a bend even where an increase lies a
   part = curve_of("10:0.03 11:0.12 11.4:0.12 11.5:0.12 11.6:0.03")
   limits = limits_of(part, curve_of("10:0 10.4:0"), [curve_of("10:0.03 10.7:0.12 11.7:0.12")])
   _ = check_offer(curve_of("log 10:0.01 10.7:0.06 11.4:0.15 11.8:0.06"), limits)
+}
+
+test "a log-log test is trimmed where an increase falls below a limit of 0.01 g" {
+  planned = curve_of("log 10:0.01 10.2:0.01 10.3:0.15 10.7:0.12")
+  raised = curve_of("10:0 10.1:0 10.2:0.24 10.6:0 10.7:0")
+  _ = check_offer(
+    planned,
+    limits_of(planned, curve_of("10:0.01 10.7:0.01"), [raised]),
+    is_steep: true,
+  )
+}
+
+test "a trim doesn't drop all the way at the foot of a slope that it can climb" {
+  (standing, raised) = (curve_of("log 10:0.01 15.2:0.01"), curve_of("10:0 15.1:0 16.1:0.54"))
+  limits = limits_of(curve_of("10:0.03 10.1:0.27 16.2:0.12"), standing, [raised])
+  offer = check_offer(curve_of("log 10:0.01 15.5:0.15 15.6:0.01 15.8:0.01"), limits, is_steep: true)
+  expect weakest_in(offer, 15.3, 15.3) >= 0.06
 }
 
 // Every point is a bend, and a line could skip any of them.

@@ -1,9 +1,11 @@
-import test_tabs { css }
+import test_tabs { BrowserTab, css }
 import server/scenarios { TestClient, kill, start, wait }
 import ../share/curve { curve_of }
 import ./account { own_id, signed_in }
+import ./changes
 import ./engineers { set_limit_of }
 import ./main { play, play_in }
+import ./overview
 import ./parts { type_points }
 import ./people { invited }
 
@@ -145,5 +147,69 @@ test "the list of engineers has the last of their increases, and nobody who has 
     admin.send(Server.people.set_disabled(bo_id, true))
     tab = admin.open_tab("/engineers")
     expect tab.texts(css("tbody a, tbody .badge")) == ["Admin", "ann", "Through Mar 20, 2027"]
+  })
+}
+
+// ## How many someone may have
+
+const too_many = "An engineer can have at most 20 increases at once. Withdraw one first."
+
+fn form_for_another(supervisor: TestClient, id: Str) -> BrowserTab {
+  tab = supervisor.open_tab("/engineers/{id}/increase")
+  type_points(tab, "40:25 60:26.5")
+  tab.type("Last day", "2027-03-08")
+  tab.type("Reason", "Pothole trial")
+  tab
+}
+
+test "a 21st increase is refused and keeps its form, until one has ended or been withdrawn"
+    with test_tabs {
+  play(() => {
+    (admin, sue, (ann, id)) = (signed_in("admin"), invited("sue", :supervisor).0, invited("ann"))
+    for i in 0..19 {
+      grant_until(admin, id, "10:25 100:25", if i == 0 { "2027-03-01" } else { "2027-03-20" })
+    }
+
+    tabs = [admin, sue].map(supervisor => form_for_another(supervisor, id))
+    for tab in tabs { tab.set_network(:late_request(2s)) }
+    for tab in tabs { tab.click("Grant increase") }
+    wait(10s)
+    [refused] = tabs.filter(tab => tab.is_visible(too_many)) else panic("just one is refused")
+    expect ["Strength 2", "Last day", "Reason"].map(field => refused.value(field))
+      == ["26.5", "2027-03-08", "Pothole trial"]
+    expect increase_ids(ann, id).size == 20 and ann.send(Server.changes.of_engineer(id)).size == 20
+    grant_until(admin, invited("bo").1, "10:25 100:25", "2027-03-08")
+
+    refused.set_network(:ok)
+    wait((time.parse("2027-03-02T00:00:01Z") else never) - Clock.now())
+    refused.click("Grant increase")
+    expect refused.count(css(".increases > li")) == 20
+    expect grant_until(admin, id, "10:25 100:25", "2027-03-08") fails e and e.message == too_many
+    admin.send(Server.increases.withdraw(id, increase_ids(ann, id)[0]))
+    grant_until(admin, id, "10:25 100:25", "2027-03-08")
+  })
+}
+
+// The build from before the limit of 20 wrote these, in a scene, so they can't be made again. Ann
+// has 25 increases, each for its own 10 Hz, a test that needs them all, and one that's too wide.
+const first_half: [u8] = embed "before_cap/state.0"
+const second_half: [u8] = embed "before_cap/state.1"
+
+test "someone who already has 25 increases keeps them, and gets another only once six have gone" {
+  play_in("UTC0", files: [("data/state.0", first_half), ("data/state.1", second_half)], () => {
+    // Until then, the server would take this scene's calls for repeats of that one's.
+    wait(25h)
+    (admin, ann) = (signed_in("admin"), signed_in("ann"))
+    id = own_id(ann)
+    expect increase_ids(ann, id).size == 25
+    expect ann.send(Server.overview.everything()).map(row => (row.status, row.pass_ends))
+      == [(:refused, none), (:passes_for_now, time.Date.of(2027, 3, 2))]
+    for _ in 0..6 {
+      expect grant_until(admin, id, "10:25 100:25", "2027-03-08") fails e and e.message == too_many
+      admin.send(Server.increases.withdraw(id, increase_ids(ann, id)[0]))
+    }
+
+    grant_until(admin, id, "10:25 100:25", "2027-03-08")
+    expect increase_ids(ann, id).size == 20
   })
 }

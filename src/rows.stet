@@ -48,6 +48,9 @@ pub data Increase {
   granted_by: Text,
 }
 
+// In force at once, for each person. A change to a limit judges all of their tests by all of these.
+pub const max_increases = 20
+
 pub data IncreaseIndexes { ends: store.Due }
 
 pub IncreaseIndexes is store.Indexes<(Text, Text), Private<Increase>> {
@@ -59,6 +62,11 @@ pub IncreaseIndexes is store.Indexes<(Text, Text), Private<Increase>> {
 // This is all that can be learned about an increase without a Reader.
 pub fn is_over(stored: Private<Increase>, now: Moment) -> Bool {
   stored.read(private_rows.read_as(stored.owner)) is some(increase) and increase.ends <= now
+}
+
+// One that has ended doesn't count, even if it hasn't been removed yet.
+pub fn count_in_force(db: State, engineer_id: Text, now: Moment) -> Int {
+  db.increases.all().under(engineer_id).values().count(stored => not is_over(stored, now))
 }
 
 // A planned test.

@@ -99,6 +99,14 @@ pub State is saved_state.Stored {
 
     tx.guard_rule("an increase ends with its last day, within a year", dates_are_sound)
 
+    // This isn't an invariant, since someone who already has more keeps them.
+    few_increases = increases.all_changes(before.increases, (key, _, new_row) => {
+      new_row is none or count_in_force(after, key.0, tx.now) <= max_increases
+    })
+
+    kept_few = tx.keeps_rule("no grant takes anyone beyond 20 increases in force", few_increases)
+    proved require kept_few
+
     only_own_plans = plans.all_old_rows(before.plans, row => row.owner == tx.user_id)
       and plans.all_new_values(before.plans, row => row.owner, owner => owner == tx.user_id)
     kept_plans = tx.keeps_rule("only its engineer saves or deletes a test", only_own_plans)

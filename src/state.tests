@@ -188,6 +188,28 @@ test "only a supervisor removes an increase before it's over" {
   expect not may(each("", "ann", "bo"), :withdraw)
 }
 
+test "no grant takes anyone beyond 20 increases in force, and someone who has more can lose them" {
+  // She starts with one that's in force, and one that's over but hasn't been removed.
+  count = each(19, 20, 25)
+  var before = sample_state()
+  for i in 1..count {
+    before.increases.insert(("ann", "{i}"), increase_for("ann", 24h))
+  }
+
+  (act, engineer) =
+    each((Act.grant, "ann"), (Act.grant, "bo"), (Act.withdraw, "ann"), (Act.tidy, "ann"))
+  refusal = broken_from(before, "sue", current => {
+    act.perform(edit current, engineer)
+    act.record(edit current, engineer, act.true_entry("sue"))
+  })
+
+  if act is :grant and engineer == "ann" and count >= 20 {
+    expect refusal == "no grant takes anyone beyond 20 increases in force"
+  } else {
+    expect refusal is none
+  }
+}
+
 test "only its engineer saves or deletes a test" {
   (user, id) = (each("ann", "bo", "sue"), each("sweep", "new"))
   expect is_allowed(user, current => current.plans.put(id, plan_by("ann", "mirror")))

@@ -35,6 +35,7 @@ What's kept:
 - A copy of a limit is made once. It changes nobody else's limit, and a later change to either limit leaves the other alone.
 - Every test's part exists.
 - No save takes anyone beyond 5,000 tests, even when two arrive at once. That goes for supervisors too. Someone who already has more keeps them all, and can edit and delete them.
+- No grant takes anyone beyond 20 increases in force, even when two arrive at once. One that has ended or been withdrawn doesn't count. Someone who already has more keeps them all, and they can be withdrawn.
 
 ## Other rules
 - Every limit, increase and test has "Lines", which are "Linear" or "Log-log" for the whole curve. Between (f0, g0) and (f1, g1), a log-log curve's strength at f is g0 × (g1/g0)^(log(f/f0) / log(f1/f0)). So from 5 Hz at 0.5 g to 20 Hz at 8 g, it has 2 g at 10 Hz, where a linear one has 3 g.
@@ -46,6 +47,7 @@ What's kept:
 - The frequencies at fault are rounded outward to 0.1 Hz.
 - The worst of a fault, or where a pass comes closest, may lie between points. It's "just below" or "just above" a frequency if its figures hold only on that side. That happens at the edge of an increase, and where a steep one crosses the limit between two tenths of a hertz.
 - An engineer may have several increases. At each frequency, the highest of those and their standing limit counts, so an increase can also add frequencies.
+- A grant to someone who has 20 is refused with "An engineer can have at most 20 increases at once. Withdraw one first.", and its form keeps what was entered.
 - An increase needs a reason, has to go beyond the standing limit somewhere, and lasts a year at most. It includes its last day.
 - An increase or a copy that's begun from a test has the points and the lines that the test had when the form was opened, even if its engineer changes them meanwhile.
 - Lowering a standing limit leaves the increases in force. An increase can't be edited, only withdrawn and granted again.

@@ -1,6 +1,6 @@
 # Limits on the Shaker
 
-A vibration lab's test checker. Supervisors set a limit for each part and each engineer, and can raise an engineer's until a date. Engineers enter a planned test, and see it charted against both limits as they type, with either a pass or the frequencies at fault.
+A vibration lab's test checker. Supervisors set a limit for each part and each engineer, and can raise an engineer's until a date, with up to 20 increases at once. Engineers enter a planned test, and see it charted against both limits as they type, with either a pass or the frequencies at fault.
 
 - Each limit, increase and test has linear or log-log lines, in any mixture.
 - Points can be pasted from two columns of a spreadsheet. **A paste with no heading is taken as Hz and g.** A heading has to name those units, and nothing is converted. The line `10,5` is 10 Hz and 5 g, and not ten and a half.
@@ -52,6 +52,7 @@ For every change that the server can save, by any route or job:
 - A new entry is recorded as copied only if it's for a standing limit, and the person whom it names had exactly those points and lines, and still has them once it's saved.
 - An increase is never edited. Each limit and increase is kept under its own engineer, and every test's part exists.
 - Nobody gains a test that takes them beyond 5,000.
+- Nobody gains an increase that takes them beyond 20 in force. That holds because each grant counts them and refuses. The count itself is only tested.
 
 ## What's checked at run time
 - A curve is refused if it has both kinds of lines, or is log-log and has 0 g.

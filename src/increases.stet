@@ -9,7 +9,7 @@ import ../share/curve { Curve }
 import ./access
 import ./changes
 import ./limits
-import ./state { Cause, Increase, Reason, State, database }
+import ./state { Cause, Increase, Reason, State, database, max_increases }
 
 pub data Grant { points: Curve, last_day: time.Date, reason: Reason }
 
@@ -74,6 +74,13 @@ export mutation grant(
   increase = Increase { points, last_day, ends, reason, granted_by: tx.user_id }
   key: (Text, Text) = (engineer.owner, tx.new_id())
   db.increases.insert(key, Private(engineer.owner, increase))
+
+  // A refusal undoes the insert.
+  if state.count_in_force(db, engineer.owner, tx.now) > max_increases {
+    fail calls.invalid(
+      "An engineer can have at most {max_increases} increases at once. Withdraw one first."
+    )
+  }
 
   // The proof of `State.rules` needs this to see inside the new row.
   prove db.increases.row(key) is some(stored)

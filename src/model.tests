@@ -224,6 +224,12 @@ fn World.grant(self, raise: Raise, edit model: Model) {
     return
   }
 
+  if model.raises.count(it => it.engineer == raise.engineer) >= 20 {
+    expect grant_until(@admin, id, flat(raise.level), last_day) fails e
+      and e.message.contains("at most 20 increases")
+    return
+  }
+
   preview = @preview(:increase, id, raise.level, :linear)
   grant_until(@admin, id, flat(raise.level), last_day)
   model.raises.push(raise)
@@ -307,6 +313,21 @@ test "the lists, the histories and the previews agree with a plain model" (steps
 test "if two increases run out during an outage, the pass is lost with the later one"
     with scenarios {
   follow([:save(0, 0, 2), :grant(0, 2, 1), :grant(0, 2, 0), :outage(1)])
+}
+
+test "a 21st increase gives no pass, until another has run out or been withdrawn" with scenarios {
+  opening: List<Step> = [:save(0, 0, 3), :grant(0, 2, 0)]
+  follow(
+    opening + List.filled(19, Step.grant(0, 2, 2)) + [
+      :grant(0, 3, 0),
+      :grant(1, 3, 0),
+      :outage(0),
+      :grant(0, 3, 0),
+      :grant(0, 4, 0),
+      :withdraw(0),
+      :grant(0, 4, 0),
+    ]
+  )
 }
 
 test "a copy can be copied back, and nobody is their own source" with scenarios {

@@ -22,14 +22,18 @@ function logZigzag(first, second, shift) {
   }));
 }
 
-// A supervisor may grant an increase for each test that needs one, and each can last a year.
+// Every test could rest on any of Bo's increases. Several grants race for the last of his places.
 async function withManyIncreases(admin) {
   const [bo, engineer_id] = await invited(admin, "Bo");
   const part_id = await admin("parts/add", { details: { name: "Seat", notes: "", limit: zigzag(100, 900, 800) } });
-  for (let days = 1; days <= 100; days++) {
-    const granted = { points: zigzag(100, 700, 600), last_day: inDays(days + 1), reason: "A trial" };
-    await admin("increases/grant", { engineer_id, granted });
-  }
+  const grants = await Promise.allSettled(Array.from({ length: 30 }, (_, days) => {
+    const granted = { points: zigzag(100, 700, 600), last_day: inDays(days + 2), reason: "A trial" };
+    return admin("increases/grant", { engineer_id, granted });
+  }));
+
+  const refusals = grants.filter(it => it.status === "rejected");
+  assert.equal(refusals.length, 10);
+  for (const { reason } of refusals) assert.match(reason.message, /at most 20 increases at once/);
 
   const details = { title: "Sweep", part_id, points: zigzag(100, 300, 400), notes: "" };
   for (let batch = 0; batch < 40; batch++) {
@@ -37,8 +41,8 @@ async function withManyIncreases(admin) {
   }
 
   const { increases } = await bo("engineers/own_allowance");
-  const rows = await timed("listing 800 tests under 100 increases", () => bo("overview/everything"));
-  assert.equal(rows.filter(it => it.pass_ends === increases[99].last_day).length, 800);
+  const rows = await timed("listing 800 tests under 20 increases", () => bo("overview/everything"));
+  assert.equal(rows.filter(it => it.pass_ends === increases[19].last_day).length, 800);
 }
 
 // Cy's tests need both her limit and her increase, and cross each of them on every line.

@@ -48,6 +48,7 @@ What's kept:
 - The worst of a fault, or where a pass comes closest, may lie between points. It's "just below" or "just above" a frequency if its figures hold only on that side. That happens at the edge of an increase, and where a steep one crosses the limit between two tenths of a hertz.
 - An engineer may have several increases. At each frequency, the highest of those and their standing limit counts, so an increase can also add frequencies.
 - A grant to someone who has 20 is refused with "An engineer can have at most 20 increases at once. Withdraw one first.", and its form keeps what was entered.
+- With 20 increases and 5,000 tests, a lowering or a withdrawal is saved. Several such engineers on one part may be too much, and README.md gives the size.
 - An increase needs a reason, has to go beyond the standing limit somewhere, and lasts a year at most. It includes its last day.
 - An increase or a copy that's begun from a test has the points and the lines that the test had when the form was opened, even if its engineer changes them meanwhile.
 - Lowering a standing limit leaves the increases in force. An increase can't be edited, only withdrawn and granted again.

@@ -31,7 +31,7 @@ For any curves that can be entered:
 - An increase never lets a test go over a part's limit. It never takes the pass from a test that's within the standing limit.
 - A test that "passes through" a day passes on each day up to that one and on none after it, if nothing is changed. One that passes with no such day goes on passing.
 
-For each answer that the server gives, taking Stet's store and time zones on trust. It isn't proved that the server does answer, and in a very large lab it can refuse to lower a limit ([REVIEWS.md](REVIEWS.md)).
+For each answer that the server gives, taking Stet's store and time zones on trust. It isn't proved that the server does answer, and in a very large lab it can refuse to change a part's limit (How large a lab can be, below).
 - A saved test is reported as passing exactly when it's within the limits as they are now: the part's, and its engineer's with the increases that haven't ended. The last day of its pass follows from those increases. That holds for the test's own screen and for every list.
 - A test's own screen is sent the saved curves, and the marks for those.
 - Each list of tests has all those that it's about and the user may see, and no others. An engineer may see only their own.
@@ -67,15 +67,26 @@ For every change that the server can save, by any route or job:
 - That, beyond what's proved above, no reply or refusal gives away another engineer's limit, increases or tests, or whether they have any.
 - That no other reply gives an engineer an address, and that a supervisor sees the right one with every name.
 - Whom "Copy from" offers, that it fills in the form and sends the last person chosen, and that a supervisor's history shows the person who was recorded, or "someone who never joined". src/model.tests has copies among its steps.
-- That the 5,001st test gets its own message, and that someone who has more can still edit and delete them.
+- That the 5,001st test and the 21st increase get their own messages, and that someone who has more can still edit and delete those tests, or have those increases withdrawn.
 - Invitations, roles and passwords. The request search can't follow a mailed link, so src/people.tests generates those steps itself.
 - That trimming keeps a test's lines, takes off little more than it has to, and finds an offer. With log-log lines it searches for few points and not the very fewest, so it may miss one that only just fits in 100.
 - That data and unfinished forms from before log-log lines open as Linear, and that a limit's unfinished form from before "Copy from" comes back.
 - The order of the lists, and the names and figures in them.
 - All of the page, including the chart and the figures that describe a fault, which use floats. So it's only tested that a form sends the points and lines that were typed, pasted or shown.
-- Stale screens, races, lost replies and crashes. Two of the race tests run in about a dozen orders each, and the race for the last of 5,000 tests in one. The race between a copy and a change to its source runs in about eight. test/largest.mjs runs that race on the built server too, with 100-point curves, lists 800 tests under 100 increases, and times 5,000 log-log tests and a copy of a limit to their engineer.
+- Stale screens, races, lost replies and crashes. Two of the race tests run in about a dozen orders each, and the race for the last of 5,000 tests in one. The race between a copy and a change to its source runs in about eight. test/largest.mjs runs the race for the last test on the built server too, with 100-point curves, and one for the last of 20 increases. It times 5,000 log-log tests and a copy of a limit to their engineer.
+- That with 20 increases and 5,000 tests, a lowering or a withdrawal is saved. test/many_increases.mjs does both on the built server.
 
 All of this goes by accounts, so a supervisor or an admin with a second address can get round "never their own", though the history shows other supervisors that address. An open test's "As of" time can also show an engineer when someone has saved something, though not who or what.
+
+## How large a lab can be
+A change to a limit judges all of its tests again, and other people's saves wait meanwhile. If that takes over 25 s of CPU time, the change is refused with "this needs more CPU time", and the old limit stays. These were measured on one core of a cloud Xeon. Each engineer had 20 log-log increases and 5,000 tests of one part, all of 100 points.
+
+| Curves | A lowering or a withdrawal for one engineer | Changing the part's limit is refused from |
+|-|-|-|
+| Random, of 3 to 8 g for an increase and 3 to 7 g for a test | 1.3 s | **21 such engineers**, or 105,000 tests |
+| The slowest that were found, where every line of every test needs most of the increases | 9 s | **3 such engineers**, or 15,000 tests |
+
+Those sizes are for a part's limit that the tests stay within. One that excludes them is much quicker, and took 1.4 s for the 21 engineers.
 
 ## Where things are
 - share/ runs on both sides. share/verdict.stet judges a test, with the arithmetic in share/check/.

@@ -2,7 +2,7 @@
 // same code on one that's being typed.
 import time
 import ./allowance { Allowance }
-import ./check/faults { Band, faults, is_at_fault }
+import ./check/faults { Band, faults, has_fault, is_at_fault }
 import ./check/fraction { Fraction }
 import ./curve { Curve, is_log_log }
 
@@ -49,6 +49,14 @@ pub fn judge(planned: Curve, limits: Limits) -> Verdict {
     over_part: faults(planned, [limits.part]),
     over_engineer: faults(planned, limits.engineer.curves()),
   }
+}
+
+// The same verdict without its marks, which is much quicker if the test doesn't pass.
+pub fn is_within_both(planned: Curve, limits: Limits) -> Bool {
+  claim never panics
+  claim result == judge(planned, limits).passes()
+
+  is_within(planned, [limits.part]) and is_within(planned, limits.engineer.curves())
 }
 
 // Whatever an engineer is granted, a test that could harm the part never passes.
@@ -118,7 +126,7 @@ pub fn last_day_of_known_pass(planned: Curve, limits: Limits) -> time.Date? {
   }
 
   // Every list runs this for every test, so twice the increases may cost only one more comparison.
-  tested claim 1 << faults.faults.calls.size <= 2 * (limits.engineer.increases.size + 1)
+  tested claim 1 << faults.has_fault.calls.size <= 2 * (limits.engineer.increases.size + 1)
 
   days = limits.engineer.increases.map(increase => increase.last_day).sorted()
   var low = 0, high = days.size
@@ -162,5 +170,5 @@ fn passes_after(day: time.Date, planned: Curve, limits: Limits) -> Bool {
 fn is_within(planned: Curve, curves: [Curve]) -> Bool {
   claim result == stays_within(planned, curves)
 
-  faults(planned, curves).is_empty()
+  not has_fault(planned, curves)
 }

@@ -29,8 +29,8 @@ export query of(staff: Staff, db: State, now: Now, proposal: Proposal) -> List<A
   for id in ids {
     (plan, engineer) = access.plan(db, User.of_staff(staff), id)
     current = limits.for_plan(db, engineer, plan, now)
-    would_pass = verdict.judge(plan.points, proposal.applied_to(current, now)).passes()
-    if would_pass == verdict.judge(plan.points, current).passes() { continue }
+    would_pass = verdict.is_within_both(plan.points, proposal.applied_to(current, now))
+    if would_pass == verdict.is_within_both(plan.points, current) { continue }
     affected.push(Affected {
       id,
       title: plan.title,

@@ -110,17 +110,24 @@ pub fn verdict_on(db: State, engineer: Reader, plan: Plan, now: Moment) -> Verdi
   verdict.judge(plan.points, for_plan(db, engineer, plan, now))
 }
 
+// For a list or a history, which judges many tests and needs no marks.
+pub fn passes(db: State, engineer: Reader, plan: Plan, now: Moment) -> Bool {
+  claim result == may_run(db, engineer, plan, now)
+
+  verdict.is_within_both(plan.points, for_plan(db, engineer, plan, now))
+}
+
 pub fn last_day_of_pass(
   db: State,
   engineer: Reader,
   plan: Plan,
   now: Moment,
-  judged: Verdict,
+  has_pass: Bool,
 ) -> time.Date? {
-  proved require judged.passes() == may_run(db, engineer, plan, now)
+  proved require has_pass == may_run(db, engineer, plan, now)
   claim ends_on(result, db, engineer, plan, now)
 
-  if not judged.passes() { return none }
+  if not has_pass { return none }
   verdict.last_day_of_known_pass(plan.points, for_plan(db, engineer, plan, now))
 }
 

@@ -27,7 +27,7 @@ pub fn has_passed(db: State, engineer: Reader, plan_id: Str) -> Bool {
 }
 
 pub fn record_saved(edit db: State, edit tx: Tx, plan_id: Str, plan: Plan) {
-  passes = limits.verdict_on(db, access.for_upkeep(tx, tx.user_id), plan, tx.now).passes()
+  passes = limits.passes(db, access.for_upkeep(tx, tx.user_id), plan, tx.now)
   outcome = Outcome { at: tx.now, by: tx.user_id, cause: none, passes }
   db.outcomes.insert((plan_id, tx.new_id()), Private(tx.user_id, outcome))
 }
@@ -40,7 +40,7 @@ pub fn review(edit db: State, edit tx: Tx, plan_ids: [Text], change: Change) {
 
     // After an outage, several increases may have run out. Each is judged as of its own end, so
     // that the right one takes the pass. The test may have been saved since, and gains nothing.
-    passes = limits.verdict_on(db, engineer, opened(stored, engineer), change.at).passes()
+    passes = limits.passes(db, engineer, opened(stored, engineer), change.at)
     if passes and change.cause is :increase_expired { continue }
     if latest(db, engineer, id)?.passes == passes { continue }
     outcome = Outcome { at: change.at, by: change.by, cause: change.cause, passes }

@@ -97,8 +97,8 @@ pub fn summary(user: User, db: State, now: Moment, id: Text) -> Summary {
   claim if succeeds { result.id == id and result.is_true(db, now) }
 
   (plan, engineer) = access.plan(db, user, id)
-  judged = limits.verdict_on(db, engineer, plan, now)
-  pass_ends = limits.last_day_of_pass(db, engineer, plan, now, judged)
+  passes = limits.passes(db, engineer, plan, now)
+  pass_ends = limits.last_day_of_pass(db, engineer, plan, now, passes)
   Summary {
     id,
     title: plan.title,
@@ -108,7 +108,7 @@ pub fn summary(user: User, db: State, now: Moment, id: Text) -> Summary {
     to: plan.points[plan.points.size - 1].hertz,
     peak: curve.peak(plan.points),
     status: status(
-      passes: judged.passes(),
+      passes: passes,
       is_temporary: pass_ends is not none,
       has_passed: outcomes.has_passed(db, engineer, id),
     ),

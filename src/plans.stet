@@ -71,7 +71,7 @@ export query one(user: User, db: State, now: Now, id: Text) -> Report {
     limits: limits.for_plan(db, engineer, plan, now),
     verdict: judged,
     checked_at: now,
-    pass_ends: limits.last_day_of_pass(db, engineer, plan, now, judged),
+    pass_ends: limits.last_day_of_pass(db, engineer, plan, now, judged.passes()),
     has_passed: outcomes.has_passed(db, engineer, id),
     may_change: access.may_change_plan(user, engineer.owner),
     may_raise_limit: access.may_change_limit(user, engineer.owner),

@@ -25,15 +25,21 @@ pub fn config() -> http.Config {
 pub fn add(edit router: backend.Router) {
   account.add_routes(edit router)
   changes.add_routes(edit router)
-  engineers.add_routes(edit router)
   impact.add_routes(edit router)
-  increases.add_routes(edit router)
   outcomes.add_routes(edit router)
   overview.add_routes(edit router)
-  parts.add_routes(edit router)
   people.add_routes(edit router)
   plans.add_routes(edit router)
   reset.add_routes(edit router)
+
+  // A change to a limit judges all of its tests again. For one engineer's 5,000, if each needs all
+  // 20 increases on every line, that takes about the usual limit of 10 s.
+  router.with(http.Options { cpu: 25s }, group => {
+    engineers.add_routes(edit group)
+    increases.add_routes(edit group)
+    parts.add_routes(edit group)
+  })
+
   backend.add_sign_out(edit router, database)
   router.background(() => account_mail.send_codes(database))
   router.background(() => account_mail.send_links(database))

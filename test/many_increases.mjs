@@ -56,5 +56,5 @@ async function takeBack(admin, name, increase, test) {
 
 await inLab(async admin => {
   await takeBack(admin, "Ann", () => scattered("log_log", 3, 8), () => scattered("log_log", 3, 7));
-  await takeBack(admin, "Di", tooth, () => scattered("linear", 7.2, 7.3));
+  await takeBack(admin, "Di", tooth, () => scattered("linear", 7, 7.1));
 });

@@ -83,6 +83,19 @@ pub fn faults(planned: Curve, limits: [Curve]) -> List<Band> {
   joined(spans.map(span => Band.around(span)))
 }
 
+// The same as asking whether `faults` finds any, but it stops at the first.
+pub fn has_fault(planned: Curve, limits: [Curve]) -> Bool {
+  claim never panics
+  claim result == any f: Fraction { is_at_fault(planned, limits, f) }
+
+  bounds = all_lines(limits)
+  prove every f: Fraction {
+    is_at_fault(planned, limits, f) == any line in lines_of(planned) { line.is_at_fault(bounds, f) }
+  }
+
+  lines_of(planned).any(line => line.has_fault(bounds))
+}
+
 const every_frequency = Span { from: Fraction.whole(1), to: Fraction.whole(200_000) }
 
 fn spans_at_fault(planned: Curve, limits: [Curve]) -> List<Span> {
@@ -115,7 +128,8 @@ fn all_lines(limits: [Curve]) -> List<Line> {
     }
   }
 
-  limits.flat_map(limit => lines_of(limit))
+  // An engineer's curves end with the longest-lasting, which are the likeliest to settle a line.
+  limits.reversed().flat_map(limit => lines_of(limit))
 }
 
 fn Band.around(span: Span) -> Band {

@@ -2,7 +2,7 @@
 import ../curve { Curve, Point }
 import ./fraction { Fraction }
 import ./log_log
-import ./span { Span }
+import ./span { Span, any_has, any_surrounds }
 
 pub data Line { start: Point, end: Point }
   where start.hertz < end.hertz,
@@ -75,6 +75,16 @@ pub proof fn allows_no_more_than_its_ends(limit: Line, planned: Line, point: Poi
   }
 }
 
+proof fn allows_only_in_its_span(limit: Line, planned: Line) {
+  claim every f: Fraction {
+    if limit.allows(planned, f) { limit.span().has(f) }
+  }
+
+  claim if limit.end.hertz < planned.start.hertz or planned.end.hertz < limit.start.hertz {
+    every f: Fraction { not (limit.span().has(f) and planned.span().has(f)) }
+  }
+}
+
 // ## Working it out
 
 // At frequency f, a linear line's strength is (rise × f + intercept) / width.
@@ -115,10 +125,34 @@ fn Line.allowed_spans(self, planned: Line) -> (Span?, Span?) {
     if planned.span().has(f) { @allows(planned, f) == either_has(result, f) }
   }
 
-  // Most of a long limit is nowhere near the planned line, so this saves most of the work.
-  if @end.hertz < planned.start.hertz or planned.end.hertz < @start.hertz { return (none, none) }
   if @is_linear() and planned.is_linear() { return (@allowed_span(planned), none) }
   log_log.allowed_spans(self, planned)
+}
+
+// Cuts what this line of a limit allows out of some stretches of the planned line.
+fn Line.cut_from(self, edit left: List<Span>, planned: Line) {
+  proved require every piece in left { piece.is_part_of(planned.span()) }
+  claim every piece in left { piece.is_part_of(planned.span()) }
+  claim every f: Fraction {
+    if any_has(old left, f) and not @allows(planned, f) { any_has(left, f) }
+  }
+
+  claim every f: Fraction {
+    if any_surrounds(left, f) { any_surrounds(old left, f) and not @allows(planned, f) }
+  }
+
+  proof allows_only_in_its_span(self, planned)
+  prove every f: Fraction {
+    if any_surrounds(left, f) { any_has(left, f) and planned.span().has(f) }
+  }
+
+  // Most of a limit is nowhere near the planned line, or only where it's allowed already.
+  if @end.hertz < planned.start.hertz or planned.end.hertz < @start.hertz { return }
+  if not left.any(piece => piece.overlaps(@span())) { return }
+
+  (first, second) = @allowed_spans(planned)
+  if first is some(cut) { left = planned.span().cut_pieces(left, cut) }
+  if second is some(cut) { left = planned.span().cut_pieces(left, cut) }
 }
 
 // The stretches of this planned line that none of the limits' lines allows.
@@ -135,18 +169,32 @@ pub fn Line.faults(self, limits: [Line]) -> List<Span> {
     }
   }
 
-  var allowed = List<Span>()
+  var left: List<Span> = [@span()]
   for done, limit in limits {
+    invariant every piece in left { piece.is_part_of(@span()) }
     invariant every f: Fraction {
-      if @span().has(f) {
-        (any span in allowed { span.has(f) }) == any i in 0..done { limits[i].allows(self, f) }
+      if @span().has(f) and every i in 0..done { not limits[i].allows(self, f) } {
+        any_has(left, f)
       }
     }
 
-    (first, second) = limit.allowed_spans(self)
-    if first is some(span) { allowed.push(span) }
-    if second is some(span) { allowed.push(span) }
+    invariant every f: Fraction {
+      if any_surrounds(left, f) {
+        every i in 0..done { not limits[i].allows(self, f) }
+      }
+    }
+
+    limit.cut_from(edit left, self)
+    if left.is_empty() { return left }
   }
 
-  @span().without_all(allowed)
+  left
+}
+
+pub fn Line.has_fault(self, limits: [Line]) -> Bool {
+  claim result == any f: Fraction { @is_at_fault(limits, f) }
+
+  spans = @faults(limits)
+  proof if not spans.is_empty() { fraction.has_one_between(spans[0].from, spans[0].to) }
+  not spans.is_empty()
 }

@@ -17,6 +17,14 @@ pub spec fn Span.is_part_of(self, whole: Span) -> Bool {
   @is_wide() and whole.has(@from) and whole.has(@to)
 }
 
+pub fn Span.overlaps(self, other: Span) -> Bool {
+  claim every f: Fraction {
+    if @has(f) and other.has(f) { result }
+  }
+
+  other.from.is_at_most(other.to) and other.from.is_at_most(@to) and @from.is_at_most(other.to)
+}
+
 fn Span.without(self, cut: Span) -> List<Span> {
   claim every f: Fraction {
     if @has(f) and not cut.has(f) {
@@ -34,8 +42,7 @@ fn Span.without(self, cut: Span) -> List<Span> {
     every piece in result { piece.is_part_of(self) }
   }
 
-  overlaps = cut.from.is_at_most(cut.to) and cut.from.is_at_most(@to) and @from.is_at_most(cut.to)
-  if not overlaps { return [self] }
+  if not @overlaps(cut) { return [self] }
 
   var pieces = List<Span>()
   if not cut.from.is_at_most(@from) { pieces.push(Span { from: @from, to: cut.from }) }
@@ -43,41 +50,26 @@ fn Span.without(self, cut: Span) -> List<Span> {
   pieces
 }
 
-// The pieces have every frequency that no cut has, and apart from their ends, no others.
-pub fn Span.without_all(self, cuts: [Span]) -> List<Span> {
-  proved require @is_wide()
+pub spec fn any_has(spans: [Span], f: Fraction) -> Bool {
+  any span in spans { span.has(f) }
+}
+
+pub spec fn any_surrounds(spans: [Span], f: Fraction) -> Bool {
+  any span in spans { span.surrounds(f) }
+}
+
+// Cuts into some pieces of this span. What's left has every frequency of theirs that the cut
+// hasn't, and apart from its ends, no others.
+pub fn Span.cut_pieces(self, pieces: [Span], cut: Span) -> List<Span> {
+  proved require every piece in pieces { piece.is_part_of(self) }
+  claim every piece in result { piece.is_part_of(self) }
   claim every f: Fraction {
-    if @has(f) and not cuts.any(cut => cut.has(f)) {
-      any piece in result { piece.has(f) }
-    }
+    if any_has(pieces, f) and not cut.has(f) { any_has(result, f) }
   }
 
-  claim every piece in result {
-    piece.is_part_of(self) and every f: Fraction {
-      if piece.surrounds(f) {
-        @surrounds(f) and every cut in cuts { not cut.has(f) }
-      }
-    }
+  claim every f: Fraction {
+    if any_surrounds(result, f) { any_surrounds(pieces, f) and not cut.has(f) }
   }
 
-  var pieces: List<Span> = [self]
-  for done, cut in cuts {
-    invariant every f: Fraction {
-      if @has(f) and every i in 0..done { not cuts[i].has(f) } {
-        any piece in pieces { piece.has(f) }
-      }
-    }
-
-    invariant every piece in pieces {
-      piece.is_part_of(self) and every f: Fraction {
-        if piece.surrounds(f) {
-          @surrounds(f) and every i in 0..done { not cuts[i].has(f) }
-        }
-      }
-    }
-
-    pieces = pieces.flat_map(piece => piece.without(cut))
-  }
-
-  pieces
+  pieces.flat_map(piece => piece.without(cut))
 }

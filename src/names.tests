@@ -6,9 +6,9 @@ import ./account { signed_in }
 import ./engineers { set_limit_of }
 import ./increases { grant_until, increase_ids }
 import ./main { play }
-import ./parts { set_part_limit, type_points }
+import ./parts { add_part, set_part_limit, type_points }
 import ./people { invited_as }
-import ./plans { Lab, open_lab }
+import ./plans { Details, Lab, open_lab }
 import ./roles
 
 with scenarios, test_tabs
@@ -100,6 +100,49 @@ test "a long address isn't cut short in a test's history or under People" {
     tab = lab.admin.open_tab(each("/tests/{id}", "/people"))
     tab.resize(390, 800)
     expect not tab.overflows_horizontally(css(".list div > small", showing: "samuel"))
+  })
+}
+
+// ## The order in which they're drawn
+
+// Whether the first of these begins `line`, and each of the others is wholly after the last.
+fn is_drawn_in_order(tab: BrowserTab, line: Str, pieces: [Text]) -> Bool {
+  boxes = pieces.map(piece => tab.bounding_box(piece))
+  boxes[0].x < tab.bounding_box(line).x + 1.0
+    and every i in 1..boxes.size { boxes[i - 1].x + boxes[i - 1].width <= boxes[i].x }
+}
+
+test "the preview draws a test's name first and its engineer's address last, whatever the name" {
+  play(() => {
+    lab = open_lab()
+    bracket = add_part(lab.admin, "2000 bracket", "10:8 200:8")
+    title: plans.Title = each("Sweep\u{202e}", "מבחן", "Sweep\u{2069}\u{202e}", "Sweep\u{2067}")
+    _ = lab.ann.send(Server.plans.add(Details {
+      ..lab.details(title, "20:3 180:3"),
+      part_id: bracket,
+    }))
+
+    tab = lab.admin.open_tab("/engineers/{lab.ann_id}/limit")
+    type_points(tab, "10:2 200:2")
+    expect is_drawn_in_order(tab, css(".impact li"), [
+      css(".impact li a"),
+      css(".impact li bdi", text: "ann"),
+      css(".impact li .address"),
+    ])
+  })
+}
+
+test "an increase's reason doesn't turn round who granted it" {
+  play(() => {
+    lab = open_lab()
+    tab = lab.admin.open_tab("/tests/{lab.plan("Sweep\u{202e}", "20:6 180:6")}")
+    tab.click("Grant an increase")
+    tab.type("Last day", "2027-03-05")
+    tab.click("Grant increase")
+    tab.visit("/engineers/{lab.ann_id}")
+    name = tab.bounding_box(css(".increases bdi", text: "Admin"))
+    expect name.x + name.width <= tab.bounding_box(css(".increases .address")).x
+    expect tab.is_visible("For Sweep · granted by Admin (admin@example.com)")
   })
 }
 

@@ -156,26 +156,30 @@ table Person | name_shown: Str | role: roles.Role {
   leaver     | "Lou Webb"      | :admin
 }
 
-// Gives the planner's id and their test's, once each history has one of every entry.
-fn do_everything(lab: Lab) -> (Text, Text) {
+// Gives the ids of the planner, their test and the granter, once each history has one of every
+// entry. Every name and reason ends in `ending`.
+fn do_everything(lab: Lab, ending: Str) -> (Text, Text, Text) {
   [(planner, id), (setter, _), (granter, granter_id), (leaver, leaver_id)] =
-    Person.all.map(it => invited_as(it.name_shown, it.name, it.role)) else never
-  plan_id = planner.send(Server.plans.add(lab.details("Sweep", "20:6 180:6")))
+    Person.all.map(it => invited_as("{it.name_shown}{ending}", it.name, it.role)) else never
+  plan_id = planner.send(Server.plans.add(lab.details("Sweep{ending}", "20:6 180:6")))
+  mirror = lab.admin.send(Server.parts.one(lab.mirror)).details
+  renaming = Edit.of(mirror, parts.Details { ..mirror, name: "Mirror{ending}" })
+  _ = lab.admin.send(Server.parts.update(lab.mirror, renaming))
   set_limit_of(setter, id, "10:6 200:6")
   set_part_limit(leaver, lab.mirror, "10:5 200:5")
   set_part_limit(setter, lab.mirror, "10:8 200:8")
   set_limit_of(setter, granter_id, "10:4 200:4")
   set_limit_of(leaver, id, "10:4 200:4", copy_from: granter_id)
-  grant_until(leaver, id, "10:7 200:7", "2027-03-05")
+  grant_until(leaver, id, "10:7 200:7", "2027-03-05", reason: "A trial{ending}")
   granter.send(Server.increases.withdraw(id, increase_ids(planner, id)[0]))
-  grant_until(granter, id, "10:7 50:7", "2027-03-05")
+  grant_until(granter, id, "10:7 50:7", "2027-03-05", reason: "A trial{ending}")
   lab.admin.send(Server.people.set_disabled(leaver_id, true))
-  (id, plan_id)
+  (id, plan_id, granter_id)
 }
 
 // Calls `look` on every screen, and again for all that it can be made to show.
-fn tour(lab: Lab, visitor: Person, look: fn(BrowserTab)) {
-  (id, plan_id) = do_everything(lab)
+fn tour(lab: Lab, visitor: Person, look: fn(BrowserTab), ending: Str = "") {
+  (id, plan_id, granter_id) = do_everything(lab, ending)
   tab = signed_in(visitor.name).open_tab("/account")
   look(tab)
   for path in [
@@ -186,15 +190,28 @@ fn tour(lab: Lab, visitor: Person, look: fn(BrowserTab)) {
   ] {
     tab.visit(path)
     look(tab)
-    filter = css("button[popovertarget]", showing: "Engineer")
-    if tab.count(filter) > 0 { tab.click(filter) }
+    for column in ["Part", "Engineer"] {
+      filter = css("button[popovertarget]", showing: column)
+      if tab.count(filter) == 0 { continue }
+      tab.click(filter)
+      look(tab)
+      tab.press("escape")
+    }
+
+    if tab.count(css("header button", text: "Delete")) > 0 {
+      tab.click("Delete")
+      look(tab)
+      tab.press("escape")
+    }
+
     if tab.is_visible("Frequency 1") { type_points(tab, "10:9 200:9") }
-    if tab.is_visible("Copy from") { tab.type("Copy from", "Gus Orr (granter@example.com)") }
+    if tab.is_visible("Copy from") { tab.type("Copy from", granter_id) }
     look(tab)
   }
 
   // The last form warns of an edit to its test, and other screens remind them of its draft.
-  edit_of_test = Edit.of(lab.details("Sweep", "20:6 180:6"), lab.details("Sweep", "20:7 180:7"))
+  edit_of_test =
+    Edit.of(lab.details("Sweep{ending}", "20:6 180:6"), lab.details("Sweep{ending}", "20:7 180:7"))
   _ = signed_in("planner").send(Server.plans.update(plan_id, edit_of_test))
   wait(15s)
   look(tab)
@@ -225,5 +242,38 @@ test "no screen shows an engineer an address, or is sent one" {
     tour(open_lab(), :planner, tab => {
       expect not "{tab.screen()}{tab.received_text()}".contains("@example.com")
     })
+  })
+}
+
+// A right-to-left word, and then all that could carry a direction beyond the name that it's in.
+const hebrew = "מבחן"
+const overrides = "\u{202a}\u{202b}\u{202c}\u{202d}\u{202e}\u{2066}\u{2067}\u{2029}\u{85}\u{1c}"
+
+fn times_in(text: Str) -> Int { text.split_text(hebrew).size - 1 }
+
+// Markup isolates a name with <bdi>, and plain text puts it between U+2068 and U+2069.
+test "every screen isolates each name and reason from the text around it" {
+  play(() => {
+    var count = 0
+    tour(
+      open_lab(),
+      each(:setter, :planner),
+      ending: " {hebrew}\u{2069}\u{2068}{overrides}",
+      tab => {
+        // An avatar shows initials, and has the name as its label.
+        var shown = "{tab.title()}\n{tab.screen()}"
+        for person in Person.all { shown = shown.replace("({person.name_shown} {hebrew}", "") }
+        expect not shown.chars.list().any(char => overrides.contains("{char}"))
+
+        in_text: List<Text> =
+          shown.split_text("\u{2068}")[1..].map(rest => rest.split_text("\u{2069}")[0])
+        expect in_text.size == shown.split_text("\u{2069}").size - 1
+        isolated = (tab.texts(css("bdi")) + in_text).filter(it => it.contains(hebrew))
+        expect isolated.all(it => it.trim().ends_with(hebrew)) and isolated.size == times_in(shown)
+        count += isolated.size
+      },
+    )
+
+    expect count > 20
   })
 }

@@ -27,6 +27,7 @@ What passes:
 
 What's entered and shown:
 - A paste gives exactly the points on its lines, or changes nothing and says why.
+- On every screen, a name or a reason never reorders the text around it. Right-to-left names are allowed.
 
 What's kept:
 - A curve never parts from its choice of lines. It's judged, charted, copied and recorded with the one that it was saved with.
@@ -62,6 +63,7 @@ What's kept:
 - A test that doesn't pass can still be saved.
 - A test says "Lost its pass" if it has passed at some time since its points or its part were last changed.
 - A part can't be deleted while it has tests. No part can be given another's name, ignoring case, spacing and characters that don't show.
+- A name or a reason is saved as it was typed. Outside its field it's drawn without the unseen characters that override, embed or isolate a direction, such as U+202E.
 - Two people may have the same name, and a filter by engineer keeps them apart. Every admin from the settings is called "Admin", and a name can't be changed once its person has joined.
 - Invitations and changes of role aren't in any history.
 - Someone who is disabled leaves the list of engineers, but their limit and their tests stay, and so do the parts of those tests.

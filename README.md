@@ -69,8 +69,10 @@ For every change that the server can save, by any route or job:
 - Whom "Copy from" offers, that it fills in the form and sends the last person chosen, and that a supervisor's history shows the person who was recorded, or "someone who never joined". src/model.tests has copies among its steps.
 - That the 5,001st test and the 21st increase get their own messages, and that someone who has more can still edit and delete those tests, or have those increases withdrawn.
 - Invitations, roles and passwords. The request search can't follow a mailed link, so src/people.tests generates those steps itself.
-- That trimming keeps a test's lines, takes off little more than it has to, and finds an offer. With log-log lines it searches for few points and not the very fewest, so it may miss one that only just fits in 100.
+- That trimming keeps a test's lines, takes off little more than it has to, and finds an offer, even under a deep step or notch. With log-log lines it searches for few points and not the very fewest, so it may miss one that only just fits in 100.
 - That data and unfinished forms from before log-log lines open as Linear, and that a limit's unfinished form from before "Copy from" comes back.
+- That a paste gives exactly the points on its lines, or is refused.
+- That no name or reason reorders the text around it. A tour of every screen checks that each is isolated, and Chromium checks where the preview and the list of increases draw them.
 - The order of the lists, and the names and figures in them.
 - All of the page, including the chart and the figures that describe a fault, which use floats. So it's only tested that a form sends the points and lines that were typed, pasted or shown.
 - Stale screens, races, lost replies and crashes. Two of the race tests run in about a dozen orders each, and the race for the last of 5,000 tests in one. The race between a copy and a change to its source runs in about eight. test/largest.mjs runs the race for the last test on the built server too, with 100-point curves, and one for the last of 20 increases. It times 5,000 log-log tests and a copy of a limit to their engineer.
@@ -91,7 +93,7 @@ Those sizes are for a part's limit that the tests stay within. One that excludes
 ## Where things are
 - share/ runs on both sides. share/verdict.stet judges a test, with the arithmetic in share/check/.
 - src/ is the server. Start at state.stet for the data and its rules, record_rules.stet for what the record has to say, access.stet for who may do what, and limits.stet for what a pass promises.
-- site/src/ is the page, with a file for each screen, and the chart in chart/.
+- site/src/ is the page, with a file for each screen, and the chart in chart/. site/catalogs/en.json rewords three of Stet's notices, so that the text that they quote comes last.
 
 The page uses Stet's look, data_table, combobox, dialog, drafts, toasts and icons. It leaves out data_table's grid for entering points, since that edits the cells of existing rows, and these are a form's rows to add and remove. It also leaves out zoomable, which would magnify the chart as a picture and lose its axes. "Copy from" is a plain select and not a combobox, whose field sends a second change as it's left, which would copy the limit again just as it's saved.
 

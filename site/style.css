@@ -46,6 +46,10 @@ h1 small.address { font-size: 1rem; line-height: 1.5; letter-spacing: normal }
 /* A list or a filter would cut a long line short, and two addresses may differ only at the end. */
 .list small, [popover] label { white-space: normal; overflow-wrap: anywhere }
 
+/* Stet's notices can't isolate a name that they quote, so catalogs/en.json puts it last. This keeps
+   the buttons that follow it out of its paragraph. */
+.field-error:has(> button) { display: flex; flex-wrap: wrap; gap: .25rem; align-items: center }
+
 /* The bar has little room for a supervisor's own. */
 .own-name .address { max-width: 16rem; overflow: hidden; text-overflow: ellipsis }
 @media (width < 64rem) { .own-name:has(.address) { display: none } }

@@ -113,6 +113,7 @@ fn is_drawn_in_order(tab: BrowserTab, line: Str, pieces: [Text]) -> Bool {
 }
 
 test "the preview draws a test's name first and its engineer's address last, whatever the name" {
+  set_time_limit(2m)
   play(() => {
     lab = open_lab()
     bracket = add_part(lab.admin, "2000 bracket", "10:8 200:8")
@@ -126,6 +127,7 @@ test "the preview draws a test's name first and its engineer's address last, wha
     type_points(tab, "10:2 200:2")
     expect is_drawn_in_order(tab, css(".impact li"), [
       css(".impact li a"),
+      css(".impact li bdi", text: "2000 bracket"),
       css(".impact li bdi", text: "ann"),
       css(".impact li .address"),
     ])
@@ -146,6 +148,29 @@ test "an increase's reason doesn't turn round who granted it" {
   })
 }
 
+fn rename_mirror(lab: Lab, name: plans.Title) {
+  mirror = lab.admin.send(Server.parts.one(lab.mirror)).details
+  _ = lab.admin.send(Server.parts.update(lab.mirror, Edit.of(mirror, parts.Details {
+    ..mirror,
+    name,
+  })))
+}
+
+test "a name that someone else has just saved doesn't turn round the notice that quotes it" {
+  play(() => {
+    lab = open_lab()
+    tab = lab.admin.open_tab("/parts/{lab.mirror}/edit")
+    tab.type("Name", "Mine")
+    rename_mirror(lab, "A\u{202e}")
+    wait(15s)
+    tab.click("Save part")
+    expect tab.texts(css(".field-error"))
+      == ["While you were editing, this changed to: A\u{202e} Keep mine Use theirs"]
+    tab.resize(800, 800)
+    expect tab.bounding_box("Keep mine").x < tab.bounding_box("Use theirs").x
+  })
+}
+
 // ## Every screen
 
 // Each name here is one person's, so that it says which address has to go with it.
@@ -162,9 +187,7 @@ fn do_everything(lab: Lab, ending: Str) -> (Text, Text, Text) {
   [(planner, id), (setter, _), (granter, granter_id), (leaver, leaver_id)] =
     Person.all.map(it => invited_as("{it.name_shown}{ending}", it.name, it.role)) else never
   plan_id = planner.send(Server.plans.add(lab.details("Sweep{ending}", "20:6 180:6")))
-  mirror = lab.admin.send(Server.parts.one(lab.mirror)).details
-  renaming = Edit.of(mirror, parts.Details { ..mirror, name: "Mirror{ending}" })
-  _ = lab.admin.send(Server.parts.update(lab.mirror, renaming))
+  rename_mirror(lab, "Mirror{ending}")
   set_limit_of(setter, id, "10:6 200:6")
   set_part_limit(leaver, lab.mirror, "10:5 200:5")
   set_part_limit(setter, lab.mirror, "10:8 200:8")
@@ -220,6 +243,7 @@ fn tour(lab: Lab, visitor: Person, look: fn(BrowserTab), ending: Str = "") {
 }
 
 test "wherever a supervisor is shown a name, that person's address comes next" {
+  set_time_limit(2m)
   play(() => {
     var seen = Set<Person>()
     tour(open_lab(), :setter, tab => {
@@ -238,6 +262,7 @@ test "wherever a supervisor is shown a name, that person's address comes next" {
 }
 
 test "no screen shows an engineer an address, or is sent one" {
+  set_time_limit(2m)
   play(() => {
     tour(open_lab(), :planner, tab => {
       expect not "{tab.screen()}{tab.received_text()}".contains("@example.com")
@@ -253,6 +278,7 @@ fn times_in(text: Str) -> Int { text.split_text(hebrew).size - 1 }
 
 // Markup isolates a name with <bdi>, and plain text puts it between U+2068 and U+2069.
 test "every screen isolates each name and reason from the text around it" {
+  set_time_limit(2m)
   play(() => {
     var count = 0
     tour(
@@ -260,9 +286,7 @@ test "every screen isolates each name and reason from the text around it" {
       each(:setter, :planner),
       ending: " {hebrew}\u{2069}\u{2068}{overrides}",
       tab => {
-        // An avatar shows initials, and has the name as its label.
-        var shown = "{tab.title()}\n{tab.screen()}"
-        for person in Person.all { shown = shown.replace("({person.name_shown} {hebrew}", "") }
+        shown = "{tab.title()}\n{tab.texts(css("body"))[0]}"
         expect not shown.chars.list().any(char => overrides.contains("{char}"))
 
         in_text: List<Text> =

@@ -1,6 +1,7 @@
 // The history of a part's limit or an engineer's.
 import locale
 import ../../src/changes { Entry }
+import ./direction { Isolated }
 import ./names { Name }
 import ./points_table { PointsTable }
 
@@ -23,7 +24,7 @@ view ChangeRow(entry: Entry) {
           <strong><WhatHappened entry={entry}/></strong>
           <small>
             {locale.date_time(entry.at)}
-            if not entry.reason.is_empty() { " · {entry.reason}" }
+            if not entry.reason.is_empty() { " · "<Isolated text={entry.reason}/> }
           </small>
         </span>
       </summary>

@@ -12,7 +12,7 @@ data Source { id: Text, label: Text, points: Curve }
 fn sources_among(others: [Engineer], addresses: Addresses?) -> List<Source> {
   var sources = others.filter_map(other => some(Source {
     id: other.id,
-    label: names.with_address(other.who.name, other.who, addresses),
+    label: names.with_address(other.who, addresses),
     points: try other.allowance.standing,
   }))
 

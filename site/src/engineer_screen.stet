@@ -27,7 +27,7 @@ view EngineerScreen(id: Text) at "/engineers/{id}" in Shell {
         <title>"My limit"</title>
         <h1>"My limit"</h1>
       } else {
-        <names.Heading who={@engineer.who} text="{@engineer.who.name}'s limit"/>
+        <names.Heading who={@engineer.who} after="'s limit"/>
       }
       <p>
         if @allowance.standing is some(standing) { "It covers {words.range_of(standing)}. " }

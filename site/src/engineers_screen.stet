@@ -8,6 +8,7 @@ import ../../share/who { Who }
 import ../../src/account { Addresses }
 import ../../src/engineers { Engineer }
 import ../../src/people { Person }
+import ./direction { Isolated }
 import ./layout { Shell }
 import ./names { Address }
 import ./words
@@ -21,7 +22,7 @@ fn Row.new(engineer: Engineer, addresses: Addresses?) -> Row {
   standing = engineer.allowance.standing
   Row {
     who: engineer.who,
-    label: names.with_address(engineer.who.name, engineer.who, addresses),
+    label: names.with_address(engineer.who, addresses),
     range: standing.map(limit => words.range_of(limit)),
     peak: standing.map(limit => curve.peak(limit)),
     raised_through: engineer.allowance.increases.map(increase => increase.last_day).max(),
@@ -58,7 +59,7 @@ view EngineersScreen() at "/engineers" in Shell {
     view cell(row, field) {
       match field {
         "label" => {
-          <a class="row-link" href="/engineers/{row.who.id}">{row.who.name}</a>
+          <a class="row-link" href="/engineers/{row.who.id}"><Isolated text={row.who.name}/></a>
           <Address who={row.who}/>
         }
         "range" => if row.range is some(range) {

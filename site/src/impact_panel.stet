@@ -1,6 +1,7 @@
 // Shows which saved tests would lose or gain a pass, while a supervisor types a limit.
 import ../../share/curve { Curve }
 import ../../src/impact { Affected, Change, Proposal }
+import ./direction { Isolated }
 import ./names { Name }
 
 // `points` is none until all of them are valid.
@@ -35,8 +36,8 @@ view Group(tone: Literal, outcome: Str, tests: List<Affected>) {
       <ul>
         for affected in tests {
           <li>
-            <a href="/tests/{affected.id}" target="_blank">{affected.title}</a>
-            " · {affected.part} · "<Name who={affected.engineer}/>
+            <a href="/tests/{affected.id}" target="_blank"><Isolated text={affected.title}/></a>
+            " · "<Isolated text={affected.part}/>" · "<Name who={affected.engineer}/>
           </li>
         }
       </ul>

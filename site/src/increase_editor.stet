@@ -50,7 +50,7 @@ view IncreaseForPlan(
 view IncreasePage(engineer: Engineer, today: time.Date, plan: Details? = none, on.done) {
   <header>
     <hgroup>
-      <names.Heading who={engineer.who} text="Raise {engineer.who.name}'s limit for a while"/>
+      <names.Heading who={engineer.who} before="Raise " after="'s limit for a while"/>
       <p>"It needs points only where they need more. Every part's limit still applies."</p>
     </hgroup>
   </header>

@@ -5,6 +5,7 @@ import ../../share/allowance { Increase }
 import ../../share/curve
 import ../../src/engineers { Engineer }
 import ../../src/increases
+import ./direction { Isolated }
 import ./names { Name }
 import ./points_table { PointsTable }
 import ./words
@@ -46,7 +47,7 @@ view IncreaseRow(engineer: Engineer, increase: Increase) {
           <strong>
             "Up to {@peak} at {words.range_of(increase.points)}, through {locale.date(increase.last_day)}"
           </strong>
-          <small>"{increase.reason} · granted by "<Name who={increase.granted_by}/></small>
+          <small><Isolated text={increase.reason}/>" · granted by "<Name who={increase.granted_by}/></small>
         </span>
       </summary>
       <PointsTable label="The increase's points" points={increase.points}/>

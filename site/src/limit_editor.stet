@@ -20,7 +20,7 @@ view LimitEditor(id: Text) at "/engineers/{id}/limit" in SupervisorShell {
   live accounts = await Server.people.list()
   live others = engineers_screen.listed(@everyone, @accounts).filter(it => it.id != id)
 
-  <names.Heading who={@engineer.who} text="Set {@engineer.who.name}'s limit"/>
+  <names.Heading who={@engineer.who} before="Set " after="'s limit"/>
   if @engineer.may_change {
     <LimitForm engineer={@engineer} others={@others} on.done={router.push("/engineers/{id}")}/>
   } else {

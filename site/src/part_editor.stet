@@ -5,6 +5,7 @@ import router
 import ../../share/curve { Curve }
 import ../../src/parts { Details }
 import ./chart/chart { Chart }
+import ./direction { Isolated, isolated }
 import ./impact_panel { ImpactPanel }
 import ./layout { Field, FormButtons, SupervisorShell }
 import ./points_field { PointsField, add_blank_points, typed_so_far }
@@ -34,8 +35,8 @@ view EditPart(id: Text) at "/parts/{id}/edit" in SupervisorShell {
   live part = await Server.parts.one(id)
   var draft = Draft.of(@part.details)
 
-  <title>"Edit {@part.details.name}"</title>
-  <h1>"Edit {@part.details.name}"</h1>
+  <title>"Edit {isolated(@part.details.name)}"</title>
+  <h1>"Edit "<Isolated text={@part.details.name}/></h1>
   <form
     class="editor"
     edits={edit @draft}

@@ -9,6 +9,7 @@ import ../../src/overview
 import ../../src/parts { Part }
 import ./change_list { ChangeList }
 import ./chart/chart { Chart }
+import ./direction { Isolated, isolated }
 import ./layout { Shell }
 import ./plans_table { PlansSection }
 import ./points_table { PointsTable }
@@ -22,10 +23,10 @@ view PartScreen(id: Text) at "/parts/{id}" in Shell {
   live history = await Server.changes.of_part(id)
   live details = @part.details
 
-  <title>{@details.name}</title>
+  <title>{isolated(@details.name)}</title>
   <header>
     <hgroup>
-      <h1>{@details.name}</h1>
+      <h1><Isolated text={@details.name}/></h1>
       <p>"Its limit covers {words.range_of(@details.limit)}."</p>
     </hgroup>
     if @me.is_supervisor { <PartButtons part={@part}/> }
@@ -53,7 +54,7 @@ view PartButtons(part: Part) {
     class="ghost"
     on.click={
       if await dialog.confirm(
-        "Delete {part.details.name}?",
+        "Delete {isolated(part.details.name)}?",
         accept: "Delete part",
         is_destructive: true,
       ) {

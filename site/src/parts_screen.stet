@@ -5,6 +5,7 @@ import extra/data_table { DataTable }
 import ../../share/curve { Strength }
 import ../../src/account
 import ../../src/parts { Part }
+import ./direction { Isolated }
 import ./layout { Shell }
 import ./words
 
@@ -45,7 +46,7 @@ view PartsScreen() at "/parts" in Shell {
   <DataTable table={@table} label="Parts" empty="There are no parts yet.">
     view cell(row, field) {
       match field {
-        "name" => <a class="row-link" href="/parts/{row.id}">{row.name}</a>
+        "name" => <a class="row-link" href="/parts/{row.id}"><Isolated text={row.name}/></a>
         "peak" => "{words.strength(F64(row.peak))}"
         else => "{@table.cell_text(row, field)}"
       }

@@ -5,6 +5,7 @@ import widgets/toasts
 import ../../src/account
 import ../../src/people { Person }
 import ../../src/roles { Role }
+import ./direction { Isolated }
 import ./layout { Field, Shell }
 
 view PeopleScreen() at "/people" in Shell {
@@ -58,7 +59,7 @@ view PersonRow(person: Person, is_admin: Bool) {
   <li tabindex="-1">
     <Avatar name={person.name}/>
     <div>
-      <a href="/engineers/{person.id}">{person.name}</a>
+      <a href="/engineers/{person.id}"><Isolated text={person.name}/></a>
       <small>"{person.email} · {person.role.name}"</small>
     </div>
     if person.is_invited { <span class="badge">"Invited"</span> }

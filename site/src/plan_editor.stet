@@ -6,6 +6,7 @@ import ../../share/allowance { Allowance }
 import ../../src/engineers
 import ../../src/parts { Part }
 import ../../src/plans { Details }
+import ./direction { Isolated }
 import ./layout { Shell }
 import ./plan_fields { PlanFields }
 import ./points_field { add_blank_points }
@@ -30,7 +31,7 @@ view CopyPlan(id: Text) at "/tests/{id}/copy" in Shell {
   var as_opened = @report.written.details
 
   <title>"Copy a test"</title>
-  <h1>"Copy {@as_opened.title}"</h1>
+  <h1>"Copy "<Isolated text={@as_opened.title}/></h1>
   <NewPlanForm all_parts={@all_parts} own={@own} original={@as_opened}/>
 }
 
@@ -72,7 +73,7 @@ view EditPlan(id: Text) at "/tests/{id}/edit" in Shell {
   var draft = Draft.of(@report.written.details)
 
   <title>"Edit a test"</title>
-  <h1>"Edit {@report.written.details.title}"</h1>
+  <h1>"Edit "<Isolated text={@report.written.details.title}/></h1>
   if @report.may_change {
     <form
       class="editor"

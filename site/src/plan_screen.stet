@@ -7,6 +7,7 @@ import widgets/dialog
 import ../../src/outcomes
 import ../../src/plans { Written }
 import ./chart/chart { Chart }
+import ./direction { Isolated, isolated }
 import ./event_list { EventList }
 import ./layout { Shell }
 import ./names { Address }
@@ -20,14 +21,14 @@ view PlanScreen(id: Text) at "/tests/{id}" in Shell {
   live an_increase_would_do = not @report.verdict.passes() and @report.verdict.over_part.is_empty()
   live details = @report.written.details
 
-  <title>{@details.title}</title>
+  <title>{isolated(@details.title)}</title>
   <header>
     <hgroup>
-      <h1>{@details.title}</h1>
+      <h1><Isolated text={@details.title}/></h1>
       <p>
-        <a href="/parts/{@details.part_id else ""}">{@report.part}</a>
+        <a href="/parts/{@details.part_id else ""}"><Isolated text={@report.part}/></a>
         " · planned by "
-        <a href="/engineers/{@report.engineer.id}"><bdi>{@report.engineer.name}</bdi></a>
+        <a href="/engineers/{@report.engineer.id}"><Isolated text={@report.engineer.name}/></a>
         <Address who={@report.engineer}/>
       </p>
     </hgroup>
@@ -74,7 +75,7 @@ view DeleteButton(written: Written) {
     class="ghost"
     on.click={
       if await dialog.confirm(
-        "Delete {written.details.title}?",
+        "Delete {isolated(written.details.title)}?",
         accept: "Delete test",
         is_destructive: true,
       ) {

@@ -5,6 +5,7 @@ import extra/data_table { Column, DataTable, FilterOption }
 import ../../share/who { Who }
 import ../../src/account { Addresses }
 import ../../src/overview { Status, Summary }
+import ./direction { Isolated, isolated }
 import ./names { Name }
 import ./words
 
@@ -32,9 +33,9 @@ fn Row.new(summary: Summary, addresses: Addresses?) -> Row {
       some(day) => "Passes through {locale.date(day, :month_and_day)}"
       none => label_of(summary.status)
     },
-    part: summary.part,
+    part: isolated(summary.part),
     who: summary.engineer,
-    engineer: names.with_address(summary.engineer.name, summary.engineer, addresses),
+    engineer: names.with_address(summary.engineer, addresses),
     range: words.range(summary.from, summary.to),
     peak: F64(summary.peak),
   }
@@ -78,8 +79,9 @@ pub view PlansTable(tests: List<Summary>, left_out: List<Text>) {
   <DataTable table={@table} label="Tests" class="tests">
     view cell(row, field) {
       match field {
-        "title" => <a class="row-link" href="/tests/{row.id}">{row.title}</a>
+        "title" => <a class="row-link" href="/tests/{row.id}"><Isolated text={row.title}/></a>
         "status" => <span class="badge {tone_of(row.status)}">{row.badge}</span>
+        "part" => <Isolated text={row.part}/>
         "engineer" => <Name who={row.who}/>
         "peak" => "{words.strength(row.peak)}"
         else => "{@table.cell_text(row, field)}"

@@ -11,7 +11,13 @@ import ./people { invited }
 
 with scenarios
 
-pub fn grant_until(supervisor: TestClient, id: Str, points: Str, last_day: Str, reason: Reason = "Rough road trial") {
+pub fn grant_until(
+  supervisor: TestClient,
+  id: Str,
+  points: Str,
+  last_day: Str,
+  reason: Reason = "Rough road trial",
+) {
   day = time.Date.parse(last_day) else panic("that isn't a date")
   granted = Grant { points: curve_of(points), last_day: day, reason }
   supervisor.send(Server.increases.grant(id, granted))

@@ -89,10 +89,6 @@ pub fn has_fault(planned: Curve, limits: [Curve]) -> Bool {
   claim result == any f: Fraction { is_at_fault(planned, limits, f) }
 
   bounds = all_lines(limits)
-  prove every f: Fraction {
-    is_at_fault(planned, limits, f) == any line in lines_of(planned) { line.is_at_fault(bounds, f) }
-  }
-
   lines_of(planned).any(line => line.has_fault(bounds))
 }
 

@@ -171,6 +171,8 @@ pub fn Line.faults(self, limits: [Line]) -> List<Span> {
 
   var left: List<Span> = [@span()]
   for done, limit in limits {
+    // What's left is just what the lines so far don't allow, so the rest needn't be tried once it's
+    // empty.
     invariant every piece in left { piece.is_part_of(@span()) }
     invariant every f: Fraction {
       if @span().has(f) and every i in 0..done { not limits[i].allows(self, f) } {

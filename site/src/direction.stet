@@ -1,4 +1,5 @@
-// Keeps a name or a reason, in whichever direction it's written, from reordering the text around it.
+// Keeps a name or a reason, in whichever direction it's written, from reordering the text around
+// it.
 
 pub view Isolated(text: Str) { <bdi>{without_overrides(text)}</bdi> }
 
@@ -26,10 +27,6 @@ fn without_overrides(text: Str) -> Text {
 
 // Unicode's right-to-left mark, and the blocks that it keeps for such scripts.
 fn may_run_right_to_left(char: Char) -> Bool {
-  char is '\u{200f}'
-    | '\u{590}'..='\u{8ff}'
-    | '\u{fb1d}'..='\u{fdff}'
-    | '\u{fe70}'..='\u{feff}'
-    | '\u{10800}'..='\u{10fff}'
-    | '\u{1e800}'..='\u{1efff}'
+  char is '\u{200f}' | '\u{590}'..='\u{8ff}' | '\u{fb1d}'..='\u{fdff}' | '\u{fe70}'..='\u{feff}'
+    | '\u{10800}'..='\u{10fff}' | '\u{1e800}'..='\u{1efff}'
 }

@@ -47,7 +47,9 @@ view IncreaseRow(engineer: Engineer, increase: Increase) {
           <strong>
             "Up to {@peak} at {words.range_of(increase.points)}, through {locale.date(increase.last_day)}"
           </strong>
-          <small><Isolated text={increase.reason}/>" · granted by "<Name who={increase.granted_by}/></small>
+          <small>
+            <Isolated text={increase.reason}/>" · granted by "<Name who={increase.granted_by}/>
+          </small>
         </span>
       </summary>
       <PointsTable label="The increase's points" points={increase.points}/>

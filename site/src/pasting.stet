@@ -100,10 +100,10 @@ fn cells_in(line: Str) -> Cells? {
 fn is_one_number(line: Str) -> Bool {
   number = unicode.trim_where(line, char => char is ',' | '+' or char.is_space())
   [thousands, rest] = unicode.split_where(number, char => char is ',' | ' ') else return false
-  hundreds = rest.cut('.').0
+  (hundreds, decimals) = rest.cut('.')
   thousands.size <= 3
     and hundreds.size == 3
-    and (thousands + hundreds).bytes.all(byte => byte.is_digit())
+    and "{thousands}{hundreds}{decimals else ""}".bytes.all(byte => byte.is_digit())
     and (number.has(',') or hundreds.starts_with("0"))
 }
 

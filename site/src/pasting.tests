@@ -189,6 +189,7 @@ test "a sheet of Hz, mm and g isn't taken for points, even with a blank in each 
 
 test "one column of thousands isn't taken for points" {
   expect is_refused_for_its_units("1,000\n2,000")
+  expect read("10\t5\n2,000.5\t3") fails e and e.reason.starts_with("Line 2 isn't a frequency")
   expect read("10,5\n2,000") fails e
     and e.reason == "Line 2 could be one number with a thousands mark, and not two columns."
 }

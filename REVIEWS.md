@@ -1,4 +1,5 @@
 # Reviews
+Bugs 1, 2 and 4 to 6 below have since been fixed, and so have the units in a pasted heading. An engineer may now have 20 increases at most, which bounds bug 3. The owner has settled the other questions as the app behaves today. README.md gives the size at which a part's limit can still be refused.
 
 ## 2027-01-09, at 43523cc
 Three bugs were found. None is in "Copy from", and no verdict was wrong for the curves that were saved. Everything here was seen on the built server, with Chromium for the page. The times were taken with nothing else running.

@@ -16,6 +16,9 @@
 .editor { display: grid; grid-template-columns: 21rem minmax(0, 1fr); gap: 1rem 2rem; align-items: start; max-width: none }
 .editor > :nth-child(n + 3) { grid-column: 1 / -1 }
 
+/* The chart stays in view as the page scrolls, and would cover a refusal that ran under it. */
+.editor > .form-error { grid-column: 1 }
+
 /* Points that were kept from earlier could be taken for the saved ones, so the note comes first. */
 .editor > .draft { order: -1 }
 @media (width < 56rem) { .bench, .editor { grid-template-columns: minmax(0, 1fr) } }

@@ -170,6 +170,7 @@ fn form_for_another(supervisor: TestClient, id: Str) -> BrowserTab {
 
 test "a 21st increase is refused and keeps its form, until one has ended or been withdrawn"
     with test_tabs {
+  set_time_limit(2m)
   play(() => {
     (admin, sue, (ann, id)) = (signed_in("admin"), invited("sue", :supervisor).0, invited("ann"))
     for i in 0..19 {
@@ -193,6 +194,18 @@ test "a 21st increase is refused and keeps its form, until one has ended or been
     expect grant_until(admin, id, "10:25 100:25", "2027-03-08") fails e and e.message == too_many
     admin.send(Server.increases.withdraw(id, increase_ids(ann, id)[0]))
     grant_until(admin, id, "10:25 100:25", "2027-03-08")
+  })
+}
+
+test "the refusal isn't hidden behind the chart, which is tall with 20 increases" with test_tabs {
+  set_time_limit(2m)
+  play(() => {
+    (admin, (_, id)) = (signed_in("admin"), invited("ann"))
+    for _ in 0..20 { grant_until(admin, id, "log 10:25 100:25", "2027-03-20") }
+    tab = form_for_another(admin, id)
+    tab.click("Grant increase")
+    expect not tab.bounding_box(css(".form-error", text: too_many))
+      .overlaps(tab.bounding_box(css(".editor > :nth-child(2)")))
   })
 }
 

@@ -9,11 +9,12 @@ import ./account { joined, own_id, signed_in }
 import ./engineers { Limit, set_limit_of }
 import ./impact
 import ./increases { grant_until, increase_ids }
+import ./lab { Lab, open_lab }
 import ./main { play }
 import ./overview
 import ./parts { add_part, set_part_limit }
 import ./people { invited, invited_as }
-import ./plans { Lab, open_lab }
+import ./plans
 
 // This fails if a user can see or change what's another's, or use what's only for staff. It finds
 // each export by itself, and what's meant for everyone is listed here. It notes that

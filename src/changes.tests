@@ -3,10 +3,10 @@ import test_tabs { css }
 import server/scenarios { kill, start, wait }
 import ./engineers { set_limit_of }
 import ./increases { grant_until, increase_ids }
+import ./lab { open_lab }
 import ./main { play }
 import ./parts { Details, set_part_limit }
 import ./people { invited }
-import ./plans { open_lab }
 
 with scenarios
 

@@ -8,10 +8,11 @@ import ./account { signed_in }
 import ./changes
 import ./engineers { Limit, set_limit_of }
 import ./increases { grant_until }
+import ./lab { Lab, open_lab }
 import ./main { play }
-import ./parts { add_part, type_points }
+import ./parts { add_part }
 import ./people { invited_as }
-import ./plans { Lab, faults_listed, headline, open_lab }
+import ./screens { curve_in, faults_listed, headline, type_points }
 
 with scenarios, test_tabs
 
@@ -62,15 +63,7 @@ fn offered(tab: BrowserTab) -> List<Text> { tab.texts(css(`.copy-from option:not
 
 fn choose(tab: BrowserTab, label: Str) { tab.type("Copy from", label) }
 
-fn curve_in(tab: BrowserTab) -> Curve {
-  points = List.filled_by(
-    tab.count(css(".points li")),
-    i => "{tab.value("Frequency {i + 1}")}:{tab.value("Strength {i + 1}")}",
-  )
-  curve_of("{if tab.value("Lines") == "log_log" { "log " } else { "" }}{points.join(" ")}")
-}
-
-// ## The ticket's cases
+// ## What's copied, and what the history says of it
 
 test "choosing someone fills in the form and previews it, and Cancel saves nothing" {
   play(() => {

@@ -3,8 +3,8 @@ import server/scenarios { TestClient }
 import ../share/curve { curve_of }
 import ./account { joined, own_id, signed_in }
 import ./main { play }
-import ./parts { type_points }
 import ./people { invited }
+import ./screens { type_points }
 
 with scenarios
 

@@ -4,12 +4,14 @@ import test_tabs { BrowserTab, css }
 import server/scenarios { wait }
 import ../share/curve { Curve, curve_of }
 import ./account { sign_in_by_form }
+import ./lab { Lab, open_lab }
 import ./main { play }
-import ./parts { set_part_limit, type_points }
-import ./plans { Lab, open_lab }
+import ./parts { set_part_limit }
 import ./engineers
 import ./overview
 import ./people
+import ./screens { rows_in, type_points }
+import ./plans
 
 with scenarios, test_tabs
 
@@ -45,14 +47,6 @@ fn Form.open(self, lab: Lab) -> BrowserTab {
 }
 
 const notched: List<Text> = ["10.0\t8.00", "50.0\t7.00", "60.0\t1.00", "70.0\t6.00", "200.0\t5.00"]
-
-// Gives each row of a form's points as a line to paste.
-fn rows_in(tab: BrowserTab) -> List<Text> {
-  List.filled_by(
-    tab.count(css(".points li")),
-    i => "{tab.value("Frequency {i + 1}")}\t{tab.value("Strength {i + 1}")}",
-  )
-}
 
 // ## Removing a point
 

@@ -1,9 +1,11 @@
 import test_tabs { css }
 import server/scenarios
 import ../share/curve { curve_of }
+import ./lab { open_lab }
 import ./main { play }
-import ./parts { add_part, type_points }
-import ./plans { Details, headline, open_lab }
+import ./parts { add_part }
+import ./plans { Details }
+import ./screens { headline, type_points }
 
 with scenarios
 

@@ -6,8 +6,8 @@ import ./changes
 import ./engineers { set_limit_of }
 import ./main { play, play_in }
 import ./overview
-import ./parts { type_points }
 import ./people { invited }
+import ./screens { type_points }
 
 with scenarios
 

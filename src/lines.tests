@@ -1,26 +1,21 @@
 // Log-log lines, from the forms through to the verdicts and the histories.
-import calls { Edit }
 import test_tabs { BrowserTab, css }
-import server/scenarios { TestClient, kill, start, wait }
+import server/scenarios { kill, start, wait }
 import ../share/curve { curve_of, true_strength }
 import ./account { signed_in }
 import ./engineers { set_limit_of }
 import ./increases { grant_until }
+import ./lab { Lab, open_lab }
 import ./main { play }
-import ./parts { add_part, type_points }
 import ./people { invited }
-import ./plans { Lab, faults_listed, headline }
+import ./screens { faults_listed, headline }
+import ./plans
+import ./parts
 
 with scenarios, test_tabs
 
-fn lab_with(part: Str, standing: Str) -> Lab {
-  (admin, (ann, ann_id)) = (signed_in("admin"), invited("ann"))
-  set_limit_of(admin, ann_id, standing)
-  Lab { admin, ann, ann_id, mirror: add_part(admin, "Mirror", part) }
-}
-
 // The mirror takes f² / 50 g at f Hz, and Ann's own limit is far above that.
-fn mirror_lab() -> Lab { lab_with("log 5:0.5 20:8", "1:100 5000:100") }
+fn mirror_lab() -> Lab { open_lab(part: "log 5:0.5 20:8", standing: "1:100 5000:100") }
 
 fn over(whose: Str, range: Str, worst: Str) -> List<Text> {
   [range, "Over the {whose} limit", "Worst at {worst} is allowed."]
@@ -32,7 +27,7 @@ fn lines_shown(tab: BrowserTab, place: Str = "aside") -> List<Text> {
 
 test "changing only a limit's lines is previewed and recorded, and can cost a pass" {
   play(() => {
-    lab = lab_with("5:0.5 20:8", "1:100 5000:100")
+    lab = open_lab(part: "5:0.5 20:8", standing: "1:100 5000:100")
     theirs = lab.ann.open_tab("/tests/{lab.plan("Sweep", "10:3 20:3")}")
     expect headline(theirs) == "Passes"
 
@@ -106,7 +101,7 @@ test "a linear test can go over a log-log limit between its points, come close o
 
 test "an increase that's begun from a test has its lines, and only they take it beyond the limit" {
   play(() => {
-    lab = lab_with("10:20 2000:20", "100:2 400:4")
+    lab = open_lab(part: "10:20 2000:20", standing: "100:2 400:4")
     tab = lab.admin.open_tab("/tests/{lab.plan("Sweep", "log 100:2 400:4")}")
     expect faults_listed(tab) == over("engineer's", "100–400 Hz", "225 Hz: 3.00 g, where 2.83 g")
 
@@ -130,7 +125,7 @@ test "an increase that's begun from a test has its lines, and only they take it 
 
 test "where a log-log limit and increase cross, a test may touch the dip but not go over it" {
   play(() => {
-    (lab, lines) = (lab_with("10:20 2000:20", "log 100:8 400:2"), each("", "log "))
+    (lab, lines) = (open_lab(part: "10:20 2000:20", standing: "log 100:8 400:2"), each("", "log "))
     grant_until(lab.admin, lab.ann_id, "log 100:2 400:8", "2027-03-05")
     tab = lab.ann.open_tab("/tests/{lab.plan("Touching", "{lines}100:4 400:4")}")
     expect headline(tab) == "Passes through Mar 5, 2027"
@@ -145,7 +140,7 @@ fn limit_of_mirror(lab: Lab) -> curve.Curve {
 
 test "a form that's open elsewhere takes a change of lines as a change of points" {
   play(() => {
-    lab = lab_with("10:1 100:4", "1:100 5000:100")
+    lab = open_lab(part: "10:1 100:4", standing: "1:100 5000:100")
     address: Text = "/parts/{lab.mirror}/edit"
     (first, second) = (lab.admin.open_tab(address), invited("sue", :supervisor).0.open_tab(address))
     (has_begun, is_away) = each((false, false), (true, false), (true, true))
@@ -173,7 +168,7 @@ const no_zero = "A log-log curve can't have 0 g. Enter at least 0.01 g, or choos
 
 test "a paste leaves Log-log chosen, and its zero can be saved only as Linear" {
   play(() => {
-    lab = lab_with("log 10:1 100:4", "1:100 5000:100")
+    lab = open_lab(part: "log 10:1 100:4", standing: "1:100 5000:100")
     tab = lab.admin.open_tab("/parts/{lab.mirror}/edit")
     tab.paste("Frequency 1", "10\t0\n100\t4")
     expect tab.value("Lines") == "log_log" and tab.value("Strength 1") == "0.00"

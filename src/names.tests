@@ -5,11 +5,13 @@ import server/scenarios { wait }
 import ./account { signed_in }
 import ./engineers { set_limit_of }
 import ./increases { grant_until, increase_ids }
+import ./lab { Lab, open_lab }
 import ./main { play }
-import ./parts { add_part, set_part_limit, type_points }
+import ./parts { add_part, set_part_limit }
 import ./people { invited_as }
-import ./plans { Details, Lab, open_lab }
+import ./plans { Details }
 import ./roles
+import ./screens { type_points }
 
 with scenarios, test_tabs
 

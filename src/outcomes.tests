@@ -7,10 +7,12 @@ import server/scenarios { wait }
 import ../share/curve { curve_of }
 import ./engineers { Limit, set_limit_of }
 import ./increases { grant_until, increase_ids }
+import ./lab { open_lab }
 import ./main { play }
 import ./parts { add_part, set_part_limit }
-import ./plans { headline, open_lab }
 import ./changes
+import ./screens { headline }
+import ./plans
 
 with scenarios
 

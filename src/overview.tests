@@ -4,10 +4,11 @@ import ../share/curve { curve_of }
 import ./account { joined, signed_in }
 import ./engineers { set_limit_of }
 import ./increases { grant_until }
+import ./lab { open_lab }
 import ./main { play }
 import ./parts { add_part }
 import ./people { invited }
-import ./plans { Details, open_lab }
+import ./plans { Details }
 
 with scenarios
 

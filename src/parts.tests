@@ -1,24 +1,15 @@
-import test_tabs { BrowserTab, css }
+import test_tabs { css }
 import server/scenarios { TestClient, anonymous }
 import ../share/curve { curve_of }
 import ./account { joined, signed_in }
 import ./main { play }
 import ./people { invited }
+import ./screens { type_points }
 
 with scenarios
 
 pub fn add_part(supervisor: TestClient, name: Title, limit: Str) -> Text {
   supervisor.send(Server.parts.add(Details { name, notes: "A prototype", limit: curve_of(limit) }))
-}
-
-// Types points such as "10:2 50:4.5" into a form, and adds rows for them if it has to.
-pub fn type_points(tab: BrowserTab, points: Str) {
-  for i, point in points.words().list() {
-    (hertz, strength) = point.cut(':')
-    if i >= tab.count(css(".points li")) { tab.click("Add a point") }
-    tab.type("Frequency {i + 1}", hertz)
-    tab.type("Strength {i + 1}", strength else "")
-  }
 }
 
 pub fn set_part_limit(supervisor: TestClient, id: Str, limit: Str) {

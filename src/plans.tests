@@ -1,38 +1,17 @@
 import tasks
-import test_tabs { BrowserTab, becomes_true, css }
-import server/scenarios { TestClient, anonymous, kill, start, wait }
+import test_tabs { becomes_true, css }
+import server/scenarios { anonymous, kill, start, wait }
 import ../share/check/faults { Band }
-import ../share/curve { curve_of }
-import ./account { joined, signed_in }
+import ./account { joined }
 import ./engineers { set_limit_of }
 import ./increases { grant_until, increase_ids }
+import ./lab { open_lab }
 import ./main { play }
-import ./parts { add_part, set_part_limit, type_points }
+import ./parts { add_part, set_part_limit }
 import ./people { invited }
+import ./screens { faults_listed, headline, type_points }
 
 with scenarios
-
-// From 10 to 200 Hz, the mirror takes 8 g and Ann may use 4 g.
-pub type Lab { pub admin: TestClient, pub ann: TestClient, pub ann_id: Text, pub mirror: Text }
-
-pub fn open_lab() -> Lab {
-  (admin, (ann, ann_id)) = (signed_in("admin"), invited("ann"))
-  set_limit_of(admin, ann_id, "10:4 200:4")
-  mirror = add_part(admin, "Mirror", "10:8 200:8")
-  Lab { admin, ann, ann_id, mirror }
-}
-
-pub fn Lab.details(self, title: Title, points: Str) -> Details {
-  Details { title, part_id: @mirror, points: curve_of(points) }
-}
-
-// Has Ann save a test of the mirror.
-pub fn Lab.plan(self, title: Title, points: Str) -> Text {
-  @ann.send(Server.plans.add(@details(title, points)))
-}
-
-fn Lab.report(self, id: Str) -> Report { @ann.send(Server.plans.one(id)) }
-fn Lab.passes(self, id: Str) -> Bool { @report(id).verdict.passes() }
 
 test "a saved test loses its pass when a limit is lowered between its points" {
   play(() => {
@@ -152,9 +131,6 @@ test "with 5,000 tests, an engineer can edit or delete one, but not save another
 }
 
 // ## A test's screen
-
-pub fn headline(tab: BrowserTab) -> Text { tab.texts(css(".verdict h2")).join("") }
-pub fn faults_listed(tab: BrowserTab) -> List<Text> { tab.texts(css(".verdict li > *")) }
 
 test "each fault is listed in order, with whose limit it is and how far over" with test_tabs {
   play(() => {

@@ -9,13 +9,12 @@ import ./main { play }
 import ./parts { set_part_limit }
 import ./engineers
 import ./overview
-import ./people
 import ./screens { rows_in, type_points }
 import ./plans
 
 with scenarios, test_tabs
 
-type Form =
+pub type Form =
   | new_test
   | copied_test
   | saved_test
@@ -29,7 +28,7 @@ fn Form.person(self) -> Str {
   if self is :new_test | :copied_test | :saved_test { "ann" } else { "admin" }
 }
 
-fn Form.open(self, lab: Lab) -> BrowserTab {
+pub fn Form.open(self, lab: Lab) -> BrowserTab {
   id = lab.plan("Hard", "20:6 180:6")
   tab = test_tabs.open_tab(match self {
     :new_test => "/tests/new?part={lab.mirror}"
@@ -142,7 +141,7 @@ test "points are pasted under a heading in Hz and g, or under none" {
 // ## Choosing the lines
 
 // Fills in the rest of the form, saves it, and gives the curve that was saved.
-fn Form.save(self, lab: Lab, tab: BrowserTab) -> Curve? {
+pub fn Form.save(self, lab: Lab, tab: BrowserTab) -> Curve? {
   match self {
     :new_test | :copied_test | :saved_test => {
       tab.type("Name", "Sweep")
@@ -261,68 +260,6 @@ test "points that were kept say so, and don't undo a lowering that was saved mea
     expect tab.is_visible("You typed this earlier, and it hasn't been saved.")
     tab.click("Save part")
     expect lab.admin.send(Server.parts.one(lab.mirror)).details.limit == curve_of("10:1 200:1")
-  })
-}
-
-// Each line has a form's name, and what the page kept of it before there was a choice of lines.
-const old_drafts: Str = embed "before_lines/drafts.txt"
-
-// The same for a limit's form, from when it had lines but no "Copy from".
-const drafts_before_copying: Str = embed "before_copying/drafts.txt"
-
-fn keep_old_draft(tab: BrowserTab, name: Str, ids: [(Str, Str)], drafts: Str = old_drafts) {
-  var draft = Text(drafts.lines().filter_map(line => line.strip_prefix("{name} "))[0])
-  for (mark, id) in ids { draft = draft.replace(mark, id) }
-  tab.store(:unsent, "stet-draft/old", draft)
-  tab.reload()
-}
-
-test "a form that was left unfinished before there was a choice of lines comes back as Linear" {
-  play(() => {
-    (lab, form) = (open_lab(), Form.all[each(0..Form.all.size)])
-    tab = form.open(lab)
-    id = lab.ann.send(Server.overview.everything())[0].id
-    keep_old_draft(tab, form.name, [("PART", lab.mirror), ("ENGINEER", lab.ann_id), ("TEST", id)])
-    for _ in 0..2 {
-      expect rows_in(tab) == ["10.0\t2.00", "90.0\t3.00"] and tab.value("Lines") == "linear"
-      tab.reload()
-    }
-
-    tab.type("Strength 1", "9")
-    expect form.save(lab, tab) == curve_of("10:9 90:3")
-  })
-}
-
-test "an old form for someone's first limit comes back too" {
-  play(() => {
-    (lab, (_, id)) = (open_lab(), people.invited("bo"))
-    tab = lab.admin.open_tab("/engineers/{id}/limit")
-    keep_old_draft(tab, "first_limit", [("ENGINEER", id)])
-    tab.click("Save limit")
-    expect lab.admin.send(Server.engineers.one(id)).allowance.standing == curve_of("10:2 90:3")
-  })
-}
-
-test "a limit's form that was left unfinished before there was copying comes back as it was" {
-  play(() => {
-    (lab, (_, bo_id)) = (open_lab(), people.invited("bo"))
-    (name, id) = each(("limit", copy lab.ann_id), ("first_limit", copy bo_id))
-    tab = lab.admin.open_tab("/engineers/{id}/limit")
-    keep_old_draft(tab, name, [("ENGINEER", id)], drafts: drafts_before_copying)
-    tab.reload()
-    tab.click("Save limit")
-    expect lab.admin.send(Server.engineers.one(id)).allowance.standing == curve_of("log 10:2 90:3")
-  })
-}
-
-test "an old form stays Linear, and doesn't undo a change to log-log that was saved meanwhile" {
-  play(() => {
-    lab = open_lab()
-    set_part_limit(lab.admin, lab.mirror, "log 10:8 200:8")
-    tab = Form.saved_part.open(lab)
-    keep_old_draft(tab, "saved_part", [("PART", lab.mirror)])
-    expect tab.value("Lines") == "linear"
-    expect Form.saved_part.save(lab, tab) == curve_of("log 10:8 200:8")
   })
 }
 

@@ -5,7 +5,6 @@ import ./account { own_id, signed_in }
 import ./changes
 import ./engineers { set_limit_of }
 import ./main { play, play_in }
-import ./overview
 import ./people { invited }
 import ./screens { type_points }
 
@@ -158,7 +157,7 @@ test "the list of engineers has the last of their increases, and nobody who has 
 
 // ## How many someone may have
 
-const too_many = "An engineer can have at most 20 increases at once. Withdraw one first."
+pub const too_many = "An engineer can have at most 20 increases at once. Withdraw one first."
 
 fn form_for_another(supervisor: TestClient, id: Str) -> BrowserTab {
   tab = supervisor.open_tab("/engineers/{id}/increase")
@@ -206,29 +205,5 @@ test "the refusal isn't hidden behind the chart, which is tall with 20 increases
     tab.click("Grant increase")
     expect not tab.bounding_box(css(".form-error", text: too_many))
       .overlaps(tab.bounding_box(css(".editor > :nth-child(2)")))
-  })
-}
-
-// The build from before the limit of 20 wrote these, in a scene, so they can't be made again. Ann
-// has 25 increases, each for its own 10 Hz, a test that needs them all, and one that's too wide.
-const first_half: [u8] = embed "before_cap/state.0"
-const second_half: [u8] = embed "before_cap/state.1"
-
-test "someone who already has 25 increases keeps them, and gets another only once six have gone" {
-  play_in("UTC0", files: [("data/state.0", first_half), ("data/state.1", second_half)], () => {
-    // Until then, the server would take this scene's calls for repeats of that one's.
-    wait(25h)
-    (admin, ann) = (signed_in("admin"), signed_in("ann"))
-    id = own_id(ann)
-    expect increase_ids(ann, id).size == 25
-    expect ann.send(Server.overview.everything()).map(row => (row.status, row.pass_ends))
-      == [(:refused, none), (:passes_for_now, time.Date.of(2027, 3, 2))]
-    for _ in 0..6 {
-      expect grant_until(admin, id, "10:25 100:25", "2027-03-08") fails e and e.message == too_many
-      admin.send(Server.increases.withdraw(id, increase_ids(ann, id)[0]))
-    }
-
-    grant_until(admin, id, "10:25 100:25", "2027-03-08")
-    expect increase_ids(ann, id).size == 20
   })
 }

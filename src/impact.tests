@@ -3,6 +3,8 @@ import server/scenarios
 import ../share/curve { curve_of }
 import ./lab { open_lab }
 import ./main { play }
+import ./outcomes
+import ./overview
 import ./parts { add_part }
 import ./plans { Details }
 import ./screens { headline, type_points }
@@ -60,5 +62,30 @@ test "a supervisor grants just the increase that a test needs" with test_tabs {
     tab.type("Last day", "2027-03-05")
     tab.click("Grant increase")
     expect headline(tab) == "Passes through Mar 5, 2027"
+  })
+}
+
+test "a pass that comes to rest on an increase isn't previewed or recorded as a change"
+    with test_tabs {
+  play(() => {
+    lab = open_lab(part: "10:8 2000:8", standing: "10:4 2000:4")
+    ids = [3, 6, 9].map(level => lab.plan("{level} g", "10:{level} 2000:{level}"))
+    tab = lab.admin.open_tab("/engineers/{lab.ann_id}/increase")
+    type_points(tab, "10:10 2000:10")
+    expect tab.texts(css(".impact strong, .impact a")) == ["1 saved test would gain a pass", "6 g"]
+    tab.type("Last day", "2027-03-05")
+    tab.type("Reason", "A trial")
+    tab.click("Grant increase")
+
+    tab.click("Set limit")
+    type_points(tab, "10:2 2000:2")
+    expect tab.is_visible("No saved test would lose or gain a pass.")
+    tab.click("Save limit")
+    expect ids.map(id => headline(lab.ann.open_tab("/tests/{id}")))
+      == ["Passes through Mar 5, 2027", "Passes through Mar 5, 2027", "Doesn't pass"]
+    march_5 = time.Date.of(2027, 3, 5)
+    expect lab.ann.send(Server.overview.everything()).map(row => (row.status, row.pass_ends))
+      == [(:refused, none), (:passes_for_now, march_5), (:passes_for_now, march_5)]
+    expect lab.ann.send(Server.outcomes.of_plan(ids[0])).map(event => event.cause) == [none]
   })
 }

@@ -7,7 +7,7 @@ import ../share/check/faults { Band }
 import ../share/curve { curve_of }
 import ./account { own_id, signed_in }
 import ./changes
-import ./engineers
+import ./engineers { set_limit_of }
 import ./forms { Form }
 import ./increases { grant_until, increase_ids, too_many }
 import ./lab { open_lab }
@@ -15,7 +15,7 @@ import ./main { play, play_in }
 import ./outcomes
 import ./overview
 import ./parts { set_part_limit }
-import ./people { invited }
+import ./people { invited, invited_as }
 import ./plans
 import ./screens { rows_in }
 
@@ -92,6 +92,9 @@ const forms_before_lines: Str = embed "old_data/forms_before_lines.txt"
 // A limit's form, from when it had lines but no "Copy from".
 const forms_before_copying: Str = embed "old_data/forms_before_copying.txt"
 
+// A limit's form, in which Bo's 5 g has been chosen under "Copy from".
+const forms_with_copying: Str = embed "old_data/forms_with_copying.txt"
+
 fn keep_old_form(tab: BrowserTab, kept: Str, name: Str, ids: [(Str, Str)]) {
   var draft = Text(kept.lines().filter_map(line => line.strip_prefix("{name} "))[0])
   for (mark, id) in ids { draft = draft.replace(mark, id) }
@@ -138,6 +141,23 @@ test "a limit's form that was left unfinished before there was copying comes bac
     tab.reload()
     tab.click("Save limit")
     expect lab.admin.send(Server.engineers.one(id)).allowance.standing == curve_of("log 10:2 90:3")
+  })
+}
+
+test "a limit's form comes back with whom it was copied from, and its history then says so" {
+  play(() => {
+    admin = signed_in("admin")
+    (ann_id, bo_id) = (invited_as("Ann", "ann").1, invited_as("Bo", "bo").1)
+    name = each("limit", "first_limit")
+    set_limit_of(admin, bo_id, "10:5 2000:5")
+    if name == "limit" { set_limit_of(admin, ann_id, "10:2 2000:2") }
+
+    tab = admin.open_tab("/engineers/{ann_id}/limit")
+    keep_old_form(tab, forms_with_copying, name, [("ENGINEER", ann_id), ("SOURCE", bo_id)])
+    expect tab.value("Copy from") == bo_id and rows_in(tab) == ["10.0\t5.00", "2000.0\t5.00"]
+    tab.click("Save limit")
+    expect tab.texts(css(".changes strong"))[0]
+      == "Admin (admin@example.com) set the limit, copied from Bo (bo@example.com)"
   })
 }
 

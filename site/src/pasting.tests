@@ -13,6 +13,10 @@ test "points are read from a spreadsheet, a CSV file or plain columns" {
   expect read(text) == curve_of("10:1.5 12.5:3.25")
 }
 
+test "each line has its own separator" {
+  expect read("10\t3\n20 4\n30;4,5\n40,5") == curve_of("10:3 20:4 30:4.5 40:5")
+}
+
 test "a line that's in doubt refuses the whole paste" {
   line = each("1,250\t2", "20\t1,500", "20\t2\t3", "20", "20\t2.005", "20\t-1", "Hz\tg", "20,5,2")
   expect read("0.5\t1\n{line}\n3000\t1") fails e and e.reason.starts_with("Line 2 isn't")
@@ -257,4 +261,26 @@ test "a line that's one number with a thousands mark is never a point" (whole: F
   if (marks.0 == " " and whole % 1000 >= 100) or (marks.0 == "." and whole > 20_000) { return }
   line = each("{number}", " {number} ", "{number}\t", ";{number}", "{number},", "+{number}")
   expect pasted("0.1,1\n{line}") is none and pasted("0.1,1,\n{line}") is none
+}
+
+// ## Which refusal wins
+
+test "a line that can't be read is named before frequencies that don't rise" {
+  expect read("10\t3\n5\t3\nx\ty") fails e
+    and e.reason == "Line 3 isn't a frequency and a strength, such as 12.5 and 3.25."
+}
+
+test "a number with two readings is named before the columns that its line fills" {
+  advice = "Write it without a thousands mark or extra zeros."
+  expect read("10\t3\n\t2,000\t3") fails e
+    and e.reason == "Line 2 has 2,000, which could be 2 or 2000. {advice}"
+}
+
+test "blank lines count in a line's number, but don't set the columns" {
+  expect read("\n10\t3\n\n\t20\t3") fails e
+    and e.reason == "Line 4 doesn't fill the same two columns as line 2."
+}
+
+test "a heading doesn't count as a point" {
+  expect read("Hz\tg\n10\t3") fails e and e.reason == "Paste from 2 to 100 points."
 }

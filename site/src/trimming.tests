@@ -208,6 +208,21 @@ test "a log-log test is notched where the part is weak, and otherwise left alone
   ) == curve_of("log 10:4 20:4 40:1 80:4 160:4 180:3.99 200:4 400:1")
 }
 
+test "a trim drops typed points that a line makes needless, unless a log-log line is involved" {
+  planned = curve_of("10:3 50:3 100:3 200:3 1000:3")
+  part = curve_of("10:4 500:4 510:2 520:4 2000:4")
+  expect trimmed(planned, limits_of(part, curve_of("10:20 2000:20")))
+    == curve_of("10:3 505:3 510:2 515:3 1000:3")
+  expect trimmed(planned, limits_of(part, curve_of("log 10:20 2000:20")))
+    == curve_of("10:3 50:3 100:3 200:3 505:3 510:2 515:3 1000:3")
+}
+
+test "under a part that takes 0 g, a linear test is trimmed to that, and a log-log one can't be" {
+  limits = limits_of(curve_of("100:0 200:0"), curve_of("10:20 2000:20"))
+  expect trimmed(curve_of("10:3 2000:3"), limits) == curve_of("100:0 200:0")
+  expect trimmed(curve_of("log 10:3 2000:3"), limits) is none
+}
+
 test "a log-log test uses an increase to the full" {
   expect trim("log 10:6 200:6", "10:9 200:9", "log 50:7 80:7")
     == curve_of("log 10:4 50:4 50.1:6 79.9:6 80:4 200:4")

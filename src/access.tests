@@ -5,7 +5,7 @@ import server/request_search
 import server/scenarios { Reply, TestClient, anonymous }
 import server/two_worlds
 import ../share/curve { curve_of }
-import ./account { joined, own_id, signed_in }
+import ./account { own_id, signed_in }
 import ./engineers { Limit, set_limit_of }
 import ./impact
 import ./increases { grant_until, increase_ids }
@@ -35,7 +35,8 @@ test "each route keeps users apart" with scenarios {
 test "no request breaks a rule, or gets a 500" (seed: request_search.Seed) with scenarios {
   set_time_limit(5m)
 
-  // Nobody can join, and the search can't follow a mailed code. people.tests searches with those.
+  // A call to join is always refused, and the search can't follow a mailed link. people.tests
+  // searches with those links.
   request_search.run(play, seed, set_up_users, except: [
     "POST /_calls/account/join",
     "POST /_calls/reset/set_password",
@@ -185,7 +186,7 @@ const only_for_admins = """
 // This is called for each of two users, on one server. If the test can't make an export work, it
 // prints a line to add here, and a release waits for that.
 fn set_up_users(name: Str) -> Customer {
-  (user, signed_out, admin) = (joined(name), joined("old-{name}"), signed_in("admin"))
+  (user, signed_out, admin) = (invited(name).0, invited("old-{name}").0, signed_in("admin"))
   expect signed_out.post("/_calls/sign_out", "").status() == 204
   ((clerk, _), (leaver, leaver_id)) =
     (invited("clerk-{name}", :supervisor), invited("left-{name}", :supervisor))

@@ -1,7 +1,7 @@
 import test_tabs { css }
 import server/scenarios { TestClient }
 import ../share/curve { curve_of }
-import ./account { joined, own_id, signed_in }
+import ./account { own_id, signed_in }
 import ./main { play }
 import ./people { invited }
 import ./screens { type_points }
@@ -20,7 +20,7 @@ pub fn set_limit_of(supervisor: TestClient, id: Str, points: Str, copy_from: Tex
 test "a supervisor sets an engineer's limit, and the engineer's open screen shows it"
     with test_tabs {
   play(() => {
-    ann = joined("ann").open_tab("/")
+    ann = invited("ann").0.open_tab("/")
     ann.click("My limit")
     expect ann.is_visible("No limit has been set yet, so no test can pass.")
 

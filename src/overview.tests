@@ -1,7 +1,7 @@
 import test_tabs { BrowserTab, css }
 import server/scenarios
 import ../share/curve { curve_of }
-import ./account { joined, signed_in }
+import ./account { signed_in }
 import ./engineers { set_limit_of }
 import ./increases { grant_until }
 import ./lab { open_lab }
@@ -60,7 +60,7 @@ test "an engineer's lists have their own tests, and a supervisor's have everyone
 test "a new lab says what to do first" with test_tabs {
   play(() => {
     expect signed_in("admin").open_tab("/").is_visible("add a part")
-    tab = joined("ann").open_tab("/")
+    tab = invited("ann").0.open_tab("/")
     expect tab.has_text(css("main"), "You have no limit yet")
     tab.click("Plan a test")
     expect tab.is_visible("There's nothing to test until a supervisor adds a part.")

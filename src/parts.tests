@@ -1,7 +1,7 @@
 import test_tabs { css }
 import server/scenarios { TestClient, anonymous }
 import ../share/curve { curve_of }
-import ./account { joined, signed_in }
+import ./account { signed_in }
 import ./main { play }
 import ./people { invited }
 import ./screens { type_points }
@@ -20,7 +20,7 @@ pub fn set_part_limit(supervisor: TestClient, id: Str, limit: Str) {
 
 test "an engineer is offered no way to change a part, and is refused if they try" with test_tabs {
   play(() => {
-    (ann, id) = (joined("ann"), add_part(signed_in("admin"), "Mirror", "10:5 100:5"))
+    (ann, id) = (invited("ann").0, add_part(signed_in("admin"), "Mirror", "10:5 100:5"))
     expect set_part_limit(ann, id, "10:9 100:9") fails e and e.kind is :forbidden
     seen = Seen.of(ann.send(Server.parts.one(id)))
     expect ann.send(Server.parts.delete(seen)) fails e and e.kind is :forbidden
@@ -69,7 +69,7 @@ test "a supervisor inserts and removes points, and then deletes the part" with t
 
 test "only a supervisor adds a part, and only the lab's people see it" {
   play(() => {
-    (admin, ann) = (signed_in("admin"), joined("ann"))
+    (admin, ann) = (signed_in("admin"), invited("ann").0)
     _ = add_part(admin, "Mirror", "10:5 100:5")
     expect add_part(ann, "Seat", "10:5 100:5") fails e and e.kind is :forbidden
     expect ann.send(Server.parts.list()).map(part => part.details.name) == ["Mirror"]
@@ -108,7 +108,7 @@ test "a supervisor adds a part, after being told of each mistake" with test_tabs
 test "a part's chart draws its limit to scale, and reads it off at the pointer" with test_tabs {
   play(() => {
     id = add_part(signed_in("admin"), "Mirror", "100:2 350:7 600:4")
-    tab = joined("ann").open_tab("/parts/{id}")
+    tab = invited("ann").0.open_tab("/parts/{id}")
     expect tab.texts(css(".points-table td")) == ["100.0", "2.00", "350.0", "7.00", "600.0", "4.00"]
 
     // The chart is 1000 units each way, for 90 to 610 Hz and 0 to 8 g.
@@ -123,7 +123,7 @@ test "a part's chart draws its limit to scale, and reads it off at the pointer" 
 test "a chart's values can be read with the keyboard" with test_tabs {
   play(() => {
     id = add_part(signed_in("admin"), "Mirror", "100:2 350:7 600:4")
-    tab = joined("ann").open_tab("/parts/{id}")
+    tab = invited("ann").0.open_tab("/parts/{id}")
     tab.focus("Log-log")
     tab.press("tab")
     tab.press("right")

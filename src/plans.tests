@@ -2,7 +2,6 @@ import tasks
 import test_tabs { becomes_true, css }
 import server/scenarios { anonymous, kill, start, wait }
 import ../share/check/faults { Band }
-import ./account { joined }
 import ./engineers { set_limit_of }
 import ./increases { grant_until, increase_ids }
 import ./lab { open_lab }
@@ -64,7 +63,7 @@ test "a test is judged by its own engineer's limit, whoever looks at it" {
 
 test "a supervisor may read a test but not change it, and nobody else may do either" {
   play(() => {
-    (lab, bo) = (open_lab(), joined("bo"))
+    (lab, bo) = (open_lab(), invited("bo").0)
     id = lab.plan("Sweep", "20:3 180:3")
     written = lab.admin.send(Server.plans.one(id)).written
     change = Server.plans.update(id, Edit.of(written.details, lab.details("Mine", "20:1 30:1")))
@@ -122,7 +121,7 @@ test "with 5,000 tests, an engineer can edit or delete one, but not save another
 
     (first, edited) = (lab.details("Sweep", "20:3 180:3"), lab.details("Edited", "20:2 180:2"))
     _ = lab.ann.send(Server.plans.update(ids[0], Edit.of(first, edited)))
-    _ = joined("bo").send(Server.plans.add(first))
+    _ = invited("bo").0.send(Server.plans.add(first))
     lab.ann.send(Server.plans.delete(Seen.of(Written { id: ids[1], details: first })))
     replies = tasks.map_index(2, _ => lab.ann.post_call(Server.plans.add(first)))
     expect replies.count(reply => reply.status() < 300) == 1

@@ -12,7 +12,7 @@ import ./chart/chart { Chart }
 import ./layout { Field, FormButtons }
 import ./points_field { PointsField, has_log_log_zero, typed_so_far }
 import ./traces
-import ./trimming
+import ./trimming/trimming
 import ./verdict_panel { VerdictPanel }
 
 pub view PlanFields(edit plan: Draft<Details>, all_parts: List<Part>, own: Allowance, on.cancel) {

@@ -1,8 +1,8 @@
-// The room that a trimmed test has to run through, where a log-log line is involved. Its ceiling is
-// the lowest of the test and its limits, and its floor is as far below that as a trim may go.
-import ../../share/curve { Curve, Lines }
-import ../../share/verdict { Limits }
-import ./chart/readings { corners, line_at, strength_at }
+// The room that a trimmed test has to run through, where a log-log line is involved. It's between
+// the ceiling and a floor, which is as far below that as a trim may go.
+import ../../../share/curve { Curve, Lines }
+import ../chart/readings { line_at, strength_at }
+import ./ceiling { Ceiling }
 
 // A place along the corridor. A line that's between `bottom` and `top` at each one that it passes
 // is in the corridor all the way. Frequencies here count steps of 0.1 Hz, and strengths are in g.
@@ -25,10 +25,14 @@ pub fn least(lines: Lines) -> F64 {
   if lines is :log_log { 0.01 } else { 0.0 }
 }
 
-// It's none if the limits have a gap, or leave a log-log test less than 0.01 g.
-pub fn gates(planned: Curve, limits: Limits) -> List<Gate>? {
-  (lines, pieces) = (planned[0].lines, try pieces_of(planned, limits))
-  if pieces.any(it => min(it.at(it.from), it.at(it.to)) < least(lines) - 1e-12) { return none }
+// Two strengths that differ by less than this, in g or as a share, differ only by rounding.
+const rounding = 1e-12
+
+// These have the strict floor. It's none if the limits have a gap, or leave a log-log test less
+// than 0.01 g.
+pub fn gates(top: Ceiling) -> List<Gate>? {
+  (lines, pieces) = (top.trim_lines(), try pieces_of(top))
+  if pieces.any(it => min(it.at(it.from), it.at(it.to)) < least(lines) - rounding) { return none }
 
   var corridor = Corridor { lines, bends: [pieces[0].from] + pieces.map(piece => piece.to) }
   marks = corridor.marks()
@@ -50,14 +54,14 @@ fn Piece.at(self, step: F64) -> F64 {
   strength_at(@line, hertz) else panic("that's on the line")
 }
 
-fn pieces_of(planned: Curve, limits: Limits) -> List<Piece>? {
-  engineer = limits.engineer.curves()
-  steps = corners(engineer + [limits.part, planned]).map(hertz => snapped(hertz * 10.0))
+fn pieces_of(top: Ceiling) -> List<Piece>? {
+  engineer = top.limits.engineer.curves()
+  steps = top.possible_bends().map(hertz => snapped(hertz * 10.0))
   var pieces = List<Piece>()
   for i in 1..steps.size {
     (from, to) = (steps[i - 1], steps[i])
     if from == to { continue }
-    line = lowest_line(planned, limits.part, engineer, (from + to) / 20.0) else continue
+    line = lowest_line(top.planned, top.limits.part, engineer, (from + to) / 20.0) else continue
     if pieces.last() is some(last) and last.to != from { return none }
     if pieces.last()?.line == line {
       pieces[pieces.size - 1].to = to
@@ -86,15 +90,15 @@ fn lowest_line(planned: Curve, part: Curve, engineer: [Curve], hertz: F64) -> Cu
 
 data Corridor { lines: Lines, bends: List<F64>, gates: List<Gate> = [] }
 
-// How much may be given up under this ceiling.
-fn allowance(top: F64) -> F64 { max(0.02 * top, 0.05) }
+// How much a trim may give up under this ceiling: 2% or 0.05 g, as NOTES.md says.
+fn tolerance(top: F64) -> F64 { max(0.02 * top, 0.05) }
 
 // Gates are so close that the ceiling and the floor are straight between them, to within this share
-// of the allowance. The floor is raised to make up for that.
+// of the tolerance. The floor is raised to make up for that.
 const precision = 0.01
 
 fn Corridor.floor_under(self, top: F64) -> F64 {
-  max(top - allowance(top) * (1.0 - 3.0 * precision), least(@lines))
+  max(top - tolerance(top) * (1.0 - 3.0 * precision), least(@lines))
 }
 
 // Each bend, the frequencies 0.1 Hz from it, and those around it that can be entered.
@@ -106,9 +110,9 @@ fn Corridor.marks(self) -> List<F64> {
 
 // Where the ceiling jumps, the lower side counts.
 fn Corridor.add(edit self, piece: Piece, step: F64, top: F64? = none) {
-  ceiling = piece.at(step)
+  height = piece.at(step)
   steps_to_bend = snapped(min(step - piece.from, piece.to - step))
-  gate = Gate { step, top: top else ceiling, bottom: @floor_under(ceiling), steps_to_bend }
+  gate = Gate { step, top: top else height, bottom: @floor_under(height), steps_to_bend }
   if @gates.last() is not some(last) or last.step < step {
     @gates.push(gate)
   } else if gate.top < last.top {
@@ -126,7 +130,7 @@ fn Corridor.extend_to(edit self, piece: Piece, to: F64) {
   floor_sag = @halfway(@floor_under(left), @floor_under(right)) - @floor_under(top)
 
   // Over a wide range, a curve can be farthest from its chord well away from the middle.
-  is_rough = max(sag.abs(), floor_sag.abs()) > precision * allowance(top) or to > 1.25 * from
+  is_rough = max(sag.abs(), floor_sag.abs()) > precision * tolerance(top) or to > 1.25 * from
   if is_rough and to - from > 0.001 {
     (first, last) = (from.floor() + 1.0, to.ceil() - 1.0)
     @extend_to(piece, if first <= last { middle.round().clamp(first, last) } else { middle })
@@ -135,7 +139,7 @@ fn Corridor.extend_to(edit self, piece: Piece, to: F64) {
   }
 
   // A ceiling that sags is above its two tangents, and they meet higher than this.
-  if sag > 1e-12 * top {
+  if sag > rounding * top {
     @add(piece, middle, top: max(top - 2.0 * sag, least(@lines)))
   }
 
@@ -148,11 +152,16 @@ fn Corridor.halfway(self, a: F64, b: F64) -> F64 {
 
 // ## Where steps of 0.1 Hz are too coarse
 
-// A steep ceiling can bend so much within one step that no line follows it closely. This lowers the
-// floor around each step by what has to be given up there, if a line gets under by lowering both of
-// its ends. At the foot of a sheer step the lower end hasn't room for that, and the other may have
-// to drop all the way, which `may_drop` allows.
-pub fn eased(strict: [Gate], lines: Lines, may_drop: Bool) -> List<Gate> {
+// A steep ceiling can bend so much within one step that no line follows it closely. Each of these
+// leaves more room for that than the last.
+pub type Floor =
+  | strict      // It's the tolerance below the ceiling.
+  | eased       // Around each step, it's lower by as much as both ends of a line must go down.
+  | giving_way  // If the lower end hasn't room for that, as at a sheer step, it drops all the way.
+
+pub fn with_floor(strict: [Gate], floor: Floor, lines: Lines) -> List<Gate> {
+  if floor is :strict { return strict }
+
   var lowered: List<Gate> = strict
   whole = List.filled_by(strict.size, i => i).filter(i => strict[i].is_on_a_step())
   for i in 1..whole.size {
@@ -160,7 +169,7 @@ pub fn eased(strict: [Gate], lines: Lines, may_drop: Bool) -> List<Gate> {
     if right.step - left.step > 1.0 { continue }
     sag = strict[whole[i - 1]..whole[i]].map(it => it.off_chord(left, right, lines)).max() else 0.0
     room = onto_axis(lines, min(left.top, right.top)) - onto_axis(lines, least(lines))
-    forced = if may_drop and sag > room { F64.infinity() } else { sag }
+    forced = if floor is :giving_way and sag > room { F64.infinity() } else { sag }
     first = strict.partition_point(gate => gate.step <= left.step - 1.0)
     for at in first..strict.partition_point(gate => gate.step < right.step + 1.0) {
       bottom = max(off_axis(lines, onto_axis(lines, strict[at].bottom) - forced), least(lines))

@@ -1,6 +1,9 @@
 import time
-import ../../share/allowance { Allowance, Increase }
-import ../../share/curve { Lines, curve_from, curve_of, max_points, true_strength }
+import ../../../share/allowance { Allowance, Increase }
+import ../../../share/curve {
+  Hertz, Lines, Point, Strength, curve_from, curve_of, is_log_log, max_points, true_strength,
+}
+import ../chart/readings { corners, highest_at, strength_at }
 
 // The engineer may use 4 g from 10 to 200 Hz.
 fn trim(planned: Str, part: Str, increase: Str? = none) -> Curve? {

@@ -1,6 +1,6 @@
 // Finds few points whose lines run through a corridor. It goes from left to right, and keeps the
 // cheapest way to each of several heights at each frequency that can be entered.
-import ../../share/curve { Curve, Hertz, Lines, Point, Strength, max_points }
+import ../../../share/curve { Curve, Hertz, Lines, Point, Strength, max_points }
 import ./corridor { Gate, least, off_axis, onto_axis }
 
 // It's none if no points that can be entered would do. There may be too many for a curve.
@@ -13,16 +13,32 @@ pub fn through(gates: [Gate], planned: Curve) -> List<Point>? {
 // ceiling does.
 type Aim = likeness | fewest_points
 
-// The heights from a gate's top to its bottom. Beside a bend a point may be lower, so there are
-// more below those.
+// The heights from a gate's top to its bottom, where 0 is the top. Beside a bend a point may be
+// lower, so there are more below those.
 const heights = 8
+
+// The other costs are measured against this one.
+const point_cost = 1000
+
+// A typed point earns as much as another costs, so it's kept even where a line could skip it.
+const typed_point_cost = -point_cost
+
+// A point that ducks under the floor has to save two others to be worth it.
+const ducking_point_cost = 3 * point_cost
+
+// For each height below the top. Even the lowest adds less than half of a point, so two points
+// along the floor are cheaper than three along the top.
+const height_cost = 50
+
+// It's less than one height's, so it mostly decides between points that are equally high.
+const off_bend_cost = 10
 
 fn Aim.cost(self, height: Int, is_typed: Bool, is_at_bend: Bool) -> Int {
   match self {
-    :fewest_points => 1000 + height
-    :likeness if is_typed => -1000
-    :likeness if height >= heights => 3000
-    :likeness => 1000 + 50 * height + if is_at_bend { 0 } else { 10 }
+    :fewest_points => point_cost + height  // The height is just to break ties.
+    :likeness if is_typed => typed_point_cost
+    :likeness if height >= heights => ducking_point_cost
+    :likeness => point_cost + height_cost * height + if is_at_bend { 0 } else { off_bend_cost }
   }
 }
 

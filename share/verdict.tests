@@ -1,6 +1,13 @@
 import ./allowance { Increase }
 import ./curve { Lines, curve_from, curve_of, peak }
 
+// For a test that doesn't care when the increases end.
+pub fn limits_of(part: Curve, standing: Curve, increases: [Curve] = []) -> Limits {
+  granted =
+    increases.map(points => Increase { id: "", points, last_day: time.date(Moment.epoch()) })
+  Limits { part, engineer: Allowance { standing, increases: granted } }
+}
+
 fn march(day: Int) -> time.Date { time.Date.of(2027, 3, day) else panic("that isn't a date") }
 
 // The part takes 8 g, and the engineer may use 4 g. Each increase has its last day in March.
@@ -88,6 +95,5 @@ test "whatever the lines, a test never passes with a point above the part's stro
     lines.1,
     each([(at, too_strong), (at + 1, other)], [(1, other), (at, too_strong)]),
   ) else never
-  engineer = Allowance { standing: curve_of("0.1:1000 20000:1000") }
-  expect not judge(planned, Limits { part, engineer }).passes()
+  expect not judge(planned, limits_of(part, curve_of("0.1:1000 20000:1000"))).passes()
 }

@@ -1,18 +1,11 @@
 // These read each sentence back, and compare it with what the chart shows where it says to look.
 import messages
-import time
-import ../../share/allowance { Allowance, Increase }
 import ../../share/curve { Lines, curve_from, curve_of, true_strength }
-import ../../share/verdict { judge }
+import ../../share/verdict { judge, limits_of }
 
 with Intl = messages.English {}
 
-// The part takes 20 g at every frequency.
-fn limits_of(standing: Curve, increases: [Curve]) -> Limits {
-  granted =
-    increases.map(points => Increase { id: "", points, last_day: time.date(Moment.epoch()) })
-  Limits { part: curve_of("0.1:20 20000:20"), engineer: Allowance { standing, increases: granted } }
-}
+const strong_part = curve_of("0.1:20 20000:20")
 
 fn sentences(planned: Curve, limits: Limits) -> List<Text> {
   judged = judge(planned, limits)
@@ -21,7 +14,7 @@ fn sentences(planned: Curve, limits: Limits) -> List<Text> {
 }
 
 fn said_of(planned: Str, standing: Str, increase: Str) -> List<Text> {
-  sentences(curve_of(planned), limits_of(curve_of(standing), [curve_of(increase)]))
+  sentences(curve_of(planned), limits_of(strong_part, curve_of(standing), [curve_of(increase)]))
 }
 
 test "an increase that begins with a sheer step has an edge too" {
@@ -104,8 +97,10 @@ test "the figures are the chart's at the frequency that's named, or else on the 
   lines = each([Lines.linear; 3], mixed)
   planned = drawn(sketches[0], 100, lines[0], scale: each(1, 4))
   standing = curve_of("1:{level / 32}.5 999:{level % 8}")
-  limits =
-    limits_of(standing, [drawn(sketches[1], 100, lines[1]), drawn(sketches[2], 200, lines[2])])
+  limits = limits_of(strong_part, standing, [
+    drawn(sketches[1], 100, lines[1]),
+    drawn(sketches[2], 200, lines[2]),
+  ])
   for sentence in sentences(planned, limits) {
     if not sentence.contains(" Hz") { continue }
     named = numbers_in(sentence)[if sentence.starts_with("By") { 1 } else { 0 }]
@@ -134,7 +129,7 @@ test "whatever the lines, nowhere is worse than the worst that's named, or close
   lines: [Lines; 3],
 ) {
   planned = drawn(sketches[0], 100, lines[0], scale: each(1, 4))
-  limits = limits_of(curve_of("log 1:0.5 999:9"), [
+  limits = limits_of(strong_part, curve_of("log 1:0.5 999:9"), [
     drawn(sketches[1], 100, lines[1]),
     drawn(sketches[2], 200, lines[2]),
   ])

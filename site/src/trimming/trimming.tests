@@ -1,22 +1,14 @@
-import time
-import ../../../share/allowance { Allowance, Increase }
 import ../../../share/curve {
   Hertz, Lines, Point, Strength, curve_from, curve_of, is_log_log, max_points, true_strength,
 }
+import ../../../share/verdict { limits_of }
 import ../chart/readings { corners, highest_at, strength_at }
+import ./offer_checks { Loss, check_offer, check_steep_offer, true_ceiling }
 
 // The engineer may use 4 g from 10 to 200 Hz.
 fn trim(planned: Str, part: Str, increase: Str? = none) -> Curve? {
-  var engineer = Allowance { standing: curve_of("10:4 200:4") }
-  if increase is some(points) {
-    engineer.increases.push(Increase {
-      id: "",
-      points: curve_of(points),
-      last_day: time.date(Moment.epoch()),
-    })
-  }
-
-  trimmed(curve_of(planned), Limits { part: curve_of(part), engineer })
+  increases: List<Curve> = if increase is some(points) { [curve_of(points)] } else { [] }
+  trimmed(curve_of(planned), limits_of(curve_of(part), curve_of("10:4 200:4"), increases))
 }
 
 test "a test is notched where the part is weak, and otherwise left alone" {
@@ -56,9 +48,7 @@ fn drawn(sketch: Sketch) -> Curve {
 
 test "something is offered whenever the limits have no gap" (sketches: [Sketch; 4]) {
   [planned, part, standing, points] = sketches.map(drawn) else never
-  increase = Increase { id: "", points, last_day: time.date(Moment.epoch()) }
-  expect trimmed(planned, Limits { part, engineer: Allowance { standing, increases: [increase] } })
-    is not none
+  expect trimmed(planned, limits_of(part, standing, [points])) is not none
 }
 
 // The claim on `trimmed` would allow an offer that hardly shakes at all.
@@ -66,9 +56,7 @@ test "an offer keeps all the frequencies and nearly all the strength that it may
   sketches: [Sketch; 4],
 ) {
   [planned, part, standing, points] = sketches.map(drawn) else never
-  increase = Increase { id: "", points, last_day: time.date(Moment.epoch()) }
-  limits = Limits { part, engineer: Allowance { standing, increases: [increase] } }
-  offer = trimmed(planned, limits) else panic("the limits have no gap")
+  offer = trimmed(planned, limits_of(part, standing, [points])) else panic("the limits have no gap")
 
   last = min(min(last_step(planned), last_step(part)), max(last_step(standing), last_step(points)))
   expect offer[0].hertz == 10 and last_step(offer) == last
@@ -97,104 +85,7 @@ fn room_at(hertz: F64, planned: Curve, part: Curve, engineer: [Curve]) -> F64 {
 
 // ## With log-log lines
 
-fn limits_of(part: Curve, standing: Curve, increases: [Curve] = []) -> Limits {
-  granted =
-    increases.map(points => Increase { id: "", points, last_day: time.date(Moment.epoch()) })
-  Limits { part, engineer: Allowance { standing, increases: granted } }
-}
-
 fn under(part: Str) -> Limits { limits_of(curve_of(part), curve_of("0.1:1000 20000:1000")) }
-
-// The most that a trim could have, by the model in curve.tests, and the curve that decides it.
-// It's -1 g where a curve has no points.
-fn true_ceiling(planned: Curve, limits: Limits, hertz: F64) -> (F64, Int) {
-  engineer = limits.engineer.curves().map(curve => true_strength(curve, hertz) else -1.0)
-  highest = engineer.max() else -1.0
-  strengths = [
-    true_strength(planned, hertz) else -1.0,
-    true_strength(limits.part, hertz) else -1.0,
-    highest,
-  ]
-  lowest = strengths.min() else never
-  (
-    lowest,
-    if lowest == highest {
-      2 + (engineer.find(highest) else 0)
-    } else {
-      strengths.find(lowest) else never
-    },
-  )
-}
-
-fn is_near_a_bend(planned: Curve, limits: Limits, hertz: F64) -> Bool {
-  nearby = List.filled_by(201, i => true_ceiling(planned, limits, hertz + F64(i - 100) / 1000.0).1)
-
-  // Curves that lie along each other decide it together.
-  deciding = ([planned, limits.part] + limits.engineer.curves()).filter(
-    curve => true_strength(curve, hertz) == true_ceiling(planned, limits, hertz).0
-  )
-  nearby.any(it => it != nearby[100])
-    or deciding.any(curve => curve.any(point => (F64(point.hertz) - hertz).abs() <= 0.1))
-}
-
-// How far the ceiling is from a line across one step of 0.1 Hz, in this step or the next on each
-// side.
-fn lost_to_steps(planned: Curve, limits: Limits, hertz: F64) -> F64 {
-  (here, step) = (true_ceiling(planned, limits, hertz).0, (hertz * 10.0).floor())
-  var most = 0.0
-  for start in [step - 1.0, step, step + 1.0] {
-    [f0, f1] = [start / 10.0, (start + 1.0) / 10.0]
-    [g0, g1] = [f0, f1].map(it => true_ceiling(planned, limits, it).0) else never
-    if min(g0, g1) < -0.5 { continue }
-    for share in List.filled_by(100, i => F64(i) / 100.0) {
-      most = max(
-        most,
-        if is_log_log(planned) {
-          ratio =
-            g0 * (g1 / g0).pow(share) / true_ceiling(planned, limits, f0 * (f1 / f0).pow(share)).0
-          here * (1.0 - min(ratio, 1.0 / ratio))
-        } else {
-          (g0 + (g1 - g0) * share - true_ceiling(planned, limits, f0 + 0.1 * share).0).abs()
-        },
-      )
-    }
-  }
-
-  most
-}
-
-// Whether it's within 0.1 Hz of a step over which the ceiling rises or falls fivefold.
-fn is_near_a_sheer_step(planned: Curve, limits: Limits, hertz: F64) -> Bool {
-  step = (hertz * 10.0).floor()
-  [step - 1.0, step, step + 1.0].any(start => {
-    [g0, g1] = [start, start + 1.0].map(it => true_ceiling(planned, limits, it / 10.0).0) else never
-    min(g0, g1) >= 0.0 and max(g0, g1) >= 5.0 * min(g0, g1)
-  })
-}
-
-// Checks all that's promised of an offer, at frequencies that can be entered and between them.
-fn check_offer(planned: Curve, limits: Limits, is_steep: Bool = false) -> Curve {
-  offer = trimmed(planned, limits) else panic("nothing was offered")
-  expect offer.all(point => point.lines == planned[0].lines)
-  (first, last) = (F64(offer[0].hertz), F64(offer[offer.size - 1].hertz))
-  expect [first - 0.01, last + 0.01].all(hertz => true_ceiling(planned, limits, hertz).0 == -1.0)
-  for i in 1..offer.size {
-    (from, to) = (F64(offer[i - 1].hertz), F64(offer[i].hertz))
-    for share in 0..40 {
-      hertz = from * (to / from).pow(F64(share) / 40.0)
-      (most, kept) =
-        (true_ceiling(planned, limits, hertz).0, true_strength(offer, hertz) else never)
-      expect kept < most + 0.0001
-      needless = most - kept - max(0.02 * most, 0.05)
-      expect needless <= 0.0
-        or (is_steep and needless <= lost_to_steps(planned, limits, hertz))
-        or (is_steep and is_near_a_sheer_step(planned, limits, hertz))
-        or is_near_a_bend(planned, limits, hertz)
-    }
-  }
-
-  offer
-}
 
 test "a linear test is trimmed to follow a log-log limit, and the reverse" {
   offer = check_offer(curve_of("10:2 20:8"), under("log 5:0.5 20:8"))
@@ -261,7 +152,7 @@ test "a test of 100 points gives up some that make little difference, to make ro
 // middle.
 test "where steps of 0.1 Hz are too coarse to follow a limit, a trim gives up only what that costs" {
   limits = under("log 100:1000 100.5:10")
-  offer = check_offer(curve_of("100:1000 100.5:1000"), limits, is_steep: true)
+  offer = check_steep_offer(curve_of("100:1000 100.5:1000"), limits)
   expect offer.size == 6
 }
 
@@ -308,7 +199,7 @@ test "something is offered for steep or faint curves too, unless it would take a
   if takes_a_zero {
     expect trimmed(planned, limits) is none
   } else {
-    _ = check_offer(planned, limits, is_steep: true)
+    _ = check_steep_offer(planned, limits)
   }
 }
 
@@ -321,17 +212,13 @@ test "a point of the part's limit counts as a bend even where an increase lies a
 test "a log-log test is trimmed where an increase falls below a limit of 0.01 g" {
   planned = curve_of("log 10:0.01 10.2:0.01 10.3:0.15 10.7:0.12")
   raised = curve_of("10:0 10.1:0 10.2:0.24 10.6:0 10.7:0")
-  _ = check_offer(
-    planned,
-    limits_of(planned, curve_of("10:0.01 10.7:0.01"), [raised]),
-    is_steep: true,
-  )
+  _ = check_steep_offer(planned, limits_of(planned, curve_of("10:0.01 10.7:0.01"), [raised]))
 }
 
 test "a trim doesn't drop all the way at the foot of a slope that it can climb" {
   (standing, raised) = (curve_of("log 10:0.01 15.2:0.01"), curve_of("10:0 15.1:0 16.1:0.54"))
   limits = limits_of(curve_of("10:0.03 10.1:0.27 16.2:0.12"), standing, [raised])
-  offer = check_offer(curve_of("log 10:0.01 15.5:0.15 15.6:0.01 15.8:0.01"), limits, is_steep: true)
+  offer = check_steep_offer(curve_of("log 10:0.01 15.5:0.15 15.6:0.01 15.8:0.01"), limits)
   expect weakest_in(offer, 15.3, 15.3) >= 0.06
 }
 
@@ -422,10 +309,8 @@ test "under any steps and notches, a test is offered that loses strength only be
       it => F64(it) / 10.0
     ) {
       if steps.any(it => F64(it.0 - 1) / 10.0 < hertz < F64(it.1 + 1) / 10.0) { continue }
-      (most, kept) =
-        (true_ceiling(planned, limits, hertz).0, true_strength(offer, hertz) else continue)
-      expect most - kept <= max(0.02 * most, 0.05) + lost_to_steps(planned, limits, hertz)
-        or is_near_a_bend(planned, limits, hertz)
+      loss = Loss { planned, limits, hertz, kept: true_strength(offer, hertz) else continue }
+      expect loss.is_within_tolerance() or loss.is_forced_by_steps() or loss.is_near_a_bend()
     }
   }
 }

@@ -9,37 +9,102 @@ pub fn as_text(points: Curve) -> Text {
   clipboard_text.write(points.map(point => ["{point.hertz}", "{point.strength}"]))
 }
 
-// Reads a point from each line, after a heading if there is one. One bad line refuses them all,
-// since a point that's left out unseen could be a notch or a peak.
+// One bad line refuses them all, since a point that's left out unseen could be a notch or a peak.
+// The first refusal wins: that of the first bad line, and only then those of the whole curve.
 pub fn read(text: Str) -> Curve {
-  lines = text.lines()
-  first = lines.find_where(line => not line.is_blank()) else 0
-  var points = List<Point>()
-  for i, line in lines {
-    if line.is_blank() or (i == 0 and is_heading(line)) { continue }
-    points.push(point_in(line) else fail Unreadable { reason: problem_with(line, i + 1) })
-    if cells_in(line)?.columns != cells_in(lines[first])?.columns {
-      fail Unreadable {
-        reason: "Line {i + 1} doesn't fill the same two columns as line {first + 1}.",
-      }
+  var paste = Paste {}
+  for i, line in text.lines() {
+    if line.is_blank() { continue }
+    paste.add(line, line_number: i + 1) catch problem {
+      fail Unreadable { reason: problem.reason(line_number: i + 1) }
     }
   }
 
-  if not curve.is_rising(points) {
+  if not curve.is_rising(paste.points) {
     fail Unreadable { reason: "Each frequency has to be higher than the one before it." }
   }
 
-  Curve.of(points) else fail Unreadable { reason: "Paste from 2 to {curve.max_points} points." }
+  Curve.of(paste.points)
+    else fail Unreadable { reason: "Paste from 2 to {curve.max_points} points." }
+}
+
+// ## One line
+
+// What can be wrong with a line, in the order in which it's looked for.
+type Problem =
+  | one_number
+  | not_two_cells
+  | two_readings(Doubt)
+  | not_a_point
+  | other_columns(first_line: Int)
+
+fn Problem.reason(self, line_number: Int) -> Text {
+  // A first line that isn't a point may have been meant as a heading.
+  units = if line_number == 1 {
+    " Points must be in Hz and g, and a heading's two cells have to end in those."
+  } else {
+    ""
+  }
+
+  "Line {line_number} " + match self {
+    :one_number => "could be one number with a thousands mark, and not two columns.{units}"
+    :not_two_cells | :not_a_point =>
+      "isn't a frequency and a strength, such as 12.5 and 3.25.{units}"
+    :two_readings(Doubt { number, small, large }) =>
+      "has {number}, which could be {small} or {large}. "
+        + "Write it without a thousands mark or extra zeros."
+    :other_columns(first_line) => "doesn't fill the same two columns as line {first_line}."
+  }
+}
+
+// What has been read so far. `first` is the first line that wasn't blank, even if it's a heading.
+type Paste { points: List<Point> = [], first: Row? = none }
+
+fn Paste.add(edit self, line: Str, line_number: Int) {
+  row = Row(line, line_number)
+  if not row.is_heading() { @points.push(row.point()) }
+  if @first is not some(first) {
+    @first = row
+  } else if row.columns != first.columns {
+    fail Problem.other_columns(first.line_number)
+  }
+}
+
+// The two cells that a line fills, and which columns those are.
+type Row { line_number: Int, hertz: Text, strength: Text, columns: (Int, Int) }
+
+fn Row.new(line: Str, line_number: Int) -> Row {
+  cells = cells_in(line)
+  [left, right] = List.filled_by(cells.size, i => i).filter(i => not cells[i].is_blank())
+    else fail Problem.not_two_cells
+  Row {
+    line_number,
+    hertz: cells[left].trim(),
+    strength: cells[right].trim(),
+    columns: (left, right),
+  }
+}
+
+fn Row.point(self) -> Point {
+  hertz = number_in(@hertz, can_be_entered: it => Point.read(it, "1") is not none)
+  strength = number_in(@strength, can_be_entered: it => Point.read("1", it) is not none)
+  Point.read(hertz, strength) else fail Problem.not_a_point
 }
 
 // Nothing is converted, so a heading has to say that its columns are in Hz and g.
-fn is_heading(line: Str) -> Bool {
-  for char in line.chars {
-    if unicode.category(char) is :decimal_number | :letter_number | :other_number { return false }
+fn Row.is_heading(self) -> Bool {
+  @line_number == 1
+    and not has_digit(@hertz + @strength)
+    and ends_in(@hertz, "Hz")
+    and ends_in(@strength, "g")
+}
+
+fn has_digit(text: Str) -> Bool {
+  for char in text.chars {
+    if unicode.category(char) is :decimal_number | :letter_number | :other_number { return true }
   }
 
-  Cells { hertz, strength, .. } = cells_in(line) else return false
-  ends_in(hertz, "Hz") and ends_in(strength, "g")
+  false
 }
 
 // A slash or a hyphen doesn't end a word, since mV/g and milli-g aren't g.
@@ -51,53 +116,24 @@ fn ends_in(cell: Str, unit: Str) -> Bool {
   unicode.words(pieces.join(" ")).last() is some(word) and unicode.equals_no_case(word, unit)
 }
 
-fn point_in(line: Str) -> Point? {
-  Cells { hertz, strength, .. } = try cells_in(line)
-  if doubt_in(line) is not none { return none }
-  Point.read(with_decimal_point(hertz), with_decimal_point(strength))
-}
+// ## What a comma means
+// It may part two columns, mark decimals or mark thousands, and only this section decides which.
+// `cells_in` decides whether it parts columns, and `number_in` reads any that's left in a cell.
+// What may be a thousands mark is never guessed at.
 
-fn problem_with(line: Str, line_number: Int) -> Text {
-  if doubt_in(line) is some(Doubt { number, small, large }) {
-    advice = "Write it without a thousands mark or extra zeros."
-    return "Line {line_number} has {number}, which could be {small} or {large}. {advice}"
-  }
-
-  problem = if is_one_number(line) {
-    "Line {line_number} could be one number with a thousands mark, and not two columns."
-  } else {
-    "Line {line_number} isn't a frequency and a strength, such as 12.5 and 3.25."
-  }
-
-  if line_number > 1 { return problem }
-  "{problem} Points must be in Hz and g, and a heading's two cells have to end in those."
-}
-
-// The two cells that a line fills, and which columns those are.
-data Cells { hertz: Text, strength: Text, columns: (Int, Int) }
-
-fn cells_in(line: Str) -> Cells? {
-  if is_one_number(line) { return none }
-  separator: u8 = if line.has('\t') {
-    '\t'
-  } else if line.has(';') {
-    ';'
-  } else if line.has(',') {
-    ','
-  } else {
-    ' '
+// Commas part the columns only on a line that has no tab or semicolon, and isn't just one number.
+fn cells_in(line: Str) -> List<Str> {
+  if could_be_one_number(line) { fail Problem.one_number }
+  for separator in "\t;,".bytes {
+    if line.has(separator) { return line.split(separator).list() }
   }
 
   // A run of spaces is one gap, and not a row of blank cells.
-  cells = if separator == ' ' { line.words().list() } else { line.split(separator).list() }
-  [left, right] =
-    List.filled_by(cells.size, i => i).filter(i => not cells[i].is_blank()) else return none
-  Cells { hertz: cells[left].trim(), strength: cells[right].trim(), columns: (left, right) }
+  line.words().list()
 }
 
-// Whether a line's comma or space may mark thousands, and not a second column. Plain columns can
-// have 10 100, so a space only counts before a zero, as in 1 000.
-fn is_one_number(line: Str) -> Bool {
+// Plain columns can have 10 100, so a space only counts before a zero, as in 1 000.
+fn could_be_one_number(line: Str) -> Bool {
   number = unicode.trim_where(line, char => char is ',' | '+' or char.is_space())
   [thousands, rest] = unicode.split_where(number, char => char is ',' | ' ') else return false
   (hundreds, decimals) = rest.cut('.')
@@ -111,27 +147,22 @@ fn is_one_number(line: Str) -> Bool {
 // 2,000 is two.
 data Doubt { number: Text, small: F64, large: Int }
 
-// Gives the first number that could be entered whichever way it's read.
-fn doubt_in(line: Str) -> Doubt? {
-  Cells { hertz, strength, .. } = try cells_in(line)
-  if doubt_about(hertz, it => Point.read(it, "1") is not none) is some(doubt) { return doubt }
-  doubt_about(strength, it => Point.read("1", it) is not none)
-}
+// Gives a cell as `Point.read` takes it. That refuses any comma that's left.
+fn number_in(cell: Str, can_be_entered: fn(Str) -> Bool) -> Text {
+  as_decimal = cell.replace(",", ".")
+  (whole, some(rest)) = as_decimal.cut('.') else return cell
 
-fn doubt_about(number: Str, can_be_entered: fn(Str) -> Bool) -> Doubt? {
-  small = number.replace(",", ".")
-  (thousands, some(rest)) = small.cut('.') else return none
-  if rest.size != 3 or thousands.starts_with("0") { return none }
-  large = thousands + rest
-  if not can_be_entered(small) or not can_be_entered(large) { return none }
-  Doubt { number, small: try small.to_float(), large: try large.to_int() }
-}
+  // Before fewer than three digits, a comma can only be for decimals.
+  if rest.size < 3 { return as_decimal }
 
-// A comma before three digits may be for thousands, so it's left to be refused.
-fn with_decimal_point(number: Str) -> Text {
-  if number.cut(',').1 is some(decimals) and decimals.size < 3 {
-    number.replace(",", ".")
-  } else {
-    number
+  as_thousands = whole + rest
+  if rest.size == 3
+      and not whole.starts_with("0")
+      and can_be_entered(as_decimal)
+      and can_be_entered(as_thousands)
+      and (as_decimal.to_float(), as_thousands.to_int()) is (some(small), some(large)) {
+    fail Problem.two_readings(Doubt { number: cell, small, large })
   }
+
+  cell
 }

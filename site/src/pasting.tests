@@ -74,7 +74,7 @@ test "a paste is read as it was meant or refused, however its numbers are marked
   (hertz, strength) =
     (written(point.hertz.units, 1, marks), written(point.strength.units, 2, marks))
   for separator in ["\t", ";"] {
-    found = point_in("{hertz}{separator}{strength}")
+    found = some(Row("{hertz}{separator}{strength}", line_number: 1).point()) catch _ { none }
     expect found == point or (found is none and marks.0 != "")
   }
 }

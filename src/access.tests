@@ -6,7 +6,7 @@ import server/scenarios { Reply, TestClient, anonymous }
 import server/two_worlds
 import ../share/curve { curve_of }
 import ./account { own_id, signed_in }
-import ./engineers { Limit, set_limit_of }
+import ./engineers { limit_edit, set_limit_of }
 import ./impact
 import ./increases { grant_until, increase_ids }
 import ./lab { Lab, open_lab }
@@ -134,10 +134,9 @@ test "an engineer can't tell whose limit theirs was copied from, or that it was"
   set_time_limit(5m)
   two_worlds.run(play, worlds => {
     (lab, (_, bo_id)) = (open_lab(), invited("bo"))
-    (was, points) = (Limit { points: curve_of("10:4 200:4") }, curve_of("10:5 200:5"))
-    set_limit_of(lab.admin, bo_id, "10:5 200:5")
-    copied = Edit<Limit?>.of(was, Limit { points, copy_from: bo_id })
-    typed = Edit<Limit?>.of(was, Limit { points })
+    (was, points) = (curve_of("10:4 200:4"), "10:5 200:5")
+    set_limit_of(lab.admin, bo_id, points)
+    (copied, typed) = (limit_edit(was, points, copy_from: bo_id), limit_edit(was, points))
     _ = worlds.secretly_either(
       owner: lab.admin,
       outsiders: [lab.ann, anonymous()],
@@ -149,10 +148,9 @@ test "an engineer can't tell whose limit theirs was copied from, or that it was"
 }
 
 fn allow(supervisor: TestClient, id: Str, limit: Str, is_increase: Bool) -> Reply {
-  points = curve_of(limit)
   if is_increase {
     grant = increases.Grant {
-      points,
+      points: curve_of(limit),
       last_day: time.Date.of(2027, 3, 5) else never,
       reason: "For {limit}",
     }
@@ -160,7 +158,7 @@ fn allow(supervisor: TestClient, id: Str, limit: Str, is_increase: Bool) -> Repl
     return supervisor.post_call(Server.increases.grant(id, grant))
   }
 
-  supervisor.post_call(Server.engineers.set_limit(id, Edit<Limit?>.of(none, Limit { points })))
+  supervisor.post_call(Server.engineers.set_limit(id, limit_edit(none, limit)))
 }
 
 // Ann makes the calls whose arguments two_worlds can't make up.

@@ -1,12 +1,11 @@
 // Copying one engineer's standing limit to another.
-import calls { Edit }
 import tasks
 import test_tabs { BrowserTab, css }
 import server/scenarios { TestClient, kill, start, wait }
 import ../share/curve { Curve, curve_of }
 import ./account { signed_in }
 import ./changes
-import ./engineers { Limit, set_limit_of }
+import ./engineers { limit_edit, set_limit_of }
 import ./increases { grant_until }
 import ./lab { Lab, open_lab }
 import ./main { play }
@@ -335,16 +334,16 @@ test "a copy that's saved just as its source is lowered names him only if it cam
   play(() => {
     simulate(only: [], () => {
       (team, (sue, _)) = (Team(), invited_as("Sue", "sue", :supervisor))
-      (points, lower) = (curve_of(bos_limit), curve_of("log 100:5 2000:1"))
-      copying = Edit<Limit?>.of(none, Limit { points, copy_from: team.bo_id })
-      lowering = Edit<Limit?>.of(Limit { points }, Limit { points: lower })
+      (points, lower) = (curve_of(bos_limit), "log 100:5 2000:1")
+      copying = limit_edit(none, bos_limit, copy_from: team.bo_id)
+      lowering = limit_edit(points, lower)
       _ = tasks.map_index(2, i => if i == 0 {
         team.admin.post_call(Server.engineers.set_limit(team.cy_id, copying))
       } else {
         sue.post_call(Server.engineers.set_limit(team.bo_id, lowering))
       })
 
-      expect team.limit_of(team.cy_id) == points and team.limit_of(team.bo_id) == lower
+      expect team.limit_of(team.cy_id) == points and team.limit_of(team.bo_id) == curve_of(lower)
 
       // An entry's id sorts after those of earlier ones.
       [copied, lowered] =

@@ -1,6 +1,6 @@
 import test_tabs { css }
 import server/scenarios { TestClient }
-import ../share/curve { curve_of }
+import ../share/curve { Curve, curve_of }
 import ./account { own_id, signed_in }
 import ./main { play }
 import ./people { invited }
@@ -8,13 +8,16 @@ import ./screens { type_points }
 
 with scenarios
 
+// What a limit's form sends, if it began from `was` and now has `points`.
+pub fn limit_edit(was: Curve?, points: Str, copy_from: Text? = none) -> Edit<LimitForm?> {
+  Edit.of(form_for(was), some(LimitForm { points: curve_of(points), copy_from }))
+}
+
 pub fn set_limit_of(supervisor: TestClient, id: Str, points: Str, copy_from: Text? = none) {
-  saved =
-    supervisor.send(Server.engineers.one(id)).allowance.standing.map(it => Limit { points: it })
-  _ = supervisor.send(Server.engineers.set_limit(id, Edit.of(saved, some(Limit {
-    points: curve_of(points),
-    copy_from,
-  }))))
+  saved = supervisor.send(Server.engineers.one(id)).allowance.standing
+  _ = supervisor.send(
+    Server.engineers.set_limit(id, limit_edit(saved, points, copy_from: copy_from))
+  )
 }
 
 test "a supervisor sets an engineer's limit, and the engineer's open screen shows it"
@@ -66,7 +69,7 @@ test "a first limit doesn't replace one that was set meanwhile" {
   play(() => {
     (admin, (_, id)) = (signed_in("admin"), invited("ann"))
     set_limit_of(admin, id, "10:2 100:2")
-    first = Edit<Limit?>.of(none, Limit { points: curve_of("10:9 100:9") })
+    first = limit_edit(none, "10:9 100:9")
     expect admin.send(Server.engineers.set_limit(id, first)) fails e
       and e.code == "changed_elsewhere"
   })

@@ -5,7 +5,7 @@ import time
 import server/saved_state
 import server/scenarios { wait }
 import ../share/curve { curve_of }
-import ./engineers { Limit, set_limit_of }
+import ./engineers { limit_edit, set_limit_of }
 import ./increases { grant_until, increase_ids }
 import ./lab { open_lab }
 import ./main { play }
@@ -63,9 +63,8 @@ test "a test that's saved just as its limit is lowered has no pass, whichever co
   play(() => {
     simulate(only: [], () => {
       lab = open_lab()
-      (was, lower) =
-        (Limit { points: curve_of("10:4 200:4") }, Limit { points: curve_of("10:2 200:2") })
-      lowering = Server.engineers.set_limit(lab.ann_id, Edit<Limit?>.of(was, lower))
+      lowering =
+        Server.engineers.set_limit(lab.ann_id, limit_edit(curve_of("10:4 200:4"), "10:2 200:2"))
       saving = Server.plans.add(plans.Details {
         title: "Sweep",
         part_id: lab.mirror,
@@ -89,9 +88,8 @@ test "a limit and its record are saved together, even if the server crashes" {
   play(() => {
     lab = open_lab()
     id = lab.plan("Sweep", "20:3 180:3")
-    (was, lower) =
-      (Limit { points: curve_of("10:4 200:4") }, Limit { points: curve_of("10:2 200:2") })
-    lowering = Server.engineers.set_limit(lab.ann_id, Edit<Limit?>.of(was, lower))
+    lowering =
+      Server.engineers.set_limit(lab.ann_id, limit_edit(curve_of("10:4 200:4"), "10:2 200:2"))
     same_call = lab.admin.with_header("idempotency-key", "lowering")
     _ = simulate(() => same_call.post_call(lowering))
     _ = same_call.send(lowering)

@@ -37,6 +37,7 @@ pub PartIndexes is store.Indexes<Text, Part> {
   fn add_keys(edit self, _id: Text, part: Part) { @name.add(name_key(part.name)) }
 }
 
+// An engineer's standing limit.
 pub data Limit { points: Curve }
 
 // `ends` is the midnight after `last_day`, in the lab's time zone.

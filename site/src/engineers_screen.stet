@@ -7,10 +7,11 @@ import ../../share/curve { Strength }
 import ../../share/who { Who }
 import ../../src/account { Addresses }
 import ../../src/engineers { Engineer }
-import ../../src/people { Person }
+import ../../src/people
 import ./direction { Isolated }
 import ./layout { Shell }
 import ./names { Address }
+import ./roster
 import ./words
 
 // The table sorts and searches by `label`.
@@ -29,17 +30,11 @@ fn Row.new(engineer: Engineer, addresses: Addresses?) -> Row {
   }
 }
 
-// Someone who is disabled leaves the list.
-pub fn listed(everyone: [Engineer], accounts: [Person]) -> List<Engineer> {
-  gone = accounts.filter(person => person.is_disabled).map(person => person.id)
-  everyone.filter(engineer => not gone.has(engineer.id))
-}
-
 view EngineersScreen() at "/engineers" in Shell {
   live everyone = await Server.engineers.list()
   live accounts = await Server.people.list()
   live addresses = Server.account.addresses()
-  live rows = listed(@everyone, @accounts).map(engineer => Row(engineer, @addresses))
+  live rows = roster.listed(@everyone, @accounts).map(engineer => Row(engineer, @addresses))
   live columns = [
     data_table.column("label", "Engineer", cell_class: "wrap"),
     data_table.column("range", "Limit covers", sortable: false),

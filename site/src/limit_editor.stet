@@ -3,34 +3,35 @@ import drafts
 import editing { Draft }
 import router
 import ../../share/allowance { Allowance }
-import ../../src/engineers { Engineer, Limit }
+import ../../share/limit_form { form_for }
+import ../../src/engineers { Engineer }
 import ../../src/people
 import ./chart/chart { Chart }
 import ./copy_from_field { CopyFromField }
-import ./engineers_screen
 import ./impact_panel { ImpactPanel }
 import ./layout { FormButtons, SupervisorShell }
 import ./names
 import ./points_field { PointsField, add_blank_points, typed_so_far }
+import ./roster
 import ./traces
 
 view LimitEditor(id: Text) at "/engineers/{id}/limit" in SupervisorShell {
   live engineer = await Server.engineers.one(id)
   live everyone = await Server.engineers.list()
   live accounts = await Server.people.list()
-  live others = engineers_screen.listed(@everyone, @accounts).filter(it => it.id != id)
+  live others = roster.listed(@everyone, @accounts).filter(it => it.id != id)
 
   <names.Heading who={@engineer.who} before="Set " after="'s limit"/>
   if @engineer.may_change {
-    <LimitForm engineer={@engineer} others={@others} on.done={router.push("/engineers/{id}")}/>
+    <EditLimit engineer={@engineer} others={@others} on.done={router.push("/engineers/{id}")}/>
   } else {
     <p class="alert warning">"You can't change your own limit. Ask another supervisor."</p>
   }
 }
 
-view LimitForm(engineer: Engineer, others: List<Engineer>, on.done) {
+view EditLimit(engineer: Engineer, others: List<Engineer>, on.done) {
   live saved = engineer.allowance.standing
-  var draft = Draft.of(@saved.map(points => Limit { points }))
+  var draft = Draft.of(form_for(@saved))
     .preset((edit new) => add_blank_points(edit new.points))
   live typed = typed_so_far(@draft.points)
   live proposed = Allowance { ..engineer.allowance, standing: @typed }

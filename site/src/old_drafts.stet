@@ -1,21 +1,7 @@
 // Stet puts a kept form back only if its records still have the same fields. So this converts the
-// forms that were left unfinished before there was a choice of lines, or before "Copy from".
+// forms that were left unfinished before a field was added.
 import json { Tree }
-
-// How Stet describes a field of a record, in a kept form.
-fn field_of(kind: Str, is_optional: Bool = false) -> Text {
-  `{"kind":"` + kind + `","isOptional":` + "{is_optional}" + `,"names":[],"parts":[` + ending
-}
-
-// What follows the last of a description's parts.
-const ending = `],"rowKey":null,"hasPassword":false}`
-
-const numbers: Text = "{field_of("number")},{field_of("number")}"
-const old_fields: Text = `["hertz","strength"],"parts":[` + numbers
-const new_fields: Text = `["hertz","strength","lines"],"parts":[` + "{numbers},{field_of("parsed")}"
-
-// How it keeps "Linear" as a field's entry. The last item has a record's or a list's entries.
-const linear_entry = `[0,"linear","linear",null,false,[]]`
+import ./kept_form { KeptForm, field_type, list_type, record_type }
 
 pub fn upgrade_all() {
   for key in Storage.keys(:unsent).filter(it => it.starts_with("stet-draft/")) {
@@ -26,61 +12,47 @@ pub fn upgrade_all() {
   }
 }
 
-// It's none if there's nothing to change.
+// The conversions run oldest first, and each leaves alone a form that doesn't need it.
 fn upgraded(kept: Str) -> Text? {
-  var draft = try Tree.read_json(kept)
-  (old_presets, old_changes) = (copy try draft.get("presets"), copy try draft.get("changes"))
-  lacks_lines = (old_presets.json() + old_changes.json()).contains(old_fields.replace(`"`, `\"`))
-  changes = if lacks_lines { with_lines(old_changes) } else { old_changes }
-  lined_presets = if lacks_lines { with_lines(old_presets) } else { old_presets }
-  presets = with_copy_from(lined_presets) else lined_presets
-  if presets == old_presets and changes == old_changes { return none }
-
-  // A draft's key ends with what its form began from.
-  key = (try draft.get("key")?.as_text()).replace(old_presets.json(), presets.json())
-  _ = draft.put("key", :text(key))
-  _ = draft.put("presets", presets)
-  _ = draft.put("changes", changes)
-  draft.json()
+  kept_form.converted(kept, form => with_copy_from(with_lines(form)))
 }
 
-// ## Linear lines for every point
+// ## A point gained `lines`, which are Linear in an old form
 
-fn with_lines(tree: Tree) -> Tree {
+const number = field_type("number")
+const point_before = record_type([("hertz", number), ("strength", number)])
+const point_with_lines =
+  record_type([("hertz", number), ("strength", number), ("lines", field_type("parsed"))])
+
+fn with_lines(form: KeptForm) -> KeptForm {
+  if not form.has_type(point_before) { return form }
+  KeptForm { presets: add_lines(form.presets), changes: add_lines(form.changes) }
+}
+
+// Only a point is made of just two fields.
+fn add_lines(tree: Tree) -> Tree {
   match tree {
-    :text(text) => :text(text.replace(old_fields, new_fields))
-    :list(items) if items.size == 2 and items.all(is_field) =>
-      :list(items + [Tree.read_json(linear_entry) else never])
-    :list(items) => :list(items.map(with_lines))
+    :text(text) => :text(text.replace(point_before, point_with_lines))
+    :list(items) if items.size == 2 and items.all(kept_form.is_field_entry) =>
+      :list(items + [kept_form.field_entry("linear")])
+    :list(items) => :list(items.map(add_lines))
     else => tree
   }
 }
 
-// Only a point is made of just two of these.
-fn is_field(entry: Tree) -> Bool { entry is :list([_, _, _, _, _, :list([])]) }
+// ## A limit's form gained `copy_from`, which is nobody in an old form
 
-// ## Nobody to copy from
+const points = list_type(point_with_lines)
+const limit_before = record_type([("points", points)], is_optional: true)
+const limit_with_copy_from = record_type(
+  [("points", points), ("copy_from", field_type("text", is_optional: true))],
+  is_optional: true,
+)
 
-const old_limit = `{"kind":"record","isOptional":true,"names":["points"]`
-const new_limit = `{"kind":"record","isOptional":true,"names":["points","copy_from"]`
-
-// How Stet keeps an optional that's none.
-const none_entry = `[5,"","",null,false,[]]`
-
-// Only the form for someone's first limit holds a whole Limit, as its one preset. This is none for
-// any other.
-fn with_copy_from(presets: Tree) -> Tree? {
-  :list([:list([path, :text(description), was, now])]) = presets else return none
-  fields = try (try description.strip_prefix(old_limit)).strip_suffix(ending)
-  described = "{new_limit}{fields},{field_of("text", is_optional: true)}{ending}"
-  :list([:list([path, :text(described), with_none(was), with_none(now)])])
-}
-
-// Each list in a record's entry has an item for each of its fields.
-fn with_none(record: Tree) -> Tree {
-  :list(items) = record else return record
-  :list(items.map(item => match item {
-    :list(fields) => :list(fields + [Tree.read_json(none_entry) else never])
-    else => item
-  }))
+// Only the form for someone's first limit keeps the whole record, as its one preset.
+fn with_copy_from(form: KeptForm) -> KeptForm {
+  :list([:list([path, :text(description), before, now])]) = form.presets else return form
+  if description != limit_before { return form }
+  entries = [before, now].map(entry => kept_form.with_field(entry, kept_form.none_entry()))
+  KeptForm { ..form, presets: :list([:list([path, :text(limit_with_copy_from)] + entries)]) }
 }

@@ -101,26 +101,33 @@ pub spec fn passes_on(day: time.Date, planned: Curve, limits: Limits) -> Bool {
   }
 }
 
-// If a test passes only thanks to increases, this is the last day on which it does.
-pub fn last_day_of_pass(planned: Curve, limits: Limits) -> time.Date? {
-  claim never panics
-  claim if not judge(planned, limits).passes() { result is none }
+// `pass_ends` is the last day of a pass that rests on increases.
+pub data Assessment { verdict: Verdict, pass_ends: time.Date? }
 
-  // It passes on each day through that one, and on none after it.
-  claim if judge(planned, limits).passes() {
+// All that a screen says of one test.
+pub fn assess(planned: Curve, limits: Limits) -> Assessment {
+  claim never panics
+  claim result.verdict == judge(planned, limits)
+  claim if not result.verdict.passes() { result.pass_ends is none }
+  claim if result.verdict.passes() {
     every day: time.Date {
-      passes_on(day, planned, limits) == (day <= (result else day))
+      passes_on(day, planned, limits) == (day <= (result.pass_ends else day))
     }
   }
 
-  if judge(planned, limits).passes() { last_day_of_known_pass(planned, limits) } else { none }
+  verdict = judge(planned, limits)
+  pass_ends = if verdict.passes() { last_day_of_pass(planned, limits) } else { none }
+  Assessment { verdict, pass_ends }
 }
 
-// The same, for a caller who has already judged the test.
-pub fn last_day_of_known_pass(planned: Curve, limits: Limits) -> time.Date? {
+// It's none if the pass doesn't rest on increases. The caller has judged the test already, and has
+// to prove that it passes.
+pub fn last_day_of_pass(planned: Curve, limits: Limits) -> time.Date? {
   proved require stays_within(planned, [limits.part])
     and stays_within(planned, limits.engineer.curves())
   claim never panics
+
+  // It passes on each day through that one, and on none after it.
   claim every day: time.Date {
     passes_on(day, planned, limits) == (day <= (result else day))
   }

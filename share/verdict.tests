@@ -50,22 +50,22 @@ test "an engineer who has no limit passes nothing" {
 test "a pass lasts until the increases that it needs begin to end" {
   limits =
     limits_with([("10:5 200:5", 20), ("10:7 100:7", 9), ("100:7 200:7", 5), ("10:7 20:7", 9)])
-  expect last_day_of_pass(curve_of("10:4 200:4"), limits) is none
-  expect last_day_of_pass(curve_of("10:5 200:5"), limits) == march(20)
-  expect last_day_of_pass(curve_of("10:6 100:6"), limits) == march(9)
-  expect last_day_of_pass(curve_of("10:6 200:6"), limits) == march(5)
-  expect last_day_of_pass(curve_of("10:7.5 200:7.5"), limits) is none
+  expect assess(curve_of("10:4 200:4"), limits).pass_ends is none
+  expect assess(curve_of("10:5 200:5"), limits).pass_ends == march(20)
+  expect assess(curve_of("10:6 100:6"), limits).pass_ends == march(9)
+  expect assess(curve_of("10:6 200:6"), limits).pass_ends == march(5)
+  expect assess(curve_of("10:7.5 200:7.5"), limits).pass_ends is none
 }
 
 test "a pass lasts as long as the later of two increases that would each do" {
   limits = limits_with([("10:7 200:7", 20), ("10:6 200:6", 5), ("10:9 20:9", 25)])
-  expect last_day_of_pass(curve_of("10:6 200:6"), limits) == march(20)
+  expect assess(curve_of("10:6 200:6"), limits).pass_ends == march(20)
 }
 
 test "the last day of a pass goes by each increase's own lines" {
   limits = limits_with([("log 50:2 200:8", 5), ("log 10:5 200:8", 9), ("10:5 200:8", 20)])
-  expect last_day_of_pass(curve_of("10:5 200:8"), limits) == march(20)
-  expect last_day_of_pass(curve_of("log 10:5 200:8"), limits) == march(9)
+  expect assess(curve_of("10:5 200:8"), limits).pass_ends == march(20)
+  expect assess(curve_of("log 10:5 200:8"), limits).pass_ends == march(9)
 }
 
 type Level = Int where 1 <= it <= 9  // in g
@@ -79,7 +79,7 @@ test "among any number of increases, a pass ends with the last that's high enoug
   curves = raises.map(((raised, _)) => "10:{raised} 200:{raised}")
   limits = limits_with(List.filled_by(raises.size, i => (curves[i][..], raises[i].1)))
   last = raises.filter(((raised, _)) => 4 < level <= min(raised, 8)).map(it => it.1).max()
-  expect last_day_of_pass(curve_of("10:{level} 200:{level}"), limits) == last.map(march)
+  expect assess(curve_of("10:{level} 200:{level}"), limits).pass_ends == last.map(march)
 }
 
 // This is proved for linear curves. It doesn't go by any formula for a line.

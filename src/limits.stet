@@ -4,7 +4,7 @@ import time
 import server/private_rows { Reader }
 import ../share/allowance { Allowance, Increase }
 import ../share/curve { Curve }
-import ../share/verdict { Limits, Verdict, stays_within }
+import ../share/verdict { Limits, stays_within }
 import ./account
 import ./state { Plan, State }
 
@@ -104,39 +104,28 @@ pub spec fn is_true_of(
 
 // ## Looking them up
 
-pub fn verdict_on(db: State, engineer: Reader, plan: Plan, now: Moment) -> Verdict {
-  claim result.passes() == may_run(db, engineer, plan, now)
-
-  verdict.judge(plan.points, for_plan(db, engineer, plan, now))
-}
-
-// For a list or a history, which judges many tests and needs no marks.
-pub fn passes(db: State, engineer: Reader, plan: Plan, now: Moment) -> Bool {
-  claim result == may_run(db, engineer, plan, now)
-
-  verdict.is_within_both(plan.points, for_plan(db, engineer, plan, now))
-}
-
-pub fn last_day_of_pass(
-  db: State,
-  engineer: Reader,
-  plan: Plan,
-  now: Moment,
-  has_pass: Bool,
-) -> time.Date? {
-  proved require has_pass == may_run(db, engineer, plan, now)
-  claim ends_on(result, db, engineer, plan, now)
-
-  if not has_pass { return none }
-  verdict.last_day_of_known_pass(plan.points, for_plan(db, engineer, plan, now))
-}
-
+// The limits to judge a saved test by. Look them up once, and ask share/verdict.stet the rest.
 pub fn for_plan(db: State, engineer: Reader, plan: Plan, now: Moment) -> Limits {
   claim db.parts.row(plan.part_id)?.limit == result.part
   claim is_all_granted(db, engineer, now, result.engineer)
 
+  // So what they say of the test is true of the limits that are saved.
+  claim verdict.judge(plan.points, result).passes() == may_run(db, engineer, plan, now)
+  claim if may_run(db, engineer, plan, now) {
+    every day: time.Date {
+      verdict.passes_on(day, plan.points, result) == lasts_to(day, db, engineer, plan, now)
+    }
+  }
+
   part = db.parts.get(plan.part_id) else panic("a test's part exists")
   Limits { part: part.limit, engineer: allowance(db, engineer, now) }
+}
+
+// For a history, which needs no marks and no last day.
+pub fn passes(db: State, engineer: Reader, plan: Plan, now: Moment) -> Bool {
+  claim result == may_run(db, engineer, plan, now)
+
+  verdict.is_within_both(plan.points, for_plan(db, engineer, plan, now))
 }
 
 pub fn standing(db: State, engineer: Reader) -> Curve? {

@@ -2,6 +2,7 @@
 import time
 import server/backend { Now, User }
 import ../share/curve { Hertz, Strength }
+import ../share/verdict
 import ../share/who { Who }
 import ./access
 import ./account
@@ -97,8 +98,11 @@ pub fn summary(user: User, db: State, now: Moment, id: Text) -> Summary {
   claim if succeeds { result.id == id and result.is_true(db, now) }
 
   (plan, engineer) = access.plan(db, user, id)
-  passes = limits.passes(db, engineer, plan, now)
-  pass_ends = limits.last_day_of_pass(db, engineer, plan, now, passes)
+  current = limits.for_plan(db, engineer, plan, now)
+
+  // A list has no marks, so it can stop at a test's first fault, where `verdict.assess` finds all.
+  passes = verdict.is_within_both(plan.points, current)
+  pass_ends = if passes { verdict.last_day_of_pass(plan.points, current) } else { none }
   Summary {
     id,
     title: plan.title,

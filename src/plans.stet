@@ -63,15 +63,16 @@ export query one(user: User, db: State, now: Now, id: Text) -> Report {
   }
 
   (plan, engineer) = access.plan(db, user, id)
-  judged = limits.verdict_on(db, engineer, plan, now)
+  current = limits.for_plan(db, engineer, plan, now)
+  assessed = verdict.assess(plan.points, current)
   Report {
     written: Written { id, details: Details(plan) },
     engineer: account.who(db, engineer.owner),
     part: access.part(db, plan.part_id).name,
-    limits: limits.for_plan(db, engineer, plan, now),
-    verdict: judged,
+    limits: current,
+    verdict: assessed.verdict,
     checked_at: now,
-    pass_ends: limits.last_day_of_pass(db, engineer, plan, now, judged.passes()),
+    pass_ends: assessed.pass_ends,
     has_passed: outcomes.has_passed(db, engineer, id),
     may_change: access.may_change_plan(user, engineer.owner),
     may_raise_limit: access.may_change_limit(user, engineer.owner),

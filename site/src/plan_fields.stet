@@ -5,7 +5,7 @@ import widgets/combobox
 import widgets/toasts
 import ../../share/allowance { Allowance }
 import ../../share/curve { Curve }
-import ../../share/verdict { Limits }
+import ../../share/verdict { Assessment, Limits }
 import ../../src/parts { Part }
 import ../../src/plans { Details }
 import ./chart/chart { Chart }
@@ -52,8 +52,8 @@ view PartField(edit part_id: Draft<Text?>, all_parts: List<Part>) {
 view Preview(edit points: Draft<Curve>, part_limit: Curve?, own: Allowance) {
   var trimmed_to: Curve? = none
   live limits = part_limit.map(part => Limits { part, engineer: own })
-  live judged = judge(@points.value(), @limits)
-  live faults = @judged.map(it => it.over_part + it.over_engineer) else []
+  live assessed = assess(@points.value(), @limits)
+  live faults = @assessed.map(it => it.verdict.over_part + it.verdict.over_engineer) else []
   live drawn =
     traces.part(part_limit) + traces.engineer(own) + traces.planned(typed_so_far(@points))
 
@@ -84,14 +84,14 @@ view Preview(edit points: Draft<Curve>, part_limit: Curve?, own: Allowance) {
 
   <div class="stack">
     <Chart label="The test and its limits" traces={@drawn} faults={@faults}/>
-    if @points.value() is some(planned) and @limits is some(limits) and @judged is some(judged) {
+    if @points.value() is some(planned) and @limits is some(limits) and @assessed is some(assessed) {
       <VerdictPanel
         planned={planned}
         limits={limits}
-        verdict={judged}
-        pass_ends={verdict.last_day_of_pass(planned, limits)}
+        verdict={assessed.verdict}
+        pass_ends={assessed.pass_ends}
       >
-        if not judged.passes() {
+        if not assessed.verdict.passes() {
           <button type="button" class="small" on.click={trim(planned, limits)}>
             "Trim to fit"
           </button>
@@ -109,6 +109,6 @@ view Preview(edit points: Draft<Curve>, part_limit: Curve?, own: Allowance) {
   </div>
 }
 
-fn judge(planned: Curve?, limits: Limits?) -> verdict.Verdict? {
-  verdict.judge(try planned, try limits)
+fn assess(planned: Curve?, limits: Limits?) -> Assessment? {
+  verdict.assess(try planned, try limits)
 }

@@ -49,8 +49,8 @@ pub fn KeptForm.has_type(self, described: Str) -> Bool {
 }
 
 // ## Entries
-// An entry gives a part's value, as `[state, text, text, null, false, inner]`. `inner` lists an entry
-// for each of a record's fields or a list's items. An optional record has a second such list.
+// An entry gives a part's value, as `[state, text, text, null, false, inner]`. `inner` lists an
+// entry for each of a record's fields or a list's items. An optional record has a second such list.
 
 // Two of the states.
 const plain = 0

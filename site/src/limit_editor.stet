@@ -31,8 +31,7 @@ view LimitEditor(id: Text) at "/engineers/{id}/limit" in SupervisorShell {
 
 view EditLimit(engineer: Engineer, others: List<Engineer>, on.done) {
   live saved = engineer.allowance.standing
-  var draft = Draft.of(form_for(@saved))
-    .preset((edit new) => add_blank_points(edit new.points))
+  var draft = Draft.of(form_for(@saved)).preset((edit new) => add_blank_points(edit new.points))
   live typed = typed_so_far(@draft.points)
   live proposed = Allowance { ..engineer.allowance, standing: @typed }
 

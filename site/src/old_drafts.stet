@@ -21,6 +21,7 @@ fn upgraded(kept: Str) -> Text? {
 
 const number = field_type("number")
 const point_before = record_type([("hertz", number), ("strength", number)])
+
 const point_with_lines =
   record_type([("hertz", number), ("strength", number), ("lines", field_type("parsed"))])
 
@@ -44,6 +45,7 @@ fn add_lines(tree: Tree) -> Tree {
 
 const points = list_type(point_with_lines)
 const limit_before = record_type([("points", points)], is_optional: true)
+
 const limit_with_copy_from = record_type(
   [("points", points), ("copy_from", field_type("text", is_optional: true))],
   is_optional: true,

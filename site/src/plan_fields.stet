@@ -84,7 +84,9 @@ view Preview(edit points: Draft<Curve>, part_limit: Curve?, own: Allowance) {
 
   <div class="stack">
     <Chart label="The test and its limits" traces={@drawn} faults={@faults}/>
-    if @points.value() is some(planned) and @limits is some(limits) and @assessed is some(assessed) {
+    if @points.value() is some(planned)
+        and @limits is some(limits)
+        and @assessed is some(assessed) {
       <VerdictPanel
         planned={planned}
         limits={limits}

@@ -6,8 +6,8 @@ import ./corridor { Floor }
 import ./threading
 
 // The search saves points by using whatever room it's given, even where it could have stayed close.
-// With a floor that gives way, it would drop to the bottom at the foot of a slope that it can climb.
-// So each floor is only tried if there's no way over the one before.
+// With a floor that gives way, it would drop to the bottom at the foot of a slope that it can
+// climb. So each floor is only tried if there's no way over the one before.
 const floors = [Floor.strict, Floor.eased, Floor.giving_way]
 
 // It's none if no points that can be entered would do. There may be too many for a curve.

@@ -54,9 +54,9 @@ fn point_at(top: Ceiling, hertz: Hertz, bends: [F64]) -> Point? {
 
 // ## Dropping those that aren't needed
 
-// In g. Strengths are rounded down to 0.01 g, so a point of a straight stretch can be that far above
-// the line between its neighbors. This is enough for that, and too little to drop one that's two
-// hundredths above.
+// In g. Strengths are rounded down to 0.01 g, so a point of a straight stretch can be that far
+// above the line between its neighbors. This is enough for that, and too little to drop one that's
+// two hundredths above.
 const negligible_loss = 0.015
 
 // Drops each point that makes next to no difference.

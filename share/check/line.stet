@@ -2,7 +2,7 @@
 import ../curve { Curve, Point }
 import ./fraction { Fraction }
 import ./log_log
-import ./span { Span, any_has, any_surrounds }
+import ./span { Span, any_has, any_surrounds, cut_pieces }
 
 pub data Line { start: Point, end: Point }
   where start.hertz < end.hertz,
@@ -151,8 +151,8 @@ fn Line.cut_from(self, edit left: List<Span>, planned: Line) {
   if not left.any(piece => piece.overlaps(@span())) { return }
 
   (first, second) = @allowed_spans(planned)
-  if first is some(cut) { left = planned.span().cut_pieces(left, cut) }
-  if second is some(cut) { left = planned.span().cut_pieces(left, cut) }
+  if first is some(cut) { left = cut_pieces(left, cut, proof_only(planned.span())) }
+  if second is some(cut) { left = cut_pieces(left, cut, proof_only(planned.span())) }
 }
 
 // The stretches of this planned line that none of the limits' lines allows.

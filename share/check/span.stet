@@ -58,11 +58,11 @@ pub spec fn any_surrounds(spans: [Span], f: Fraction) -> Bool {
   any span in spans { span.surrounds(f) }
 }
 
-// Cuts into some pieces of this span. What's left has every frequency of theirs that the cut
-// hasn't, and apart from its ends, no others.
-pub fn Span.cut_pieces(self, pieces: [Span], cut: Span) -> List<Span> {
-  proved require every piece in pieces { piece.is_part_of(self) }
-  claim every piece in result { piece.is_part_of(self) }
+// Cuts into some pieces of a span. What's left has every frequency of theirs that the cut hasn't,
+// and apart from its ends, no others. Only the proof needs to know that span.
+pub fn cut_pieces(pieces: [Span], cut: Span, whole: ProofOnly<Span>) -> List<Span> {
+  proved require every piece in pieces { piece.is_part_of(whole) }
+  claim every piece in result { piece.is_part_of(whole) }
   claim every f: Fraction {
     if any_has(pieces, f) and not cut.has(f) { any_has(result, f) }
   }

@@ -31,7 +31,7 @@ What's kept:
 - Every change to a limit is recorded with who made it, when, and what it was, unless the limit goes with a deleted part or a withdrawn invitation. The record has nothing else, and is never edited.
 - A copy of a limit is made once, so a later change to either limit leaves the other alone. Its entry names a source only if that was the last person chosen, and it's exactly their standing limit when it's saved.
 - Every test's part exists, so a part can't be deleted while it has tests.
-- Nobody is taken beyond 5,000 tests or 20 increases in force, even when two requests arrive at once. The form that's refused says why, and keeps what was entered. Someone who already has more keeps them all, and those tests can still be edited or deleted, and those increases withdrawn.
+- Nobody is taken beyond 5,000 tests or 20 increases in force, even when two requests arrive at once. A form that's refused keeps what was entered and says why, as in "An engineer can have at most 20 increases at once. Withdraw one first." Someone who already has more keeps them all, and those tests can still be edited or deleted, and those increases withdrawn.
 
 ## Other rules
 Curves and charts:

@@ -1,22 +1,66 @@
 # Limits on the Shaker
 
-A vibration lab's test checker. Supervisors set a limit for each part and each engineer, and can raise an engineer's until a date, with up to 20 increases at once. Engineers enter a planned test, and see it charted against both limits as they type, with either a pass or the frequencies at fault.
+A vibration lab shakes parts on a powered table, and a careless test can wreck a prototype. This web app checks a planned test before it's run. Supervisors set a limit for each part and each engineer, as points of frequency and greatest strength joined by lines. Strength is peak acceleration, in g. An engineer enters a test in the same way. As they type, the app charts it against both limits, and either passes it or marks the frequencies at fault.
 
+## Checking a first test
+You need Stet, and Node 22.15 or later. In this folder, start the server with an admin:
+
+    ADMIN_EMAIL=you@example.com ADMIN_PASSWORD=a-long-password stet run
+
+1. When it prints `ready 8080`, open http://127.0.0.1:8080 and sign in with that address and password.
+2. Under Parts, press "Add a part" and name it Mirror. Enter these five points, with "Add a point" for the last three, and press "Save part". The mirror is weak around 110 Hz.
+
+   | Frequency, Hz | 10 | 80 | 110 | 140 | 200 |
+   |-|-|-|-|-|-|
+   | Strength, g | 8 | 8 | 2 | 8 | 8 |
+
+3. Nobody can set their own limit, so you need an engineer. Under People, invite Ann at ann@example.com. No mail is set up, so the server prints her link in the terminal.
+4. Under Engineers, choose Ann and press "Set limit". Enter 6 g at 10 Hz and 6 g at 200 Hz, and press "Save limit".
+5. Sign out, open Ann's link, choose a password such as another-password, and sign in as her.
+6. Press "Plan a test", name it Sweep, and choose Mirror as its part. Enter 4 g at 20 Hz and 4 g at 180 Hz. Both points are within the limits, but the line between them isn't. The chart marks that in red, and the page says:
+
+       Doesn't pass
+       100–120 Hz   Over the part's limit   Worst at 110 Hz: 4.00 g, where 2.00 g is allowed.
+
+7. Press "Trim to fit", and then "Save test". The page now says **Passes**, and the test has these points:
+
+   | Frequency, Hz | 20 | 100 | 110 | 120 | 180 |
+   |-|-|-|-|-|-|
+   | Strength, g | 4 | 4 | 2 | 4 | 4 |
+
+Ctrl-C stops the server, and what you saved stays in data/.
+
+## What else it does
 - Each limit, increase and test has linear or log-log lines, in any mixture.
-- Points can be pasted from two columns of a spreadsheet. **A paste with no heading is taken as Hz and g.** A heading has to name those units, and nothing is converted. The line `10,5` is 10 Hz and 5 g, and not ten and a half.
-- A test that goes too far can be trimmed to fit.
+- A supervisor can grant an engineer an increase until a date, for a year at most, and up to 20 at once. It stays in force until it ends or is withdrawn, even if their standing limit is lowered.
+- A test can be saved whether or not it passes. It's judged again whenever a limit changes.
+- Points can be pasted from two columns of a spreadsheet.
 - A supervisor can copy one engineer's standing limit to another. Its history tells supervisors, but not engineers, where it came from.
 - Before saving a limit, a supervisor sees which saved tests would lose or gain a pass.
 - Open screens follow each change, and every limit and test has a history of who changed what.
 - A supervisor sees an email address with each name, so people who share one can be told apart.
 
-[NOTES.md](NOTES.md) has the rules. **Between two linear lines the check is exact. Where either is log-log, an excess of under 0.0001 g may be overlooked, and no more.** Being within a limit or touching it is never a fault.
+[NOTES.md](NOTES.md) has the rest of the rules.
 
-## Starting it
+## What a lab should know
+- **Between two linear lines the check is exact. Where either is log-log, an excess of under 0.0001 g may be overlooked, and no more.** Being within a limit or touching it is never a fault.
+- **A paste with no heading is taken as Hz and g.** A heading has to name those units, and nothing is converted. The line `10,5` is 10 Hz and 5 g, and not ten and a half.
+- A trim can cut off frequencies without saying so. If the part's limit covers only 100 to 200 Hz, so does the trimmed test, so read its points before you save it.
+- With no network, Back can show an old pass, under a notice that the page couldn't be brought up to date.
+- Over plain HTTP, as on a local network, a second tab takes the first one's unfinished form. Over HTTPS or on localhost, each tab keeps its own.
+- Renaming a part is in no history, and nor are invitations and changes of role.
+- With 20 increases of 100 points, a keystroke in a test's form takes about 4 s.
+- The rules go by accounts. So a supervisor or an admin with a second address can set a limit for themselves, though the history shows other supervisors that address.
+- An open test's "As of" time can show an engineer when someone has saved something, though not who or what.
 
-    ADMIN_EMAIL=you@example.com ADMIN_PASSWORD=a-long-password stet run --watch
+## What's proved and what's tested, in short
+Stet proves a claim for every input, where a test only tries some.
 
-Open http://127.0.0.1:8081 and sign in as that admin. Add a part, invite an engineer under People, and set their limit under Engineers. `stet run` prints the invitation that it would mail. The server also starts with no settings, but nobody can sign in until it has an admin. This and the tests need Node 22.15 or later.
+- **It's proved** that, with linear lines, a test passes exactly when it's within both limits at every frequency, and that every fault is marked. It's also proved that an increase never overrides a part's limit, that the server judges a saved test by the limits as they are now, that nobody changes their own account's limit, and that changes to limits are recorded truthfully.
+- **It's checked on every call** that a trimmed test passes, and is nowhere stronger than the one that was typed.
+- **It's only tested** that log-log lines are compared correctly, and that a trim takes off little more than it must. The same goes for pasting, previews, tests' histories, accounts, old data, and all that the page draws.
+
+The next three sections give the details and the exceptions. These two commands check all of it:
 
     stet prove --thorough
     stet test --thorough --scripts    # some of these open Chromium
@@ -56,29 +100,28 @@ For every change that the server can save, by any route or job:
 
 ## What's checked at run time
 - A curve is refused if it has both kinds of lines, or is log-log and has 0 g.
-- A trimmed test is offered only if it passes, and is nowhere stronger than the one that was typed, with the same allowance for log-log lines. The claim on `trimmed` holds because that's checked on every call.
+- A trimmed test is offered only if it passes, and is nowhere stronger than the one that was typed, apart from the 0.0001 g that may be overlooked with log-log lines. The claim on `trimmed` holds because that's checked on every call.
 - A change is refused if it saves an increase that doesn't end with its last day, or lasts over a year. That rule isn't told the lab's time zone, so it allows for any real one.
 - A change is refused if it edits a test's history, gives a part another's name, or has an engineer set someone else's name.
 
 ## What's only tested
-- That where a line is log-log, the check finds every excess of 0.0001 g and faults no touch. The prover has no logarithms. The check works them out in whole numbers, and its tests compare it with the rule's formula, to a tenth of that allowance, on extreme, random and nearly touching lines.
-- That the server answers valid calls, since the proofs above would mostly allow a refusal. That includes how few comparisons it takes to find a pass's last day.
-- A test's history, "Lost its pass", and the preview of a change. src/model.tests compares these and the lists with a plain model, over generated steps and outages.
-- That, beyond what's proved above, no reply or refusal gives away another engineer's limit, increases or tests, or whether they have any.
-- That no other reply gives an engineer an address, and that a supervisor sees the right one with every name.
-- Whom "Copy from" offers, that it fills in the form and sends the last person chosen, and that a supervisor's history shows the person who was recorded, or "someone who never joined". src/model.tests has copies among its steps.
-- That the 5,001st test and the 21st increase get their own messages, and that someone who has more can still edit and delete those tests, or have those increases withdrawn.
-- Invitations, roles and passwords. The request search can't follow a mailed link, so src/people.tests generates those steps itself.
-- That trimming keeps a test's lines, takes off little more than it has to, and finds an offer, even under a deep step or notch. With log-log lines it searches for few points and not the very fewest, so it may miss one that only just fits in 100.
-- That data and unfinished forms from before log-log lines open as Linear, and that a limit's unfinished form from before "Copy from" comes back.
-- That a paste gives exactly the points on its lines, or is refused.
-- That no name or reason reorders the text around it. A tour of every screen checks that each is isolated, and Chromium checks where the preview and the list of increases draw them.
-- The order of the lists, and the names and figures in them.
-- All of the page, including the chart and the figures that describe a fault, which use floats. So it's only tested that a form sends the points and lines that were typed, pasted or shown.
-- Stale screens, races, lost replies and crashes. Two of the race tests run in about a dozen orders each, and the race for the last of 5,000 tests in one. The race between a copy and a change to its source runs in about eight. test/largest.mjs runs the race for the last test on the built server too, with 100-point curves, and one for the last of 20 increases. It times 5,000 log-log tests and a copy of a limit to their engineer.
-- That with 20 increases and 5,000 tests, a lowering or a withdrawal is saved. test/many_increases.mjs does both on the built server.
-
-All of this goes by accounts, so a supervisor or an admin with a second address can get round "never their own", though the history shows other supervisors that address. An open test's "As of" time can also show an engineer when someone has saved something, though not who or what.
+Nothing in this list is proved.
+- Where a line is log-log, the check finds every excess of 0.0001 g and faults no touch. The prover has no logarithms. The check works them out in whole numbers, and its tests compare it with the rule's formula, to within 0.00001 g, on extreme, random and nearly touching lines.
+- The server answers valid calls, where the proofs above would mostly allow a refusal. It also takes few comparisons to find a pass's last day.
+- A test's history, "Lost its pass" and the preview of a change are right. src/model.tests compares these and the lists with a plain model, over generated steps and outages.
+- Beyond what's proved above, no reply or refusal gives away another engineer's limit, increases or tests, or whether they have any.
+- No other reply gives an engineer an address, and a supervisor sees the right one with every name.
+- "Copy from" offers the right people, fills in the form and sends the last person chosen. A supervisor's history shows the person who was recorded, or "someone who never joined". src/model.tests has copies among its steps.
+- The 5,001st test and the 21st increase get their own messages. Someone who has more can still edit and delete those tests, or have those increases withdrawn.
+- Invitations, roles and passwords work, and nobody joins without an invitation. The request search can't follow a mailed link, so src/people.tests generates those steps itself.
+- Trimming keeps a test's lines, takes off little more than it has to, and finds an offer, even under a deep step or notch. It doesn't look for the very fewest points, so it may miss an offer that would fit in 100.
+- Data and unfinished forms from earlier builds still open, and those from before log-log lines are Linear.
+- A paste gives exactly the points on its lines, or is refused.
+- No name or reason reorders the text around it. A tour of every screen checks that each is isolated, and Chromium checks where the preview and the list of increases draw them.
+- The lists are in the right order, and have the right names and figures.
+- The page shows what it should, and a form sends the points and lines that were typed, pasted or shown. That includes the chart and the figures that describe a fault, which use floats. src/readme.tests goes through the example above.
+- Stale screens, races, lost replies and crashes do no harm. Two of the race tests run in about a dozen orders each, and the race for the last of 5,000 tests in one. The race between a copy and a change to its source runs in about eight. test/largest.mjs runs the race for the last test on the built server too, with 100-point curves, and one for the last of 20 increases. It times 5,000 log-log tests and a copy of a limit to their engineer.
+- With 20 increases and 5,000 tests, a lowering or a withdrawal is saved. test/many_increases.mjs does both on the built server.
 
 ## How large a lab can be
 A change to a limit judges all of its tests again, and other people's saves wait meanwhile. If that takes over 25 s of CPU time, the change is refused with "this needs more CPU time", and the old limit stays. These were measured on one core of a cloud Xeon. Each engineer had 20 log-log increases and 5,000 tests of one part, all of 100 points.
@@ -93,7 +136,9 @@ Those sizes are for a part's limit that the tests stay within. One that excludes
 ## Where things are
 - share/ runs on both sides. share/verdict.stet judges a test, with the arithmetic in share/check/.
 - src/ is the server. Start at state.stet for the data and its rules, record_rules.stet for what the record has to say, access.stet for who may do what, and limits.stet for what a pass promises.
-- site/src/ is the page, with a file for each screen, and the chart in chart/. site/catalogs/en.json rewords three of Stet's notices, so that the text that they quote comes last.
+- site/src/ is the page, with a file for each screen, the chart in chart/, and "Trim to fit" in trimming/. site/catalogs/en.json rewords three of Stet's notices, so that the text that they quote comes last.
+
+While you work on the page, `stet run --watch` serves it at http://127.0.0.1:8081. A printed link still says port 8080, so change that to 8081.
 
 The page uses Stet's look, data_table, combobox, dialog, drafts, toasts and icons. It leaves out data_table's grid for entering points, since that edits the cells of existing rows, and these are a form's rows to add and remove. It also leaves out zoomable, which would magnify the chart as a picture and lose its axes. "Copy from" is a plain select and not a combobox, whose field sends a second change as it's left, which would copy the limit again just as it's saved.
 
@@ -105,5 +150,5 @@ For a hosting service, run `stet release --verify --target x86_64-linux-gnu` and
 - STET_BEHIND_PROXY=https says that a proxy in front of it handles TLS. With no proxy, as on a local network, set it to `none`. Passwords and cookies then travel unencrypted.
 - DATA is the folder that it saves in, which has to be on a disk that lasts. After the first start, set DATA_THERE=1, so that it won't start empty if that disk is missing. Back it up with `out/backup --from FOLDER --to NEW_FOLDER`, and never with cp.
 - TZ is the lab's time zone, such as Europe/Berlin, which decides when an increase's last day ends. Without it the machine's is used, and in a container that's often UTC.
-- ADMIN_EMAIL and ADMIN_PASSWORD add an admin. Use an address that's yours, since its mail can reset the password. If no admin can sign in, a new address adds another.
+- ADMIN_EMAIL and ADMIN_PASSWORD add an admin, and nobody can sign in until there is one. Use an address that's yours, since its mail can reset the password. If no admin can sign in, a new address adds another.
 - SMTP is the mail relay's HOST:PORT, and SMTP_LOGIN is user:password@HOST if it needs a login. MAIL_FROM is the sender's address, and SITE_URL is where a mail's links lead.

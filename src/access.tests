@@ -215,6 +215,8 @@ fn set_up_work(name: Str, admin: TestClient, engineer: TestClient) {
     notes: "By {name}",
   })))
 
+  spare = plans.Written { id: engineer.send(Server.plans.add(first)), details: first }
+  engineer.send(Server.plans.delete(Seen.of(spare)))
   _ = engineer.send(Server.overview.of_part(part_id))
   for change in [impact.Change.standing_limit, impact.Change.increase] {
     _ = admin.send(Server.impact.of(impact.Proposal { change, id, points: curve_of("10:3 90:3") }))
